@@ -1,0 +1,21 @@
+# Notes
+
+## Open questions
+- **Does a consultation that opens after the statutory deadline still earn the extension?** SPEC.md
+  sets no condition, so it does. The extension counts from the statutory deadline, so opening late
+  gains no days, but it can make an overdue request not overdue.
+- **What should a change to the holiday list do to requests that are already there?** Open requests
+  are counted again by the new list, but never to before their original statutory deadline. A
+  closed request keeps the deadline that it had when it was closed.
+- **Who may connect, and who is reminded?** SPEC.md names no accounts and gives no request an owner.
+  So anyone who can reach the port may do anything, and whoever asks is reminded of every request.
+
+## Rules that must always hold
+1. A request is extended at most once, however many consultations overlap or follow one another.
+2. A request's deadline is never earlier than its original statutory deadline.
+3. Every deadline falls on a working day.
+4. After a crash or a restart, every request has the deadline that it had before, and nothing that
+   was confirmed is lost.
+5. No open request drops out of the queue, or nears its deadline without a reminder to those who
+   are watching.
+6. A request isn't closed while a submitter is still being consulted.
