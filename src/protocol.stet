@@ -1,0 +1,35 @@
+// Parses a caseworker's line. README.md lists the commands.
+import ./calendar { Day }
+import ./commands { Command }
+import ./refusal { Refusal }
+import ./request { Name }
+
+pub fn parse(line: [u8], today: Day) -> Command {
+  text = line.utf8() else fail Refusal.unknown_command
+  words = text.words().list()
+  match words[..] {
+    ["RECEIVE", id, ..] => :receive(parse_name(id), parse_event_day(words[2..], today))
+    ["RECEIVE", ..] => fail Refusal.bad_arguments
+    else => fail Refusal.unknown_command
+  }
+}
+
+// A date where a name belongs means that the name was left out, and an entry can't be taken back.
+fn parse_name(word: Str) -> Name {
+  if calendar.parse_day(word) is not none { fail Refusal.bad_name }
+  Name.of(word) else fail Refusal.bad_name
+}
+
+fn parse_day(word: Str) -> Day { calendar.parse_day(word) else fail Refusal.bad_date }
+
+// Parses the optional date at the end of a line, which says when something happened.
+fn parse_event_day(words: [Str], today: Day) -> Day {
+  day = match words {
+    [] => today
+    [word] => parse_day(word)
+    else => fail Refusal.bad_arguments
+  }
+
+  if day > today { fail Refusal.future_date }
+  day
+}

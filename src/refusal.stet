@@ -1,0 +1,8 @@
+// Why a line was refused. The caseworker gets "ERR" and the case's name.
+pub type Refusal =
+  | unknown_command  // The line doesn't begin with a command.
+  | bad_arguments    // The command has too many or too few words.
+  | bad_name         // A request's id isn't a Name.
+  | bad_date         // A date isn't YYYY-MM-DD, or doesn't exist.
+  | future_date      // Something is said to have happened after today.
+  | request_exists   // A request already has that id.
