@@ -19,3 +19,7 @@
 5. No open request drops out of the queue, or nears its deadline without a reminder to those who
    are watching.
 6. A request isn't closed while a submitter is still being consulted.
+
+## Other rules
+- A request keeps the statutory and extension periods that were configured when it was entered.
+- An id that reads as a date is refused, since it means that the id was left out.

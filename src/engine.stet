@@ -3,10 +3,11 @@ import error
 import server/state_machine
 import ./calendar { Day }
 import ./commands { Command }
-import ./office { Office }
+import ./office { Office, Policy }
+import ./queries { Finding, Query }
 import ./refusal { Refusal }
 
-pub shared port Engine = state_machine.Machine<Office, Command, (), Day, Refusal, ()>
+pub shared port Engine = state_machine.Machine<Office, Command, Query, Day?, Refusal, Finding>
 
 // Loads what's saved in `folder`, and runs the engine for as long as `serve` runs.
 pub fn run(folder: Path, serve: concurrent fn() fails error.Error) {
@@ -15,9 +16,19 @@ pub fn run(folder: Path, serve: concurrent fn() fails error.Error) {
     folder,
     Office.new,
     execute: (office, command) => commands.run(edit office, command),
-    look_up: (_, _) => (),
+    look_up: (office, query) => queries.run(office, query),
     serve: serve,
   )
 }
 
-pub fn execute(command: Command) -> Day { state_machine.execute(Engine, command) }
+pub fn execute(command: Command) -> Day? { state_machine.execute(Engine, command) }
+
+pub fn look_up(query: Query) -> Finding { state_machine.look_up(Engine, query) }
+
+// Logs the policy only if it has changed, so that a restart on a full disk can still answer
+// queries.
+pub fn adopt(policy: Policy) {
+  if look_up(:policy) is :policy(saved) and saved == policy { return }
+  _ = execute(:set_policy(policy)) catch Refusal(_) { panic("a policy is never refused") }
+  Log.line("adopted the periods and holidays in the config file")
+}

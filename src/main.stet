@@ -1,4 +1,4 @@
-// clocks --listen HOST:PORT --data FOLDER
+// clocks --listen HOST:PORT --config FILE --data FOLDER
 //
 // Keeps the legal deadlines of a records office's information requests. README.md has the protocol.
 import cli
@@ -7,27 +7,33 @@ import net
 import system
 import server/listener
 import server/state_machine
+import ./config { Config }
 import ./engine { Engine }
 import ./talk
 
 data Options is cli.Cli {
   listen: net.Address,  // where caseworkers connect
+  config: cli.File,     // the periods, holidays and time zone, in JSON
   data: cli.File,       // the folder that holds the log
 }
 
 fn main() {
   system.private_file_modes()  // so that this machine's other users can't read what it saves
   options = cli.read<Options>("clocks")
-  with Engine = state_machine.new() { engine.run(options.data.path(), () => serve(options.listen)) }
+  settings = config.load(options.config.path())
+  with Engine = state_machine.new() {
+    engine.run(options.data.path(), () => serve(options.listen, settings))
+  }
 }
 
-fn serve(address: net.Address) {
+fn serve(address: net.Address, settings: Config) {
+  engine.adopt(settings.policy)
   has_listened = listener.serve(
     address.host,
     address.port,
     talk.options,
     port => Console.line("listening on {address.line_with_port(port)}"),
-    connection => talk.handle_connection(edit connection),
+    connection => talk.handle_connection(edit connection, settings),
     talk.send_goodbye,
   )
   if not has_listened { fail error.other("can't listen for caseworkers") }

@@ -1,11 +1,31 @@
 // These tests run the real main on a simulated network, disk and clock. Each begins on Monday
 // 2027-03-01.
-import server/scenarios { kill, send_sigterm, start, write_bytes }
+import json
+import server/scenarios {
+  checkpoint, kill, main_host, move_clock, set_disk_fault, send_sigterm, start, write_bytes,
+}
 
 with scenarios
 
+const flags = ["--listen", "127.0.0.1:8090", "--config", "office.json", "--data", "data"]
+
 fn with_server(scene: fn()) {
-  scenarios.run(main, settings: ["--listen", "127.0.0.1:8090", "--data", "data"], scene)
+  scenarios.run(main, settings: flags, files: [("office.json", config_file())], scene)
+}
+
+fn config_file(holidays: [Str] = [], statutory_days: Int = 20, time_zone: Str = "UTC") -> Text {
+  json.object()
+    .put("statutory_days", statutory_days)
+    .put("extension_days", 10)
+    .put("time_zone", time_zone)
+    .put("holidays", holidays)
+    .finish()
+}
+
+fn restart_with(file: Str) {
+  kill()
+  main_host().write_file("office.json", file)
+  start([])
 }
 
 // Sends a line on the named connection, which stays open. Returns the reply, which is empty if
@@ -19,6 +39,8 @@ test "a request gets its statutory deadline" {
     expect send("ann", "RECEIVE foi-1") == "OK 2027-03-29"
     expect send("ann", "RECEIVE foi-2 2027-02-06") == "OK 2027-03-05"
     expect send("bob", "RECEIVE foi-1 2027-02-01") == "ERR request_exists"
+    expect send("bob", "DEADLINE foi-1") == "OK 2027-03-29"
+    expect send("bob", "DEADLINE foi-3") == "ERR no_such_request"
   })
 }
 
@@ -50,5 +72,69 @@ test "a request outlasts a kill and a shutdown" {
     if each(true, false) { kill() } else { send_sigterm() }
     start([])
     expect send("bob", "RECEIVE foi-1") == "ERR request_exists"
+    expect send("bob", "DEADLINE foi-1") == "OK 2027-03-29"
+  })
+}
+
+test "a new holiday pushes a deadline back, and taking it off the list undoes that" {
+  with_server(() => {
+    expect send("a", "RECEIVE foi-1") == "OK 2027-03-29"
+    restart_with(config_file(["2027-03-26", "2027-03-29"]))
+    expect send("b", "DEADLINE foi-1") == "OK 2027-03-31"
+    restart_with(config_file())
+    expect send("c", "DEADLINE foi-1") == "OK 2027-03-29"
+  })
+}
+
+test "no change to the holidays brings a deadline to before its original" {
+  with_server(() => {
+    restart_with(config_file(["2027-03-26", "2027-03-29"]))
+    expect send("a", "RECEIVE foi-1") == "OK 2027-03-31"
+    restart_with(config_file())
+    expect send("b", "DEADLINE foi-1") == "OK 2027-03-31"
+    restart_with(config_file(["2027-03-31"]))
+    expect send("c", "DEADLINE foi-1") == "OK 2027-04-01"
+  })
+}
+
+test "a new statutory period applies only to later requests" {
+  with_server(() => {
+    expect send("a", "RECEIVE foi-1") == "OK 2027-03-29"
+    restart_with(config_file(statutory_days: 30))
+    expect send("b", "DEADLINE foi-1") == "OK 2027-03-29"
+    expect send("b", "RECEIVE foi-2") == "OK 2027-04-12"
+  })
+}
+
+test "today is the date at the office" {
+  with_server(() => {
+    restart_with(config_file(time_zone: "Pacific/Auckland"))
+    expect send("a", "RECEIVE foi-1") == "OK 2027-03-29"
+    move_clock(3h)  // It's noon in UTC, and one in the morning in Auckland.
+    expect send("a", "RECEIVE foi-2") == "OK 2027-03-30"
+  })
+}
+
+test "a bad config file stops the server from starting" {
+  file = each(
+    config_file(["2027-02-30"]),
+    config_file(statutory_days: 0),
+    config_file(time_zone: "Atlantis"),
+    config_file().replace("holidays", "holiday"),
+  )
+  scenarios.run(main, autostart: false, files: [("office.json", file)], () => {
+    expect scenarios.run_command(flags.join(" ")).exit_code == 2
+  })
+}
+
+test "on a full disk, changes are refused and deadlines can still be read" {
+  with_server(() => {
+    expect send("a", "RECEIVE foi-1") == "OK 2027-03-29"
+    set_disk_fault(:full)
+    expect send("a", "RECEIVE foi-2") == "ERR unavailable"
+    kill()
+    start([])
+    expect send("b", "DEADLINE foi-1") == "OK 2027-03-29"
+    expect send("b", "DEADLINE foi-2") == "ERR no_such_request"
   })
 }

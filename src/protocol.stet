@@ -1,15 +1,19 @@
 // Parses a caseworker's line. README.md lists the commands.
 import ./calendar { Day }
 import ./commands { Command }
+import ./queries { Query }
 import ./refusal { Refusal }
 import ./request { Name }
 
-pub fn parse(line: [u8], today: Day) -> Command {
+pub type Line = command(Command) | query(Query)
+
+pub fn parse(line: [u8], today: Day) -> Line {
   text = line.utf8() else fail Refusal.unknown_command
   words = text.words().list()
   match words[..] {
-    ["RECEIVE", id, ..] => :receive(parse_name(id), parse_event_day(words[2..], today))
-    ["RECEIVE", ..] => fail Refusal.bad_arguments
+    ["RECEIVE", id, ..] => :command(:receive(parse_name(id), parse_event_day(words[2..], today)))
+    ["DEADLINE", id] => :query(:deadline(parse_name(id)))
+    ["RECEIVE" | "DEADLINE", ..] => fail Refusal.bad_arguments
     else => fail Refusal.unknown_command
   }
 }

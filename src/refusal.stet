@@ -6,3 +6,4 @@ pub type Refusal =
   | bad_date         // A date isn't YYYY-MM-DD, or doesn't exist.
   | future_date      // Something is said to have happened after today.
   | request_exists   // A request already has that id.
+  | no_such_request  // No request has that id.

@@ -2,12 +2,13 @@
 import error
 import net
 import tasks
-import time
 import server/listener
 import ./calendar { Day }
+import ./config { Config }
 import ./engine
 import ./protocol
 import ./refusal { Refusal }
+import ./replies
 
 const max_line_size = 1_024
 
@@ -19,15 +20,15 @@ pub const options: listener.Options = listener.Options {
   limits: tasks.Limits { cpu: :per_slice(10s), memory: 4 << 20 },
 }
 
-pub fn handle_connection(edit connection: listener.Connection) {
+pub fn handle_connection(edit connection: listener.Connection, config: Config) {
   loop {
     connection.mark_idle()  // A shutdown doesn't wait for a connection that is between requests.
     line = connection.read_line(max_line_size)
-    reply = respond(line, time.date(Clock.now()).day_number()) catch e {
+    reply = respond(line, config.today()) catch e {
       match e {
         // The client may be speaking another protocol, so its later lines mustn't run as commands.
-        Refusal(:unknown_command) => return connection.send("ERR unknown_command\n")
-        Refusal(reason) => "ERR {reason.name}\n"
+        Refusal(:unknown_command) => return connection.send(replies.refusal(:unknown_command))
+        Refusal(reason) => replies.refusal(reason)
         error.Error(failure) => return connection.send(report_failure(failure))
       }
     }
@@ -37,8 +38,10 @@ pub fn handle_connection(edit connection: listener.Connection) {
 }
 
 fn respond(line: [u8], today: Day) -> Text {
-  deadline = engine.execute(protocol.parse(line, today))
-  "OK {calendar.format_day(deadline)}\n"
+  match protocol.parse(line, today) {
+    :command(command) => replies.confirmation(engine.execute(command))
+    :query(query) => replies.finding(engine.look_up(query))
+  }
 }
 
 // Logs why the engine couldn't answer, and returns the connection's last line.
