@@ -22,4 +22,6 @@
 
 ## Other rules
 - A request keeps the statutory and extension periods that were configured when it was entered.
-- An id that reads as a date is refused, since it means that the id was left out.
+- An id or a submitter that reads as a date is refused, since it means that a word was left out.
+- A submitter has one open consultation on a request at a time, and can be consulted again later.
+- A consultation can't open before its request was received, or be concluded before it opened.

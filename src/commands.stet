@@ -6,7 +6,12 @@ import ./calendar { Day }
 import ./office { Office, Policy }
 import ./request { Name }
 
-pub type Command = set_policy(Policy) | receive(id: Name, day: Day)
+pub type Command =
+  | set_policy(Policy)
+  | receive(id: Name, day: Day)
+  | consult(id: Name, submitter: Name, day: Day)
+  | conclude(id: Name, submitter: Name, day: Day)
+
 pub Command is Bytes
 
 // Returns the deadline of the request that the command was about, if it was about one.
@@ -18,6 +23,14 @@ pub fn run(edit office: Office, command: Command) -> Day? {
     }
     :receive(id, day) => {
       office.receive(id, day)
+      office.due_day(id)
+    }
+    :consult(id, submitter, day) => {
+      office.consult(id, submitter, day)
+      office.due_day(id)
+    }
+    :conclude(id, submitter, day) => {
+      office.conclude(id, submitter, day)
       office.due_day(id)
     }
   }

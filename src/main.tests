@@ -1,6 +1,7 @@
 // These tests run the real main on a simulated network, disk and clock. Each begins on Monday
 // 2027-03-01.
 import json
+import tasks
 import server/scenarios {
   checkpoint, kill, main_host, move_clock, set_disk_fault, send_sigterm, start, write_bytes,
 }
@@ -136,5 +137,31 @@ test "on a full disk, changes are refused and deadlines can still be read" {
     start([])
     expect send("b", "DEADLINE foi-1") == "OK 2027-03-29"
     expect send("b", "DEADLINE foi-2") == "ERR no_such_request"
+  })
+}
+
+test "a consultation is opened and concluded" {
+  with_server(() => {
+    expect send("ann", "CONSULT foi-1 acme") == "ERR no_such_request"
+    expect send("ann", "RECEIVE foi-1 2027-02-22") == "OK 2027-03-22"
+    expect send("ann", "CONSULT foi-1") == "ERR bad_arguments"
+    expect send("ann", "CONSULT foi-1 2027-02-24") == "ERR bad_name"
+    expect send("ann", "CONSULT foi-1 acme 2027-02-24") == "OK 2027-04-05"
+    expect send("bob", "CONCLUDE foi-1 acme 2027-02-23") == "ERR date_too_early"
+    expect send("bob", "CONCLUDE foi-1 acme") == "OK 2027-04-05"
+  })
+}
+
+test "caseworkers who open consultations at the same time get one extension" {
+  with_server(() => {
+    expect send("ann", "RECEIVE foi-1") == "OK 2027-03-29"
+    submitters = ["acme", "birch", "cedar", "acme"]
+    replies = simulate(
+      only: [],
+      () => tasks.map_index(4, i => send("caseworker-{i}", "CONSULT foi-1 {submitters[i]}")),
+    )
+    expect replies.count(reply => reply == "OK 2027-04-12") == 3
+    expect replies.has("ERR already_consulting")
+    expect send("ann", "DEADLINE foi-1") == "OK 2027-04-12"
   })
 }

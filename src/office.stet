@@ -32,6 +32,14 @@ pub fn Office.receive(edit self, id: Name, day: Day) {
   @add(Request(id, day, @policy.terms, @policy.calendar))
 }
 
+pub fn Office.consult(edit self, id: Name, submitter: Name, day: Day) {
+  @requests[@number_of(id)].consult(submitter, day)
+}
+
+pub fn Office.conclude(edit self, id: Name, submitter: Name, day: Day) {
+  @requests[@number_of(id)].conclude(submitter, day)
+}
+
 fn Office.add(edit self, take request: Request) {
   @numbers[request.id] = @requests.size
   @requests.push(request)
@@ -41,7 +49,7 @@ fn Office.add(edit self, take request: Request) {
 
 pub fn Office.request(self, id: Name) -> read Request { @requests[@number_of(id)] }
 
-pub fn Office.due_day(self, id: Name) -> Day { @request(id).statutory_deadline(@policy.calendar) }
+pub fn Office.due_day(self, id: Name) -> Day { @request(id).deadline(@policy.calendar).due }
 
 fn Office.number_of(self, id: Name) -> Size { @numbers.get(id) else fail Refusal.no_such_request }
 

@@ -12,8 +12,12 @@ pub fn parse(line: [u8], today: Day) -> Line {
   words = text.words().list()
   match words[..] {
     ["RECEIVE", id, ..] => :command(:receive(parse_name(id), parse_event_day(words[2..], today)))
+    ["CONSULT", id, submitter, ..] =>
+      :command(:consult(parse_name(id), parse_name(submitter), parse_event_day(words[3..], today)))
+    ["CONCLUDE", id, submitter, ..] =>
+      :command(:conclude(parse_name(id), parse_name(submitter), parse_event_day(words[3..], today)))
     ["DEADLINE", id] => :query(:deadline(parse_name(id)))
-    ["RECEIVE" | "DEADLINE", ..] => fail Refusal.bad_arguments
+    ["RECEIVE" | "CONSULT" | "CONCLUDE" | "DEADLINE", ..] => fail Refusal.bad_arguments
     else => fail Refusal.unknown_command
   }
 }

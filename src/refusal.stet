@@ -1,9 +1,13 @@
 // Why a line was refused. The caseworker gets "ERR" and the case's name.
 pub type Refusal =
-  | unknown_command  // The line doesn't begin with a command.
-  | bad_arguments    // The command has too many or too few words.
-  | bad_name         // A request's id isn't a Name.
-  | bad_date         // A date isn't YYYY-MM-DD, or doesn't exist.
-  | future_date      // Something is said to have happened after today.
-  | request_exists   // A request already has that id.
-  | no_such_request  // No request has that id.
+  | unknown_command         // The line doesn't begin with a command.
+  | bad_arguments           // The command has too many or too few words.
+  | bad_name                // An id or a submitter isn't a Name.
+  | bad_date                // A date isn't YYYY-MM-DD, or doesn't exist.
+  | future_date             // Something is said to have happened after today.
+  | request_exists          // A request already has that id.
+  | no_such_request         // No request has that id.
+  | date_too_early          // The date is before something that has to come first.
+  | already_consulting      // That submitter's consultation is open already.
+  | not_consulting          // That submitter has no open consultation.
+  | too_many_consultations  // The request has no room for another.

@@ -2,18 +2,27 @@
 // its deadline is counted from that each time.
 import bytes { Bytes }
 import ./calendar { Calendar, Day, WorkingDays }
+import ./refusal { Refusal }
 
-// A request's id. It's one word of printable ASCII.
+const max_consultations = 1_000
+
+// A request's id, or a submitter's name. It's one word of printable ASCII.
 pub type Name = Text where 1 <= it.size <= 64 and it.bytes.all(byte => byte is '!'..='~')
 
 // The periods that the law allows.
 pub data Terms { statutory_days: WorkingDays, extension_days: WorkingDays }
+
+pub data Consultation { submitter: Name, opened: Day, concluded: Day? = none }
+
+// The request has to be answered by `due`, which is `statutory` unless it has been extended.
+pub data Deadline { statutory: Day, due: Day }
 
 pub type Request {
   pub readonly id: Name,
   pub readonly received: Day,
   pub readonly terms: Terms,            // Those that were in force when it was entered.
   pub readonly original_deadline: Day,  // The statutory deadline, as it was counted then.
+  pub readonly consultations: List<Consultation> = [],
 }
 
 pub Request is Bytes
@@ -23,9 +32,39 @@ pub fn Request.new(id: Name, received: Day, terms: Terms, calendar: Calendar) ->
   Request { id, received, terms, original_deadline }
 }
 
+// ## The deadline
+
+// The first consultation earns the extension, and the others share it.
+pub fn Request.is_extended(self) -> Bool { not @consultations.is_empty() }
+
+pub fn Request.deadline(self, calendar: Calendar) -> Deadline {
+  statutory = @statutory_deadline(calendar)
+  if not @is_extended() { return Deadline { statutory, due: statutory } }
+  Deadline { statutory, due: calendar.add_working_days(statutory, @terms.extension_days) }
+}
+
 // This is the original deadline unless the holidays have changed since. A new holiday can push it
 // back, but taking one off the list never brings it to before the original.
-pub fn Request.statutory_deadline(self, calendar: Calendar) -> Day {
+fn Request.statutory_deadline(self, calendar: Calendar) -> Day {
   counted = calendar.add_working_days(@received, @terms.statutory_days)
   calendar.first_working_day_from(max(counted, @original_deadline))
+}
+
+// ## Changes
+
+pub fn Request.consult(edit self, submitter: Name, day: Day) {
+  if @find_open_consultation(submitter) is not none { fail Refusal.already_consulting }
+  if day < @received { fail Refusal.date_too_early }
+  if @consultations.size >= max_consultations { fail Refusal.too_many_consultations }
+  @consultations.push(Consultation { submitter, opened: day })
+}
+
+pub fn Request.conclude(edit self, submitter: Name, day: Day) {
+  index = @find_open_consultation(submitter) else fail Refusal.not_consulting
+  if day < @consultations[index].opened { fail Refusal.date_too_early }
+  @consultations[index].concluded = day
+}
+
+fn Request.find_open_consultation(self, submitter: Name) -> Size? {
+  @consultations.find_where(each => each.concluded is none and each.submitter == submitter)
 }

@@ -1,0 +1,52 @@
+import ./helpers { day, with_holidays }
+
+// Its statutory deadline is 2027-03-29, and an extension runs to 2027-04-12.
+fn new_request() -> Request {
+  terms = Terms { statutory_days: 20, extension_days: 10 }
+  Request("foi-1", day("2027-03-01"), terms, with_holidays([]))
+}
+
+fn Request.plain_due_day(self) -> Day { @deadline(with_holidays([])).due }
+
+test "consultations that overlap or follow one another earn one extension" {
+  var request = new_request()
+  expect request.plain_due_day() == day("2027-03-29")
+
+  request.consult("acme", day("2027-03-02"))
+  expect request.plain_due_day() == day("2027-04-12")
+
+  request.consult("birch", day("2027-03-03"))
+  request.conclude("acme", day("2027-03-04"))
+  request.conclude("birch", day("2027-03-05"))
+  expect request.plain_due_day() == day("2027-04-12")
+
+  request.consult("acme", day("2027-04-01"))
+  expect request.plain_due_day() == day("2027-04-12")
+}
+
+test "the extension counts from the statutory deadline, however late the consultation opens" {
+  var request = new_request()
+  request.consult("acme", day("2027-06-01"))
+  expect request.plain_due_day() == day("2027-04-12")
+  expect request.deadline(with_holidays(["2027-04-12"])).due == day("2027-04-13")
+}
+
+test "a consultation's steps have to come in order" {
+  var request = new_request()
+  expect request.consult("acme", day("2027-02-28")) fails :date_too_early
+  expect request.conclude("acme", day("2027-03-02")) fails :not_consulting
+  expect request.plain_due_day() == day("2027-03-29")
+
+  request.consult("acme", day("2027-03-02"))
+  expect request.consult("acme", day("2027-03-03")) fails :already_consulting
+  expect request.conclude("acme", day("2027-03-01")) fails :date_too_early
+  request.conclude("acme", day("2027-03-02"))
+  expect request.conclude("acme", day("2027-03-02")) fails :not_consulting
+}
+
+test "a request has room for a thousand consultations" {
+  var request = new_request()
+  for i in 0..1_000 { request.consult("firm-{i}", day("2027-03-02")) }
+  expect request.consult("acme", day("2027-03-02")) fails :too_many_consultations
+  expect request.plain_due_day() == day("2027-04-12")
+}
