@@ -25,3 +25,5 @@
 - An id or a submitter that reads as a date is refused, since it means that a word was left out.
 - A submitter has one open consultation on a request at a time, and can be consulted again later.
 - A consultation can't open before its request was received, or be concluded before it opened.
+- A request can't be closed on a day before it was received or a consultation was concluded. Once
+  it's closed it can't be changed, and its id can't be used again.

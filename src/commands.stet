@@ -11,6 +11,7 @@ pub type Command =
   | receive(id: Name, day: Day)
   | consult(id: Name, submitter: Name, day: Day)
   | conclude(id: Name, submitter: Name, day: Day)
+  | close(id: Name, day: Day)
 
 pub Command is Bytes
 
@@ -31,6 +32,10 @@ pub fn run(edit office: Office, command: Command) -> Day? {
     }
     :conclude(id, submitter, day) => {
       office.conclude(id, submitter, day)
+      office.due_day(id)
+    }
+    :close(id, day) => {
+      office.close(id, day)
       office.due_day(id)
     }
   }

@@ -165,3 +165,15 @@ test "caseworkers who open consultations at the same time get one extension" {
     expect send("ann", "DEADLINE foi-1") == "OK 2027-04-12"
   })
 }
+
+test "when one caseworker closes a request as another consults on it, only one succeeds" {
+  with_server(() => {
+    expect send("ann", "RECEIVE foi-1") == "OK 2027-03-29"
+    replies = simulate(
+      only: [],
+      () => tasks.all(() => send("bob", "CLOSE foi-1"), () => send("cy", "CONSULT foi-1 acme")),
+    )
+    expect replies is ("OK 2027-03-29", "ERR request_closed")
+      | ("ERR still_consulting", "OK 2027-04-12")
+  })
+}

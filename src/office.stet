@@ -40,6 +40,10 @@ pub fn Office.conclude(edit self, id: Name, submitter: Name, day: Day) {
   @requests[@number_of(id)].conclude(submitter, day)
 }
 
+pub fn Office.close(edit self, id: Name, day: Day) {
+  @requests[@number_of(id)].close(day, @policy.calendar)
+}
+
 fn Office.add(edit self, take request: Request) {
   @numbers[request.id] = @requests.size
   @requests.push(request)

@@ -16,8 +16,9 @@ pub fn parse(line: [u8], today: Day) -> Line {
       :command(:consult(parse_name(id), parse_name(submitter), parse_event_day(words[3..], today)))
     ["CONCLUDE", id, submitter, ..] =>
       :command(:conclude(parse_name(id), parse_name(submitter), parse_event_day(words[3..], today)))
+    ["CLOSE", id, ..] => :command(:close(parse_name(id), parse_event_day(words[2..], today)))
     ["DEADLINE", id] => :query(:deadline(parse_name(id)))
-    ["RECEIVE" | "CONSULT" | "CONCLUDE" | "DEADLINE", ..] => fail Refusal.bad_arguments
+    ["RECEIVE" | "CONSULT" | "CONCLUDE" | "CLOSE" | "DEADLINE", ..] => fail Refusal.bad_arguments
     else => fail Refusal.unknown_command
   }
 }

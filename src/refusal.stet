@@ -11,3 +11,5 @@ pub type Refusal =
   | already_consulting      // That submitter's consultation is open already.
   | not_consulting          // That submitter has no open consultation.
   | too_many_consultations  // The request has no room for another.
+  | request_closed          // The request has been closed.
+  | still_consulting        // The request can't be closed, because a consultation is open.

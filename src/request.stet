@@ -1,5 +1,5 @@
 // One information request, and the rules for its deadline. A Request holds only what happened, and
-// its deadline is counted from that each time.
+// while it's open its deadline is counted from that each time.
 import bytes { Bytes }
 import ./calendar { Calendar, Day, WorkingDays }
 import ./refusal { Refusal }
@@ -17,12 +17,16 @@ pub data Consultation { submitter: Name, opened: Day, concluded: Day? = none }
 // The request has to be answered by `due`, which is `statutory` unless it has been extended.
 pub data Deadline { statutory: Day, due: Day }
 
+// A closed request keeps its deadline, so that whether it was met doesn't change afterward.
+pub data Closure { day: Day, deadline: Deadline }
+
 pub type Request {
   pub readonly id: Name,
   pub readonly received: Day,
   pub readonly terms: Terms,            // Those that were in force when it was entered.
   pub readonly original_deadline: Day,  // The statutory deadline, as it was counted then.
   pub readonly consultations: List<Consultation> = [],
+  pub readonly closure: Closure? = none,
 }
 
 pub Request is Bytes
@@ -38,6 +42,8 @@ pub fn Request.new(id: Name, received: Day, terms: Terms, calendar: Calendar) ->
 pub fn Request.is_extended(self) -> Bool { not @consultations.is_empty() }
 
 pub fn Request.deadline(self, calendar: Calendar) -> Deadline {
+  if @closure is some(closure) { return closure.deadline }
+
   statutory = @statutory_deadline(calendar)
   if not @is_extended() { return Deadline { statutory, due: statutory } }
   Deadline { statutory, due: calendar.add_working_days(statutory, @terms.extension_days) }
@@ -53,6 +59,7 @@ fn Request.statutory_deadline(self, calendar: Calendar) -> Day {
 // ## Changes
 
 pub fn Request.consult(edit self, submitter: Name, day: Day) {
+  @check_open()
   if @find_open_consultation(submitter) is not none { fail Refusal.already_consulting }
   if day < @received { fail Refusal.date_too_early }
   if @consultations.size >= max_consultations { fail Refusal.too_many_consultations }
@@ -60,9 +67,24 @@ pub fn Request.consult(edit self, submitter: Name, day: Day) {
 }
 
 pub fn Request.conclude(edit self, submitter: Name, day: Day) {
+  @check_open()
   index = @find_open_consultation(submitter) else fail Refusal.not_consulting
   if day < @consultations[index].opened { fail Refusal.date_too_early }
   @consultations[index].concluded = day
+}
+
+pub fn Request.close(edit self, day: Day, calendar: Calendar) {
+  @check_open()
+  if @consultations.any(each => each.concluded is none) { fail Refusal.still_consulting }
+  if day < @received or @consultations.any(each => each.concluded is some(end) and day < end) {
+    fail Refusal.date_too_early
+  }
+
+  @closure = Closure { day, deadline: @deadline(calendar) }
+}
+
+fn Request.check_open(self) {
+  if @closure is not none { fail Refusal.request_closed }
 }
 
 fn Request.find_open_consultation(self, submitter: Name) -> Size? {

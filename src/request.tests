@@ -50,3 +50,19 @@ test "a request has room for a thousand consultations" {
   expect request.consult("acme", day("2027-03-02")) fails :too_many_consultations
   expect request.plain_due_day() == day("2027-04-12")
 }
+
+test "a request is closed only after its consultations, and then can't change" {
+  plain = with_holidays([])
+  var request = new_request()
+  expect request.close(day("2027-02-28"), plain) fails :date_too_early
+  request.consult("acme", day("2027-03-02"))
+  expect request.close(day("2027-03-09"), plain) fails :still_consulting
+  request.conclude("acme", day("2027-03-09"))
+  expect request.close(day("2027-03-08"), plain) fails :date_too_early
+
+  request.close(day("2027-03-09"), plain)
+  expect request.consult("birch", day("2027-03-09")) fails :request_closed
+  expect request.conclude("acme", day("2027-03-09")) fails :request_closed
+  expect request.close(day("2027-03-10"), plain) fails :request_closed
+  expect request.deadline(with_holidays(["2027-03-26"])).due == day("2027-04-12")
+}
