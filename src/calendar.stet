@@ -36,6 +36,16 @@ pub fn Calendar.first_working_day_from(self, start: Day) -> Day {
   if @is_working_day(start) { start } else { @add_working_days(start, 1) }
 }
 
+// Lists the holidays after `start` and up to `end`, apart from those at weekends.
+pub fn Calendar.holidays_skipped(self, start: Day, end: Day) -> List<Day> {
+  var skipped = List<Day>()
+  for day in start + 1..=end {
+    if @holidays.has(day) and not is_weekend(day) { skipped.push(day) }
+  }
+
+  skipped
+}
+
 // Counts start no later than today, and the periods and the holiday list have limited sizes, so a
 // count ends long before the year 9999 does.
 fn day_after(day: Day) -> Day { Day.of(day + 1) else panic("a count passed the year 9999") }

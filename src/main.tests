@@ -177,3 +177,54 @@ test "when one caseworker closes a request as another consults on it, only one s
       | ("ERR still_consulting", "OK 2027-04-12")
   })
 }
+
+test "an explanation shows the merged consultations, the one extension and the holidays" {
+  with_server(() => {
+    restart_with(config_file(["2027-03-29", "2027-03-27", "2027-03-26", "2027-05-03"]))
+    expect send("ann", "RECEIVE foi-1 2027-02-15") == "OK 2027-03-15"
+    for line in [
+      "CONSULT foi-1 acme 2027-02-17",
+      "CONSULT foi-1 birch 2027-02-16",
+      "CONCLUDE foi-1 birch 2027-02-18",
+      "CONCLUDE foi-1 acme 2027-02-22",
+      "CONSULT foi-1 cedar",
+    ] {
+      expect send("ann", line) == "OK 2027-03-31"
+    }
+
+    expect send("bob", "EXPLAIN foi-2") == "ERR no_such_request"
+    expect send("bob", "EXPLAIN foi-1") == """
+      OK 11
+      received 2027-02-15
+      original 2027-03-15 after 20 working days
+      consultation acme 2027-02-17 2027-02-22
+      consultation birch 2027-02-16 2027-02-18
+      consultation cedar 2027-03-01 open
+      period 2027-02-16 2027-02-22
+      period 2027-03-01 open
+      extended once by 10 working days
+      holiday 2027-03-26
+      holiday 2027-03-29
+      deadline 2027-03-31
+      """
+  })
+}
+
+test "an explanation shows a change of holidays, and stays the same once the request is closed" {
+  with_server(() => {
+    expect send("a", "RECEIVE foi-1") == "OK 2027-03-29"
+    restart_with(config_file(["2027-03-26"]))
+    expect send("b", "CLOSE foi-1") == "OK 2027-03-30"
+    restart_with(config_file())
+    expect send("c", "EXPLAIN foi-1") == """
+      OK 7
+      received 2027-03-01
+      original 2027-03-29 after 20 working days
+      recounted 2027-03-30
+      moved 2027-03-30
+      holiday 2027-03-26
+      closed 2027-03-01
+      deadline 2027-03-30
+      """
+  })
+}

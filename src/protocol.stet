@@ -18,7 +18,9 @@ pub fn parse(line: [u8], today: Day) -> Line {
       :command(:conclude(parse_name(id), parse_name(submitter), parse_event_day(words[3..], today)))
     ["CLOSE", id, ..] => :command(:close(parse_name(id), parse_event_day(words[2..], today)))
     ["DEADLINE", id] => :query(:deadline(parse_name(id)))
-    ["RECEIVE" | "CONSULT" | "CONCLUDE" | "CLOSE" | "DEADLINE", ..] => fail Refusal.bad_arguments
+    ["EXPLAIN", id] => :query(:explanation(parse_name(id)))
+    ["RECEIVE" | "CONSULT" | "CONCLUDE" | "CLOSE" | "DEADLINE" | "EXPLAIN", ..] =>
+      fail Refusal.bad_arguments
     else => fail Refusal.unknown_command
   }
 }

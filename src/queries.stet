@@ -2,11 +2,15 @@
 import ./calendar { Day }
 import ./office { Office, Policy }
 import ./refusal { Refusal }
-import ./request { Name }
+import ./request { Deadline, Name, Request }
 
-pub type Query = policy | deadline(id: Name)
+pub type Query = policy | deadline(id: Name) | explanation(id: Name)
 
-pub type Finding = refused(Refusal) | policy(Policy) | deadline(Day)
+pub type Finding =
+  | refused(Refusal)
+  | policy(Policy)
+  | deadline(Day)
+  | explanation(Request, Deadline)
 
 pub fn run(office: Office, query: Query) -> Finding {
   find(office, query) catch reason { :refused(reason) }
@@ -16,5 +20,9 @@ fn find(office: Office, query: Query) -> Finding {
   match query {
     :policy => :policy(office.policy)
     :deadline(id) => :deadline(office.due_day(id))
+    :explanation(id) => {
+      request = office.request(id)
+      :explanation(request, request.deadline(office.policy.calendar))
+    }
   }
 }

@@ -2,6 +2,7 @@
 import ./calendar { Day, format_day }
 import ./queries { Finding }
 import ./refusal { Refusal }
+import ./request { Deadline, Request }
 
 pub fn refusal(reason: Refusal) -> Text { "ERR {reason.name}\n" }
 
@@ -13,6 +14,47 @@ pub fn finding(found: Finding) -> Text {
   match found {
     :refused(reason) => refusal(reason)
     :deadline(day) => confirmation(day)
+    :explanation(request, deadline) => listing(explain(request, deadline))
     :policy(_) => panic("no line asks for the policy")
   }
 }
+
+fn listing(lines: [Text]) -> Text {
+  var text = "OK {lines.size}\n"
+  for line in lines { text.add("{line}\n") }
+  text
+}
+
+fn explain(request: Request, deadline: Deadline) -> List<Text> {
+  original = request.original_deadline
+  var lines: List<Text> = [
+    "received {format_day(request.received)}",
+    "original {format_day(original)} after {working_days(request.terms.statutory_days)}",
+  ]
+
+  if deadline.counted != original { lines.push("recounted {format_day(deadline.counted)}") }
+  if deadline.statutory != original { lines.push("moved {format_day(deadline.statutory)}") }
+
+  for each in request.consultations {
+    lines.push("consultation {each.submitter} {format_span(each.opened, each.concluded)}")
+  }
+
+  for period in request.consultation_periods() {
+    lines.push("period {format_span(period.first, period.last)}")
+  }
+
+  if request.is_extended() {
+    lines.push("extended once by {working_days(request.terms.extension_days)}")
+  }
+
+  for holiday in deadline.holidays { lines.push("holiday {format_day(holiday)}") }
+  if request.closure is some(closure) { lines.push("closed {format_day(closure.day)}") }
+  lines.push("deadline {format_day(deadline.due)}")
+  lines
+}
+
+fn format_span(first: Day, last: Day?) -> Text {
+  "{format_day(first)} {last.map(day => format_day(day)) else "open"}"
+}
+
+fn working_days(count: Int) -> Text { count.with_noun("working day", "working days") }

@@ -2,6 +2,7 @@
 // while it's open its deadline is counted from that each time.
 import bytes { Bytes }
 import ./calendar { Calendar, Day, WorkingDays }
+import ./periods { Period }
 import ./refusal { Refusal }
 
 const max_consultations = 1_000
@@ -14,8 +15,13 @@ pub data Terms { statutory_days: WorkingDays, extension_days: WorkingDays }
 
 pub data Consultation { submitter: Name, opened: Day, concluded: Day? = none }
 
-// The request has to be answered by `due`, which is `statutory` unless it has been extended.
-pub data Deadline { statutory: Day, due: Day }
+// A deadline, with the steps that led to it.
+pub data Deadline {
+  counted: Day,  // The end of the statutory period.
+  statutory: Day,  // The first working day that's before neither that nor the original deadline.
+  due: Day,  // The day to answer by, which includes any extension.
+  holidays: List<Day>,  // Those that were skipped on the way.
+}
 
 // A closed request keeps its deadline, so that whether it was met doesn't change afterward.
 pub data Closure { day: Day, deadline: Deadline }
@@ -44,16 +50,23 @@ pub fn Request.is_extended(self) -> Bool { not @consultations.is_empty() }
 pub fn Request.deadline(self, calendar: Calendar) -> Deadline {
   if @closure is some(closure) { return closure.deadline }
 
-  statutory = @statutory_deadline(calendar)
-  if not @is_extended() { return Deadline { statutory, due: statutory } }
-  Deadline { statutory, due: calendar.add_working_days(statutory, @terms.extension_days) }
+  // This is the original deadline unless the holidays have changed since. A new holiday can push it
+  // back, but taking one off the list never brings it to before the original.
+  counted = calendar.add_working_days(@received, @terms.statutory_days)
+  statutory = calendar.first_working_day_from(max(counted, @original_deadline))
+
+  due = if @is_extended() {
+    calendar.add_working_days(statutory, @terms.extension_days)
+  } else {
+    statutory
+  }
+
+  Deadline { counted, statutory, due, holidays: calendar.holidays_skipped(@received, due) }
 }
 
-// This is the original deadline unless the holidays have changed since. A new holiday can push it
-// back, but taking one off the list never brings it to before the original.
-fn Request.statutory_deadline(self, calendar: Calendar) -> Day {
-  counted = calendar.add_working_days(@received, @terms.statutory_days)
-  calendar.first_working_day_from(max(counted, @original_deadline))
+// Returns the stretches of time in which some submitter was being consulted.
+pub fn Request.consultation_periods(self) -> List<Period> {
+  periods.merge(@consultations.map(each => Period { first: each.opened, last: each.concluded }))
 }
 
 // ## Changes
