@@ -28,3 +28,4 @@
 - A request can't be closed on a day before it was received or a consultation was concluded. Once
   it's closed it can't be changed, and its id can't be used again.
 - Consultations overlap if they share a day. One that's open overlaps all that open after it.
+- Requests with the same deadline are queued in the order that they were entered.

@@ -1,6 +1,7 @@
 // All of the office's requests. This is the state that's saved, so nothing here reads the clock or
 // a setting.
 import bytes { Bytes }
+import sorted
 import server/state_machine
 import ./calendar { Calendar, Day }
 import ./refusal { Refusal }
@@ -9,12 +10,21 @@ import ./request { Name, Request, Terms }
 // The settings that deadlines depend on.
 pub data Policy { terms: Terms, calendar: Calendar }
 
+// A place in the queue, which is a deadline and then a request's number.
+pub type Place = (Day, Size)
+
+pub data QueueEntry { due: Day, id: Name }
+
 pub type Office {
   pub readonly policy: Policy,
 
   // A request's number is its position in this list, which is the order that they were entered in.
   requests: List<Request> = [],
   numbers: Map<Name, Size> = Map(),
+
+  // The open requests, most urgent first. It's sorted throughout, which a binary heap isn't, so a
+  // request can leave from the middle, and the queue can be read a page at a time.
+  queue: sorted.SortedMap<Place, ()> = sorted.SortedMap.new(),
 }
 
 // The first policy is a placeholder, which main replaces by a logged command before it listens.
@@ -25,7 +35,15 @@ pub fn Office.new() -> Office {
 
 // ## Changes
 
-pub fn Office.set_policy(edit self, policy: Policy) { @policy = policy }
+pub fn Office.set_policy(edit self, policy: Policy) {
+  @policy = policy
+  @queue.clear()
+  for number, request in @requests {
+    if request.closure is none {
+      _ = @queue.put((request.deadline(policy.calendar).due, number), ())
+    }
+  }
+}
 
 pub fn Office.receive(edit self, id: Name, day: Day) {
   if @numbers.has(id) { fail Refusal.request_exists }
@@ -33,7 +51,11 @@ pub fn Office.receive(edit self, id: Name, day: Day) {
 }
 
 pub fn Office.consult(edit self, id: Name, submitter: Name, day: Day) {
-  @requests[@number_of(id)].consult(submitter, day)
+  number = @number_of(id)
+  before = @place_of(number)
+  @requests[number].consult(submitter, day)
+  _ = @queue.remove(before)
+  _ = @queue.put(@place_of(number), ())
 }
 
 pub fn Office.conclude(edit self, id: Name, submitter: Name, day: Day) {
@@ -41,12 +63,16 @@ pub fn Office.conclude(edit self, id: Name, submitter: Name, day: Day) {
 }
 
 pub fn Office.close(edit self, id: Name, day: Day) {
-  @requests[@number_of(id)].close(day, @policy.calendar)
+  number = @number_of(id)
+  @requests[number].close(day, @policy.calendar)
+  _ = @queue.remove(@place_of(number))
 }
 
 fn Office.add(edit self, take request: Request) {
-  @numbers[request.id] = @requests.size
+  number = @requests.size
+  @numbers[request.id] = number
   @requests.push(request)
+  if @requests[number].closure is none { _ = @queue.put(@place_of(number), ()) }
 }
 
 // ## Reading
@@ -55,9 +81,30 @@ pub fn Office.request(self, id: Name) -> read Request { @requests[@number_of(id)
 
 pub fn Office.due_day(self, id: Name) -> Day { @request(id).deadline(@policy.calendar).due }
 
+// Lists up to `limit` open requests, from the front of the queue or from behind `after`. That entry
+// marks a place, so the next page is right even if its request has since been extended or closed.
+pub fn Office.queue_page(self, after: QueueEntry?, limit: Size) -> List<QueueEntry> {
+  var rest = @queue.iter()
+  if after is some(entry) { rest = rest.greater_than((entry.due, @number_of(entry.id))) }
+
+  var page = List<QueueEntry>()
+  while rest.next() is some(entry) {
+    if page.size == limit { break }
+    (due, number) = entry.key
+    page.push(QueueEntry { due, id: @requests[number].id })
+  }
+
+  page
+}
+
+fn Office.place_of(self, number: Size) -> Place {
+  (@requests[number].deadline(@policy.calendar).due, number)
+}
+
 fn Office.number_of(self, id: Name) -> Size { @numbers.get(id) else fail Refusal.no_such_request }
 
 // ## Snapshots
+// The queue and the numbers aren't saved, since they follow from the rest.
 
 pub type SavedRow = policy(Policy) | request(Request)
 pub SavedRow is Bytes

@@ -1,6 +1,7 @@
 // Parses a caseworker's line. README.md lists the commands.
 import ./calendar { Day }
 import ./commands { Command }
+import ./office { QueueEntry }
 import ./queries { Query }
 import ./refusal { Refusal }
 import ./request { Name }
@@ -19,7 +20,9 @@ pub fn parse(line: [u8], today: Day) -> Line {
     ["CLOSE", id, ..] => :command(:close(parse_name(id), parse_event_day(words[2..], today)))
     ["DEADLINE", id] => :query(:deadline(parse_name(id)))
     ["EXPLAIN", id] => :query(:explanation(parse_name(id)))
-    ["RECEIVE" | "CONSULT" | "CONCLUDE" | "CLOSE" | "DEADLINE" | "EXPLAIN", ..] =>
+    ["QUEUE"] => :query(:queue(none))
+    ["QUEUE", due, id] => :query(:queue(QueueEntry { due: parse_day(due), id: parse_name(id) }))
+    ["RECEIVE" | "CONSULT" | "CONCLUDE" | "CLOSE" | "DEADLINE" | "EXPLAIN" | "QUEUE", ..] =>
       fail Refusal.bad_arguments
     else => fail Refusal.unknown_command
   }

@@ -1,16 +1,19 @@
 // The questions that can be asked of the Office. They change nothing, and aren't logged.
 import ./calendar { Day }
-import ./office { Office, Policy }
+import ./office { Office, Policy, QueueEntry }
 import ./refusal { Refusal }
 import ./request { Deadline, Name, Request }
 
-pub type Query = policy | deadline(id: Name) | explanation(id: Name)
+const page_size = 100
+
+pub type Query = policy | deadline(id: Name) | explanation(id: Name) | queue(after: QueueEntry?)
 
 pub type Finding =
   | refused(Refusal)
   | policy(Policy)
   | deadline(Day)
   | explanation(Request, Deadline)
+  | queue(List<QueueEntry>)
 
 pub fn run(office: Office, query: Query) -> Finding {
   find(office, query) catch reason { :refused(reason) }
@@ -24,5 +27,6 @@ fn find(office: Office, query: Query) -> Finding {
       request = office.request(id)
       :explanation(request, request.deadline(office.policy.calendar))
     }
+    :queue(after) => :queue(office.queue_page(after, page_size))
   }
 }

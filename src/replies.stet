@@ -15,6 +15,7 @@ pub fn finding(found: Finding) -> Text {
     :refused(reason) => refusal(reason)
     :deadline(day) => confirmation(day)
     :explanation(request, deadline) => listing(explain(request, deadline))
+    :queue(page) => listing(page.map(entry => "{format_day(entry.due)} {entry.id}"))
     :policy(_) => panic("no line asks for the policy")
   }
 }
