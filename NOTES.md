@@ -29,3 +29,4 @@
   it's closed it can't be changed, and its id can't be used again.
 - Consultations overlap if they share a day. One that's open overlaps all that open after it.
 - Requests with the same deadline are queued in the order that they were entered.
+- Reminders come on weekends and holidays too. A second WATCH sends the day's reminders again.

@@ -36,6 +36,16 @@ pub fn Calendar.first_working_day_from(self, start: Day) -> Day {
   if @is_working_day(start) { start } else { @add_working_days(start, 1) }
 }
 
+// Counts the working days after `start` and up to `end`.
+pub fn Calendar.working_days_between(self, start: Day, end: Day) -> Int {
+  var count = 0
+  for day in start + 1..=end {
+    if @is_working_day(day) { count += 1 }
+  }
+
+  count
+}
+
 // Lists the holidays after `start` and up to `end`, apart from those at weekends.
 pub fn Calendar.holidays_skipped(self, start: Day, end: Day) -> List<Day> {
   var skipped = List<Day>()

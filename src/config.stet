@@ -14,11 +14,12 @@ type Holidays = List<time.Date> where it.size <= 10_000
 data ConfigFile is Json {
   statutory_days: WorkingDays,
   extension_days: WorkingDays,
+  reminder_days: WorkingDays = 3,
   time_zone: ZoneName,
   holidays: Holidays,
 }
 
-pub data Config { policy: Policy, time_zone: zone.Zone }
+pub data Config { policy: Policy, reminder_days: WorkingDays, time_zone: zone.Zone }
 
 pub fn load(path: Path) -> Config {
   file = settings.json_file<ConfigFile>(path)
@@ -27,6 +28,7 @@ pub fn load(path: Path) -> Config {
       terms: Terms { statutory_days: file.statutory_days, extension_days: file.extension_days },
       calendar: Calendar { holidays: Set.of(file.holidays.map(date => date.day_number())) },
     },
+    reminder_days: file.reminder_days,
     time_zone: tzdata.load(file.time_zone) else panic("a ZoneName is a known zone"),
   }
 }

@@ -35,6 +35,7 @@ fn serve(address: net.Address, settings: Config) {
     port => Console.line("listening on {address.line_with_port(port)}"),
     connection => talk.handle_connection(edit connection, settings),
     talk.send_goodbye,
+    background: talk.wake_watchers,
   )
   if not has_listened { fail error.other("can't listen for caseworkers") }
 }

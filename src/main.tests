@@ -3,7 +3,7 @@
 import json
 import tasks
 import server/scenarios {
-  checkpoint, kill, main_host, move_clock, set_disk_fault, send_sigterm, start, write_bytes,
+  checkpoint, kill, main_host, move_clock, set_disk_fault, send_sigterm, start, wait, write_bytes,
 }
 
 with scenarios
@@ -255,5 +255,64 @@ test "the queue is listed a hundred at a time" {
     page = send("a", "QUEUE").lines().map(line => "{line}")
     expect page.size == 101 and page[0] == "OK 100"
     expect send("a", "QUEUE {page[100]}") == "OK 1\n2027-03-29 foi-100"
+  })
+}
+
+// Returns what the connection has been sent, once the server has had a minute to notice the date.
+fn reminders_sent(connection: Str) -> Text {
+  wait(1m)
+  write_bytes(connection, "", 1s).bytes().utf8_lossy().trim_end()
+}
+
+test "a watcher is reminded once a day, from three working days ahead until the request is closed" {
+  with_server(() => {
+    restart_with(config_file(["2027-03-04"]))
+    expect send("ann", "RECEIVE foi-1 2027-02-05") == "OK 2027-03-08"
+    expect send("bob", "WATCH") == "OK"
+    expect reminders_sent("bob") == ""
+
+    for urgency in [
+      "due in 3 working days",
+      "due in 2 working days",
+      "due in 2 working days",  // the holiday
+      "due in 1 working day",
+      "due in 1 working day",
+      "due in 1 working day",
+      "due today",
+      "overdue",
+    ] {
+      move_clock(24h)
+      expect reminders_sent("bob") == "REMINDER 2027-03-08 foi-1 {urgency}"
+      expect reminders_sent("bob") == ""
+    }
+
+    expect reminders_sent("ann") == ""
+    expect send("bob", "CLOSE foi-1") == "OK 2027-03-08"
+    move_clock(24h)
+    expect reminders_sent("bob") == ""
+  })
+}
+
+test "every watcher hears of a request that's entered late, however long they've been silent" {
+  with_server(() => {
+    for name in ["bob", "cy"] { expect send(name, "WATCH") == "OK" }
+    wait(2h)
+    expect send("ann", "RECEIVE foi-1 2027-02-01") == "OK 2027-03-01"
+    for name in ["bob", "cy"] {
+      expect reminders_sent(name) == "REMINDER 2027-03-01 foi-1 due today"
+    }
+  })
+}
+
+test "whoever begins to watch gets all of the day's reminders, even after a crash" {
+  with_server(() => {
+    for i in 0..101 {
+      expect send("ann", "RECEIVE foi-{i} 2027-01-04") == "OK 2027-02-01"
+    }
+
+    kill()
+    start([])
+    expected = List.filled_by(101, i => "REMINDER 2027-02-01 foi-{i} overdue").join("\n")
+    expect send("bob", "WATCH") == "OK\n{expected}"
   })
 }

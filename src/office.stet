@@ -84,17 +84,26 @@ pub fn Office.due_day(self, id: Name) -> Day { @request(id).deadline(@policy.cal
 // Lists up to `limit` open requests, from the front of the queue or from behind `after`. That entry
 // marks a place, so the next page is right even if its request has since been extended or closed.
 pub fn Office.queue_page(self, after: QueueEntry?, limit: Size) -> List<QueueEntry> {
-  var rest = @queue.iter()
-  if after is some(entry) { rest = rest.greater_than((entry.due, @number_of(entry.id))) }
-
+  mark: Place? = if after is some(entry) { (entry.due, @number_of(entry.id)) } else { none }
   var page = List<QueueEntry>()
-  while rest.next() is some(entry) {
+  for entry in @queue_after(mark) {
     if page.size == limit { break }
     (due, number) = entry.key
-    page.push(QueueEntry { due, id: @requests[number].id })
+    page.push(QueueEntry { due, id: @id_of(number) })
   }
 
   page
+}
+
+// Goes through the queue from behind `mark`, or from its front.
+pub fn Office.queue_after(self, mark: Place?) -> sorted.Iter<Place, ()> {
+  if mark is some(place) { @queue.iter().greater_than(place) } else { @queue.iter() }
+}
+
+pub fn Office.request_count(self) -> Size { @requests.size }
+
+pub fn Office.id_of(self, number: Size) -> Name {
+  (@requests.get(number) else panic("the number came from the queue")).id
 }
 
 fn Office.place_of(self, number: Size) -> Place {

@@ -6,7 +6,7 @@ import ./queries { Query }
 import ./refusal { Refusal }
 import ./request { Name }
 
-pub type Line = command(Command) | query(Query)
+pub type Line = command(Command) | query(Query) | watch
 
 pub fn parse(line: [u8], today: Day) -> Line {
   text = line.utf8() else fail Refusal.unknown_command
@@ -22,8 +22,11 @@ pub fn parse(line: [u8], today: Day) -> Line {
     ["EXPLAIN", id] => :query(:explanation(parse_name(id)))
     ["QUEUE"] => :query(:queue(none))
     ["QUEUE", due, id] => :query(:queue(QueueEntry { due: parse_day(due), id: parse_name(id) }))
-    ["RECEIVE" | "CONSULT" | "CONCLUDE" | "CLOSE" | "DEADLINE" | "EXPLAIN" | "QUEUE", ..] =>
-      fail Refusal.bad_arguments
+    ["WATCH"] => :watch
+    [
+      "RECEIVE" | "CONSULT" | "CONCLUDE" | "CLOSE" | "DEADLINE" | "EXPLAIN" | "QUEUE" | "WATCH",
+      ..,
+    ] => fail Refusal.bad_arguments
     else => fail Refusal.unknown_command
   }
 }

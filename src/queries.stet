@@ -1,12 +1,18 @@
 // The questions that can be asked of the Office. They change nothing, and aren't logged.
-import ./calendar { Day }
+import ./calendar { Day, WorkingDays }
 import ./office { Office, Policy, QueueEntry }
 import ./refusal { Refusal }
+import ./reminders { Batch, Progress }
 import ./request { Deadline, Name, Request }
 
 const page_size = 100
 
-pub type Query = policy | deadline(id: Name) | explanation(id: Name) | queue(after: QueueEntry?)
+pub type Query =
+  | policy
+  | deadline(id: Name)
+  | explanation(id: Name)
+  | queue(after: QueueEntry?)
+  | reminders(progress: Progress, today: Day, notice: WorkingDays)
 
 pub type Finding =
   | refused(Refusal)
@@ -14,6 +20,7 @@ pub type Finding =
   | deadline(Day)
   | explanation(Request, Deadline)
   | queue(List<QueueEntry>)
+  | reminders(Batch)
 
 pub fn run(office: Office, query: Query) -> Finding {
   find(office, query) catch reason { :refused(reason) }
@@ -28,5 +35,7 @@ fn find(office: Office, query: Query) -> Finding {
       :explanation(request, request.deadline(office.policy.calendar))
     }
     :queue(after) => :queue(office.queue_page(after, page_size))
+    :reminders(progress, today, notice) =>
+      :reminders(reminders.next_batch(office, progress, today, notice, page_size))
   }
 }

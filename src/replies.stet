@@ -2,6 +2,7 @@
 import ./calendar { Day, format_day }
 import ./queries { Finding }
 import ./refusal { Refusal }
+import ./reminders { Reminder }
 import ./request { Deadline, Request }
 
 pub fn refusal(reason: Refusal) -> Text { "ERR {reason.name}\n" }
@@ -16,8 +17,18 @@ pub fn finding(found: Finding) -> Text {
     :deadline(day) => confirmation(day)
     :explanation(request, deadline) => listing(explain(request, deadline))
     :queue(page) => listing(page.map(entry => "{format_day(entry.due)} {entry.id}"))
-    :policy(_) => panic("no line asks for the policy")
+    :policy(_) | :reminders(_) => panic("only the server itself asks for these")
   }
+}
+
+pub fn reminder(about: Reminder) -> Text {
+  urgency: Text = match about.urgency {
+    :overdue => "overdue"
+    :due_today => "due today"
+    :due_in(days) => "due in {working_days(days)}"
+  }
+
+  "REMINDER {format_day(about.due)} {about.id} {urgency}\n"
 }
 
 fn listing(lines: [Text]) -> Text {

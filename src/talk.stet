@@ -1,4 +1,5 @@
 // Handles one connection: it reads each line, has the engine carry it out, and sends the reply.
+// Between replies, it sends reminders to a caseworker who has asked for them.
 import error
 import net
 import tasks
@@ -8,9 +9,14 @@ import ./config { Config }
 import ./engine
 import ./protocol
 import ./refusal { Refusal }
+import ./reminders { Progress }
 import ./replies
 
 const max_line_size = 1_024
+
+// A reminder comes within twice this time of becoming due.
+const reminder_interval = 30s
+const time_passed = tasks.Notify.new()
 
 pub const options: listener.Options = listener.Options {
   idle_timeout: 30m,
@@ -20,28 +26,70 @@ pub const options: listener.Options = listener.Options {
   limits: tasks.Limits { cpu: :per_slice(10s), memory: 4 << 20 },
 }
 
-pub fn handle_connection(edit connection: listener.Connection, config: Config) {
-  loop {
-    connection.mark_idle()  // A shutdown doesn't wait for a connection that is between requests.
-    line = connection.read_line(max_line_size)
-    reply = respond(line, config.today()) catch e {
-      match e {
-        // The client may be speaking another protocol, so its later lines mustn't run as commands.
-        Refusal(:unknown_command) => return connection.send(replies.refusal(:unknown_command))
-        Refusal(reason) => replies.refusal(reason)
-        error.Error(failure) => return connection.send(report_failure(failure))
-      }
-    }
+// A connection that has asked for reminders.
+data Watcher { progress: Progress, next_check: MonotonicTime }
 
-    connection.send(reply)
+fn Watcher.is_due(self) -> Bool { Clock.monotonic() >= @next_check }
+
+pub fn handle_connection(edit connection: listener.Connection, config: Config) {
+  converse(edit connection, config) catch error.Error(failure) {
+    connection.send(report_failure(failure))
   }
 }
 
-fn respond(line: [u8], today: Day) -> Text {
+fn converse(edit connection: listener.Connection, config: Config) {
+  var watcher: Watcher? = none
+  loop {
+    if edit watcher is some(watching) and watching.is_due() {
+      send_reminders(edit connection, edit watching, config)
+    }
+
+    connection.mark_idle()  // A shutdown doesn't wait for a connection that is between requests.
+    line = if watcher is some(watching) {
+      connection.read_line_or(max_line_size, time_passed, () => watching.is_due()) else continue
+    } else {
+      connection.read_line(max_line_size)
+    }
+
+    reply = respond(line, config.today(), edit watcher) catch Refusal(reason) {
+      // The client may be speaking another protocol, so its later lines mustn't run as commands.
+      if reason is :unknown_command { return connection.send(replies.refusal(reason)) }
+      replies.refusal(reason)
+    }
+
+    connection.send(reply)
+
+    // A watcher may only listen. TCP keepalive drops a dead one.
+    if watcher is not none { connection.idle_timeout = forever }
+  }
+}
+
+fn respond(line: [u8], today: Day, edit watcher: Watcher?) -> Text {
   match protocol.parse(line, today) {
     :command(command) => replies.confirmation(engine.execute(command))
     :query(query) => replies.finding(engine.look_up(query))
+    :watch => {
+      watcher = Watcher { progress: Progress(), next_check: Clock.monotonic() }
+      replies.confirmation(none)
+    }
   }
+}
+
+fn send_reminders(edit connection: listener.Connection, edit watcher: Watcher, config: Config) {
+  loop {
+    found = engine.look_up(:reminders(watcher.progress, config.today(), config.reminder_days))
+    :reminders(batch) = found else panic("a query gets a finding of its own kind")
+    connection.send(batch.reminders.map(each => replies.reminder(each)).join(""))
+    watcher.progress = batch.progress
+    if not batch.progress.is_mid_sweep() { break }
+  }
+
+  watcher.next_check = Clock.monotonic() + reminder_interval
+}
+
+// Runs in the background, so that a watcher that sends nothing still checks for reminders.
+pub fn wake_watchers() {
+  while tasks.sleep(reminder_interval) is :woke { time_passed.wake_all() }
 }
 
 // Logs why the engine couldn't answer, and returns the connection's last line.

@@ -1,0 +1,41 @@
+import ./helpers { day, with_holidays }
+import ./office { Policy }
+import ./request { Terms }
+
+// Each request is due on 2027-03-29.
+fn office_with(ids: [Name]) -> Office {
+  var office = Office()
+  terms = Terms { statutory_days: 20, extension_days: 10 }
+  office.set_policy(Policy { terms, calendar: with_holidays([]) })
+  for id in ids { office.receive(id, day("2027-03-01")) }
+  office
+}
+
+// Takes a batch of two at most, with three days' notice, and returns its ids.
+fn Progress.next_ids(edit self, office: Office, today: Str) -> Text {
+  batch = next_batch(office, self, day(today), 3, 2)
+  self = batch.progress
+  batch.reminders.map(reminder => "{reminder.id}").join(" ")
+}
+
+test "changes in the middle of a sweep neither lose a reminder nor repeat one" {
+  var office = office_with(["a", "b", "c", "d", "e"]), progress = Progress()
+  expect progress.next_ids(office, "2027-03-24") == "a b"
+
+  office.close("b", day("2027-03-24"))
+  office.consult("c", "acme", day("2027-03-24"))
+  office.receive("ahead", day("2027-02-01"))
+  office.receive("behind", day("2027-03-01"))
+  expect progress.next_ids(office, "2027-03-24") == "d e"
+  expect progress.next_ids(office, "2027-03-24") == ""
+  expect progress.next_ids(office, "2027-03-24") == "ahead behind"
+  expect progress.next_ids(office, "2027-03-24") == ""
+  expect progress.next_ids(office, "2027-03-24") == ""
+}
+
+test "a sweep starts again if the date changes in the middle, in either direction" {
+  office = office_with(["a", "b", "c"])
+  var progress = Progress()
+  expect progress.next_ids(office, "2027-03-25") == "a b"
+  expect progress.next_ids(office, each("2027-03-24", "2027-03-26")) == "a b"
+}
