@@ -3,7 +3,8 @@
 import json
 import tasks
 import server/scenarios {
-  checkpoint, kill, main_host, move_clock, set_disk_fault, send_sigterm, start, wait, write_bytes,
+  checkpoint, kill, main_host, move_clock, power_loss, set_disk_fault, send_sigterm, start, wait,
+  write_bytes,
 }
 
 with scenarios
@@ -314,5 +315,50 @@ test "whoever begins to watch gets all of the day's reminders, even after a cras
     start([])
     expected = List.filled_by(101, i => "REMINDER 2027-02-01 foi-{i} overdue").join("\n")
     expect send("bob", "WATCH") == "OK\n{expected}"
+  })
+}
+
+// This runs many times, each with a different fault inside `simulate`: a crash, a power loss, a
+// full disk or a failed sync, at each write and sync in turn.
+test "whatever fails, a confirmed consultation is kept, and sending it again extends only once" {
+  with_server(() => {
+    expect send("ann", "RECEIVE foi-1") == "OK 2027-03-29"
+    lines = ["CONSULT foi-1 acme", "CONSULT foi-1 birch"]
+    replies = simulate(() => tasks.map(lines, line => send("first {line}", line)))
+
+    for i, line in lines {
+      again = send("second {line}", line)
+      match replies[i] {
+        "OK 2027-04-12" => expect again == "ERR already_consulting"
+        "ERR unavailable" => expect again == "OK 2027-04-12"
+        "ERR outcome_unknown" | "" => expect again is "OK 2027-04-12" | "ERR already_consulting"
+        else => panic("an unexpected reply")
+      }
+    }
+
+    power_loss()
+    start([])
+    expect send("bob", "QUEUE") == "OK 1\n2027-04-12 foi-1"
+  })
+}
+
+test "whatever fails during a shutdown and a start, every deadline is rebuilt exactly" {
+  with_server(() => {
+    expect send("a", "RECEIVE closed") == "OK 2027-03-29"
+    expect send("a", "CLOSE closed") == "OK 2027-03-29"
+    expect send("a", "RECEIVE extended") == "OK 2027-03-29"
+    restart_with(config_file(["2027-03-26"], statutory_days: 30))
+    expect send("b", "CONSULT extended acme") == "OK 2027-04-13"
+    expect send("b", "RECEIVE plain") == "OK 2027-04-13"
+    questions = ["QUEUE", "EXPLAIN closed", "EXPLAIN extended", "EXPLAIN plain"]
+    before = questions.map(line => send("b", line))
+
+    simulate(() => {
+      send_sigterm()
+      start([])
+    })
+
+    move_clock(24h * 400)
+    expect questions.map(line => send("c", line)) == before
   })
 }
