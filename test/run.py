@@ -1,0 +1,136 @@
+#!/usr/bin/env python3
+"""Runs the built server on real sockets and a real disk, with many caseworkers and at its limits.
+
+The test runner sets PROGRAM and PORT, and starts this in an empty folder. REQUESTS sets how many
+requests each caseworker enters.
+"""
+import json
+import os
+import socket
+import subprocess
+from concurrent.futures import ThreadPoolExecutor
+from contextlib import contextmanager
+from datetime import date, timedelta
+
+PORT = int(os.environ["PORT"])
+CASEWORKERS = 100
+REQUESTS = int(os.environ.get("REQUESTS", 100))
+
+
+def command_line(name):
+    listen = f"127.0.0.1:{PORT}"
+    return [os.environ["PROGRAM"], "--listen", listen, "--config", f"{name}.json", "--data", name]
+
+
+def configure(name, statutory_days, extension_days, holidays):
+    with open(f"{name}.json", "w") as file:
+        config = {"statutory_days": statutory_days, "extension_days": extension_days}
+        json.dump({**config, "time_zone": "UTC", "holidays": [str(day) for day in holidays]}, file)
+
+
+@contextmanager
+def running(name):
+    """Starts the server, and kills it afterward if it's still running."""
+    server = subprocess.Popen(command_line(name), stdout=subprocess.PIPE)
+    try:
+        assert server.stdout.readline().startswith(b"listening on"), "the server didn't start"
+        yield server
+    finally:
+        server.kill()
+        server.wait()
+
+
+class Caseworker:
+    def __init__(self):
+        self.socket = socket.create_connection(("127.0.0.1", PORT), timeout=60)
+        self.replies = self.socket.makefile()
+
+    def read(self):
+        return self.replies.readline().rstrip("\n")
+
+    def ask(self, line):
+        self.socket.sendall(f"{line}\n".encode())
+        return self.read()
+
+    def listing(self, line):
+        return [self.read() for _ in range(int(self.ask(line).removeprefix("OK ")))]
+
+    def whole_queue(self):
+        entries, page = [], self.listing("QUEUE")
+        while page:
+            entries += page
+            page = self.listing(f"QUEUE {page[-1]}")
+        return entries
+
+
+def add_working_days(day, count, holidays):
+    while count:
+        day += timedelta(1)
+        count -= day.weekday() < 5 and day not in holidays
+    return day
+
+
+def a_busy_office_is_rebuilt():
+    holidays = {date(2020, 4, 10), date(2020, 4, 13), date(2020, 5, 8)}
+    configure("busy", 20, 10, holidays)
+
+    def enter_requests(worker):
+        caseworker, entries = Caseworker(), []
+        for i in range(REQUESTS):
+            name, received = f"foi-{worker}-{i}", date(2020, 3, 1) + timedelta((worker + i) % 60)
+            due = add_working_days(received, 20, holidays)
+            assert caseworker.ask(f"RECEIVE {name} {received}") == f"OK {due}"
+            for submitter in range(i % 3):
+                due = add_working_days(received, 30, holidays)
+                assert caseworker.ask(f"CONSULT {name} firm-{submitter}") == f"OK {due}"
+            entries.append(f"{due} {name}")
+        return entries
+
+    with running("busy"), ThreadPoolExecutor(CASEWORKERS) as pool:
+        expected = sum(pool.map(enter_requests, range(CASEWORKERS)), [])
+        queue = Caseworker().whole_queue()
+        assert sorted(queue) == sorted(expected)
+        assert queue == sorted(queue, key=lambda entry: entry.split()[0])
+
+    # The first start follows a kill, and replays the log. The second loads a snapshot.
+    for _ in range(2):
+        with running("busy") as server:
+            watcher = Caseworker()
+            assert watcher.whole_queue() == queue
+            assert watcher.ask("WATCH") == "OK"
+            for entry in queue:
+                assert watcher.read() == f"REMINDER {entry} overdue"
+
+            server.terminate()
+            assert server.wait(30) == 0
+
+
+def the_largest_request_is_explained():
+    days = (date(2020, 1, 1) + timedelta(i) for i in range(14_000))
+    holidays = {day for day in days if day.weekday() < 5}
+    assert len(holidays) == 10_000
+    configure("largest", 1_000, 1_000, holidays)
+    name, received = "r" * 64, date(2019, 12, 31)
+    confirmed = f"OK {add_working_days(received, 2_000, holidays)}"
+
+    with running("largest"):
+        caseworker = Caseworker()
+        assert caseworker.ask(f"RECEIVE {name} {received}").startswith("OK")
+        for i in range(1_000):
+            for verb in ["CONSULT", "CONCLUDE"]:
+                assert caseworker.ask(f"{verb} {name} {i:064} {received + timedelta(i)}") == confirmed
+
+        assert caseworker.ask(f"CONSULT {name} acme") == "ERR too_many_consultations"
+        assert caseworker.ask(f"CLOSE {name}") == confirmed
+        explanation = caseworker.listing(f"EXPLAIN {name}")
+        kinds = [line.split()[0] for line in explanation]
+        assert [kinds.count(kind) for kind in ["consultation", "period", "extended", "holiday"]] == [
+            1_000, 1_000, 1, 10_000
+        ]
+
+    with running("largest"):
+        assert Caseworker().listing(f"EXPLAIN {name}") == explanation
+
+
+a_busy_office_is_rebuilt()
+the_largest_request_is_explained()
