@@ -9,6 +9,15 @@ pub type WorkingDays = Int where 1 <= it <= 1_000
 
 pub data Calendar { holidays: Set<Day> }
 
+// These two are the claims' own definitions. Counting Monday as 0, day 0 was weekday 3.
+pub spec fn is_worked(calendar: Calendar, day: Int) -> Bool {
+  (day + 3).floor_mod(7) < 5 and not calendar.holidays.has(day)
+}
+
+pub spec fn days_worked(calendar: Calendar, after: Int, through: Int) -> Int {
+  range_list(after + 1, through + 1).count(day => is_worked(calendar, day))
+}
+
 pub fn parse_day(text: Str) -> Day? { time.Date.parse(text).map(date => date.day_number()) }
 
 pub fn format_day(day: Day) -> Text { "{time.Date.from_day_number(day)}" }
@@ -22,8 +31,14 @@ pub fn Calendar.is_working_day(self, day: Day) -> Bool {
 
 // Counts from the day after `start`, and returns the day on which the count reaches `days`.
 pub fn Calendar.add_working_days(self, start: Day, days: WorkingDays) -> Day {
+  claim result > start and is_worked(self, result)
+  claim days_worked(self, start, result) == days
+
   var day = start, counted = 0
   while counted < days {
+    invariant day >= start and counted == days_worked(self, start, day)
+    invariant counted < days or (day > start and is_worked(self, day))
+
     day = day_after(day)
     if @is_working_day(day) { counted += 1 }
   }
@@ -33,6 +48,9 @@ pub fn Calendar.add_working_days(self, start: Day, days: WorkingDays) -> Day {
 
 // Returns `start` if it's a working day, and otherwise the next one.
 pub fn Calendar.first_working_day_from(self, start: Day) -> Day {
+  claim result >= start and is_worked(self, result)
+  claim days_worked(self, start - 1, result) == 1
+
   if @is_working_day(start) { start } else { @add_working_days(start, 1) }
 }
 

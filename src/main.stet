@@ -1,6 +1,8 @@
 // clocks --listen HOST:PORT --config FILE --data FOLDER
 //
 // Keeps the legal deadlines of a records office's information requests. README.md has the protocol.
+must only panic explicitly
+
 import cli
 import error
 import net

@@ -26,6 +26,26 @@ pub type Office {
   // request can leave from the middle, and the queue can be read a page at a time.
   queue: sorted.SortedMap<Place, ()> = sorted.SortedMap.new(),
 }
+  claim every id, number in @numbers { number < @requests.size and @requests[number].id == id }
+
+  // No request is ever dropped, or given another original deadline.
+  claim every pub method {
+    @requests.size >= old @requests.size and every number, request in old @requests {
+      @requests[number].id == request.id
+        and @requests[number].original_deadline == request.original_deadline
+    }
+  }
+
+  // **The queue** has every open request, under its deadline, and nothing else.
+  claim @queue.is_valid()
+  claim every number, request in @requests {
+    if request.closure is none { @queue.has((request.deadline(@policy.calendar).due, number)) }
+  }
+  claim every entry in @queue.entries() {
+    entry.key.1 < @requests.size
+      and @requests[entry.key.1].closure is none
+      and @requests[entry.key.1].deadline(@policy.calendar).due == entry.key.0
+  }
 
 // The first policy is a placeholder, which main replaces by a logged command before it listens.
 pub fn Office.new() -> Office {
@@ -40,7 +60,7 @@ pub fn Office.set_policy(edit self, policy: Policy) {
   @queue.clear()
   for number, request in @requests {
     if request.closure is none {
-      _ = @queue.put((request.deadline(policy.calendar).due, number), ())
+      _ = @queue.put(place_of(request, number, policy.calendar), ())
     }
   }
 }
@@ -52,27 +72,45 @@ pub fn Office.receive(edit self, id: Name, day: Day) {
 
 pub fn Office.consult(edit self, id: Name, submitter: Name, day: Day) {
   number = @number_of(id)
-  before = @place_of(number)
-  @requests[number].consult(submitter, day)
-  _ = @queue.remove(before)
-  _ = @queue.put(@place_of(number), ())
+  var request = @requests[number]
+  request.consult(submitter, day)
+  @update(number, request)
 }
 
 pub fn Office.conclude(edit self, id: Name, submitter: Name, day: Day) {
-  @requests[@number_of(id)].conclude(submitter, day)
+  number = @number_of(id)
+  var request = @requests[number]
+  request.conclude(submitter, day)
+  @update(number, request)
 }
 
 pub fn Office.close(edit self, id: Name, day: Day) {
   number = @number_of(id)
-  @requests[number].close(day, @policy.calendar)
-  _ = @queue.remove(@place_of(number))
+  var request = @requests[number]
+  request.close(day, @policy.calendar)
+  @update(number, request)
+}
+
+// Stores a changed request, and moves it in the queue or takes it out.
+fn Office.update(edit self, number: Size, take request: Request) {
+  proved require number < @requests.size and request.id == @requests[number].id
+
+  _ = @queue.remove(place_of(@requests[number], number, @policy.calendar))
+  if request.closure is none {
+    _ = @queue.put(place_of(request, number, @policy.calendar), ())
+  }
+
+  @requests[number] = request
 }
 
 fn Office.add(edit self, take request: Request) {
   number = @requests.size
   @numbers[request.id] = number
+  if request.closure is none {
+    _ = @queue.put(place_of(request, number, @policy.calendar), ())
+  }
+
   @requests.push(request)
-  if @requests[number].closure is none { _ = @queue.put(@place_of(number), ()) }
 }
 
 // ## Reading
@@ -106,8 +144,8 @@ pub fn Office.id_of(self, number: Size) -> Name {
   (@requests.get(number) else panic("the number came from the queue")).id
 }
 
-fn Office.place_of(self, number: Size) -> Place {
-  (@requests[number].deadline(@policy.calendar).due, number)
+fn place_of(request: Request, number: Size, calendar: Calendar) -> Place {
+  (request.deadline(calendar).due, number)
 }
 
 fn Office.number_of(self, id: Name) -> Size { @numbers.get(id) else fail Refusal.no_such_request }

@@ -4,10 +4,29 @@ import ./calendar { Day }
 // It includes both `first` and `last`. One with no last day is still running.
 pub data Period { first: Day, last: Day? }
 
+spec fn covers(periods: [Period], day: Int) -> Bool {
+  any period in periods {
+    period.first <= day and (period.last is none or (period.last is some(last) and day <= last))
+  }
+}
+
 // Returns the same days in date order, with periods that share a day joined into one.
 pub fn merge(periods: [Period]) -> List<Period> {
+  claim every day: Int { covers(result, day) == covers(periods, day) }
+  claim every i in 1..result.size { result[i - 1].last is some(last) and last < result[i].first }
+
+  in_order = periods.sorted_by(each => each.first)
   var merged = List<Period>()
-  for period in periods.sorted_by(each => each.first) {
+  for at, period in in_order {
+    invariant every day: Int { covers(merged, day) == covers(in_order[..at], day) }
+    invariant every i in 1..merged.size {
+      merged[i - 1].last is some(last) and last < merged[i].first
+    }
+
+    invariant if merged.size > 0 {
+      at > 0 and merged[merged.size - 1].first <= in_order[at - 1].first
+    }
+
     if merged.last() is some(latest) and latest.lasts_until(period.first) {
       merged[merged.size - 1].last = later_end(latest.last, period.last)
     } else {

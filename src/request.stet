@@ -1,7 +1,7 @@
 // One information request, and the rules for its deadline. A Request holds only what happened, and
 // while it's open its deadline is counted from that each time.
 import bytes { Bytes }
-import ./calendar { Calendar, Day, WorkingDays }
+import ./calendar { Calendar, Day, WorkingDays, days_worked, is_worked }
 import ./periods { Period }
 import ./refusal { Refusal }
 
@@ -34,10 +34,33 @@ pub type Request {
   pub readonly consultations: List<Consultation> = [],
   pub readonly closure: Closure? = none,
 }
+  // Nothing that happens to a request changes where its count began.
+  claim every method {
+    @id == old @id
+      and @received == old @received
+      and @terms == old @terms
+      and @original_deadline == old @original_deadline
+  }
+
+  // Closing a request is final.
+  claim every method {
+    if old @closure is not none { identical(self, old self) }
+  }
+
+  // A closed request has no open consultation, and its deadline isn't before the original.
+  claim if @closure is some(closure) {
+    @consultations.all(each => each.concluded is not none)
+      and closure.deadline.due >= @original_deadline
+  }
 
 pub Request is Bytes
 
 pub fn Request.new(id: Name, received: Day, terms: Terms, calendar: Calendar) -> Request {
+  claim result.id == id and result.received == received and result.terms == terms
+  claim result.consultations.is_empty() and result.closure is none
+  claim is_worked(calendar, result.original_deadline)
+  claim days_worked(calendar, received, result.original_deadline) == terms.statutory_days
+
   original_deadline = calendar.add_working_days(received, terms.statutory_days)
   Request { id, received, terms, original_deadline }
 }
@@ -48,20 +71,53 @@ pub fn Request.new(id: Name, received: Day, terms: Terms, calendar: Calendar) ->
 pub fn Request.is_extended(self) -> Bool { not @consultations.is_empty() }
 
 pub fn Request.deadline(self, calendar: Calendar) -> Deadline {
-  if @closure is some(closure) { return closure.deadline }
+  // **Never earlier,** whatever has become of the holidays.
+  claim result.due >= @original_deadline
 
+  // A closed request's deadline no longer depends on the calendar.
+  claim if @closure is some(closure) { result == closure.deadline }
+
+  // **A working day.**
+  claim if @closure is none { is_worked(calendar, result.due) }
+
+  // **One extension.** The deadline is exactly that far past the statutory one, or not past it at
+  // all if nobody was consulted. The statutory deadline doesn't depend on the consultations.
+  claim if @closure is none {
+    result.due >= result.statutory
+      and days_worked(calendar, result.statutory, result.due)
+        == if @consultations.size > 0 { @terms.extension_days } else { 0 }
+  }
+
+  claim if @closure is none {
+    is_worked(calendar, result.counted)
+      and days_worked(calendar, @received, result.counted) == @terms.statutory_days
+      and is_worked(calendar, result.statutory)
+      and days_worked(calendar, max(result.counted, @original_deadline) - 1, result.statutory) == 1
+  }
+
+  if @closure is some(closure) { return closure.deadline }
+  count_deadline(@received, @terms, @original_deadline, @is_extended(), calendar)
+}
+
+fn count_deadline(
+  received: Day,
+  terms: Terms,
+  original: Day,
+  is_extended: Bool,
+  calendar: Calendar,
+) -> Deadline {
   // This is the original deadline unless the holidays have changed since. A new holiday can push it
   // back, but taking one off the list never brings it to before the original.
-  counted = calendar.add_working_days(@received, @terms.statutory_days)
-  statutory = calendar.first_working_day_from(max(counted, @original_deadline))
+  counted = calendar.add_working_days(received, terms.statutory_days)
+  statutory = calendar.first_working_day_from(max(counted, original))
 
-  due = if @is_extended() {
-    calendar.add_working_days(statutory, @terms.extension_days)
+  due = if is_extended {
+    calendar.add_working_days(statutory, terms.extension_days)
   } else {
     statutory
   }
 
-  Deadline { counted, statutory, due, holidays: calendar.holidays_skipped(@received, due) }
+  Deadline { counted, statutory, due, holidays: calendar.holidays_skipped(received, due) }
 }
 
 // Returns the stretches of time in which some submitter was being consulted.
@@ -71,7 +127,29 @@ pub fn Request.consultation_periods(self) -> List<Period> {
 
 // ## Changes
 
+spec fn keeps_deadline(before: Request, after: Request) -> Bool {
+  every calendar: Calendar {
+    if before.deadline(calendar) returns deadline { after.deadline(calendar) == deadline }
+  }
+}
+
 pub fn Request.consult(edit self, submitter: Name, day: Day) {
+  claim succeeds
+    == (old @closure is none
+      and day >= @received
+      and old @consultations.size < max_consultations
+      and not (old @consultations).any(
+        each => each.submitter == submitter and each.concluded is none
+      ))
+  claim if succeeds {
+    @consultations == old @consultations + [Consultation { submitter, opened: day }]
+  }
+
+  claim if fails { identical(self, old self) }
+
+  // A second consultation gains the office no time.
+  claim if old @consultations.size > 0 { keeps_deadline(old self, self) }
+
   @check_open()
   if @find_open_consultation(submitter) is not none { fail Refusal.already_consulting }
   if day < @received { fail Refusal.date_too_early }
@@ -80,6 +158,9 @@ pub fn Request.consult(edit self, submitter: Name, day: Day) {
 }
 
 pub fn Request.conclude(edit self, submitter: Name, day: Day) {
+  claim keeps_deadline(old self, self)
+  claim if fails { identical(self, old self) }
+
   @check_open()
   index = @find_open_consultation(submitter) else fail Refusal.not_consulting
   if day < @consultations[index].opened { fail Refusal.date_too_early }
@@ -87,6 +168,16 @@ pub fn Request.conclude(edit self, submitter: Name, day: Day) {
 }
 
 pub fn Request.close(edit self, day: Day, calendar: Calendar) {
+  claim succeeds
+    == (old @closure is none
+      and day >= @received
+      and (old @consultations).all(each => each.concluded is some(end) and end <= day))
+  claim if succeeds {
+    @closure is some(closure) and closure.deadline == (old self).deadline(calendar)
+  }
+
+  claim if fails { identical(self, old self) }
+
   @check_open()
   if @consultations.any(each => each.concluded is none) { fail Refusal.still_consulting }
   if day < @received or @consultations.any(each => each.concluded is some(end) and day < end) {
