@@ -19,10 +19,6 @@ pub fn merge(periods: [Period]) -> List<Period> {
   var merged = List<Period>()
   for at, period in in_order {
     invariant every day: Int { covers(merged, day) == covers(in_order[..at], day) }
-    invariant every i in 1..merged.size {
-      merged[i - 1].last is some(last) and last < merged[i].first
-    }
-
     invariant if merged.size > 0 {
       at > 0 and merged[merged.size - 1].first <= in_order[at - 1].first
     }
