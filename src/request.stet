@@ -106,8 +106,8 @@ fn count_deadline(
   is_extended: Bool,
   calendar: Calendar,
 ) -> Deadline {
-  // This is the original deadline unless the holidays have changed since. A new holiday can push it
-  // back, but taking one off the list never brings it to before the original.
+  // These are the original deadline unless the holidays have changed since. A new holiday can push
+  // it back, but taking one off the list never brings it to before the original.
   counted = calendar.add_working_days(received, terms.statutory_days)
   statutory = calendar.first_working_day_from(max(counted, original))
 
