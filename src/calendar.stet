@@ -9,7 +9,7 @@ pub type WorkingDays = Int where 1 <= it <= 1_000
 
 pub data Calendar { holidays: Set<Day> }
 
-// These two are the claims' own definitions. Counting Monday as 0, day 0 was weekday 3.
+// These are the claims' own definitions. Counting Monday as 0, day 0 was weekday 3.
 pub spec fn is_worked(calendar: Calendar, day: Int) -> Bool {
   (day + 3).floor_mod(7) < 5 and not calendar.holidays.has(day)
 }
@@ -18,12 +18,20 @@ pub spec fn days_worked(calendar: Calendar, after: Int, through: Int) -> Int {
   range_list(after + 1, through + 1).count(day => is_worked(calendar, day))
 }
 
+pub spec fn is_weekday_holiday(calendar: Calendar, day: Int) -> Bool {
+  (day + 3).floor_mod(7) < 5 and calendar.holidays.has(day)
+}
+
 pub fn parse_day(text: Str) -> Day? { time.Date.parse(text).map(date => date.day_number()) }
 
 pub fn format_day(day: Day) -> Text { "{time.Date.from_day_number(day)}" }
 
 // Day 0 was a Thursday, so days 2 and 3 were a weekend.
-pub fn is_weekend(day: Day) -> Bool { day.floor_mod(7) is 2 | 3 }
+pub fn is_weekend(day: Day) -> Bool {
+  claim result == (time.Date.from_day_number(day).weekday() >= 6)
+
+  day.floor_mod(7) is 2 | 3
+}
 
 pub fn Calendar.is_working_day(self, day: Day) -> Bool {
   not is_weekend(day) and not @holidays.has(day)
@@ -56,6 +64,8 @@ pub fn Calendar.first_working_day_from(self, start: Day) -> Day {
 
 // Counts the working days after `start` and up to `end`.
 pub fn Calendar.working_days_between(self, start: Day, end: Day) -> Int {
+  claim result == days_worked(self, start, end)
+
   var count = 0
   for day in start + 1..=end {
     if @is_working_day(day) { count += 1 }
@@ -66,6 +76,12 @@ pub fn Calendar.working_days_between(self, start: Day, end: Day) -> Int {
 
 // Lists the holidays after `start` and up to `end`, apart from those at weekends.
 pub fn Calendar.holidays_skipped(self, start: Day, end: Day) -> List<Day> {
+  claim every day: Day {
+    result.has(day) == (start < day <= end and is_weekday_holiday(self, day))
+  }
+
+  claim every i in 1..result.size { result[i - 1] < result[i] }
+
   var skipped = List<Day>()
   for day in start + 1..=end {
     if @holidays.has(day) and not is_weekend(day) { skipped.push(day) }

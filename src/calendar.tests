@@ -19,3 +19,10 @@ test "a count skips holidays, and one at a weekend changes nothing" {
   expect easter.first_working_day_from(day("2027-03-25")) == day("2027-03-25")
   expect easter.first_working_day_from(day("2027-03-26")) == day("2027-03-30")
 }
+
+test "a span leaves out its first day and includes its last" {
+  easter = with_holidays(["2027-03-29", "2027-03-28", "2027-03-26"])
+  expect easter.working_days_between(day("2027-03-24"), day("2027-03-30")) == 2
+  expect easter.working_days_between(day("2027-03-30"), day("2027-03-24")) == 0
+  expect easter.holidays_skipped(day("2027-03-26"), day("2027-03-29")) == [day("2027-03-29")]
+}
