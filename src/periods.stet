@@ -4,16 +4,22 @@ import ./calendar { Day }
 // It includes both `first` and `last`. One with no last day is still running.
 pub data Period { first: Day, last: Day? }
 
-spec fn covers(periods: [Period], day: Int) -> Bool {
+pub spec fn covers(periods: [Period], day: Int) -> Bool {
   any period in periods {
     period.first <= day and (period.last is none or (period.last is some(last) and day <= last))
+  }
+}
+
+pub spec fn are_apart(periods: [Period]) -> Bool {
+  every i in 1..periods.size {
+    periods[i - 1].last is some(last) and last < periods[i].first
   }
 }
 
 // Returns the same days in date order, with periods that share a day joined into one.
 pub fn merge(periods: [Period]) -> List<Period> {
   claim every day: Int { covers(result, day) == covers(periods, day) }
-  claim every i in 1..result.size { result[i - 1].last is some(last) and last < result[i].first }
+  claim are_apart(result)
 
   in_order = periods.sorted_by(each => each.first)
   var merged = List<Period>()

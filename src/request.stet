@@ -1,7 +1,7 @@
 // One information request, and the rules for its deadline. A Request holds only what happened, and
 // while it's open its deadline is counted from that each time.
 import bytes { Bytes }
-import ./calendar { Calendar, Day, WorkingDays, days_worked, is_worked }
+import ./calendar { Calendar, Day, WorkingDays, days_worked, is_weekday_holiday, is_worked }
 import ./periods { Period }
 import ./refusal { Refusal }
 
@@ -42,6 +42,13 @@ pub type Request {
       and @original_deadline == old @original_deadline
   }
 
+  // A consultation is never dropped, so the extension is never taken back. Nor does a submitter
+  // come to have two that are open.
+  claim every method { @consultations.size >= old @consultations.size }
+  claim every method {
+    if has_one_open_each(old @consultations) { has_one_open_each(@consultations) }
+  }
+
   // Closing a request is final.
   claim every method {
     if old @closure is not none { identical(self, old self) }
@@ -60,6 +67,7 @@ pub fn Request.new(id: Name, received: Day, terms: Terms, calendar: Calendar) ->
   claim result.consultations.is_empty() and result.closure is none
   claim is_worked(calendar, result.original_deadline)
   claim days_worked(calendar, received, result.original_deadline) == terms.statutory_days
+  claim result.deadline(calendar).due == result.original_deadline
 
   original_deadline = calendar.add_working_days(received, terms.statutory_days)
   Request { id, received, terms, original_deadline }
@@ -95,6 +103,14 @@ pub fn Request.deadline(self, calendar: Calendar) -> Deadline {
       and days_worked(calendar, max(result.counted, @original_deadline) - 1, result.statutory) == 1
   }
 
+  // The holidays that explain it are just those that the counts passed over.
+  claim if @closure is none {
+    every day: Day {
+      result.holidays.has(day)
+        == (@received < day <= result.due and is_weekday_holiday(calendar, day))
+    }
+  }
+
   if @closure is some(closure) { return closure.deadline }
   count_deadline(@received, @terms, @original_deadline, @is_extended(), calendar)
 }
@@ -120,12 +136,71 @@ fn count_deadline(
   Deadline { counted, statutory, due, holidays: calendar.holidays_skipped(received, due) }
 }
 
+spec fn Consultation.covers(self, day: Int) -> Bool {
+  @opened <= day and not (@concluded is some(end) and end < day)
+}
+
 // Returns the stretches of time in which some submitter was being consulted.
 pub fn Request.consultation_periods(self) -> List<Period> {
+  claim every day: Int {
+    periods.covers(result, day) == @consultations.any(each => each.covers(day))
+  }
+
+  claim periods.are_apart(result)
+
   periods.merge(@consultations.map(each => Period { first: each.opened, last: each.concluded }))
 }
 
-// ## Changes
+// ## When a change is allowed, and what it does
+// The claims here and on the logged commands both use these.
+
+spec fn Consultation.is_open_with(self, submitter: Name) -> Bool {
+  @submitter == submitter and @concluded is none
+}
+
+spec fn has_one_open_each(consultations: [Consultation]) -> Bool {
+  every at, later in consultations {
+    every earlier in consultations[..at] { not earlier.is_open_with(later.submitter) }
+  }
+}
+
+pub spec fn Request.may_consult(self, submitter: Name, day: Day) -> Bool {
+  @closure is none
+    and day >= @received
+    and @consultations.size < 1_000
+    and not @consultations.any(each => each.is_open_with(submitter))
+}
+
+pub spec fn Request.is_after_consult(self, before: Request, submitter: Name, day: Day) -> Bool {
+  @closure is none
+    and @consultations == before.consultations + [Consultation { submitter, opened: day }]
+}
+
+pub spec fn Request.may_conclude(self, submitter: Name, day: Day) -> Bool {
+  @consultations.first_where(each => each.is_open_with(submitter)) is some(open)
+    and day >= open.opened
+}
+
+// That submitter's open consultation has ended on that day, and the others are as they were.
+pub spec fn Request.is_after_conclude(self, before: Request, submitter: Name, day: Day) -> Bool {
+  earlier = before.consultations
+  @closure is none
+    and earlier.find_where(each => each.is_open_with(submitter)) is some(at)
+    and @consultations == earlier.with_item_at(at, Consultation { ..earlier[at], concluded: day })
+}
+
+pub spec fn Request.may_close(self, day: Day) -> Bool {
+  @closure is none
+    and day >= @received
+    and @consultations.all(each => each.concluded is some(end) and end <= day)
+}
+
+pub spec fn Request.is_after_close(self, before: Request, day: Day, calendar: Calendar) -> Bool {
+  @consultations == before.consultations
+    and @closure is some(closure)
+    and closure.day == day
+    and closure.deadline == before.deadline(calendar)
+}
 
 spec fn keeps_deadline(before: Request, after: Request) -> Bool {
   every calendar: Calendar {
@@ -133,18 +208,11 @@ spec fn keeps_deadline(before: Request, after: Request) -> Bool {
   }
 }
 
-pub fn Request.consult(edit self, submitter: Name, day: Day) {
-  claim succeeds
-    == (old @closure is none
-      and day >= @received
-      and old @consultations.size < max_consultations
-      and not (old @consultations).any(
-        each => each.submitter == submitter and each.concluded is none
-      ))
-  claim if succeeds {
-    @consultations == old @consultations + [Consultation { submitter, opened: day }]
-  }
+// ## Changes
 
+pub fn Request.consult(edit self, submitter: Name, day: Day) {
+  claim succeeds == (old self).may_consult(submitter, day)
+  claim if succeeds { @is_after_consult(old self, submitter, day) }
   claim if fails { identical(self, old self) }
 
   // A second consultation gains the office no time.
@@ -158,8 +226,10 @@ pub fn Request.consult(edit self, submitter: Name, day: Day) {
 }
 
 pub fn Request.conclude(edit self, submitter: Name, day: Day) {
-  claim keeps_deadline(old self, self)
+  claim succeeds == (old self).may_conclude(submitter, day)
+  claim if succeeds { @is_after_conclude(old self, submitter, day) }
   claim if fails { identical(self, old self) }
+  claim keeps_deadline(old self, self)
 
   @check_open()
   index = @find_open_consultation(submitter) else fail Refusal.not_consulting
@@ -168,14 +238,8 @@ pub fn Request.conclude(edit self, submitter: Name, day: Day) {
 }
 
 pub fn Request.close(edit self, day: Day, calendar: Calendar) {
-  claim succeeds
-    == (old @closure is none
-      and day >= @received
-      and (old @consultations).all(each => each.concluded is some(end) and end <= day))
-  claim if succeeds {
-    @closure is some(closure) and closure.deadline == (old self).deadline(calendar)
-  }
-
+  claim succeeds == (old self).may_close(day)
+  claim if succeeds { @is_after_close(old self, day, calendar) }
   claim if fails { identical(self, old self) }
 
   @check_open()

@@ -44,6 +44,17 @@ test "a consultation's steps have to come in order" {
   expect request.conclude("acme", day("2027-03-02")) fails :not_consulting
 }
 
+test "concluding ends that submitter's open consultation, and no other" {
+  var request = new_request()
+  request.consult("acme", day("2027-03-02"))
+  request.conclude("acme", day("2027-03-03"))
+  request.consult("birch", day("2027-03-04"))
+  request.consult("acme", day("2027-03-05"))
+  request.conclude("acme", day("2027-03-08"))
+  expect request.consultations.map(each => each.concluded)
+    == [day("2027-03-03"), none, day("2027-03-08")]
+}
+
 test "a request has room for a thousand consultations" {
   var request = new_request()
   for i in 0..1_000 { request.consult("firm-{i}", day("2027-03-02")) }
