@@ -6,7 +6,9 @@
   gains no days, but it can make an overdue request not overdue.
 - **What should a change to the holiday list do to requests that are already there?** Open requests
   are counted again by the new list, but never to before their original statutory deadline. A
-  closed request keeps the deadline that it had when it was closed.
+  closed request isn't counted again, and keeps the deadline that it had when it was closed. But
+  SPEC.md puts every deadline on a working day, so while that very day is listed as a holiday, the
+  deadline is the next working day. That can make a late answer count as on time.
 - **Who may connect, and who is reminded?** SPEC.md names no accounts and gives no request an owner.
   So anyone who can reach the port may do anything, and whoever asks is reminded of every request.
 

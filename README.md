@@ -25,7 +25,8 @@ office.json is a sample config. It's read at each start.
 | `holidays` | Up to 10,000 dates that aren't working days, besides Saturdays and Sundays. |
 
 Each number is from 1 to 1,000. A changed holiday list applies to the open requests, so keep a past
-holiday on it for as long as they count across it.
+holiday on it for as long as they count across it. A closed request's deadline moves only if
+that day itself is listed.
 
 ## The protocol
 
@@ -69,7 +70,8 @@ can't be later. An id or a submitter is 1 to 64 printable ASCII characters, and 
 
 A `period` is a run of overlapping consultations, merged. If the holidays have changed since the
 request was entered, `recounted` is where the statutory period ends by the new list, and `moved` is
-the statutory deadline if that's no longer the original. A closed request also has a `closed` line.
+the statutory deadline if that's no longer the original. A closed request also has a `closed` line,
+and `due_when_closed` if its deadline has since been moved off a holiday.
 
 **Reminders.** After `WATCH`, the connection gets one line a day for each open request that's near
 its deadline or past it, starting with today's. They come between replies, and within a minute of
@@ -93,8 +95,8 @@ silent minutes unless it's watching, and after these:
   move it.
 - The original deadline is the statutory number of working days after receipt. It never changes,
   and the deadline is never before it, whatever happens to the holiday list.
-- An open request's deadline is a working day. Closing a request keeps the deadline that it has
-  then, for good, and a closed request has no open consultation.
+- Every deadline is a working day. Closing a request keeps the deadline that it has then, unless
+  that day becomes a holiday, and a closed request has no open consultation.
 - Merged periods cover exactly the days that they were made from, and don't overlap.
 - The queue holds every open request under its deadline, and nothing else.
 

@@ -47,7 +47,7 @@ fn Model.working_days_after(self, start: Int) -> List<Int> {
 }
 
 fn Model.deadline(self, request: ModelRequest) -> Int {
-  if request.final_deadline is some(day) { return day }
+  if request.final_deadline is some(day) { return @working_days_after(day - 1)[0] }
   days = @working_days_after(request.received)
   at_original = days.count(day => day < request.original)
   extension = if request.was_consulted { request.extension_days } else { 0 }

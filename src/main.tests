@@ -230,6 +230,28 @@ test "an explanation shows a change of holidays, and stays the same once the req
   })
 }
 
+test "a closed request's deadline doesn't stay on a day that's later listed as a holiday" {
+  with_server(() => {
+    expect send("a", "RECEIVE foi-1") == "OK 2027-03-29"
+    expect send("a", "CLOSE foi-1") == "OK 2027-03-29"
+    restart_with(config_file(["2027-03-26", "2027-03-29", "2027-03-30"]))
+    expect send("b", "DEADLINE foi-1") == "OK 2027-03-31"
+    expect send("b", "EXPLAIN foi-1") == """
+      OK 7
+      received 2027-03-01
+      original 2027-03-29 after 20 working days
+      holiday 2027-03-29
+      holiday 2027-03-30
+      closed 2027-03-01
+      due_when_closed 2027-03-29
+      deadline 2027-03-31
+      """
+
+    restart_with(config_file(["2027-03-26"]))
+    expect send("c", "DEADLINE foi-1") == "OK 2027-03-29"
+  })
+}
+
 test "the queue has the open requests, most urgent first" {
   with_server(() => {
     expect send("a", "QUEUE") == "OK 0"

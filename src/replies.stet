@@ -60,7 +60,12 @@ fn explain(request: Request, deadline: Deadline) -> List<Text> {
   }
 
   for holiday in deadline.holidays { lines.push("holiday {format_day(holiday)}") }
-  if request.closure is some(closure) { lines.push("closed {format_day(closure.day)}") }
+  if request.closure is some(closure) {
+    lines.push("closed {format_day(closure.day)}")
+    kept = closure.deadline.due
+    if kept != deadline.due { lines.push("due_when_closed {format_day(kept)}") }
+  }
+
   lines.push("deadline {format_day(deadline.due)}")
   lines
 }

@@ -23,7 +23,8 @@ pub data Deadline {
   holidays: List<Day>,  // Those that were skipped on the way.
 }
 
-// A closed request keeps its deadline, so that whether it was met doesn't change afterward.
+// A closed request keeps its deadline as it was counted then, so that a shorter holiday list can't
+// make its answer late.
 pub data Closure { day: Day, deadline: Deadline }
 
 pub type Request {
@@ -82,11 +83,16 @@ pub fn Request.deadline(self, calendar: Calendar) -> Deadline {
   // **Never earlier,** whatever has become of the holidays.
   claim result.due >= @original_deadline
 
-  // A closed request's deadline no longer depends on the calendar.
-  claim if @closure is some(closure) { result == closure.deadline }
+  // **A working day,** whether the request is open or closed.
+  claim is_worked(calendar, result.due)
 
-  // **A working day.**
-  claim if @closure is none { is_worked(calendar, result.due) }
+  // A closed request isn't counted again. It has the deadline that it was closed with, or if that
+  // day has since become a holiday, the next working day.
+  claim if @closure is some(closure) {
+    kept = closure.deadline
+    days_worked(calendar, kept.due - 1, result.due) == 1
+      and if is_worked(calendar, kept.due) { result == kept }
+  }
 
   // **One extension.** The deadline is exactly that far past the statutory one, or not past it at
   // all if nobody was consulted. The statutory deadline doesn't depend on the consultations.
@@ -111,8 +117,14 @@ pub fn Request.deadline(self, calendar: Calendar) -> Deadline {
     }
   }
 
-  if @closure is some(closure) { return closure.deadline }
+  if @closure is some(closure) { return closure.deadline.moved_off_holidays(calendar) }
   count_deadline(@received, @terms, @original_deadline, @is_extended(), calendar)
+}
+
+fn Deadline.moved_off_holidays(self, calendar: Calendar) -> Deadline {
+  if calendar.is_working_day(@due) { return self }
+  due = calendar.add_working_days(@due, 1)
+  Deadline { ..self, due, holidays: @holidays + [@due] + calendar.holidays_skipped(@due, due) }
 }
 
 fn count_deadline(
@@ -240,6 +252,7 @@ pub fn Request.conclude(edit self, submitter: Name, day: Day) {
 pub fn Request.close(edit self, day: Day, calendar: Calendar) {
   claim succeeds == (old self).may_close(day)
   claim if succeeds { @is_after_close(old self, day, calendar) }
+  claim @deadline(calendar) == (old self).deadline(calendar)
   claim if fails { identical(self, old self) }
 
   @check_open()
