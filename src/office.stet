@@ -19,14 +19,16 @@ pub type Office {
   pub readonly policy: Policy,
 
   // A request's number is its position in this list, which is the order that they were entered in.
-  requests: List<Request> = [],
+  pub readonly requests: List<Request> = [],
   numbers: Map<Name, Size> = Map(),
 
   // The open requests, most urgent first. It's sorted throughout, which a binary heap isn't, so a
   // request can leave from the middle, and the queue can be read a page at a time.
   queue: sorted.SortedMap<Place, ()> = sorted.SortedMap.new(),
 }
+  // **Every request can be found by its id,** so no two share one.
   claim every id, number in @numbers { number < @requests.size and @requests[number].id == id }
+  claim every number, request in @requests { @numbers.get(request.id) == number }
 
   // No request is ever dropped, or given another original deadline.
   claim every pub method {
@@ -46,6 +48,18 @@ pub type Office {
       and @requests[entry.key.1].closure is none
       and @requests[entry.key.1].deadline(@policy.calendar).due == entry.key.0
   }
+
+// The claims' own way to find a request, which doesn't rely on `numbers`.
+pub spec fn Office.named(self, id: Name) -> Request? {
+  @requests.first_where(request => request.id == id)
+}
+
+pub proof fn ids_are_distinct(office: Office) {
+  claim every request in office.requests { office.named(request.id) == request }
+  claim every number, request in office.requests {
+    every earlier in office.requests[..number] { earlier.id != request.id }
+  }
+}
 
 // The first policy is a placeholder, which main replaces by a logged command before it listens.
 pub fn Office.new() -> Office {
@@ -104,6 +118,8 @@ fn Office.update(edit self, number: Size, take request: Request) {
 }
 
 fn Office.add(edit self, take request: Request) {
+  proved require not @numbers.has(request.id)
+
   number = @requests.size
   @numbers[request.id] = number
   if request.closure is none {
@@ -115,9 +131,21 @@ fn Office.add(edit self, take request: Request) {
 
 // ## Reading
 
-pub fn Office.request(self, id: Name) -> read Request { @requests[@number_of(id)] }
+pub fn Office.request(self, id: Name) -> read Request {
+  claim if @named(id) is some(request) { succeeds and result == request } else { fails }
 
-pub fn Office.due_day(self, id: Name) -> Day { @request(id).deadline(@policy.calendar).due }
+  @requests[@number_of(id)]
+}
+
+pub fn Office.due_day(self, id: Name) -> Day {
+  claim if @named(id) is some(request) {
+    succeeds and result == request.deadline(@policy.calendar).due
+  } else {
+    fails
+  }
+
+  @request(id).deadline(@policy.calendar).due
+}
 
 // Lists up to `limit` open requests, from the front of the queue or from behind `after`. That entry
 // marks a place, so the next page is right even if its request has since been extended or closed.
@@ -167,7 +195,10 @@ pub Office is state_machine.InRows {
   fn restore(edit self, row: SavedRow) {
     match row {
       :policy(policy) => @set_policy(policy)
-      :request(request) => @add(request)
+      :request(request) => {
+        if @numbers.has(request.id) { panic("a snapshot has each id once") }
+        @add(request)
+      }
     }
   }
 }
