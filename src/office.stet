@@ -30,11 +30,14 @@ pub type Office {
   claim every id, number in @numbers { number < @requests.size and @requests[number].id == id }
   claim every number, request in @requests { @numbers.get(request.id) == number }
 
-  // No request is ever dropped, or given another original deadline.
+  // No request is ever dropped, counted from another start, or changed once it's closed.
   claim every pub method {
     @requests.size >= old @requests.size and every number, request in old @requests {
       @requests[number].id == request.id
+        and @requests[number].received == request.received
+        and @requests[number].terms == request.terms
         and @requests[number].original_deadline == request.original_deadline
+        and if request.closure is not none { @requests[number] == request }
     }
   }
 
@@ -52,6 +55,18 @@ pub type Office {
 // The claims' own way to find a request, which doesn't rely on `numbers`.
 pub spec fn Office.named(self, id: Name) -> Request? {
   @requests.first_where(request => request.id == id)
+}
+
+// Since `before`, no request has gone or been reopened, and no deadline has moved earlier.
+pub spec fn Office.only_postpones(self, before: Office) -> Bool {
+  identical(@policy, before.policy)
+    and @requests.size >= before.requests.size
+    and every number, was in before.requests {
+      now = @requests[number]
+      now.id == was.id
+        and now.deadline(@policy.calendar).due >= was.deadline(@policy.calendar).due
+        and if was.closure is not none { now.closure is not none }
+    }
 }
 
 pub proof fn ids_are_distinct(office: Office) {
@@ -176,7 +191,12 @@ fn place_of(request: Request, number: Size, calendar: Calendar) -> Place {
   (request.deadline(calendar).due, number)
 }
 
-fn Office.number_of(self, id: Name) -> Size { @numbers.get(id) else fail Refusal.no_such_request }
+fn Office.number_of(self, id: Name) -> Size {
+  claim succeeds == (@named(id) is not none)
+  claim if succeeds { result < @requests.size and @named(id) == @requests[result] }
+
+  @numbers.get(id) else fail Refusal.no_such_request
+}
 
 // ## Snapshots
 // The queue and the numbers aren't saved, since they follow from the rest.
