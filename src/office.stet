@@ -52,30 +52,6 @@ pub type Office {
       and @requests[entry.key.1].deadline(@policy.calendar).due == entry.key.0
   }
 
-// The claims' own way to find a request, which doesn't rely on `numbers`.
-pub spec fn Office.named(self, id: Name) -> Request? {
-  @requests.first_where(request => request.id == id)
-}
-
-// Since `before`, no request has gone or been reopened, and no deadline has moved earlier.
-pub spec fn Office.only_postpones(self, before: Office) -> Bool {
-  identical(@policy, before.policy)
-    and @requests.size >= before.requests.size
-    and every number, was in before.requests {
-      now = @requests[number]
-      now.id == was.id
-        and now.deadline(@policy.calendar).due >= was.deadline(@policy.calendar).due
-        and if was.closure is not none { now.closure is not none }
-    }
-}
-
-pub proof fn ids_are_distinct(office: Office) {
-  claim every request in office.requests { office.named(request.id) == request }
-  claim every number, request in office.requests {
-    every earlier in office.requests[..number] { earlier.id != request.id }
-  }
-}
-
 // The first policy is a placeholder, which main replaces by a logged command before it listens.
 pub fn Office.new() -> Office {
   terms = Terms { statutory_days: 1, extension_days: 1 }
@@ -165,12 +141,31 @@ pub fn Office.due_day(self, id: Name) -> Day {
 // Lists up to `limit` open requests, from the front of the queue or from behind `after`. That entry
 // marks a place, so the next page is right even if its request has since been extended or closed.
 pub fn Office.queue_page(self, after: QueueEntry?, limit: Size) -> List<QueueEntry> {
+  claim fails == (after is some(entry) and @named(entry.id) is none)
+  claim if succeeds { @is_page(result, after, limit) }
+
   mark: Place? = if after is some(entry) { (entry.due, @number_of(entry.id)) } else { none }
+  prove if after is some(entry) { mark is some(place) and place == @place_of_entry(entry) }
+
   var page = List<QueueEntry>()
   for entry in @queue_after(mark) {
+    invariant every listed in page { @is_queued(listed) }
+    invariant every listed in page { @is_behind(listed, after) }
+    invariant every i in 1..page.size { @is_behind(page[i], page[i - 1]) }
+    invariant every listed in page {
+      every left in _rest.entries() { @place_of_entry(listed) < left.key }
+    }
+
+    invariant every place: Place {
+      if @has_place(place) and is_past(place, mark) {
+        page.any(listed => @place_of_entry(listed) == place)
+          or _rest.entries().any(left => left.key == place)
+      }
+    }
+
     if page.size == limit { break }
-    (due, number) = entry.key
-    page.push(QueueEntry { due, id: @id_of(number) })
+    prove is_past(entry.key, mark)
+    page.push(@entry_at(entry.key))
   }
 
   page
@@ -178,7 +173,27 @@ pub fn Office.queue_page(self, after: QueueEntry?, limit: Size) -> List<QueueEnt
 
 // Goes through the queue from behind `mark`, or from its front.
 pub fn Office.queue_after(self, mark: Place?) -> sorted.Iter<Place, ()> {
+  claim result.is_valid() and not result.is_reversed()
+  claim every at, later in result.entries() {
+    every i in 0..at { result.entries()[i].key < later.key }
+  }
+
+  claim every entry in result.entries() { @has_place(entry.key) and is_past(entry.key, mark) }
+  claim every place: Place {
+    if @has_place(place) and is_past(place, mark) {
+      result.entries().any(entry => entry.key == place)
+    }
+  }
+
   if mark is some(place) { @queue.iter().greater_than(place) } else { @queue.iter() }
+}
+
+fn Office.entry_at(self, place: Place) -> QueueEntry {
+  proved require @has_place(place)
+  claim @is_queued(result) and @place_of_entry(result) == place
+
+  (due, number) = place
+  QueueEntry { due, id: @id_of(number) }
 }
 
 pub fn Office.request_count(self) -> Size { @requests.size }
@@ -221,4 +236,72 @@ pub Office is state_machine.InRows {
       }
     }
   }
+}
+
+// ## What the claims mean
+
+// The claims' own way to find a request, which doesn't rely on `numbers`.
+pub spec fn Office.named(self, id: Name) -> Request? {
+  @requests.first_where(request => request.id == id)
+}
+
+// Since `before`, no request has gone or been reopened, and no deadline has moved earlier.
+pub spec fn Office.only_postpones(self, before: Office) -> Bool {
+  identical(@policy, before.policy)
+    and @requests.size >= before.requests.size
+    and every number, was in before.requests {
+      now = @requests[number]
+      now.id == was.id
+        and now.deadline(@policy.calendar).due >= was.deadline(@policy.calendar).due
+        and if was.closure is not none { now.closure is not none }
+    }
+}
+
+pub proof fn ids_are_distinct(office: Office) {
+  claim every request in office.requests { office.named(request.id) == request }
+  claim every number, request in office.requests {
+    every earlier in office.requests[..number] { earlier.id != request.id }
+  }
+}
+
+// That request is open, and that's its deadline.
+pub spec fn Office.has_place(self, place: Place) -> Bool {
+  (due, number) = place
+  number < @requests.size
+    and @requests[number].closure is none
+    and @requests[number].deadline(@policy.calendar).due == due
+}
+
+pub spec fn is_past(place: Place, mark: Place?) -> Bool {
+  if mark is some(ahead) { ahead < place }
+}
+
+// It's an open request, with its deadline.
+spec fn Office.is_queued(self, entry: QueueEntry) -> Bool {
+  @named(entry.id) is some(request)
+    and request.closure is none
+    and entry.due == request.deadline(@policy.calendar).due
+}
+
+spec fn Office.place_of_entry(self, entry: QueueEntry) -> (Int, Int) {
+  (entry.due, @requests.find_where(request => request.id == entry.id) else -1)
+}
+
+// It's due later than `mark`, or is due the same day and was entered later.
+spec fn Office.is_behind(self, entry: QueueEntry, mark: QueueEntry?) -> Bool {
+  if mark is some(ahead) { @place_of_entry(ahead) < @place_of_entry(entry) }
+}
+
+// The page has the open requests behind `after` in order, and leaves one out only if it's full of
+// those that come first.
+pub spec fn Office.is_page(self, page: [QueueEntry], after: QueueEntry?, limit: Int) -> Bool {
+  page.size <= limit
+    and every entry in page { @is_queued(entry) and @is_behind(entry, after) }
+    and every i in 1..page.size { @is_behind(page[i], page[i - 1]) }
+    and every place: Place {
+      if @has_place(place) and (if after is some(ahead) { @place_of_entry(ahead) < place }) {
+        page.any(listed => @place_of_entry(listed) == place)
+          or (page.size == limit and page.all(listed => @place_of_entry(listed) < place))
+      }
+    }
 }

@@ -23,6 +23,8 @@ pub type Finding =
   | reminders(Batch)
 
 pub fn run(office: Office, query: Query) -> Finding {
+  claim is_answer(result, query, office)
+
   find(office, query) catch reason { :refused(reason) }
 }
 
@@ -37,5 +39,31 @@ fn find(office: Office, query: Query) -> Finding {
     :queue(after) => :queue(office.queue_page(after, page_size))
     :reminders(progress, today, notice) =>
       :reminders(reminders.next_batch(office, progress, today, notice, page_size))
+  }
+}
+
+spec fn is_answer(found: Finding, query: Query, office: Office) -> Bool {
+  calendar = office.policy.calendar
+  is_unknown = found is :refused(:no_such_request)
+  match query {
+    :policy => found is :policy(policy) and policy == office.policy
+    :deadline(id) => if office.named(id) is some(request) {
+      found is :deadline(day) and day == request.deadline(calendar).due
+    } else {
+      is_unknown
+    }
+    :explanation(id) => if office.named(id) is some(request) {
+      found is :explanation(shown, deadline)
+        and shown == request
+        and deadline == request.deadline(calendar)
+    } else {
+      is_unknown
+    }
+    :queue(after) => if after is some(entry) and office.named(entry.id) is none {
+      is_unknown
+    } else {
+      found is :queue(page) and office.is_page(page, after, 100)
+    }
+    :reminders(_, _, _) => found is :reminders(_)
   }
 }
