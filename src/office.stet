@@ -3,7 +3,7 @@
 import bytes { Bytes }
 import sorted
 import server/state_machine
-import ./calendar { Calendar, Day }
+import ./calendar { Calendar, Day, is_worked }
 import ./refusal { Refusal }
 import ./request { Name, Request, Terms }
 
@@ -51,6 +51,7 @@ pub type Office {
       and @requests[entry.key.1].closure is none
       and @requests[entry.key.1].deadline(@policy.calendar).due == entry.key.0
   }
+  claim every entry in @queue.entries() { is_worked(@policy.calendar, entry.key.0) }
 
 // The first policy is a placeholder, which main replaces by a logged command before it listens.
 pub fn Office.new() -> Office {
@@ -264,12 +265,13 @@ pub proof fn ids_are_distinct(office: Office) {
   }
 }
 
-// That request is open, and that's its deadline.
+// By the claims on Office, this means that the request is open and that's its deadline.
 pub spec fn Office.has_place(self, place: Place) -> Bool {
-  (due, number) = place
-  number < @requests.size
-    and @requests[number].closure is none
-    and @requests[number].deadline(@policy.calendar).due == due
+  claim if result {
+    place.1 < @requests.size and is_worked(@policy.calendar, place.0)
+  }
+
+  @queue.has(place)
 }
 
 pub spec fn is_past(place: Place, mark: Place?) -> Bool {

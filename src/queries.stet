@@ -64,6 +64,9 @@ spec fn is_answer(found: Finding, query: Query, office: Office) -> Bool {
     } else {
       found is :queue(page) and office.is_page(page, after, 100)
     }
-    :reminders(_, _, _) => found is :reminders(_)
+    :reminders(progress, today, notice) => found is :reminders(batch)
+      and batch.skips_none(office, progress, today, notice)
+      and batch.has_only_those_owed(office, progress, today, notice)
+      and batch.advances(office, progress, today, 100)
   }
 }

@@ -4,8 +4,8 @@
 // A *sweep* goes through the front of the queue in batches. The day's first covers every request.
 // While the server runs, a deadline only moves later, so the day's other sweeps need to cover only
 // the requests that have been entered since.
-import ./calendar { Calendar, Day, WorkingDays }
-import ./office { Office, Place }
+import ./calendar { Calendar, Day, WorkingDays, days_worked, is_worked }
+import ./office { Office, Place, is_past }
 import ./request { Name }
 
 pub type Urgency = overdue | due_today | due_in(working_days: Int)
@@ -18,13 +18,18 @@ pub type Progress {
   covered: Size = 0,     // The requests with lower numbers have been swept on that day.
   sweep: Sweep? = none,  // One that's unfinished.
 }
+  claim if @sweep is some(sweep) { @covered < sweep.end }
 
 // It covers the requests from number `covered` up to `end`, and has got as far as `reached`.
 data Sweep { end: Size, reached: Place }
 
 pub data Batch { reminders: List<Reminder>, progress: Progress }
 
-pub fn Progress.new() -> Progress { Progress {} }
+pub fn Progress.new() -> Progress {
+  claim result.day is none and result.covered == 0 and result.sweep is none
+
+  Progress {}
+}
 
 pub fn Progress.is_mid_sweep(self) -> Bool { @sweep is not none }
 
@@ -36,6 +41,13 @@ pub fn next_batch(
   notice: WorkingDays,
   limit: Size,
 ) -> Batch {
+  claim result.skips_none(office, so_far, today, notice)
+  claim result.has_only_those_owed(office, so_far, today, notice)
+  claim result.advances(office, so_far, today, limit)
+  claim every at, reminder in result.reminders {
+    every earlier in result.reminders[..at] { earlier.id != reminder.id }
+  }
+
   progress = if so_far.day == today { so_far } else { Progress { day: today } }
   end = progress.sweep?.end else office.request_count()
   var reminders = List<Reminder>()
@@ -43,17 +55,56 @@ pub fn next_batch(
 
   calendar = office.policy.calendar
   horizon = calendar.add_working_days(today, notice)
+  prove every day: Day {
+    if is_worked(calendar, day) {
+      (day <= horizon) == (days_worked(calendar, today, day) <= notice)
+    }
+  }
+
+  prove every place: Place {
+    if is_near(office, place, today, notice) { place.0 <= horizon }
+  }
+
+  spec var places = List<Place>()
   for entry in office.queue_after(progress.sweep?.reached) {
+    invariant limit == 0 or reminders.size < limit
+    invariant every at, reminder in reminders {
+      every earlier in reminders[..at] { earlier.id != reminder.id }
+    }
+
+    invariant places.size == reminders.size
+    invariant every i, place in places { is_reminder(reminders[i], office, place, today) }
+    invariant every place in places { is_near(office, place, today, notice) }
+    invariant every place in places {
+      progress.covered <= place.1 < end and is_past(place, progress.sweep?.reached)
+    }
+
+    invariant every place in places {
+      every left in _rest.entries() { place < left.key }
+    }
+
+    invariant every place: Place {
+      if office.has_place(place)
+          and is_past(place, progress.sweep?.reached)
+          and progress.covered <= place.1 < end {
+        places.has(place) or _rest.entries().any(left => left.key == place)
+      }
+    }
+
     (due, number) = entry.key
     if due > horizon { break }
     if number < progress.covered or number >= end { continue }
 
+    prove every place in places { place.1 != number }
+    prove every earlier in reminders { earlier.id != office.requests[number].id }
     reminders.push(Reminder {
       id: office.id_of(number),
       due,
       urgency: urgency(calendar, today, due),
     })
 
+    prove is_near(office, entry.key, today, notice)
+    spec places = places + [entry.key]
     if reminders.size == limit {
       return Batch {
         reminders,
@@ -62,11 +113,109 @@ pub fn next_batch(
     }
   }
 
+  prove every place: Place {
+    if is_near(office, place, today, notice)
+        and is_past(place, progress.sweep?.reached)
+        and progress.covered <= place.1 < end {
+      places.has(place)
+    }
+  }
+
   Batch { reminders, progress: Progress { day: today, covered: end } }
 }
 
 fn urgency(calendar: Calendar, today: Day, due: Day) -> Urgency {
+  claim is_urgency(result, calendar, today, due)
+
   if due < today { return :overdue }
   if due == today { return :due_today }
   :due_in(calendar.working_days_between(today, due))
+}
+
+// ## What the claims mean
+
+// An open request that's overdue, or due within `notice` working days.
+spec fn is_near(office: Office, place: Place, today: Day, notice: Int) -> Bool {
+  office.has_place(place) and days_worked(office.policy.calendar, today, place.0) <= notice
+}
+
+// Today's sweeps have been past that place, and won't come back to it.
+spec fn Progress.has_passed(self, place: Place, today: Day) -> Bool {
+  @day == today
+    and (place.1 < @covered
+      or (@sweep is some(sweep) and place.1 < sweep.end and place <= sweep.reached))
+}
+
+// It has covered no request that hasn't been entered yet.
+spec fn Progress.fits(self, office: Office) -> Bool {
+  (@sweep?.end else @covered) <= office.requests.size
+}
+
+spec fn is_urgency(shown: Urgency, calendar: Calendar, today: Day, due: Day) -> Bool {
+  match shown {
+    :overdue => due < today
+    :due_today => due == today
+    :due_in(days) => due > today and days == days_worked(calendar, today, due)
+  }
+}
+
+spec fn is_reminder(reminder: Reminder, office: Office, place: Place, today: Day) -> Bool {
+  place.1 < office.requests.size
+    and reminder.id == office.requests[place.1].id
+    and reminder.due == place.0
+    and is_urgency(reminder.urgency, office.policy.calendar, today, place.0)
+}
+
+// **No reminder is skipped.** The sweep gets past a request that's near only by reminding of it.
+pub spec fn Batch.skips_none(
+  self,
+  office: Office,
+  so_far: Progress,
+  today: Day,
+  notice: Int,
+) -> Bool {
+  every place: Place {
+    if is_near(office, place, today, notice) and @progress.has_passed(place, today) {
+      so_far.has_passed(place, today)
+        or @reminders.any(reminder => is_reminder(reminder, office, place, today))
+    }
+  }
+}
+
+// Each reminder is true, and is of a request that's near and that the sweep has only now passed.
+pub spec fn Batch.has_only_those_owed(
+  self,
+  office: Office,
+  so_far: Progress,
+  today: Day,
+  notice: Int,
+) -> Bool {
+  every reminder in @reminders {
+    any place: Place {
+      is_reminder(reminder, office, place, today)
+        and is_near(office, place, today, notice)
+        and not so_far.has_passed(place, today)
+        and @progress.has_passed(place, today)
+    }
+  }
+}
+
+// The sweep never goes back. It stops early only if the batch is full, and otherwise has passed
+// every request that had been entered when it began.
+pub spec fn Batch.advances(self, office: Office, so_far: Progress, today: Day, limit: Int) -> Bool {
+  end = if so_far.day == today and so_far.sweep is some(sweep) {
+    sweep.end
+  } else {
+    office.requests.size
+  }
+
+  @progress.day == today
+    and (@progress.sweep?.end else @progress.covered) == end
+    and (@progress.sweep is none or @reminders.size == limit)
+    and (limit == 0 or @reminders.size <= limit)
+    and if so_far.fits(office) {
+      every place: Place {
+        if so_far.has_passed(place, today) { @progress.has_passed(place, today) }
+      }
+    }
 }
