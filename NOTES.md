@@ -32,3 +32,5 @@
 - Consultations overlap if they share a day. One that's open overlaps all that open after it.
 - Requests with the same deadline are queued in the order that they were entered.
 - Reminders come on weekends and holidays too. A second WATCH sends the day's reminders again.
+- A request that's extended while the day's reminders are being sent can get a second one, with its
+  new deadline. One that's extended after they've been sent gets its next on the next day.

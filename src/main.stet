@@ -29,6 +29,12 @@ fn main() {
 }
 
 fn serve(address: net.Address, settings: Config) {
+  // The policy is in place before anyone connects, and stays as it is while they watch.
+  claim before listener.serve { engine.adopt(settings.policy) returned _ }
+  claim before engine.execute(command) {
+    command is not :set_policy(_) or listener.serve never called
+  }
+
   engine.adopt(settings.policy)
   has_listened = listener.serve(
     address.host,

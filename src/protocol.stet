@@ -9,6 +9,14 @@ import ./request { Name }
 pub type Line = command(Command) | query(Query) | watch
 
 pub fn parse(line: [u8], today: Day) -> Line {
+  // A caseworker's command is about a request, and is dated no later than today.
+  claim if succeeds and result is :command(command) {
+    match command {
+      :set_policy(_) => false
+      :receive(_, day) | :consult(_, _, day) | :conclude(_, _, day) | :close(_, day) => day <= today
+    }
+  }
+
   text = line.utf8() else fail Refusal.unknown_command
   words = text.words().list()
   match words[..] {

@@ -3,10 +3,12 @@
 //
 // A *sweep* goes through the front of the queue in batches. The day's first covers every request.
 // While the server runs, a deadline only moves later, so the day's other sweeps need to cover only
-// the requests that have been entered since.
+// the requests that have been entered since. proofs/reminders.stet shows that it's enough.
 import ./calendar { Calendar, Day, WorkingDays, days_worked, is_worked }
 import ./office { Office, Place, is_past }
 import ./request { Name }
+
+part proofs/reminders
 
 pub type Urgency = overdue | due_today | due_in(working_days: Int)
 

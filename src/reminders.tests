@@ -39,3 +39,12 @@ test "a sweep starts again if the date changes in the middle, in either directio
   expect progress.next_ids(office, "2027-03-25") == "a b"
   expect progress.next_ids(office, each("2027-03-24", "2027-03-26")) == "a b"
 }
+
+test "a request that's extended in the middle of a sweep, and is still near, is reminded of again" {
+  var office = office_with(["a", "b", "c"]), progress = Progress()
+  expect progress.next_ids(office, "2027-04-09") == "a b"
+
+  office.consult("a", "acme", day("2027-04-09"))
+  office.consult("c", "acme", day("2027-04-09"))
+  expect progress.next_ids(office, "2027-04-09") == "a c"
+}

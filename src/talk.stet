@@ -32,6 +32,10 @@ data Watcher { progress: Progress, next_check: MonotonicTime }
 fn Watcher.is_due(self) -> Bool { Clock.monotonic() >= @next_check }
 
 pub fn handle_connection(edit connection: listener.Connection, config: Config) {
+  // No caseworker can change the policy, so none can move a deadline earlier.
+  claim before engine.execute(command) { command is not :set_policy(_) }
+  claim never uses engine.Engine except [engine.execute, engine.look_up]
+
   converse(edit connection, config) catch error.Error(failure) {
     connection.send(report_failure(failure))
   }

@@ -1,0 +1,85 @@
+// Shows that no reminder is missed over a whole day.
+//
+// `told` is the ids that a watcher has been reminded of today. `is_up_to_date` holds when they
+// begin to watch and at each new day, and then through any mix of batches and commands.
+part of reminders
+
+spec fn is_up_to_date(
+  told: [Name],
+  progress: Progress,
+  office: Office,
+  today: Day,
+  notice: Int,
+) -> Bool {
+  progress.fits(office) and every place: Place {
+    if is_near(office, place, today, notice) and progress.has_passed(place, today) {
+      told.has(office.requests[place.1].id)
+    }
+  }
+}
+
+pub proof fn a_day_begins_up_to_date(
+  progress: Progress,
+  office: Office,
+  today: Day,
+  notice: WorkingDays,
+) {
+  require progress.fits(office), progress.day != today
+  claim is_up_to_date([], progress, office, today, notice)
+}
+
+// A command can't move a request that wasn't reminded of to a place that the sweep has passed.
+pub proof fn a_command_hides_no_request(
+  told: [Name],
+  progress: Progress,
+  before: Office,
+  after: Office,
+  today: Day,
+  notice: WorkingDays,
+) {
+  require is_up_to_date(told, progress, before, today, notice), after.only_postpones(before)
+  claim is_up_to_date(told, progress, after, today, notice)
+
+  prove every place: Place {
+    if is_near(after, place, today, notice) and progress.has_passed(place, today) {
+      told.has(after.requests[place.1].id)
+    }
+  } by {
+    number = place.1
+    prove number < before.requests.size
+    earlier: Place = (before.requests[number].deadline(before.policy.calendar).due, number)
+    prove before.has_place(earlier) and earlier.0 <= place.0
+    prove progress.has_passed(earlier, today)
+    later_is_no_nearer(before.policy.calendar, today, earlier.0, place.0)
+    prove is_near(before, earlier, today, notice)
+  }
+}
+
+// Once a sweep ends, the watcher has been told of every request that's near and that it covered.
+pub proof fn a_batch_keeps_up_to_date(
+  told: [Name],
+  progress: Progress,
+  office: Office,
+  today: Day,
+  notice: WorkingDays,
+  limit: Size,
+) {
+  require is_up_to_date(told, progress, office, today, notice)
+  claim if next_batch(office, progress, today, notice, limit) returns batch {
+    all_told = told + batch.reminders.map(reminder => reminder.id)
+    is_up_to_date(all_told, batch.progress, office, today, notice)
+      and every number, request in office.requests {
+        due = request.deadline(office.policy.calendar).due
+        if number < batch.progress.covered
+            and request.closure is none
+            and days_worked(office.policy.calendar, today, due) <= notice {
+          all_told.has(request.id)
+        }
+      }
+  }
+}
+
+proof fn later_is_no_nearer(calendar: Calendar, today: Day, earlier: Day, later: Day) {
+  require earlier <= later
+  claim days_worked(calendar, today, earlier) <= days_worked(calendar, today, later)
+}
