@@ -1,0 +1,56 @@
+// Shows that a restart rebuilds the same office. The engine restores a snapshot's rows into a new
+// Office, and then runs the commands that were logged since.
+import bytes
+import ../calendar { Day }
+import ../commands { Command }
+import ../office { Office, Place, SavedRow }
+import ../request { Name }
+
+// They agree on all that's saved.
+spec fn is_same(a: Office, b: Office) -> Bool {
+  identical(a.policy, b.policy) and a.requests == b.requests
+}
+
+pub proof fn a_row_reads_back(row: SavedRow) {
+  claim bytes.is_copy(bytes.try_decode<SavedRow>(bytes.encode(row)), row)
+}
+
+pub proof fn a_command_reads_back(command: Command) {
+  claim bytes.is_copy(bytes.try_decode<Command>(bytes.encode(command)), command)
+}
+
+pub fn through_snapshot(saved: Office) -> Office {
+  claim is_same(result, saved)
+
+  var restored = Office()
+  spec var rows = 0
+  saved.each_row(row => {
+    invariant rows == 0 or identical(restored.policy, saved.policy)
+    invariant restored.requests == saved.requests[..max(rows - 1, 0)]
+
+    // So `restore` doesn't panic over an id that it has had already.
+    prove if row is :request(next) { restored.named(next.id) is none }
+    restored.restore(row)
+    spec rows += 1
+  })
+
+  restored
+}
+
+// So what isn't saved makes no difference to a deadline or to the queue.
+pub proof fn the_same_deadlines(a: Office, b: Office, id: Name, place: Place) {
+  require is_same(a, b)
+  claim a.named(id) == b.named(id)
+  claim if a.due_day(id) returns day { b.due_day(id) == day }
+  claim a.has_place(place) == b.has_place(place)
+}
+
+// Nor to what a command does, so two offices that are the same stay so through a whole log.
+pub fn replays_alike(take a: Office, take b: Office, command: Command) -> ProofOnly<Bool> {
+  proved require is_same(a, b)
+  claim result
+
+  first: Day? = commands.run(edit a, command) catch _ { none }
+  second: Day? = commands.run(edit b, command) catch _ { none }
+  proof_only(first == second and is_same(a, b))
+}
