@@ -1,0 +1,214 @@
+// A plain model of the server, which is written from SPEC.md, NOTES.md and README.md and calls none
+// of the program's functions. Its days are counts from Monday 2027-02-08.
+import time
+
+// There are few of each, so that steps often meet.
+pub type Id = a | b | c | d | e | f
+pub type Submitter = acme | birch
+pub type Offset = Int where 0 <= it <= 20
+pub type Length = Int where 1 <= it <= 6
+
+pub type Step =
+  | configure(statutory_days: Length, extension_days: Length, holidays: List<Offset>)
+  | receive(Id, Offset)
+  | consult(Id, Submitter, Offset)
+  | conclude(Id, Submitter, Offset)
+  | close(Id, Offset)
+  | snapshot
+
+// A run begins with requests in every state, so that even a short one has something to change.
+pub const opening: List<Step> = [
+  :configure(5, 3, [4]),
+  :receive(:d, 2),
+  :close(:d, 3),
+  :receive(:a, 0),
+  :receive(:e, 0),
+  :consult(:e, :birch, 1),
+  :conclude(:e, :birch, 5),
+  :consult(:e, :acme, 5),
+]
+
+pub const monday = 20_857
+
+pub fn date(day: Int) -> Text { "{time.Date.from_day_number(monday + day)}" }
+
+expect date(0) == "2027-02-08" and time.Date.from_day_number(monday).weekday() == 1
+
+data Consulting { submitter: Submitter, opened: Int, concluded: Int? = none }
+
+// The day that a request was closed, and the holidays that were listed then.
+data Closing { day: Int, holidays: List<Int> }
+
+data Entry {
+  received: Int,
+  statutory_days: Int,
+  extension_days: Int,
+  original: Int,
+  consultations: List<Consulting> = [],
+  closing: Closing? = none,
+}
+
+pub type Model {
+  statutory_days: Int = 0,
+  extension_days: Int = 0,
+  holidays: List<Int> = [],
+  requests: Map<Id, Entry> = Map(),
+}
+
+pub fn Model.new() -> Model { Model {} }
+
+pub fn Model.ids(self) -> List<Id> { @requests.keys() }
+
+// ## Deadlines
+
+fn working_days_after(start: Int, holidays: [Int]) -> List<Int> {
+  List
+    .filled_by(80, i => start + 1 + i)
+    .filter(day => day.floor_mod(7) < 5 and not holidays.has(day))
+}
+
+// Returns where the statutory period ends, the statutory deadline, and the deadline.
+fn Entry.count(self, holidays: [Int]) -> (Int, Int, Int) {
+  days = working_days_after(@received, @closing?.holidays else holidays)
+  statutory = max(@statutory_days - 1, days.count(day => day < @original))
+  extension = if @consultations.is_empty() { 0 } else { @extension_days }
+  (days[@statutory_days - 1], days[statutory], days[statutory + extension])
+}
+
+pub fn Model.deadline(self, id: Id) -> Int {
+  working_days_after(@requests[id].count(@holidays).2 - 1, @holidays)[0]
+}
+
+pub fn Model.queue(self) -> List<(Int, Id)> {
+  @requests
+    .filter_map((id, entry) => if entry.closing is none { (@deadline(id), id) } else { none })
+    .sorted_by(place => place.0)
+}
+
+// ## Changes
+
+// Takes the step, or returns the word that it's refused with.
+pub fn Model.apply(edit self, step: Step) -> Text? {
+  match step {
+    :configure(statutory_days, extension_days, holidays) => {
+      @statutory_days = statutory_days
+      @extension_days = extension_days
+      @holidays = holidays.map(day => Int(day))
+    }
+    :receive(id, received) => {
+      if @requests.has(id) { return "request_exists" }
+      @requests[id] = Entry {
+        received,
+        statutory_days: @statutory_days,
+        extension_days: @extension_days,
+        original: working_days_after(received, @holidays)[@statutory_days - 1],
+      }
+    }
+    :consult(id, submitter, opened) => {
+      edit entry = @requests.get(id) else return "no_such_request"
+      if entry.closing is not none { return "request_closed" }
+      if entry.find_open(submitter) is not none { return "already_consulting" }
+      if opened < entry.received { return "date_too_early" }
+      entry.consultations.push(Consulting { submitter, opened })
+    }
+    :conclude(id, submitter, day) => {
+      edit entry = @requests.get(id) else return "no_such_request"
+      if entry.closing is not none { return "request_closed" }
+      at = entry.find_open(submitter) else return "not_consulting"
+      if day < entry.consultations[at].opened { return "date_too_early" }
+      entry.consultations[at].concluded = day
+    }
+    :close(id, day) => {
+      edit entry = @requests.get(id) else return "no_such_request"
+      if entry.closing is not none { return "request_closed" }
+      ends = entry.consultations.filter_map(each => each.concluded)
+      if ends.size < entry.consultations.size { return "still_consulting" }
+      if day < (ends.max() else entry.received) { return "date_too_early" }
+      entry.closing = Closing { day, holidays: @holidays }
+    }
+    :snapshot => {}
+  }
+
+  none
+}
+
+fn Entry.find_open(self, submitter: Submitter) -> Size? {
+  @consultations.find_where(each => each.submitter == submitter and each.concluded is none)
+}
+
+// ## What a caseworker is sent
+
+pub fn listing(lines: [Text]) -> Text {
+  "OK {lines.size}\n" + lines.map(line => "{line}\n").join("")
+}
+
+fn days_text(count: Int) -> Text {
+  if count == 1 { "1 working day" } else { "{count} working days" }
+}
+
+fn span(first: Int, last: Int?) -> Text { "{date(first)} {last.map(day => date(day)) else "open"}" }
+
+// Whether someone was being consulted on both that day and the next.
+fn Entry.runs_past(self, day: Int) -> Bool {
+  @consultations.any(each => each.opened <= day < (each.concluded else 99))
+}
+
+pub fn Model.explanation(self, id: Id) -> Text {
+  entry = @requests.get(id) else return "ERR no_such_request\n"
+  (counted, statutory, due) = entry.count(@holidays)
+  deadline = @deadline(id)
+  var lines: List<Text> = [
+    "received {date(entry.received)}",
+    "original {date(entry.original)} after {days_text(entry.statutory_days)}",
+  ]
+
+  if counted != entry.original { lines.push("recounted {date(counted)}") }
+  if statutory != entry.original { lines.push("moved {date(statutory)}") }
+  for each in entry.consultations {
+    lines.push("consultation {each.submitter.name} {span(each.opened, each.concluded)}")
+  }
+
+  days = List.filled_by(21, day => Int(day))
+  for first in days {
+    if entry.consultations.any(each => each.opened == first) and not entry.runs_past(first - 1) {
+      last: Int? = days.first_where(day => day >= first and not entry.runs_past(day))
+      lines.push("period {span(first, last)}")
+    }
+  }
+
+  if not entry.consultations.is_empty() {
+    lines.push("extended once by {days_text(entry.extension_days)}")
+  }
+
+  for day in entry.received + 1..deadline {
+    is_listed = if day < due and entry.closing is some(closing) {
+      closing.holidays.has(day)
+    } else {
+      @holidays.has(day)
+    }
+
+    if is_listed and day % 7 < 5 { lines.push("holiday {date(day)}") }
+  }
+
+  if entry.closing is some(closing) { lines.push("closed {date(closing.day)}") }
+  if due != deadline { lines.push("due_when_closed {date(due)}") }
+  listing(lines + ["deadline {date(deadline)}"])
+}
+
+pub fn Model.reminders(self, today: Int, notice: Int) -> Text {
+  var text = ""
+  for (due, id) in @queue() {
+    left = working_days_after(today, @holidays).count(day => day <= due)
+    urgency: Text = if due < today {
+      "overdue"
+    } else if left == 0 {
+      "due today"
+    } else {
+      "due in {days_text(left)}"
+    }
+
+    if left <= notice { text.add("REMINDER {date(due)} {id.name} {urgency}\n") }
+  }
+
+  text
+}
