@@ -58,6 +58,61 @@ test "a malformed command is refused, and the connection goes on" {
   })
 }
 
+test "a command with a word too many or too few, or a bad one, changes nothing" {
+  with_server(() => {
+    expect send("ann", "RECEIVE foi-1 2027-02-01") == "OK 2027-03-01"
+    expect send("ann", "CONSULT foi-1 acme 2027-02-02") == "OK 2027-03-15"
+    before = send("ann", "EXPLAIN foi-1")
+    for (line, refusal) in [
+      ("CONSULT foi-1 birch 2027-03-02", "future_date"),
+      ("CONSULT foi-1 birch ltd 2027-03-01", "bad_arguments"),
+      ("CONSULT foi-1 birch ltd", "bad_date"),
+      ("CONSULT foi-1 bïrch", "bad_name"),
+      ("CONCLUDE foi-1", "bad_arguments"),
+      ("CONCLUDE foi-1 2027-03-01", "bad_name"),
+      ("CONCLUDE foi-1 acme 2027-03-02", "future_date"),
+      ("CONCLUDE foi-1 ACME", "not_consulting"),
+      ("CLOSE", "bad_arguments"),
+      ("CLOSE foi-1 9999-12-31", "future_date"),
+      ("CLOSE FOI-1", "no_such_request"),
+      ("DEADLINE foi-1 foi-2", "bad_arguments"),
+      ("EXPLAIN", "bad_arguments"),
+      ("QUEUE foi-1 2027-03-15", "bad_date"),
+      ("WATCH foi-1", "bad_arguments"),
+    ] {
+      expect send("ann", line) == "ERR {refusal}"
+    }
+
+    expect send("ann", "EXPLAIN foi-1") == before
+  })
+}
+
+test "the earliest and latest dates that can be written are handled" {
+  with_server(() => {
+    expect send("ann", "RECEIVE foi-1 0000-01-01") == "OK 0000-01-28"
+    expect send("ann", "QUEUE 0000-01-01 foi-1") == "OK 1\n0000-01-28 foi-1"
+    expect send("ann", "QUEUE 9999-12-31 foi-1") == "OK 0"
+    expect send("bob", "WATCH") == "OK\nREMINDER 0000-01-28 foi-1 overdue"
+  })
+}
+
+test "bytes that aren't text close the connection" {
+  with_server(() => {
+    reply = write_bytes("stranger", concat(["RECEIVE foi-", [u8(0xff)], "\n"]), 5s)
+    expect reply.bytes() == "ERR unknown_command\n" and reply.is_closed()
+  })
+}
+
+test "a silent connection is closed after thirty minutes" {
+  with_server(() => {
+    expect send("ann", "QUEUE") == "OK 0"
+    wait(29m)
+    expect not write_bytes("ann", "", 1s).is_closed()
+    wait(2m)
+    expect write_bytes("ann", "", 1s).is_closed()
+  })
+}
+
 test "a line that isn't a command closes the connection, and the lines after it aren't run" {
   with_server(() => {
     (line, refusal) = each(("HELLO", "unknown_command"), ("x".repeat(2_000), "line_too_long"))
@@ -324,6 +379,30 @@ test "every watcher hears of a request that's entered late, however long they've
     for name in ["bob", "cy"] {
       expect reminders_sent(name) == "REMINDER 2027-03-01 foi-1 due today"
     }
+  })
+}
+
+test "a watcher is reminded within a minute, even partway through typing a line" {
+  with_server(() => {
+    expect send("bob", "WATCH") == "OK"
+    expect send("ann", "RECEIVE foi-1 2027-02-01") == "OK 2027-03-01"
+    wait(10s)
+    expect write_bytes("bob", "DEADLINE ", 50s).bytes() == "REMINDER 2027-03-01 foi-1 due today\n"
+    expect send("bob", "foi-1") == "OK 2027-03-01"
+    expect send("bob", "WATCH") == "OK\nREMINDER 2027-03-01 foi-1 due today"
+  })
+}
+
+test "a request that a full disk refused doesn't make a watcher miss the next" {
+  with_server(() => {
+    expect send("bob", "WATCH") == "OK"
+    set_disk_fault(:full)
+    expect send("ann", "RECEIVE lost 2027-02-01") == "ERR unavailable"
+    expect reminders_sent("bob") == ""
+    set_disk_fault(:ok)
+    wait(1m)
+    expect send("cy", "RECEIVE kept 2027-02-01") == "OK 2027-03-01"
+    expect reminders_sent("bob") == "REMINDER 2027-03-01 kept due today"
   })
 }
 
