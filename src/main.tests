@@ -6,6 +6,7 @@ import server/scenarios {
   checkpoint, kill, main_host, move_clock, power_loss, set_disk_fault, send_sigterm, start, wait,
   write_bytes,
 }
+import ./model { Id, Length, Model, Step, date, listing, opening }
 
 with scenarios
 
@@ -15,10 +16,18 @@ fn with_server(scene: fn()) {
   scenarios.run(main, settings: flags, files: [("office.json", config_file())], scene)
 }
 
-fn config_file(holidays: [Str] = [], statutory_days: Int = 20, time_zone: Str = "UTC") -> Text {
-  json.object()
+fn config_file(
+  holidays: [Str] = [],
+  statutory_days: Int = 20,
+  time_zone: Str = "UTC",
+  extension_days: Int = 10,
+  reminder_days: Int? = none,
+) -> Text {
+  var file = json.object()
+  if reminder_days is some(days) { file = file.put("reminder_days", days) }
+  file
     .put("statutory_days", statutory_days)
-    .put("extension_days", 10)
+    .put("extension_days", extension_days)
     .put("time_zone", time_zone)
     .put("holidays", holidays)
     .finish()
@@ -461,5 +470,101 @@ test "whatever fails during a shutdown and a start, every deadline is rebuilt ex
 
     move_clock(24h * 400)
     expect questions.map(line => send("c", line)) == before
+  })
+}
+
+test "whatever fails as a request is entered, concluded and closed, what was confirmed is kept" {
+  with_server(() => {
+    lines = ["RECEIVE foi-1", "CONSULT foi-1 acme", "CONCLUDE foi-1 acme", "CLOSE foi-1"]
+    replies = simulate(() => {
+      var heard = List<Text>()
+      for line in lines {
+        heard.push(send(line, line))
+        if not heard[heard.size - 1].starts_with("OK") { break }
+      }
+
+      heard
+    })
+
+    power_loss()
+    start([])
+    explanation = send("bob", "EXPLAIN foi-1")
+    traces = ["received", "consultation acme", "acme 2027-03-01 2027-03-01", "closed"]
+    for i, reply in replies {
+      is_saved = explanation.contains(traces[i])
+      match reply {
+        "ERR unavailable" => expect not is_saved
+        "ERR outcome_unknown" | "" => {}
+        else => expect is_saved and reply == if i == 0 { "OK 2027-03-29" } else { "OK 2027-04-12" }
+      }
+    }
+  })
+}
+
+// ## Against the model
+
+type Steps = List<Step> where it.size <= 24
+
+// The model's number for 2027-03-01.
+const today = 21
+
+// Takes a step on the server. Returns its reply, or none if the step is a restart.
+fn take_step(connection: Str, step: Step, notice: Length) -> Text? {
+  line: Text = match step {
+    :receive(id, day) => "RECEIVE {id.name} {date(day)}"
+    :consult(id, submitter, day) => "CONSULT {id.name} {submitter.name} {date(day)}"
+    :conclude(id, submitter, day) => "CONCLUDE {id.name} {submitter.name} {date(day)}"
+    :close(id, day) => "CLOSE {id.name} {date(day)}"
+    :configure(statutory_days, extension_days, offsets) => {
+      holidays = offsets.map(day => date(day))
+      restart_with(
+        config_file(holidays.map(day => day[..]), statutory_days, "UTC", extension_days, notice)
+      )
+      return none
+    }
+    :snapshot => {
+      send_sigterm()
+      start([])
+      return none
+    }
+  }
+
+  send(connection, line)
+}
+
+fn expect_same_answers(connection: Str, plain: Model, notice: Length) {
+  for id in plain.ids() {
+    expect send(connection, "DEADLINE {id.name}") == "OK {date(plain.deadline(id))}"
+  }
+
+  for id in Id.all {
+    expect send(connection, "EXPLAIN {id.name}") == plain.explanation(id).trim_end()
+  }
+
+  queue = plain.queue().map(((due, id)) => "{date(due)} {id.name}")
+  expect send(connection, "QUEUE") == listing(queue).trim_end()
+  expect send(connection, "WATCH") == "OK\n{plain.reminders(today, notice)}".trim_end()
+}
+
+test "every reply agrees with the model, through new settings, restarts and a power cut" (
+  steps: Steps,
+  notice: Length,
+) {
+  with_server(() => {
+    var plain = Model()
+    for i, step in opening + steps {
+      refused_with = plain.apply(step)
+      reply = take_step("step {i}", step, notice) else continue
+      if refused_with is some(word) {
+        expect reply == "ERR {word}"
+      } else if step is :receive(id, _) | :consult(id, _, _) | :conclude(id, _, _) | :close(id, _) {
+        expect reply == "OK {date(plain.deadline(id))}"
+      }
+    }
+
+    expect_same_answers("before", plain, notice)
+    power_loss()
+    start([])
+    expect_same_answers("after", plain, notice)
   })
 }
