@@ -172,6 +172,16 @@ test "a new statutory period applies only to later requests" {
   })
 }
 
+test "a new extension period applies only to later requests" {
+  with_server(() => {
+    expect send("a", "RECEIVE foi-1") == "OK 2027-03-29"
+    restart_with(config_file(extension_days: 5))
+    expect send("b", "CONSULT foi-1 acme") == "OK 2027-04-12"
+    expect send("b", "RECEIVE foi-2") == "OK 2027-03-29"
+    expect send("b", "CONSULT foi-2 acme") == "OK 2027-04-05"
+  })
+}
+
 test "today is the date at the office" {
   with_server(() => {
     restart_with(config_file(time_zone: "Pacific/Auckland"))
@@ -202,6 +212,13 @@ test "on a full disk, changes are refused and deadlines can still be read" {
     start([])
     expect send("b", "DEADLINE foi-1") == "OK 2027-03-29"
     expect send("b", "DEADLINE foi-2") == "ERR no_such_request"
+  })
+}
+
+test "a change whose sync fails is reported as unknown, since it may have been saved" {
+  with_server(() => {
+    set_disk_fault(:error)
+    expect send("a", "RECEIVE foi-1") == "ERR outcome_unknown"
   })
 }
 
