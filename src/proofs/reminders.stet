@@ -46,12 +46,11 @@ pub proof fn a_command_hides_no_request(
     }
   } by {
     number = place.1
-    prove number < before.requests.size
     earlier: Place = (before.requests[number].deadline(before.policy.calendar).due, number)
-    prove before.has_place(earlier) and earlier.0 <= place.0
-    prove progress.has_passed(earlier, today)
     later_is_no_nearer(before.policy.calendar, today, earlier.0, place.0)
-    prove is_near(before, earlier, today, notice)
+
+    // The request was near and passed before the command too, so it had been reminded of.
+    prove is_near(before, earlier, today, notice) and progress.has_passed(earlier, today)
   }
 }
 

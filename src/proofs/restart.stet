@@ -25,7 +25,10 @@ pub fn through_snapshot(saved: Office) -> Office {
   var restored = Office()
   spec var rows = 0
   saved.each_row(row => {
+    // The first row is the policy.
     invariant rows == 0 or identical(restored.policy, saved.policy)
+
+    // The others are the requests, in order.
     invariant restored.requests == saved.requests[..max(rows - 1, 0)]
 
     // So `restore` doesn't panic over an id that it has had already.
