@@ -90,29 +90,60 @@ silent minutes unless it's watching, and after these:
 
 ## What's proved
 
-- A consulted request's deadline is exactly one extension past its statutory deadline, and any
-  other request's is the statutory deadline. A further consultation, or the end of one, doesn't
-  move it.
+**Deadlines**
+- An open request's deadline is exactly one extension past its statutory deadline if anyone was
+  consulted, and otherwise is the statutory deadline. A further consultation, or the end of one,
+  doesn't move it.
 - The original deadline is the statutory number of working days after receipt. It never changes,
   and the deadline is never before it, whatever happens to the holiday list.
-- Every deadline is a working day. Closing a request keeps the deadline that it has then, unless
-  that day becomes a holiday, and a closed request has no open consultation.
-- Merged periods cover exactly the days that they were made from, and don't overlap.
-- The queue holds every open request under its deadline, and nothing else.
+- Every deadline is a working day, and so not a Saturday, a Sunday or a listed holiday.
+- Closing a request keeps the deadline that it has then. While that day is listed as a holiday, the
+  deadline is the next working day. A closed request has no open consultation, and never changes.
+- A request's merged periods cover exactly the days of its consultations, and don't overlap. An open
+  request's explanation has just the weekday holidays that were counted past.
 
-These are about src/calendar.stet, src/request.stet, src/periods.stet and src/office.stet. They
-assume that no count runs past the year 9999, which is checked at run time.
+**Commands and questions**
+- Every request can be found by its id, and no two share one.
+- A command is accepted just when its request allows it, and no line is taken as a command that's
+  dated after today. An accepted command does what it says to that request, leaves the others
+  alone, and returns that request's deadline. A refused one changes nothing.
+- `DEADLINE` and `EXPLAIN` find the named request and its deadline.
+- The queue holds every open request under its deadline, and nothing else. A page has the next 100
+  in order, or all that are left.
+
+**Reminders**
+- A reminder is of an open request that's near its deadline or past it, and has the right deadline
+  and number of days.
+- A day's pass through the queue misses no such request that was there when the pass began,
+  whatever commands come in the middle. A later pass picks up those entered since.
+- The periods and holidays don't change while the server is listening, and no caseworker's command
+  moves a deadline earlier.
+
+**Restarts**
+- A snapshot's rows and the logged commands read back from their bytes as they were written.
+- Restoring those rows gives the same requests, deadlines and queue, and the same command then
+  has the same effect. A changed holiday list is applied after that.
+
+**Where the proofs stop.** They take today's date and the settings as given, and don't say which
+command a line's words become. They end at the dates and lists that a reply is made from, before
+those are put into words. They say nothing of a call that panics, and rely on the libraries' claims.
+
+## What's checked at run time
+
+The server stops if a count would run past the year 9999, or if a snapshot has an id twice. It
+won't load a closed request that has an open consultation, or a deadline before its original.
 
 ## What's only tested
 
-- That a restart rebuilds the same deadlines. The compiler does check that a logged command can't
-  read the clock or a setting. The tests cut the power, fail the disk and kill the server, including
-  in the middle of a consultation.
-- Reading the config and the commands, passing the right request and settings to each rule, and the
-  text of the replies.
-- That the days taken for weekends are Saturdays and Sundays.
-- Reminders and the queue's pages. Like deadlines, they're compared with a plain model.
+- That the right snapshot and commands reach the disk and come back. The tests cut the power, fail
+  the disk and kill the server during each kind of command, a shutdown and a start.
+- Reading and adopting the config, the date at the office, the words of a command, which error a
+  refused command gets, and the text of the replies. Generated sessions compare the server's replies
+  with a plain model, src/model.tests, through changes of settings and restarts.
+- That each watcher's reminders are fetched and sent, within a minute and once a day.
 - Many caseworkers at once, and the largest request, which test/run.py tries on the built server.
+
+`ERR busy` and running short of memory have no test here.
 
 ## How it's built
 
@@ -121,6 +152,7 @@ assume that no count runs past the year 9999, which is checked at run time.
 - **engine** logs the **commands** and answers the **queries**, over one **office**, which has the
   requests and their queue. **reminders** sweeps the front of that queue.
 - **request** has the rules for one request, using **calendar** and **periods**.
+- src/proofs/ has the proofs that span several calls: a restart, and a day of reminders.
 
 Every request stays in memory, even once it's closed. Near the memory limit, changes get
 `ERR unavailable`.

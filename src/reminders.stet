@@ -67,7 +67,7 @@ pub fn next_batch(
     if is_near(office, place, today, notice) { place.0 <= horizon }
   }
 
-  spec var places = List<Place>()
+  spec var places = List<Place>()  // Where in the queue each of the reminders came from.
   for entry in office.queue_after(progress.sweep?.reached) {
     invariant limit == 0 or reminders.size < limit
     invariant every at, reminder in reminders {
@@ -85,6 +85,7 @@ pub fn next_batch(
       every left in _rest.entries() { place < left.key }
     }
 
+    // Each place that this sweep has to cover has been reminded of, or is still to come.
     invariant every place: Place {
       if office.has_place(place)
           and is_past(place, progress.sweep?.reached)
