@@ -4,7 +4,7 @@ import json
 import tasks
 import server/scenarios {
   checkpoint, kill, main_host, move_clock, power_loss, set_disk_fault, send_sigterm, start, wait,
-  write_bytes,
+  write_bytes, write_bytes_until,
 }
 import ./model { Id, Length, Model, Step, date, listing, opening }
 
@@ -416,6 +416,28 @@ test "a watcher is reminded within a minute, even partway through typing a line"
     expect write_bytes("bob", "DEADLINE ", 50s).bytes() == "REMINDER 2027-03-01 foi-1 due today\n"
     expect send("bob", "foi-1") == "OK 2027-03-01"
     expect send("bob", "WATCH") == "OK\nREMINDER 2027-03-01 foi-1 due today"
+  })
+}
+
+// A batch of lines, such as an import, that takes a slow disk a hundred seconds.
+fn slow_batch() -> Text {
+  set_disk_fault(:slow(2s))
+  List.filled_by(50, i => "RECEIVE batch-{i}\n").join("")
+}
+
+test "a confirmation doesn't wait for the lines that were sent after its own" {
+  with_server(() => {
+    expect write_bytes("ann", slow_batch(), 3s).bytes() == "OK 2027-03-29\n"
+  })
+}
+
+test "a watcher is reminded within a minute, even partway through a batch of their own" {
+  with_server(() => {
+    expect send("bob", "WATCH") == "OK"
+    expect send("ann", "RECEIVE foi-1 2027-02-01") == "OK 2027-03-01"
+    reminder = "REMINDER 2027-03-01 foi-1 due today\n"
+    heard = write_bytes_until("bob", slow_batch(), 1m, reply => reply.bytes().contains(reminder))
+    expect heard.bytes().contains(reminder)
   })
 }
 
