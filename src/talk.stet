@@ -31,10 +31,18 @@ data Watcher { progress: Progress, next_check: MonotonicTime }
 
 fn Watcher.is_due(self) -> Bool { Clock.monotonic() >= @next_check }
 
+spec fn is_all_sent() -> Bool {
+  after listener.Connection.send returned _ { listener.Connection.flush returned _ }
+}
+
 pub fn handle_connection(edit connection: listener.Connection, config: Config) {
   // No caseworker can change the policy, so none can move a deadline earlier.
   claim before engine.execute(command) { command is not :set_policy(_) }
   claim never uses engine.Engine except [engine.execute, engine.look_up]
+
+  // The engine may wait for the disk, and nothing that's ready for the caseworker waits with it.
+  claim before engine.execute { is_all_sent() }
+  claim before engine.look_up { is_all_sent() }
 
   converse(edit connection, config) catch error.Error(failure) {
     connection.send(report_failure(failure))
