@@ -69,7 +69,7 @@ fn converse(edit connection: listener.Connection, config: Config) {
       replies.refusal(reason)
     }
 
-    connection.send(reply)
+    send_now(edit connection, reply)
 
     // A watcher may only listen. TCP keepalive drops a dead one.
     if watcher is not none { connection.idle_timeout = forever }
@@ -91,12 +91,18 @@ fn send_reminders(edit connection: listener.Connection, edit watcher: Watcher, c
   loop {
     found = engine.look_up(:reminders(watcher.progress, config.today(), config.reminder_days))
     :reminders(batch) = found else panic("a query gets a finding of its own kind")
-    connection.send(batch.reminders.map(each => replies.reminder(each)).join(""))
+    send_now(edit connection, batch.reminders.map(each => replies.reminder(each)).join(""))
     watcher.progress = batch.progress
     if not batch.progress.is_mid_sweep() { break }
   }
 
   watcher.next_check = Clock.monotonic() + reminder_interval
+}
+
+// By itself, `send` holds the text back if more lines have already arrived.
+fn send_now(edit connection: listener.Connection, text: Str) {
+  connection.send(text)
+  connection.flush()
 }
 
 // Runs in the background, so that a watcher that sends nothing still checks for reminders.
