@@ -419,6 +419,17 @@ test "a watcher is reminded within a minute, even partway through typing a line"
   })
 }
 
+test "a watcher who pauses partway through a line still gets the next reminder" {
+  with_server(() => {
+    expect send("bob", "WATCH") == "OK"
+    expect write_bytes("bob", "DEADLINE ", 1s).bytes().is_empty()
+    wait(2m)
+    expect send("ann", "RECEIVE foi-1 2027-02-01") == "OK 2027-03-01"
+    expect reminders_sent("bob") == "REMINDER 2027-03-01 foi-1 due today"
+    expect send("bob", "foi-1") == "OK 2027-03-01"
+  })
+}
+
 // A batch of lines, such as an import, that takes a slow disk a hundred seconds.
 fn slow_batch() -> Text {
   set_disk_fault(:slow(2s))
