@@ -122,6 +122,18 @@ test "a silent connection is closed after thirty minutes" {
   })
 }
 
+test "whatever came last, only thirty silent minutes close a connection, and never a watcher's" {
+  is_watching = each(false, true)
+  last_sent = each("", "QUEUE\n", "CLOSE\n", "RECEIVE foi-1\n", "QUE", "QUEUE\r", "QUEUE\nQUE")
+  silence = each(2m, 29m, 31m, 24h)
+  with_server(() => {
+    if is_watching { expect send("ann", "WATCH") == "OK" }
+    _ = write_bytes("ann", last_sent, 1s)
+    wait(silence, jumps: 10)
+    expect write_bytes("ann", "", 1s).is_closed() == (silence > 30m and not is_watching)
+  })
+}
+
 test "a line that isn't a command closes the connection, and the lines after it aren't run" {
   with_server(() => {
     (line, refusal) = each(("HELLO", "unknown_command"), ("x".repeat(2_000), "line_too_long"))
