@@ -20,7 +20,6 @@ const time_passed = tasks.Notify.new()
 
 pub const options: listener.Options = listener.Options {
   idle_timeout: 30m,
-  read_timeout: 1m,
   shutdown_timeout: 4s,
   files_per_connection: 0,
   limits: tasks.Limits { cpu: :per_slice(10s), memory: 4 << 20 },
