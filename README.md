@@ -99,8 +99,10 @@ silent minutes unless it's watching, and after these:
 - Every deadline is a working day, and so not a Saturday, a Sunday or a listed holiday.
 - Closing a request keeps the deadline that it has then. While that day is listed as a holiday, the
   deadline is the next working day. A closed request has no open consultation, and never changes.
-- A request's merged periods cover exactly the days of its consultations, and don't overlap. An open
-  request's explanation has just the weekday holidays that were counted past.
+- A request's merged periods cover exactly the days of its consultations, and don't overlap.
+  Consultations that overlap are in one period, and one that follows without sharing a day begins
+  another.
+- An open request's explanation has just the weekday holidays from receipt to its deadline.
 
 **Commands and questions**
 - Every request can be found by its id, and no two share one.

@@ -21,9 +21,20 @@ pub fn run(folder: Path, serve: concurrent fn() fails error.Error) {
   )
 }
 
-pub fn execute(command: Command) -> Day? { state_machine.execute(Engine, command) }
+// The claims in main and talk see only calls of these two, so neither may run a command of its own.
+pub fn execute(command: Command) -> Day? {
+  claim before state_machine.execute<Office, Command>(_, sent) { identical(sent, command) }
+  claim never uses state_machine.call_all except [state_machine.execute]
 
-pub fn look_up(query: Query) -> Finding { state_machine.look_up(Engine, query) }
+  state_machine.execute(Engine, command)
+}
+
+pub fn look_up(query: Query) -> Finding {
+  claim never uses state_machine.execute
+  claim never uses state_machine.call_all except [state_machine.look_up]
+
+  state_machine.look_up(Engine, query)
+}
 
 // Logs the policy only if it has changed, so that a restart on a full disk can still answer
 // queries.

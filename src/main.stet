@@ -20,6 +20,8 @@ data Options is cli.Cli {
 }
 
 fn main() {
+  claim never uses state_machine.execute except [serve]
+
   system.private_file_modes()  // so that this machine's other users can't read what it saves
   options = cli.read<Options>("clocks")
   settings = config.load(options.config.path())
@@ -31,9 +33,8 @@ fn main() {
 fn serve(address: net.Address, settings: Config) {
   // The policy is in place before anyone connects, and stays as it is while they watch.
   claim before listener.serve { engine.adopt(settings.policy) returned _ }
-  claim before engine.execute(command) {
-    command is not :set_policy(_) or listener.serve never called
-  }
+  claim engine.adopt.calls.size <= 1
+  claim never uses Engine except [engine.adopt, engine.look_up, talk.handle_connection]
 
   engine.adopt(settings.policy)
   has_listened = listener.serve(

@@ -10,21 +10,31 @@ pub spec fn covers(periods: [Period], day: Int) -> Bool {
   }
 }
 
+// One of the periods has both that day and the next.
+pub spec fn joins(periods: [Period], day: Int) -> Bool {
+  any period in periods {
+    period.first <= day and (period.last is none or (period.last is some(last) and day < last))
+  }
+}
+
 pub spec fn are_apart(periods: [Period]) -> Bool {
-  every i in 1..periods.size {
-    periods[i - 1].last is some(last) and last < periods[i].first
+  every at, later in periods {
+    every earlier in periods[..at] { earlier.last is some(last) and last < later.first }
   }
 }
 
 // Returns the same days in date order, with periods that share a day joined into one.
 pub fn merge(periods: [Period]) -> List<Period> {
   claim every day: Int { covers(result, day) == covers(periods, day) }
+  claim every day: Int { joins(result, day) == joins(periods, day) }
   claim are_apart(result)
 
   in_order = periods.sorted_by(each => each.first)
   var merged = List<Period>()
   for at, period in in_order {
     invariant every day: Int { covers(merged, day) == covers(in_order[..at], day) }
+    invariant every day: Int { joins(merged, day) == joins(in_order[..at], day) }
+    invariant are_apart(merged)
     invariant if merged.size > 0 {
       at > 0 and merged[merged.size - 1].first <= in_order[at - 1].first
     }

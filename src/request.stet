@@ -152,10 +152,20 @@ spec fn Consultation.covers(self, day: Int) -> Bool {
   @opened <= day and not (@concluded is some(end) and end < day)
 }
 
+spec fn Consultation.runs_past(self, day: Int) -> Bool {
+  @opened <= day and not (@concluded is some(end) and end <= day)
+}
+
 // Returns the stretches of time in which some submitter was being consulted.
 pub fn Request.consultation_periods(self) -> List<Period> {
   claim every day: Int {
     periods.covers(result, day) == @consultations.any(each => each.covers(day))
+  }
+
+  // A period runs on to the next day just when a consultation does, so consultations that overlap
+  // are in one period, and those that only follow one another aren't.
+  claim every day: Int {
+    periods.joins(result, day) == @consultations.any(each => each.runs_past(day))
   }
 
   claim periods.are_apart(result)
