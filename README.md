@@ -143,9 +143,8 @@ won't load a closed request that has an open consultation, or a deadline before 
   refused command gets, and the text of the replies. Generated sessions compare the server's replies
   with a plain model, src/model.tests, through changes of settings and restarts.
 - That each watcher's reminders are fetched and sent, within a minute and once a day.
-- Many caseworkers at once, and the largest request, which test/run.py tries on the built server.
-
-`ERR busy` and running short of memory have no test here.
+- Many caseworkers at once, the largest request, a full listener and running short of memory, which
+  test/run.py tries on the built server.
 
 ## How it's built
 

@@ -6,6 +6,7 @@ requests each caseworker enters.
 """
 import json
 import os
+import resource
 import socket
 import subprocess
 from concurrent.futures import ThreadPoolExecutor
@@ -29,9 +30,9 @@ def configure(name, statutory_days, extension_days, holidays):
 
 
 @contextmanager
-def running(name):
+def running(name, **process_options):
     """Starts the server, and kills it afterward if it's still running."""
-    server = subprocess.Popen(command_line(name), stdout=subprocess.PIPE)
+    server = subprocess.Popen(command_line(name), stdout=subprocess.PIPE, **process_options)
     try:
         assert server.stdout.readline().startswith(b"listening on"), "the server didn't start"
         yield server
@@ -132,5 +133,59 @@ def the_largest_request_is_explained():
         assert Caseworker().listing(f"EXPLAIN {name}") == explanation
 
 
+def a_full_server_turns_a_newcomer_away():
+    configure("crowded", 20, 10, [])
+
+    def allow_few_files():
+        resource.setrlimit(resource.RLIMIT_NOFILE, (128, 128))
+
+    with running("crowded", preexec_fn=allow_few_files):
+        seated = []
+        for i in range(128):
+            newcomer = Caseworker()
+            reply = newcomer.ask(f"RECEIVE foi-{i} 2020-03-02")
+            if reply != "OK 2020-03-30":
+                break
+            seated.append(newcomer)
+
+        assert reply == "ERR busy" and newcomer.read() == ""
+        for caseworker in seated:
+            assert caseworker.ask(f"DEADLINE foi-{len(seated)}") == "ERR no_such_request"
+
+
+def short_of_memory_nothing_confirmed_is_lost():
+    configure("cramped", 20, 10, [])
+
+    def enter_until_refused(worker):
+        caseworker, entries = Caseworker(), []
+        for i in range(10_000):
+            name = f"{worker:03}-{i:060}"
+            reply = caseworker.ask(f"RECEIVE {name} 2020-03-02")
+            if reply != "OK 2020-03-30":
+                break
+            entries.append(f"2020-03-30 {name}")
+
+        assert reply == "ERR unavailable"
+        return entries
+
+    little_memory = {**os.environ, "STET_MEMORY": "24M"}
+    with running("cramped", env=little_memory), ThreadPoolExecutor(CASEWORKERS) as pool:
+        confirmed = sum(pool.map(enter_until_refused, range(CASEWORKERS)), [])
+        watcher = Caseworker()
+        queue = watcher.whole_queue()
+        assert queue and sorted(queue) == sorted(confirmed)
+        assert watcher.ask("WATCH") == "OK"
+        for entry in queue:
+            assert watcher.read() == f"REMINDER {entry} overdue"
+
+    with running("cramped", env=little_memory):
+        assert Caseworker().whole_queue() == queue
+
+    with running("cramped"):
+        assert Caseworker().ask("RECEIVE one-more 2020-03-02") == "OK 2020-03-30"
+
+
 a_busy_office_is_rebuilt()
 the_largest_request_is_explained()
+a_full_server_turns_a_newcomer_away()
+short_of_memory_nothing_confirmed_is_lost()
