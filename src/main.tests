@@ -55,6 +55,16 @@ test "a request gets its statutory deadline" {
   })
 }
 
+const sample_config: Str = embed "../office.json"
+
+test "the sample config gives the deadlines that README.md shows" {
+  scenarios.run(main, settings: flags, files: [("office.json", sample_config)], () => {
+    expect send("ann", "RECEIVE foi-17 2026-12-07") == "OK 2027-01-07"
+    expect send("ann", "CONSULT foi-17 acme 2026-12-09") == "OK 2027-01-21"
+    expect send("ann", "QUEUE") == "OK 1\n2027-01-21 foi-17"
+  })
+}
+
 test "a malformed command is refused, and the connection goes on" {
   with_server(() => {
     expect send("ann", "RECEIVE") == "ERR bad_arguments"
@@ -234,6 +244,37 @@ test "a change whose sync fails is reported as unknown, since it may have been s
   })
 }
 
+test "while a sync is failing, a watcher is told and disconnected, and can watch again later" {
+  with_server(() => {
+    expect send("bob", "WATCH") == "OK"
+    set_disk_fault(:error)
+    expect send("ann", "RECEIVE foi-1 2027-02-01") == "ERR outcome_unknown"
+    wait(1m)
+    heard = write_bytes("bob", "", 1s)
+    expect heard.bytes() == "ERR unavailable\n" and heard.is_closed()
+
+    set_disk_fault(:ok)
+    wait(1m)
+    expect send("cy", "WATCH") == "OK\nREMINDER 2027-03-01 foi-1 due today"
+  })
+}
+
+test "the server won't start on the old holidays when it can't save the new ones" {
+  with_server(() => {
+    expect send("a", "RECEIVE foi-1") == "OK 2027-03-29"
+    kill()
+    set_disk_fault(:full)
+    main_host().write_file("office.json", config_file(["2027-03-29"]))
+    since = checkpoint()
+    start([])
+    expect since.exit_codes() == [1]
+
+    set_disk_fault(:ok)
+    start([])
+    expect send("b", "DEADLINE foi-1") == "OK 2027-03-30"
+  })
+}
+
 test "a consultation is opened and concluded" {
   with_server(() => {
     expect send("ann", "CONSULT foi-1 acme") == "ERR no_such_request"
@@ -243,6 +284,16 @@ test "a consultation is opened and concluded" {
     expect send("ann", "CONSULT foi-1 acme 2027-02-24") == "OK 2027-04-05"
     expect send("bob", "CONCLUDE foi-1 acme 2027-02-23") == "ERR date_too_early"
     expect send("bob", "CONCLUDE foi-1 acme") == "OK 2027-04-05"
+  })
+}
+
+test "a consultation that's sent again after its end is entered twice, with one extension" {
+  with_server(() => {
+    expect send("ann", "RECEIVE foi-1 2027-02-22") == "OK 2027-03-22"
+    expect send("ann", "CONSULT foi-1 acme 2027-02-24") == "OK 2027-04-05"
+    expect send("bob", "CONCLUDE foi-1 acme") == "OK 2027-04-05"
+    expect send("ann", "CONSULT foi-1 acme 2027-02-24") == "OK 2027-04-05"
+    expect send("bob", "CLOSE foi-1") == "ERR still_consulting"
   })
 }
 
