@@ -11,21 +11,35 @@
   deadline is the next working day. That can make a late answer count as on time.
 - **Who may connect, and who is reminded?** SPEC.md names no accounts and gives no request an owner.
   So anyone who can reach the port may do anything, and whoever asks is reminded of every request.
+- **Should a mistaken entry be correctable?** SPEC.md has no such command, so none is. A wrong date
+  of receipt stays, and a `CONSULT` on the wrong request extends it for good. So does one whose
+  submitter is a mistyped date, as in `CONSULT foi-1 07/01/2027`.
+- **May one submitter's consultations on a request overlap in their dates?** They may, so that
+  history can be entered in any order. But a `CONSULT` that's sent again after someone has concluded
+  it is then entered twice, and has to be concluded again before the request can be closed. Refusing
+  a date before that submitter's last conclusion would stop most of those.
+- **What if a count runs past the end of the holiday list?** Every weekday there counts as a working
+  day, with no warning, so a deadline can fall on a holiday that isn't listed yet. The config could
+  instead say how far its list goes.
 
 ## Rules that must always hold
 1. A request is extended at most once, however many consultations overlap or follow one another.
 2. A request's deadline is never earlier than its original statutory deadline.
 3. Every deadline falls on a working day.
-4. After a crash or a restart, every request has the deadline that it had before, and nothing that
-   was confirmed is lost.
+4. After a crash or a restart with the same holidays, every request has the deadline that it had
+   before. Nothing that was confirmed is lost.
 5. No open request drops out of the queue, or nears its deadline without a reminder to those who
    are watching.
 6. A request isn't closed while a submitter is still being consulted.
 
 ## Other rules
 - A request keeps the statutory and extension periods that were configured when it was entered.
-- An id or a submitter that reads as a date is refused, since it means that a word was left out.
-- A submitter has one open consultation on a request at a time, and can be consulted again later.
+- If the periods or holidays have changed and can't be saved, as on a full disk, the server doesn't
+  start.
+- An id or a submitter that's a valid YYYY-MM-DD is refused, since it means that a word was left
+  out.
+- A submitter can be consulted again on a request only once their open consultation is concluded.
+- A blank line is an `unknown_command`, and so is a line that isn't UTF-8.
 - A consultation can't open before its request was received, or be concluded before it opened.
 - A request can't be closed on a day before it was received or a consultation was concluded. Once
   it's closed it can't be changed, and its id can't be used again.

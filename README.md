@@ -12,7 +12,8 @@ reminders. Each change is on disk before it's confirmed.
 
 There's no sign-in and no TLS, so listen only where everyone who can connect is a caseworker. Stop
 it with SIGTERM before an upgrade, since a new build won't replay the log that an old one's crash
-left.
+left. A missing data folder is created empty, so after the first start set `DATA_THERE=1`, and a
+mistyped `--data` is then refused.
 
 office.json is a sample config. It's read at each start.
 
@@ -31,7 +32,9 @@ that day itself is listed.
 ## The protocol
 
 A command is one line of words. A date is YYYY-MM-DD, and one in brackets defaults to today and
-can't be later. An id or a submitter is 1 to 64 printable ASCII characters, and case matters.
+can't be later. An id or a submitter is 1 to 64 printable ASCII characters, and case matters. A
+client may send many lines at once, but has to stay connected and read the replies, or the later
+lines may not be run.
 
 | Command | What it does | Reply |
 |-|-|-|
@@ -84,9 +87,11 @@ silent minutes unless it's watching, and after these:
 
 - `line_too_long`: the line was over 1,024 bytes.
 - `busy`: there's no room for another connection.
-- `unavailable`: nothing was done, as when the disk is full.
-- `outcome_unknown`: the change may have been saved. After this or no reply, send it again. If it
-  was saved, that's refused, unless someone has since concluded or reopened the same consultation.
+- `unavailable`: nothing was done, as when the disk is full. If the disk is failing, a watcher can
+  get this in place of reminders, and has to connect and `WATCH` again.
+- `outcome_unknown`: the change may have been saved. After this or no reply, send it again, with its
+  date. If it was saved, that's refused, unless someone has since concluded or reopened the same
+  consultation.
 
 ## What's proved
 
@@ -110,6 +115,8 @@ silent minutes unless it's watching, and after these:
   dated after today. An accepted command does what it says to that request, leaves the others
   alone, and returns that request's deadline. A refused one changes nothing.
 - `DEADLINE` and `EXPLAIN` find the named request and its deadline.
+- A reply or reminder that's ready isn't held back while its connection runs the next command or
+  question.
 - The queue holds every open request under its deadline, and nothing else. A page has the next 100
   in order, or all that are left.
 
@@ -142,7 +149,8 @@ won't load a closed request that has an open consultation, or a deadline before 
 - Reading and adopting the config, the date at the office, the words of a command, which error a
   refused command gets, and the text of the replies. Generated sessions compare the server's replies
   with a plain model, src/model.tests, through changes of settings and restarts.
-- That each watcher's reminders are fetched and sent, within a minute and once a day.
+- That each watcher's reminders are fetched and sent, within a minute and once a day, and when a
+  silent connection is closed.
 - Many caseworkers at once, the largest request, a full listener and running short of memory, which
   test/run.py tries on the built server.
 
@@ -156,4 +164,5 @@ won't load a closed request that has an open consultation, or a deadline before 
 - src/proofs/ has the proofs that span several calls: a restart, and a day of reminders.
 
 Every request stays in memory, even once it's closed. Near the memory limit, changes get
-`ERR unavailable`.
+`ERR unavailable`, and that includes `CLOSE`. Restart with more memory, which `STET_MEMORY` limits
+if it's set.
