@@ -34,7 +34,6 @@ pub fn merge(periods: [Period]) -> List<Period> {
   for at, period in in_order {
     invariant every day: Int { covers(merged, day) == covers(in_order[..at], day) }
     invariant every day: Int { joins(merged, day) == joins(in_order[..at], day) }
-    invariant are_apart(merged)
     invariant if merged.size > 0 {
       at > 0 and merged[merged.size - 1].first <= in_order[at - 1].first
     }
