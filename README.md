@@ -105,8 +105,8 @@ silent minutes unless it's watching, and after these:
 - Closing a request keeps the deadline that it has then. While that day is listed as a holiday, the
   deadline is the next working day. A closed request has no open consultation, and never changes.
 - A request's merged periods cover exactly the days of its consultations, and don't overlap.
-  Consultations that overlap are in one period, and one that follows without sharing a day begins
-  another.
+  Consultations that overlap are in one period, and one that shares no day with an earlier one
+  begins another.
 - An open request's explanation has just the weekday holidays from receipt to its deadline.
 
 **Commands and questions**
@@ -144,8 +144,9 @@ won't load a closed request that has an open consultation, or a deadline before 
 
 ## What's only tested
 
-- That the right snapshot and commands reach the disk and come back. The tests cut the power, fail
-  the disk and kill the server during each kind of command, a shutdown and a start.
+- That the engine is wired to the proved commands and queries, and that the right snapshot and
+  commands reach the disk and come back. The tests cut the power, fail the disk and kill the server
+  during each kind of command, a shutdown and a start.
 - Reading and adopting the config, the date at the office, the words of a command, which error a
   refused command gets, and the text of the replies. Generated sessions compare the server's replies
   with a plain model, src/model.tests, through changes of settings and restarts.
@@ -164,5 +165,5 @@ won't load a closed request that has an open consultation, or a deadline before 
 - src/proofs/ has the proofs that span several calls: a restart, and a day of reminders.
 
 Every request stays in memory, even once it's closed. Near the memory limit, changes get
-`ERR unavailable`, and that includes `CLOSE`. Restart with more memory, which `STET_MEMORY` limits
-if it's set.
+`ERR unavailable`, even `CLOSE`, until the server is restarted with more. The limit is `STET_MEMORY`
+if that's set, and otherwise the container's or the machine's memory.
