@@ -57,12 +57,60 @@ test "a request gets its statutory deadline" {
 
 const sample_config: Str = embed "../office.json"
 
+fn with_sample_server(scene: fn()) {
+  scenarios.run(main, settings: flags, files: [("office.json", sample_config)], scene)
+}
+
 test "the sample config gives the deadlines that README.md shows" {
-  scenarios.run(main, settings: flags, files: [("office.json", sample_config)], () => {
+  with_sample_server(() => {
     expect send("ann", "RECEIVE foi-17 2026-12-07") == "OK 2027-01-07"
     expect send("ann", "CONSULT foi-17 acme 2026-12-09") == "OK 2027-01-21"
     expect send("ann", "QUEUE") == "OK 1\n2027-01-21 foi-17"
   })
+}
+
+// An earlier build left these at SIGTERM. Its one request was consulted on only after the deadline,
+// has acme's consultation twice, and has a submitter who's named like a date.
+const old_data = embed "../test/old_data/"
+
+test "what an earlier build saved keeps its extension, and can be concluded and closed" {
+  scenarios.run(
+    main,
+    autostart: false,
+    settings: flags,
+    files: [("office.json", sample_config)],
+    () => {
+      for (name, contents) in old_data { main_host().write_file("data/{name}", contents) }
+      start([])
+      restart = each("none", "kill", "shutdown")
+      for line in [
+        "DEADLINE old",
+        "CONCLUDE old acme 2027-01-05",
+        "CONCLUDE old 07/01/2027 2027-01-05",
+        "CLOSE old 2027-01-06",
+      ] {
+        expect send(line, line) == "OK 2027-01-14"
+        if restart == "kill" { kill() } else if restart == "shutdown" { send_sigterm() }
+        if restart != "none" { start([]) }
+      }
+
+      expect send("ann", "EXPLAIN old") == """
+        OK 12
+        received 2026-11-30
+        original 2026-12-30 after 20 working days
+        consultation acme 2027-01-04 2027-01-05
+        consultation acme 2027-01-04 2027-01-05
+        consultation 07/01/2027 2027-01-05 2027-01-05
+        period 2027-01-04 2027-01-05
+        extended once by 10 working days
+        holiday 2026-12-25
+        holiday 2026-12-28
+        holiday 2027-01-01
+        closed 2027-01-06
+        deadline 2027-01-14
+        """
+    },
+  )
 }
 
 test "a malformed command is refused, and the connection goes on" {
