@@ -335,6 +335,64 @@ test "a consultation is opened and concluded" {
   })
 }
 
+test "a consultation that opens after the deadline leaves the request overdue" {
+  with_sample_server(() => {
+    expect send("ann", "RECEIVE late 2026-11-30") == "OK 2026-12-30"
+    expect send("ann", "CONSULT late acme 2027-01-07") == "OK 2026-12-30"
+    expect send("ann", "CONCLUDE late acme 2027-01-07") == "OK 2026-12-30"
+    expect send("ann", "QUEUE") == "OK 1\n2026-12-30 late"
+    expect send("ann", "CLOSE late 2027-01-08") == "OK 2026-12-30"
+    expect send("ann", "EXPLAIN late").contains("\nnot extended: consulted late\n")
+  })
+}
+
+test "a late consultation is recorded, and one that opened in time still earns the extension" {
+  with_sample_server(() => {
+    expect send("ann", "RECEIVE late 2026-11-30") == "OK 2026-12-30"
+    expect send("ann", "CONSULT late acme 2026-12-31") == "OK 2026-12-30"
+    expect send("ann", "CLOSE late") == "ERR still_consulting"
+    expect send("bob", "WATCH") == "OK\nREMINDER 2026-12-30 late overdue"
+    expect send("ann", "EXPLAIN late") == """
+      OK 8
+      received 2026-11-30
+      original 2026-12-30 after 20 working days
+      consultation acme 2026-12-31 open
+      period 2026-12-31 open
+      not extended: consulted late
+      holiday 2026-12-25
+      holiday 2026-12-28
+      deadline 2026-12-30
+      """
+
+    expect send("ann", "CONSULT late birch 2026-12-30") == "OK 2027-01-14"
+    expect send("ann", "CONSULT late cedar 2027-01-05") == "OK 2027-01-14"
+    explanation = send("ann", "EXPLAIN late")
+    expect explanation.contains("\nextended once by 10 working days\n")
+    expect not explanation.contains("not extended")
+
+    kill()
+    start([])
+    expect send("cy", "DEADLINE late") == "OK 2027-01-14"
+  })
+}
+
+test "a change of holidays neither grants the extension nor takes it back" {
+  is_from_snapshot = each(false, true)
+  with_sample_server(() => {
+    expect send("a", "RECEIVE gap 2026-11-30") == "OK 2026-12-30"
+    expect send("a", "CONSULT gap acme 2026-12-31") == "OK 2026-12-30"
+
+    if is_from_snapshot { send_sigterm() }
+    restart_with(sample_config.replace(`"2026-12-25"`, `"2026-12-24", "2026-12-25"`))
+    expect send("b", "DEADLINE gap") == "OK 2026-12-31"
+    expect send("b", "CONSULT gap birch 2026-12-31") == "OK 2027-01-15"
+
+    if is_from_snapshot { send_sigterm() }
+    restart_with(sample_config)
+    expect send("c", "DEADLINE gap") == "OK 2027-01-14"
+  })
+}
+
 test "a consultation that's sent again after its end is entered twice, with one extension" {
   with_server(() => {
     expect send("ann", "RECEIVE foi-1 2027-02-22") == "OK 2027-03-22"
