@@ -2,7 +2,7 @@
 // including its date. The settings come in as a command too, so that the commands before it are
 // run again by the settings of their own time.
 import bytes { Bytes }
-import ./calendar { Day }
+import ./calendar { Calendar, Day }
 import ./office { Office, Policy }
 import ./request { Name, Request }
 
@@ -43,6 +43,22 @@ pub fn run(edit office: Office, command: Command) -> Day? {
     }
   }
 
+  // **Only a consultation that opens in time earns the extension,** and nothing takes it back.
+  claim every number, was in old office.requests {
+    is_earned = succeeds and consults_in_time(command, was, old office.policy.calendar)
+    office.requests[number].is_extended() == (was.is_extended() or is_earned)
+  }
+
+  claim every request in office.requests[old office.requests.size..] { not request.is_extended() }
+
+  // **A missed deadline stays missed.** Nothing that's dated after a deadline moves it.
+  claim every number, was in old office.requests {
+    due = was.deadline(old office.policy.calendar).due
+    if is_dated_after(command, due) {
+      office.requests[number].deadline(office.policy.calendar).due == due
+    }
+  }
+
   // The reminders rely on this.
   claim command is :set_policy(_) or office.only_postpones(old office)
 
@@ -77,6 +93,19 @@ spec fn subject(command: Command) -> Name? {
     :set_policy(_) => none
     :receive(id, _) | :consult(id, _, _) | :conclude(id, _, _) | :close(id, _) => id
   }
+}
+
+spec fn is_dated_after(command: Command, limit: Day) -> Bool {
+  match command {
+    :set_policy(_) => false
+    :receive(_, day) | :consult(_, _, day) | :conclude(_, _, day) | :close(_, day) => day > limit
+  }
+}
+
+spec fn consults_in_time(command: Command, request: Request, calendar: Calendar) -> Bool {
+  command is :consult(id, _, day)
+    and id == request.id
+    and day <= request.deadline(calendar).statutory
 }
 
 spec fn is_allowed(command: Command, office: Office) -> Bool {

@@ -1,5 +1,4 @@
 // Compares the Office with the plain model in model.tests.
-import ./calendar { Calendar }
 import ./model { Id, Length, Model, Offset, Step, monday, opening }
 import ./office { QueueEntry, SavedRow }
 import ./queries

@@ -45,6 +45,7 @@ data Entry {
   extension_days: Int,
   original: Int,
   consultations: List<Consulting> = [],
+  is_extended: Bool = false,
   closing: Closing? = none,
 }
 
@@ -71,7 +72,7 @@ fn working_days_after(start: Int, holidays: [Int]) -> List<Int> {
 fn Entry.count(self, holidays: [Int]) -> (Int, Int, Int) {
   days = working_days_after(@received, @closing?.holidays else holidays)
   statutory = max(@statutory_days - 1, days.count(day => day < @original))
-  extension = if @consultations.is_empty() { 0 } else { @extension_days }
+  extension = if @is_extended { @extension_days } else { 0 }
   (days[@statutory_days - 1], days[statutory], days[statutory + extension])
 }
 
@@ -109,6 +110,7 @@ pub fn Model.apply(edit self, step: Step) -> Text? {
       if entry.closing is not none { return "request_closed" }
       if entry.find_open(submitter) is not none { return "already_consulting" }
       if opened < entry.received { return "date_too_early" }
+      if opened <= entry.count(@holidays).1 { entry.is_extended = true }
       entry.consultations.push(Consulting { submitter, opened })
     }
     :conclude(id, submitter, day) => {
@@ -176,8 +178,10 @@ pub fn Model.explanation(self, id: Id) -> Text {
     }
   }
 
-  if not entry.consultations.is_empty() {
+  if entry.is_extended {
     lines.push("extended once by {days_text(entry.extension_days)}")
+  } else if not entry.consultations.is_empty() {
+    lines.push("not extended: consulted late")
   }
 
   for day in entry.received + 1..deadline {
