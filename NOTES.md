@@ -1,9 +1,6 @@
 # Notes
 
 ## Open questions
-- **Does a consultation that opens after the statutory deadline still earn the extension?** SPEC.md
-  sets no condition, so it does. The extension counts from the statutory deadline, so opening late
-  gains no days, but it can make an overdue request not overdue.
 - **What should a change to the holiday list do to requests that are already there?** Open requests
   are counted again by the new list, but never to before their original statutory deadline. A
   closed request isn't counted again, and keeps the deadline that it had when it was closed. But
@@ -23,7 +20,8 @@
   instead say how far its list goes.
 
 ## Rules that must always hold
-1. A request is extended at most once, however many consultations overlap or follow one another.
+1. A request is extended only for a consultation that opened in time, and then exactly once, however
+   many overlap or follow one another. One that an earlier build extended keeps its extension.
 2. A request's deadline is never earlier than its original statutory deadline.
 3. Every deadline falls on a working day.
 4. After a crash or a restart with the same holidays, every request has the deadline that it had
@@ -31,6 +29,7 @@
 5. No open request drops out of the queue, or nears its deadline without a reminder to those who
    are watching.
 6. A request isn't closed while a submitter is still being consulted.
+7. Installing a new build moves no saved request's deadline.
 
 ## Other rules
 - A request keeps the statutory and extension periods that were configured when it was entered.

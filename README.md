@@ -71,10 +71,17 @@ lines may not be run.
     OK 1
     2027-01-21 foi-17
 
-A `period` is a run of overlapping consultations, merged. If the holidays have changed since the
-request was entered, `recounted` is where the statutory period ends by the new list, and `moved` is
-the statutory deadline if that's no longer the original. A closed request also has a `closed` line,
-and `due_when_closed` if its deadline has since been moved off a holiday.
+**The extension.** A consultation earns it only if it opened on or before the statutory deadline, as
+that stands when the `CONSULT` is entered. The date on the command counts, so history can be entered
+afterwards. A later change to the holidays neither grants the extension nor takes it back. A late
+consultation is still recorded, and has to be concluded before `CLOSE`. If all of a request's were
+late, `EXPLAIN` has `not extended: consulted late` in place of `extended once by …`. A request that
+an earlier build extended stays extended, however late it was consulted.
+
+**Explanations.** A `period` is a run of overlapping consultations, merged. If the holidays have
+changed since the request was entered, `recounted` is where the statutory period ends by the new
+list, and `moved` is the statutory deadline if that's no longer the original. A closed request also
+has a `closed` line, and `due_when_closed` if its deadline has since been moved off a holiday.
 
 **Reminders.** After `WATCH`, the connection gets one line a day for each open request that's near
 its deadline or past it, starting with today's. They come between replies, and within a minute of
@@ -96,9 +103,13 @@ silent minutes unless it's watching, and after these:
 ## What's proved
 
 **Deadlines**
-- An open request's deadline is exactly one extension past its statutory deadline if anyone was
-  consulted, and otherwise is the statutory deadline. A further consultation, or the end of one,
-  doesn't move it.
+- A request becomes extended just when a consultation is entered that opened on or before its
+  statutory deadline. No other command or change of settings grants the extension, and none takes
+  it back.
+- An open request's deadline is exactly one extension past its statutory deadline if it's extended,
+  and otherwise is the statutory deadline. Once it's extended, a further consultation doesn't move
+  it, and the end of one never does.
+- A command that's dated after a request's deadline doesn't move that deadline.
 - The original deadline is the statutory number of working days after receipt. It never changes,
   and the deadline is never before it, whatever happens to the holiday list.
 - Every deadline is a working day, and so not a Saturday, a Sunday or a listed holiday.
@@ -147,6 +158,8 @@ won't load a closed request that has an open consultation, or a deadline before 
 - That the engine is wired to the proved commands and queries, and that the right snapshot and
   commands reach the disk and come back. The tests cut the power, fail the disk and kill the server
   during each kind of command, a shutdown and a start.
+- That what an earlier build saved keeps its extension, and can be concluded and closed. The test
+  starts on test/old_data, which that build wrote.
 - Reading and adopting the config, the date at the office, the words of a command, which error a
   refused command gets, and the text of the replies. Generated sessions compare the server's replies
   with a plain model, src/model.tests, through changes of settings and restarts.

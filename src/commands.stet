@@ -127,7 +127,7 @@ spec fn was_carried_out(command: Command, before: Office, after: Office) -> Bool
     :receive(id, day) => after.named(id) == Request(id, day, policy.terms, policy.calendar)
     :consult(id, submitter, day) => before.named(id) is some(was)
       and after.named(id) is some(now)
-      and now.is_after_consult(was, submitter, day)
+      and now.is_after_consult(was, submitter, day, policy.calendar)
     :conclude(id, submitter, day) => before.named(id) is some(was)
       and after.named(id) is some(now)
       and now.is_after_conclude(was, submitter, day)

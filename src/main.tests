@@ -39,6 +39,11 @@ fn restart_with(file: Str) {
   start([])
 }
 
+fn restart_from_snapshot() {
+  send_sigterm()
+  start([])
+}
+
 // Sends a line on the named connection, which stays open. Returns the reply, which is empty if
 // there wasn't one.
 fn send(connection: Str, line: Str) -> Text {
@@ -382,12 +387,12 @@ test "a change of holidays neither grants the extension nor takes it back" {
     expect send("a", "RECEIVE gap 2026-11-30") == "OK 2026-12-30"
     expect send("a", "CONSULT gap acme 2026-12-31") == "OK 2026-12-30"
 
-    if is_from_snapshot { send_sigterm() }
+    if is_from_snapshot { restart_from_snapshot() }
     restart_with(sample_config.replace(`"2026-12-25"`, `"2026-12-24", "2026-12-25"`))
     expect send("b", "DEADLINE gap") == "OK 2026-12-31"
     expect send("b", "CONSULT gap birch 2026-12-31") == "OK 2027-01-15"
 
-    if is_from_snapshot { send_sigterm() }
+    if is_from_snapshot { restart_from_snapshot() }
     restart_with(sample_config)
     expect send("c", "DEADLINE gap") == "OK 2027-01-14"
   })
@@ -742,8 +747,7 @@ fn take_step(connection: Str, step: Step, notice: Length) -> Text? {
       return none
     }
     :snapshot => {
-      send_sigterm()
-      start([])
+      restart_from_snapshot()
       return none
     }
   }

@@ -79,7 +79,7 @@ pub fn Office.receive(edit self, id: Name, day: Day) {
 pub fn Office.consult(edit self, id: Name, submitter: Name, day: Day) {
   number = @number_of(id)
   var request = @requests[number]
-  request.consult(submitter, day)
+  request.consult(submitter, day, @policy.calendar)
   @update(number, request)
 }
 

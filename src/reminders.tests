@@ -44,7 +44,7 @@ test "a request that's extended in the middle of a sweep, and is still near, is 
   var office = office_with(["a", "b", "c"]), progress = Progress()
   expect progress.next_ids(office, "2027-04-09") == "a b"
 
-  office.consult("a", "acme", day("2027-04-09"))
-  office.consult("c", "acme", day("2027-04-09"))
+  office.consult("a", "acme", day("2027-03-29"))
+  office.consult("c", "acme", day("2027-03-29"))
   expect progress.next_ids(office, "2027-04-09") == "a c"
 }

@@ -57,6 +57,8 @@ fn explain(request: Request, deadline: Deadline) -> List<Text> {
 
   if request.is_extended() {
     lines.push("extended once by {working_days(request.terms.extension_days)}")
+  } else if not request.consultations.is_empty() {
+    lines.push("not extended: consulted late")
   }
 
   for holiday in deadline.holidays { lines.push("holiday {format_day(holiday)}") }

@@ -13,7 +13,15 @@ pub type Name = Text where 1 <= it.size <= 64 and it.bytes.all(byte => byte is '
 // The periods that the law allows.
 pub data Terms { statutory_days: WorkingDays, extension_days: WorkingDays }
 
-pub data Consultation { submitter: Name, opened: Day, concluded: Day? = none }
+pub data Consultation {
+  submitter: Name,
+  opened: Day,
+  concluded: Day? = none,
+
+  // Whether it opened by the statutory deadline, as that stood when it was entered. Earlier builds
+  // extended for every consultation and didn't save this, so the default keeps those extensions.
+  earns_extension: Bool = true,
+}
 
 // A deadline, with the steps that led to it.
 pub data Deadline {
@@ -43,9 +51,12 @@ pub type Request {
       and @original_deadline == old @original_deadline
   }
 
-  // A consultation is never dropped, so the extension is never taken back. Nor does a submitter
+  // A consultation is never dropped, and the extension is never taken back. Nor does a submitter
   // come to have two that are open.
   claim every method { @consultations.size >= old @consultations.size }
+  claim every method {
+    if (old self).is_extended() { @is_extended() }
+  }
   claim every method {
     if has_one_open_each(old @consultations) { has_one_open_each(@consultations) }
   }
@@ -76,8 +87,8 @@ pub fn Request.new(id: Name, received: Day, terms: Terms, calendar: Calendar) ->
 
 // ## The deadline
 
-// The first consultation earns the extension, and the others share it.
-pub fn Request.is_extended(self) -> Bool { not @consultations.is_empty() }
+// However many consultations earn the extension, they share it.
+pub fn Request.is_extended(self) -> Bool { @consultations.any(each => each.earns_extension) }
 
 pub fn Request.deadline(self, calendar: Calendar) -> Deadline {
   // **Never earlier,** whatever has become of the holidays.
@@ -95,11 +106,12 @@ pub fn Request.deadline(self, calendar: Calendar) -> Deadline {
   }
 
   // **One extension.** The deadline is exactly that far past the statutory one, or not past it at
-  // all if nobody was consulted. The statutory deadline doesn't depend on the consultations.
+  // all if nobody was consulted in time. The statutory deadline doesn't depend on the
+  // consultations.
   claim if @closure is none {
     result.due >= result.statutory
       and days_worked(calendar, result.statutory, result.due)
-        == if @consultations.size > 0 { @terms.extension_days } else { 0 }
+        == if @is_extended() { @terms.extension_days } else { 0 }
   }
 
   claim if @closure is none {
@@ -193,9 +205,18 @@ pub spec fn Request.may_consult(self, submitter: Name, day: Day) -> Bool {
     and not @consultations.any(each => each.is_open_with(submitter))
 }
 
-pub spec fn Request.is_after_consult(self, before: Request, submitter: Name, day: Day) -> Bool {
+pub spec fn Request.is_after_consult(
+  self,
+  before: Request,
+  submitter: Name,
+  day: Day,
+  calendar: Calendar,
+) -> Bool {
+  is_in_time = day <= before.deadline(calendar).statutory
   @closure is none
-    and @consultations == before.consultations + [Consultation { submitter, opened: day }]
+    and @consultations
+      == before.consultations
+        + [Consultation { submitter, opened: day, earns_extension: is_in_time }]
 }
 
 pub spec fn Request.may_conclude(self, submitter: Name, day: Day) -> Bool {
@@ -232,19 +253,21 @@ spec fn keeps_deadline(before: Request, after: Request) -> Bool {
 
 // ## Changes
 
-pub fn Request.consult(edit self, submitter: Name, day: Day) {
+pub fn Request.consult(edit self, submitter: Name, day: Day, calendar: Calendar) {
   claim succeeds == (old self).may_consult(submitter, day)
-  claim if succeeds { @is_after_consult(old self, submitter, day) }
+  claim if succeeds { @is_after_consult(old self, submitter, day, calendar) }
   claim if fails { identical(self, old self) }
 
-  // A second consultation gains the office no time.
-  claim if old @consultations.size > 0 { keeps_deadline(old self, self) }
+  // Once the request is extended, another consultation gains the office no time.
+  claim if (old self).is_extended() { keeps_deadline(old self, self) }
 
   @check_open()
   if @find_open_consultation(submitter) is not none { fail Refusal.already_consulting }
   if day < @received { fail Refusal.date_too_early }
   if @consultations.size >= max_consultations { fail Refusal.too_many_consultations }
-  @consultations.push(Consultation { submitter, opened: day })
+
+  earns_extension = day <= @deadline(calendar).statutory
+  @consultations.push(Consultation { submitter, opened: day, earns_extension })
 }
 
 pub fn Request.conclude(edit self, submitter: Name, day: Day) {

@@ -83,7 +83,9 @@ def a_busy_office_is_rebuilt():
             assert caseworker.ask(f"RECEIVE {name} {received}") == f"OK {due}"
             for submitter in range(i % 3):
                 due = add_working_days(received, 30, holidays)
-                assert caseworker.ask(f"CONSULT {name} firm-{submitter}") == f"OK {due}"
+                assert caseworker.ask(f"CONSULT {name} firm-{submitter} {received}") == f"OK {due}"
+            if i % 2:
+                assert caseworker.ask(f"CONSULT {name} latecomer") == f"OK {due}"
             entries.append(f"{due} {name}")
         return entries
 
