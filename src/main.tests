@@ -398,13 +398,47 @@ test "a change of holidays neither grants the extension nor takes it back" {
   })
 }
 
-test "a consultation that's sent again after its end is entered twice, with one extension" {
+test "a consultation that's sent again after its end is refused, and doesn't block closing" {
   with_server(() => {
     expect send("ann", "RECEIVE foi-1 2027-02-22") == "OK 2027-03-22"
     expect send("ann", "CONSULT foi-1 acme 2027-02-24") == "OK 2027-04-05"
     expect send("bob", "CONCLUDE foi-1 acme") == "OK 2027-04-05"
-    expect send("ann", "CONSULT foi-1 acme 2027-02-24") == "OK 2027-04-05"
-    expect send("bob", "CLOSE foi-1") == "ERR still_consulting"
+    expect send("ann", "CONSULT foi-1 acme 2027-02-24") == "ERR date_too_early"
+    expect send("bob", "CLOSE foi-1") == "OK 2027-04-05"
+  })
+}
+
+test "a submitter is consulted again only after their conclusion, which then can't act twice" {
+  with_sample_server(() => {
+    expect send("ann", "RECEIVE foi 2026-12-07") == "OK 2027-01-07"
+    expect send("ann", "CONSULT foi acme 2026-12-09") == "OK 2027-01-21"
+    expect send("bob", "CONCLUDE foi acme 2026-12-18") == "OK 2027-01-21"
+    for day in ["2026-12-09", "2026-12-08", "2026-12-18"] {
+      expect send("ann", "CONSULT foi acme {day}") == "ERR date_too_early"
+    }
+
+    expect send("ann", "CONSULT foi birch 2026-12-08") == "OK 2027-01-21"
+    expect send("ann", "CONSULT foi acme 2026-12-19") == "OK 2027-01-21"
+    expect send("ann", "CONSULT foi acme 2026-12-09") == "ERR already_consulting"
+    expect send("bob", "CONCLUDE foi acme 2026-12-18") == "ERR date_too_early"
+    expect send("bob", "CONCLUDE foi acme 2026-12-19") == "OK 2027-01-21"
+    expect send("bob", "CONCLUDE foi acme 2026-12-19") == "ERR not_consulting"
+  })
+}
+
+test "a consultation that's sent again as a colleague concludes it is refused either way" {
+  with_server(() => {
+    expect send("ann", "RECEIVE foi-1") == "OK 2027-03-29"
+    expect send("ann", "CONSULT foi-1 acme") == "OK 2027-04-12"
+    replies = simulate(
+      only: [],
+      () => tasks.all(
+        () => send("bob", "CONCLUDE foi-1 acme"),
+        () => send("cy", "CONSULT foi-1 acme 2027-03-01"),
+      ),
+    )
+    expect replies is ("OK 2027-04-12", "ERR already_consulting" | "ERR date_too_early")
+    expect send("ann", "CLOSE foi-1") == "OK 2027-04-12"
   })
 }
 
