@@ -88,7 +88,7 @@ pub fn run(edit office: Office, command: Command) -> Day? {
 
 // ## What the claims mean
 
-spec fn subject(command: Command) -> Name? {
+pub spec fn subject(command: Command) -> Name? {
   match command {
     :set_policy(_) => none
     :receive(id, _) | :consult(id, _, _) | :conclude(id, _, _) | :close(id, _) => id

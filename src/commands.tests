@@ -97,3 +97,19 @@ test "deadlines, explanations, the queue and reminders agree with the model" (
 test "they agree over a long run" (steps: [Step; 60], today: Offset, notice: Length) {
   compare(opening[..1] + steps[..] + [:snapshot], today, notice)
 }
+
+test "a change that was accepted is refused if it's sent again, whatever came between" (
+  steps: [Step; 60],
+) {
+  var office = Office(), accepted = List<Command>()
+  for step in opening + steps[..] {
+    if command_for(step) is some(command) {
+      is_accepted = run_logged(edit office, command) is none
+      if is_accepted and command is not :set_policy(_) { accepted.push(command) }
+    } else {
+      office = through_snapshot(office)
+    }
+
+    for change in accepted { expect run_logged(edit office, change) is not none }
+  }
+}

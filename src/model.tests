@@ -110,6 +110,11 @@ pub fn Model.apply(edit self, step: Step) -> Text? {
       if entry.closing is not none { return "request_closed" }
       if entry.find_open(submitter) is not none { return "already_consulting" }
       if opened < entry.received { return "date_too_early" }
+      theirs = entry.consultations.filter(each => each.submitter == submitter)
+      if theirs.filter_map(each => each.concluded).max() is some(latest) and opened <= latest {
+        return "date_too_early"
+      }
+
       if opened <= entry.count(@holidays).1 { entry.is_extended = true }
       entry.consultations.push(Consulting { submitter, opened })
     }
