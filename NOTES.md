@@ -11,10 +11,6 @@
 - **Should a mistaken entry be correctable?** SPEC.md has no such command, so none is. A wrong date
   of receipt stays, and a `CONSULT` on the wrong request extends it for good. So does one whose
   submitter is a mistyped date, as in `CONSULT foi-1 07/01/2027`.
-- **May one submitter's consultations on a request overlap in their dates?** They may, so that
-  history can be entered in any order. But a `CONSULT` that's sent again after someone has concluded
-  it is then entered twice, and has to be concluded again before the request can be closed. Refusing
-  a date before that submitter's last conclusion would stop most of those.
 - **What if a count runs past the end of the holiday list?** Every weekday there counts as a working
   day, with no warning, so a deadline can fall on a holiday that isn't listed yet. The config could
   instead say how far its list goes.
@@ -30,6 +26,8 @@
    are watching.
 6. A request isn't closed while a submitter is still being consulted.
 7. Installing a new build moves no saved request's deadline.
+8. A change that was accepted is refused if it's sent again with its date, whatever came between.
+   A request that an earlier build saved is exempt, since its history may be out of order.
 
 ## Other rules
 - A request keeps the statutory and extension periods that were configured when it was entered.

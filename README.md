@@ -78,6 +78,11 @@ consultation is still recorded, and has to be concluded before `CLOSE`. If all o
 late, `EXPLAIN` has `not extended: consulted late` in place of `extended once by …`. A request that
 an earlier build extended stays extended, however late it was consulted.
 
+**Consulting again.** A `CONSULT` has to be dated after every conclusion of that submitter on that
+request, or it gets `ERR date_too_early`. So one submitter's history has to be entered in order, and
+they can't be consulted again on the day of a conclusion. Different submitters can be entered in any
+order.
+
 **Explanations.** A `period` is a run of overlapping consultations, merged. If the holidays have
 changed since the request was entered, `recounted` is where the statutory period ends by the new
 list, and `moved` is the statutory deadline if that's no longer the original. A closed request also
@@ -97,8 +102,7 @@ silent minutes unless it's watching, and after these:
 - `unavailable`: nothing was done, as when the disk is full. If the disk is failing, a watcher can
   get this in place of reminders, and has to connect and `WATCH` again.
 - `outcome_unknown`: the change may have been saved. After this or no reply, send it again, with its
-  date. If it was saved, that's refused, unless someone has since concluded or reopened the same
-  consultation.
+  date. If it was saved, that's refused, whatever anyone has done since.
 
 ## What's proved
 
@@ -125,6 +129,9 @@ silent minutes unless it's watching, and after these:
 - A command is accepted just when its request allows it, and no line is taken as a command that's
   dated after today. An accepted command does what it says to that request, leaves the others
   alone, and returns that request's deadline. A refused one changes nothing.
+- A change that was accepted is refused if it's sent again with its date, whatever commands came
+  between. That leaves out a request on which an earlier build let one submitter's consultations
+  share a day or be entered out of order.
 - `DEADLINE` and `EXPLAIN` find the named request and its deadline.
 - A reply or reminder that's ready isn't held back while its connection runs the next command or
   question.
@@ -175,7 +182,8 @@ won't load a closed request that has an open consultation, or a deadline before 
 - **engine** logs the **commands** and answers the **queries**, over one **office**, which has the
   requests and their queue. **reminders** sweeps the front of that queue.
 - **request** has the rules for one request, using **calendar** and **periods**.
-- src/proofs/ has the proofs that span several calls: a restart, and a day of reminders.
+- src/proofs/ has the proofs that span several calls: a restart, a change that's sent again, and a
+  day of reminders.
 
 Every request stays in memory, even once it's closed. Near the memory limit, changes get
 `ERR unavailable`, even `CLOSE`, until the server is restarted with more. The limit is `STET_MEMORY`

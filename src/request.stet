@@ -202,7 +202,9 @@ pub spec fn Request.may_consult(self, submitter: Name, day: Day) -> Bool {
   @closure is none
     and day >= @received
     and @consultations.size < 1_000
-    and not @consultations.any(each => each.is_open_with(submitter))
+    and every each in @consultations {
+      if each.submitter == submitter { each.concluded is some(end) and end < day }
+    }
 }
 
 pub spec fn Request.is_after_consult(
@@ -263,7 +265,7 @@ pub fn Request.consult(edit self, submitter: Name, day: Day, calendar: Calendar)
 
   @check_open()
   if @find_open_consultation(submitter) is not none { fail Refusal.already_consulting }
-  if day < @received { fail Refusal.date_too_early }
+  if day < @received or @has_concluded_since(submitter, day) { fail Refusal.date_too_early }
   if @consultations.size >= max_consultations { fail Refusal.too_many_consultations }
 
   earns_extension = day <= @deadline(calendar).statutory
@@ -303,4 +305,12 @@ fn Request.check_open(self) {
 
 fn Request.find_open_consultation(self, submitter: Name) -> Size? {
   @consultations.find_where(each => each.concluded is none and each.submitter == submitter)
+}
+
+// The day itself counts, or a CONCLUDE that's sent again could end a consultation reopened that
+// day.
+fn Request.has_concluded_since(self, submitter: Name, day: Day) -> Bool {
+  @consultations.any(
+    each => each.concluded is some(end) and end >= day and each.submitter == submitter
+  )
 }

@@ -52,6 +52,21 @@ test "a consultation's steps have to come in order" {
   expect request.conclude("acme", day("2027-03-02")) fails :not_consulting
 }
 
+test "a submitter is consulted again only after every one of their conclusions" {
+  // An earlier build allowed this history, in which the latest conclusion isn't the last entered.
+  var request = Request {
+    ..new_request(),
+    consultations: [
+      Consultation { submitter: "acme", opened: day("2027-03-10"), concluded: day("2027-03-12") },
+      Consultation { submitter: "acme", opened: day("2027-03-02"), concluded: day("2027-03-03") },
+    ],
+  }
+
+  expect request.consult("acme", day("2027-03-04"), plain) fails :date_too_early
+  expect request.consult("acme", day("2027-03-12"), plain) fails :date_too_early
+  request.consult("acme", day("2027-03-13"), plain)
+}
+
 test "concluding ends that submitter's open consultation, and no other" {
   var request = new_request()
   request.consult("acme", day("2027-03-02"), plain)
