@@ -442,6 +442,20 @@ test "a consultation that's sent again as a colleague concludes it is refused ei
   })
 }
 
+test "a mistyped date isn't taken for a submitter" {
+  with_sample_server(() => {
+    expect send("ann", "RECEIVE 27/01/003 2026-12-07") == "OK 2027-01-07"
+    for slip in ["07/01/2027", "2027-1-7", "7.1.27", "2026-02-30"] {
+      expect send("ann", "CONSULT 27/01/003 {slip}") == "ERR bad_name"
+      expect send("ann", "CONSULT 27/01/003 {slip} 2026-12-09") == "ERR bad_name"
+    }
+
+    expect send("ann", "DEADLINE 27/01/003") == "OK 2027-01-07"
+    expect send("ann", "CONSULT 27/01/003 01234567 2026-12-09") == "OK 2027-01-21"
+    expect send("ann", "CONSULT 27/01/003 3M-1-2 2026-12-09") == "OK 2027-01-21"
+  })
+}
+
 test "caseworkers who open consultations at the same time get one extension" {
   with_server(() => {
     expect send("ann", "RECEIVE foi-1") == "OK 2027-03-29"
