@@ -9,8 +9,7 @@
 - **Who may connect, and who is reminded?** SPEC.md names no accounts and gives no request an owner.
   So anyone who can reach the port may do anything, and whoever asks is reminded of every request.
 - **Should a mistaken entry be correctable?** SPEC.md has no such command, so none is. A wrong date
-  of receipt stays, and a `CONSULT` on the wrong request extends it for good. So does one whose
-  submitter is a mistyped date, as in `CONSULT foi-1 07/01/2027`.
+  of receipt stays, and a `CONSULT` on the wrong request extends it for good, if it's in time.
 - **What if a count runs past the end of the holiday list?** Every weekday there counts as a working
   day, with no warning, so a deadline can fall on a holiday that isn't listed yet. The config could
   instead say how far its list goes.
@@ -34,7 +33,7 @@
 - If the periods or holidays have changed and can't be saved, as on a full disk, the server doesn't
   start.
 - An id or a submitter that's a valid YYYY-MM-DD is refused, since it means that a word was left
-  out.
+  out. Other words that look like dates are allowed as ids, and as the submitter in a CONCLUDE.
 - A submitter can be consulted again on a request only once their open consultation is concluded.
 - A blank line is an `unknown_command`, and so is a line that isn't UTF-8.
 - A consultation can't open before its request was received, or be concluded before it opened.

@@ -36,6 +36,9 @@ can't be later. An id or a submitter is 1 to 64 printable ASCII characters, and 
 client may send many lines at once, but has to stay connected and read the replies, or the later
 lines may not be run.
 
+`CONSULT` takes a submitter that's just three runs of digits, with a `/`, `-` or `.` between each
+two, for a mistyped date. So `CONSULT foi-17 07/01/2027` gets `ERR bad_name`.
+
 | Command | What it does | Reply |
 |-|-|-|
 | `RECEIVE id [date]` | Enters a request. | `OK deadline` |

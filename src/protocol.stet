@@ -6,6 +6,8 @@ import ./queries { Query }
 import ./refusal { Refusal }
 import ./request { Name }
 
+const date_separators = ascii_set("/-.")
+
 pub type Line = command(Command) | query(Query) | watch
 
 pub fn parse(line: [u8], today: Day) -> Line {
@@ -21,8 +23,9 @@ pub fn parse(line: [u8], today: Day) -> Line {
   words = text.words().list()
   match words[..] {
     ["RECEIVE", id, ..] => :command(:receive(parse_name(id), parse_event_day(words[2..], today)))
-    ["CONSULT", id, submitter, ..] =>
-      :command(:consult(parse_name(id), parse_name(submitter), parse_event_day(words[3..], today)))
+    ["CONSULT", id, submitter, ..] => :command(
+      :consult(parse_name(id), parse_new_submitter(submitter), parse_event_day(words[3..], today))
+    )
     ["CONCLUDE", id, submitter, ..] =>
       :command(:conclude(parse_name(id), parse_name(submitter), parse_event_day(words[3..], today)))
     ["CLOSE", id, ..] => :command(:close(parse_name(id), parse_event_day(words[2..], today)))
@@ -43,6 +46,16 @@ pub fn parse(line: [u8], today: Day) -> Line {
 fn parse_name(word: Str) -> Name {
   if calendar.parse_day(word) is not none { fail Refusal.bad_name }
   Name.of(word) else fail Refusal.bad_name
+}
+
+// A mistyped date means that too. It's allowed as an id, and in CONCLUDE, since an earlier build
+// may have saved a consultation under it.
+fn parse_new_submitter(word: Str) -> Name {
+  runs = word.split_in(date_separators)
+  is_like_date = runs.size == 3
+    and runs.all(run => not run.is_empty() and run.bytes.all(byte => byte.is_digit()))
+  if is_like_date { fail Refusal.bad_name }
+  parse_name(word)
 }
 
 fn parse_day(word: Str) -> Day { calendar.parse_day(word) else fail Refusal.bad_date }

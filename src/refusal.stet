@@ -2,7 +2,7 @@
 pub type Refusal =
   | unknown_command         // The line doesn't begin with a command.
   | bad_arguments           // The command has too many or too few words.
-  | bad_name                // An id or a submitter isn't a Name.
+  | bad_name                // An id or a submitter isn't a Name, or is taken to be a date.
   | bad_date                // A date isn't YYYY-MM-DD, or doesn't exist.
   | future_date             // Something is said to have happened after today.
   | request_exists          // A request already has that id.
