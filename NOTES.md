@@ -1,18 +1,9 @@
 # Notes
 
 ## Open questions
-- **What should a change to the holiday list do to requests that are already there?** Open requests
-  are counted again by the new list, but never to before their original statutory deadline. A
-  closed request isn't counted again, and keeps the deadline that it had when it was closed. But
-  SPEC.md puts every deadline on a working day, so while that very day is listed as a holiday, the
-  deadline is the next working day. That can make a late answer count as on time.
-- **Who may connect, and who is reminded?** SPEC.md names no accounts and gives no request an owner.
-  So anyone who can reach the port may do anything, and whoever asks is reminded of every request.
 - **Should a mistaken entry be correctable?** SPEC.md has no such command, so none is. A wrong date
-  of receipt stays, and a `CONSULT` on the wrong request extends it for good, if it's in time.
-- **What if a count runs past the end of the holiday list?** Every weekday there counts as a working
-  day, with no warning, so a deadline can fall on a holiday that isn't listed yet. The config could
-  instead say how far its list goes.
+  of receipt stays, and a `CONSULT` on the wrong request extends it for good, if it's in time. A
+  `CONCLUDE` with too late a date also stops that submitter being consulted on or before it.
 
 ## Rules that must always hold
 1. A request is extended only for a consultation that opened in time, and then exactly once, however
@@ -26,10 +17,13 @@
 6. A request isn't closed while a submitter is still being consulted.
 7. Installing a new build moves no saved request's deadline.
 8. A change that was accepted is refused if it's sent again with its date, whatever came between.
-   A request that an earlier build saved is exempt, since its history may be out of order.
+   That leaves out requests from before the rule, whose history may be out of order.
 
 ## Other rules
 - A request keeps the statutory and extension periods that were configured when it was entered.
+- When the holidays change, an open request is counted again, but a closed one isn't. Moving a
+  closed deadline off a new holiday can make a late answer count as on time.
+- Every watcher is reminded of every request.
 - If the periods or holidays have changed and can't be saved, as on a full disk, the server doesn't
   start.
 - An id or a submitter that's a valid YYYY-MM-DD is refused, since it means that a word was left

@@ -10,10 +10,15 @@ reminders. Each change is on disk before it's confirmed.
     stet build
     tmp/main --listen 127.0.0.1:7000 --config office.json --data data
 
-There's no sign-in and no TLS, so listen only where everyone who can connect is a caseworker. Stop
-it with SIGTERM before an upgrade, since a new build won't replay the log that an old one's crash
-left. A missing data folder is created empty, so after the first start set `DATA_THERE=1`, and a
-mistyped `--data` is then refused.
+There's no sign-in and no TLS, so listen only where everyone who can connect is a caseworker. A
+missing data folder is created empty, so after the first start set `DATA_THERE=1`, and a mistyped
+`--data` is then refused.
+
+Stop it with SIGTERM before an upgrade, since a new build won't replay the log that an old one's
+crash left. If it refuses, start the old build and stop that. Don't set `DATA_NEW_RULES=1`, as the
+error offers, since that judges the old commands by the new rules and can take an extension away.
+Copy the data folder if you may want to go back, since an earlier build can't read what this one
+saves.
 
 office.json is a sample config. It's read at each start.
 
@@ -28,6 +33,9 @@ office.json is a sample config. It's read at each start.
 Each number is from 1 to 1,000. A changed holiday list applies to the open requests, so keep a past
 holiday on it for as long as they count across it. A closed request's deadline moves only if
 that day itself is listed.
+
+Keep the holiday list ahead of the deadlines, including any extension. Past its end, every weekday
+counts as a working day, with no warning. The sample's list ends in December 2027.
 
 ## The protocol
 
