@@ -3,6 +3,7 @@
 // run again by the settings of their own time.
 import bytes { Bytes }
 import ./calendar { Calendar, Day }
+import ./docket { Docket, Event }
 import ./office { Office, Policy }
 import ./request { Name, Request }
 
@@ -24,14 +25,11 @@ pub fn run(edit office: Office, command: Command) -> Day? {
   claim if fails { identical(office, old office) }
 
   // **Only the named request changes,** and it's the only one that can be added.
-  claim every number, request in old office.requests {
-    request.id == subject(command) or office.requests[number] == request
+  claim every number, docket in old office.dockets {
+    docket.id == subject(command) or office.dockets[number] == docket
   }
 
-  claim every request in office.requests[old office.requests.size..] {
-    request.id == subject(command)
-  }
-
+  claim every docket in office.dockets[old office.dockets.size..] { docket.id == subject(command) }
   claim command is :set_policy(_) or identical(office.policy, old office.policy)
 
   // **The answer** is the named request's deadline, after the change.
@@ -44,18 +42,22 @@ pub fn run(edit office: Office, command: Command) -> Day? {
   }
 
   // **Only a consultation that opens in time earns the extension,** and nothing takes it back.
-  claim every number, was in old office.requests {
-    is_earned = succeeds and consults_in_time(command, was, old office.policy.calendar)
-    office.requests[number].is_extended() == (was.is_extended() or is_earned)
+  claim every number, docket in office.dockets {
+    was = (old office.dockets).get(number)?.request
+    is_earned = succeeds
+      and was is some(request)
+      and consults_in_time(command, request, old office.policy.calendar)
+    is_extended(docket.request) == (is_extended(was) or is_earned)
   }
 
-  claim every request in office.requests[old office.requests.size..] { not request.is_extended() }
-
   // **A missed deadline stays missed.** Nothing that's dated after a deadline moves it.
-  claim every number, was in old office.requests {
-    due = was.deadline(old office.policy.calendar).due
-    if is_dated_after(command, due) {
-      office.requests[number].deadline(office.policy.calendar).due == due
+  claim every number, docket in old office.dockets {
+    if docket.request is some(was) {
+      due = was.deadline(old office.policy.calendar).due
+      if is_dated_after(command, due) {
+        office.dockets[number].request is some(now)
+          and now.deadline(office.policy.calendar).due == due
+      }
     }
   }
 
@@ -68,19 +70,19 @@ pub fn run(edit office: Office, command: Command) -> Day? {
       none
     }
     :receive(id, day) => {
-      office.receive(id, day)
+      office.enter(id, :receive(day))
       office.due_day(id)
     }
     :consult(id, submitter, day) => {
-      office.consult(id, submitter, day)
+      office.enter(id, :consult(submitter, day))
       office.due_day(id)
     }
     :conclude(id, submitter, day) => {
-      office.conclude(id, submitter, day)
+      office.enter(id, :conclude(submitter, day))
       office.due_day(id)
     }
     :close(id, day) => {
-      office.close(id, day)
+      office.enter(id, :close(day))
       office.due_day(id)
     }
   }
@@ -94,6 +96,19 @@ pub spec fn subject(command: Command) -> Name? {
     :receive(id, _) | :consult(id, _, _) | :conclude(id, _, _) | :close(id, _) => id
   }
 }
+
+// The event that a RECEIVE, CONSULT, CONCLUDE or CLOSE reports.
+pub spec fn reported(command: Command) -> Event? {
+  match command {
+    :set_policy(_) => none
+    :receive(_, day) => :receive(day)
+    :consult(_, submitter, day) => :consult(submitter, day)
+    :conclude(_, submitter, day) => :conclude(submitter, day)
+    :close(_, day) => :close(day)
+  }
+}
+
+spec fn is_extended(request: Request?) -> Bool { request is some(found) and found.is_extended() }
 
 spec fn is_dated_after(command: Command, limit: Day) -> Bool {
   match command {
@@ -109,30 +124,16 @@ spec fn consults_in_time(command: Command, request: Request, calendar: Calendar)
 }
 
 spec fn is_allowed(command: Command, office: Office) -> Bool {
-  match command {
-    :set_policy(_) => true
-    :receive(id, _) => office.named(id) is none
-    :consult(id, submitter, day) =>
-      office.named(id) is some(request) and request.may_consult(submitter, day)
-    :conclude(id, submitter, day) =>
-      office.named(id) is some(request) and request.may_conclude(submitter, day)
-    :close(id, day) => office.named(id) is some(request) and request.may_close(day)
-  }
+  id = subject(command) else return true
+  docket = office.docket_named(id) else Docket(id)
+  reported(command) is some(event) and docket.allows(event)
 }
 
 spec fn was_carried_out(command: Command, before: Office, after: Office) -> Bool {
+  id = subject(command)
+    else return command is :set_policy(adopted) and identical(after.policy, adopted)
+  was = before.docket_named(id) else Docket(id)
+  now = after.docket_named(id) else return false
   policy = before.policy
-  match command {
-    :set_policy(adopted) => identical(after.policy, adopted)
-    :receive(id, day) => after.named(id) == Request(id, day, policy.terms, policy.calendar)
-    :consult(id, submitter, day) => before.named(id) is some(was)
-      and after.named(id) is some(now)
-      and now.is_after_consult(was, submitter, day, policy.calendar)
-    :conclude(id, submitter, day) => before.named(id) is some(was)
-      and after.named(id) is some(now)
-      and now.is_after_conclude(was, submitter, day)
-    :close(id, day) => before.named(id) is some(was)
-      and after.named(id) is some(now)
-      and now.is_after_close(was, day, policy.calendar)
-  }
+  reported(command) is some(event) and now.is_after_enter(was, event, policy.terms, policy.calendar)
 }

@@ -77,6 +77,7 @@ fn compare(steps: [Step], today: Offset, notice: Length) {
 
     for id in Id.all {
       expect replies.finding(queries.run(office, :explanation(id.name))) == plain.explanation(id)
+      expect replies.finding(queries.run(office, :history(id.name))) == plain.history(id)
     }
 
     expect whole_queue(office)

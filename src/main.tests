@@ -149,6 +149,8 @@ test "a command with a word too many or too few, or a bad one, changes nothing" 
       ("CLOSE FOI-1", "no_such_request"),
       ("DEADLINE foi-1 foi-2", "bad_arguments"),
       ("EXPLAIN", "bad_arguments"),
+      ("HISTORY", "bad_arguments"),
+      ("HISTORY foi-1 1", "bad_arguments"),
       ("QUEUE foi-1 2027-03-15", "bad_date"),
       ("WATCH foi-1", "bad_arguments"),
     ] {
@@ -773,6 +775,73 @@ test "whatever fails as a request is entered, concluded and closed, what was con
   })
 }
 
+// ## Histories and corrections
+
+test "a history lists the changes that were accepted, as they were entered" {
+  with_server(() => {
+    expect send("ann", "HISTORY foi") == "ERR no_such_request"
+    expect send("ann", "CONSULT foi acme") == "ERR no_such_request"
+    expect send("ann", "HISTORY foi") == "ERR no_such_request"
+    for line in [
+      "RECEIVE foi 2027-02-01",
+      "CONSULT foi acme 2027-02-03",
+      "CONSULT foi birch 2027-02-02",
+      "CLOSE foi",
+      "CONCLUDE foi birch",
+      "CONCLUDE foi acme 2027-02-04",
+      "CLOSE foi",
+    ] {
+      _ = send("ann", line)
+    }
+
+    if each(true, false) { kill() } else { send_sigterm() }
+    start([])
+    expect send("bob", "HISTORY foi") == """
+      OK 6
+      1 RECEIVE 2027-02-01
+      2 CONSULT acme 2027-02-03
+      3 CONSULT birch 2027-02-02
+      4 CONCLUDE birch 2027-03-01
+      5 CONCLUDE acme 2027-02-04
+      6 CLOSE 2027-03-01
+      """
+  })
+}
+
+// The last build without histories left these at SIGTERM. It was sent birch's CONCLUDE first.
+const data_without_history = embed "../test/data_without_history/"
+
+// Starts on that data, with the sample config, on 2027-01-07.
+fn with_saved_data(files: [(Str, [u8])], scene: fn()) {
+  scenarios.run(
+    main,
+    autostart: false,
+    settings: flags,
+    files: [("office.json", sample_config)],
+    () => {
+      for (name, contents) in files { main_host().write_file("data/{name}", contents) }
+      move_clock(24h * -53)
+      start([])
+      scene()
+    },
+  )
+}
+
+test "a request that was saved without a history is given one" {
+  with_saved_data(data_without_history, () => {
+    expect send("ann", "DEADLINE old") == "OK 2027-01-21"
+    expect send("ann", "HISTORY old") == """
+      OK 6
+      1 RECEIVE 2026-12-07
+      2 CONSULT acme 2026-12-09
+      3 CONCLUDE acme 2026-12-18
+      4 CONSULT birch 2026-12-10
+      5 CONCLUDE birch 2026-12-11
+      6 CLOSE 2027-01-05
+      """
+  })
+}
+
 // ## Against the model
 
 type Steps = List<Step> where it.size <= 24
@@ -810,6 +879,7 @@ fn expect_same_answers(connection: Str, plain: Model, notice: Length) {
 
   for id in Id.all {
     expect send(connection, "EXPLAIN {id.name}") == plain.explanation(id).trim_end()
+    expect send(connection, "HISTORY {id.name}") == plain.history(id).trim_end()
   }
 
   queue = plain.queue().map(((due, id)) => "{date(due)} {id.name}")
@@ -828,7 +898,7 @@ test "every reply agrees with the model, through new settings, restarts and a po
       reply = take_step("step {i}", step, notice) else continue
       if refused_with is some(word) {
         expect reply == "ERR {word}"
-      } else if step is :receive(id, _) | :consult(id, _, _) | :conclude(id, _, _) | :close(id, _) {
+      } else if step.id() is some(id) {
         expect reply == "OK {date(plain.deadline(id))}"
       }
     }

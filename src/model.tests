@@ -16,6 +16,13 @@ pub type Step =
   | close(Id, Offset)
   | snapshot
 
+pub fn Step.id(self) -> Id? {
+  match self {
+    :receive(id, _) | :consult(id, _, _) | :conclude(id, _, _) | :close(id, _) => id
+    :configure(_, _, _) | :snapshot => none
+  }
+}
+
 // A run begins with requests in every state, so that even a short one has something to change.
 pub const opening: List<Step> = [
   :configure(5, 3, [4]),
@@ -49,11 +56,15 @@ data Entry {
   closing: Closing? = none,
 }
 
+// A line of a history.
+data Line { step: Step }
+
 pub type Model {
   statutory_days: Int = 0,
   extension_days: Int = 0,
   holidays: List<Int> = [],
   requests: Map<Id, Entry> = Map(),
+  histories: Map<Id, List<Line>> = Map(),
 }
 
 pub fn Model.new() -> Model { Model {} }
@@ -90,6 +101,12 @@ pub fn Model.queue(self) -> List<(Int, Id)> {
 
 // Takes the step, or returns the word that it's refused with.
 pub fn Model.apply(edit self, step: Step) -> Text? {
+  if @carry_out(step) is some(word) { return word }
+  if step.id() is some(id) { @histories.get_or_insert(id, []).push(Line { step }) }
+  none
+}
+
+fn Model.carry_out(edit self, step: Step) -> Text? {
   match step {
     :configure(statutory_days, extension_days, holidays) => {
       @statutory_days = statutory_days
@@ -202,6 +219,24 @@ pub fn Model.explanation(self, id: Id) -> Text {
   if entry.closing is some(closing) { lines.push("closed {date(closing.day)}") }
   if due != deadline { lines.push("due_when_closed {date(due)}") }
   listing(lines + ["deadline {date(deadline)}"])
+}
+
+pub fn Model.history(self, id: Id) -> Text {
+  history = @histories.get(id) else return "ERR no_such_request\n"
+  var lines = List<Text>()
+  for at, line in history {
+    words: Text = match line.step {
+      :receive(_, day) => "RECEIVE {date(day)}"
+      :consult(_, submitter, day) => "CONSULT {submitter.name} {date(day)}"
+      :conclude(_, submitter, day) => "CONCLUDE {submitter.name} {date(day)}"
+      :close(_, day) => "CLOSE {date(day)}"
+      else => panic("no other step is an entry")
+    }
+
+    lines.push("{at + 1} {words}")
+  }
+
+  listing(lines)
 }
 
 pub fn Model.reminders(self, today: Int, notice: Int) -> Text {

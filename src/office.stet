@@ -4,6 +4,7 @@ import bytes { Bytes }
 import sorted
 import server/state_machine
 import ./calendar { Calendar, Day, is_worked }
+import ./docket { Docket, Event }
 import ./refusal { Refusal }
 import ./request { Name, Request, Terms }
 
@@ -18,8 +19,9 @@ pub data QueueEntry { due: Day, id: Name }
 pub type Office {
   pub readonly policy: Policy,
 
-  // A request's number is its position in this list, which is the order that they were entered in.
-  pub readonly requests: List<Request> = [],
+  // A request's number is its docket's position in this list, which is the order that the ids were
+  // first entered in.
+  pub readonly dockets: List<Docket> = [],
   numbers: Map<Name, Size> = Map(),
 
   // The open requests, most urgent first. It's sorted throughout, which a binary heap isn't, so a
@@ -27,29 +29,38 @@ pub type Office {
   queue: sorted.SortedMap<Place, ()> = sorted.SortedMap.new(),
 }
   // **Every request can be found by its id,** so no two share one.
-  claim every id, number in @numbers { number < @requests.size and @requests[number].id == id }
-  claim every number, request in @requests { @numbers.get(request.id) == number }
+  claim every id, number in @numbers { number < @dockets.size and @dockets[number].id == id }
+  claim every number, docket in @dockets { @numbers.get(docket.id) == number }
+
+  // **No history is lost,** and no id loses its number.
+  claim every pub method {
+    @dockets.size >= old @dockets.size
+      and every number, was in old @dockets { @dockets[number].continues(was) }
+  }
 
   // No request is ever dropped, counted from another start, or changed once it's closed.
   claim every pub method {
-    @requests.size >= old @requests.size and every number, request in old @requests {
-      @requests[number].id == request.id
-        and @requests[number].received == request.received
-        and @requests[number].terms == request.terms
-        and @requests[number].original_deadline == request.original_deadline
-        and if request.closure is not none { @requests[number] == request }
+    every number, docket in old @dockets {
+      if docket.request is some(was) {
+        @dockets.get(number)?.request is some(now)
+          and now.has_start_of(was)
+          and if was.closure is not none { now == was }
+      }
     }
   }
 
   // **The queue** has every open request, under its deadline, and nothing else.
   claim @queue.is_valid()
-  claim every number, request in @requests {
-    if request.closure is none { @queue.has((request.deadline(@policy.calendar).due, number)) }
+  claim every number, docket in @dockets {
+    if docket.request is some(request) and request.closure is none {
+      @queue.has((request.deadline(@policy.calendar).due, number))
+    }
   }
   claim every entry in @queue.entries() {
-    entry.key.1 < @requests.size
-      and @requests[entry.key.1].closure is none
-      and @requests[entry.key.1].deadline(@policy.calendar).due == entry.key.0
+    entry.key.1 < @dockets.size
+      and @dockets[entry.key.1].request is some(request)
+      and request.closure is none
+      and request.deadline(@policy.calendar).due == entry.key.0
   }
   claim every entry in @queue.entries() { is_worked(@policy.calendar, entry.key.0) }
 
@@ -64,69 +75,55 @@ pub fn Office.new() -> Office {
 pub fn Office.set_policy(edit self, policy: Policy) {
   @policy = policy
   @queue.clear()
-  for number, request in @requests {
-    if request.closure is none {
-      _ = @queue.put(place_of(request, number, policy.calendar), ())
-    }
+  for number, docket in @dockets {
+    if docket.open_deadline(policy.calendar) is some(due) { _ = @queue.put((due, number), ()) }
   }
 }
 
-pub fn Office.receive(edit self, id: Name, day: Day) {
-  if @numbers.has(id) { fail Refusal.request_exists }
-  @add(Request(id, day, @policy.terms, @policy.calendar))
-}
-
-pub fn Office.consult(edit self, id: Name, submitter: Name, day: Day) {
-  number = @number_of(id)
-  var request = @requests[number]
-  request.consult(submitter, day, @policy.calendar)
-  @update(number, request)
-}
-
-pub fn Office.conclude(edit self, id: Name, submitter: Name, day: Day) {
-  number = @number_of(id)
-  var request = @requests[number]
-  request.conclude(submitter, day)
-  @update(number, request)
-}
-
-pub fn Office.close(edit self, id: Name, day: Day) {
-  number = @number_of(id)
-  var request = @requests[number]
-  request.close(day, @policy.calendar)
-  @update(number, request)
-}
-
-// Stores a changed request, and moves it in the queue or takes it out.
-fn Office.update(edit self, number: Size, take request: Request) {
-  proved require number < @requests.size and request.id == @requests[number].id
-
-  _ = @queue.remove(place_of(@requests[number], number, @policy.calendar))
-  if request.closure is none {
-    _ = @queue.put(place_of(request, number, @policy.calendar), ())
+pub fn Office.enter(edit self, id: Name, event: Event) {
+  if @numbers.get(id) is some(number) {
+    var docket = @dockets[number]
+    docket.enter(event, @policy.terms, @policy.calendar)
+    @update(number, docket)
+  } else {
+    var docket = Docket(id)
+    docket.enter(event, @policy.terms, @policy.calendar)
+    @add(docket)
   }
-
-  @requests[number] = request
 }
 
-fn Office.add(edit self, take request: Request) {
-  proved require not @numbers.has(request.id)
+// Stores a changed docket, and moves its request in the queue or takes it out.
+fn Office.update(edit self, number: Size, take docket: Docket) {
+  proved require number < @dockets.size and docket.id == @dockets[number].id
 
-  number = @requests.size
-  @numbers[request.id] = number
-  if request.closure is none {
-    _ = @queue.put(place_of(request, number, @policy.calendar), ())
-  }
+  was_due = @dockets[number].open_deadline(@policy.calendar)
+  now_due = docket.open_deadline(@policy.calendar)
+  if was_due is some(due) { _ = @queue.remove((due, number)) }
+  if now_due is some(due) { _ = @queue.put((due, number), ()) }
+  @dockets[number] = docket
+}
 
-  @requests.push(request)
+fn Office.add(edit self, take docket: Docket) {
+  proved require not @numbers.has(docket.id)
+
+  number = @dockets.size
+  @numbers[docket.id] = number
+  if docket.open_deadline(@policy.calendar) is some(due) { _ = @queue.put((due, number), ()) }
+  @dockets.push(docket)
 }
 
 // ## Reading
 
+pub fn Office.docket(self, id: Name) -> read Docket {
+  claim if @docket_named(id) is some(docket) { succeeds and result == docket } else { fails }
+
+  @dockets[@number_of(id)]
+}
+
 pub fn Office.request(self, id: Name) -> read Request {
   claim if @named(id) is some(request) { succeeds and result == request } else { fails }
 
-  @requests[@number_of(id)]
+  @docket(id).request else fail Refusal.no_such_request
 }
 
 pub fn Office.due_day(self, id: Name) -> Day {
@@ -142,7 +139,7 @@ pub fn Office.due_day(self, id: Name) -> Day {
 // Lists up to `limit` open requests, from the front of the queue or from behind `after`. That entry
 // marks a place, so the next page is right even if its request has since been extended or closed.
 pub fn Office.queue_page(self, after: QueueEntry?, limit: Size) -> List<QueueEntry> {
-  claim fails == (after is some(entry) and @named(entry.id) is none)
+  claim fails == (after is some(entry) and @docket_named(entry.id) is none)
   claim if succeeds { @is_page(result, after, limit) }
 
   mark: Place? = if after is some(entry) { (entry.due, @number_of(entry.id)) } else { none }
@@ -197,19 +194,17 @@ fn Office.entry_at(self, place: Place) -> QueueEntry {
   QueueEntry { due, id: @id_of(number) }
 }
 
-pub fn Office.request_count(self) -> Size { @requests.size }
+pub fn Office.request_count(self) -> Size { @dockets.size }
 
 pub fn Office.id_of(self, number: Size) -> Name {
-  (@requests.get(number) else panic("the number came from the queue")).id
-}
-
-fn place_of(request: Request, number: Size, calendar: Calendar) -> Place {
-  (request.deadline(calendar).due, number)
+  (@dockets.get(number) else panic("the number came from the queue")).id
 }
 
 fn Office.number_of(self, id: Name) -> Size {
-  claim succeeds == (@named(id) is not none)
-  claim if succeeds { result < @requests.size and @named(id) == @requests[result] }
+  claim succeeds == (@docket_named(id) is not none)
+  claim if succeeds {
+    result < @dockets.size and @docket_named(id) == @dockets[result]
+  }
 
   @numbers.get(id) else fail Refusal.no_such_request
 }
@@ -217,7 +212,11 @@ fn Office.number_of(self, id: Name) -> Size {
 // ## Snapshots
 // The queue and the numbers aren't saved, since they follow from the rest.
 
-pub type SavedRow = policy(Policy) | request(Request)
+pub type SavedRow =
+  | policy(Policy)
+  | request(Request)  // Only earlier builds wrote these.
+  | docket(Docket)
+
 pub SavedRow is Bytes
 
 pub Office is state_machine.InRows {
@@ -225,50 +224,56 @@ pub Office is state_machine.InRows {
 
   fn each_row(self, save: fn(take SavedRow)) {
     save(:policy(@policy))
-    for request in @requests { save(:request(request)) }
+    for docket in @dockets { save(:docket(docket)) }
   }
 
   fn restore(edit self, row: SavedRow) {
     match row {
       :policy(policy) => @set_policy(policy)
-      :request(request) => {
-        if @numbers.has(request.id) { panic("a snapshot has each id once") }
-        @add(request)
-      }
+      :request(request) => @restore_docket(Docket.from_old(request))
+      :docket(docket) => @restore_docket(docket)
     }
   }
 }
 
+fn Office.restore_docket(edit self, take docket: Docket) {
+  if @numbers.has(docket.id) { panic("a snapshot has each id once") }
+  @add(docket)
+}
+
 // ## What the claims mean
 
-// The claims' own way to find a request, which doesn't rely on `numbers`.
-pub spec fn Office.named(self, id: Name) -> Request? {
-  @requests.first_where(request => request.id == id)
+// The claims' own way to find a docket, which doesn't rely on `numbers`.
+pub spec fn Office.docket_named(self, id: Name) -> Docket? {
+  @dockets.first_where(docket => docket.id == id)
 }
+
+pub spec fn Office.named(self, id: Name) -> Request? { @docket_named(id)?.request }
 
 // Since `before`, no request has gone or been reopened, and no deadline has moved earlier.
 pub spec fn Office.only_postpones(self, before: Office) -> Bool {
   identical(@policy, before.policy)
-    and @requests.size >= before.requests.size
-    and every number, was in before.requests {
-      now = @requests[number]
+    and @dockets.size >= before.dockets.size
+    and every number, was in before.dockets {
+      now = @dockets[number]
       now.id == was.id
-        and now.deadline(@policy.calendar).due >= was.deadline(@policy.calendar).due
-        and if was.closure is not none { now.closure is not none }
+        and if now.open_deadline(@policy.calendar) is some(due) {
+          was.open_deadline(@policy.calendar) is some(was_due) and due >= was_due
+        }
     }
 }
 
 pub proof fn ids_are_distinct(office: Office) {
-  claim every request in office.requests { office.named(request.id) == request }
-  claim every number, request in office.requests {
-    every earlier in office.requests[..number] { earlier.id != request.id }
+  claim every docket in office.dockets { office.docket_named(docket.id) == docket }
+  claim every number, docket in office.dockets {
+    every earlier in office.dockets[..number] { earlier.id != docket.id }
   }
 }
 
 // By the claims on Office, this means that the request is open and that's its deadline.
 pub spec fn Office.has_place(self, place: Place) -> Bool {
   claim if result {
-    place.1 < @requests.size and is_worked(@policy.calendar, place.0)
+    place.1 < @dockets.size and is_worked(@policy.calendar, place.0)
   }
 
   @queue.has(place)
@@ -286,7 +291,7 @@ spec fn Office.is_queued(self, entry: QueueEntry) -> Bool {
 }
 
 spec fn Office.place_of_entry(self, entry: QueueEntry) -> (Int, Int) {
-  (entry.due, @requests.find_where(request => request.id == entry.id) else -1)
+  (entry.due, @dockets.find_where(docket => docket.id == entry.id) else -1)
 }
 
 // It's due later than `mark`, or is due the same day and was entered later.

@@ -31,11 +31,13 @@ pub fn parse(line: [u8], today: Day) -> Line {
     ["CLOSE", id, ..] => :command(:close(parse_name(id), parse_event_day(words[2..], today)))
     ["DEADLINE", id] => :query(:deadline(parse_name(id)))
     ["EXPLAIN", id] => :query(:explanation(parse_name(id)))
+    ["HISTORY", id] => :query(:history(parse_name(id)))
     ["QUEUE"] => :query(:queue(none))
     ["QUEUE", due, id] => :query(:queue(QueueEntry { due: parse_day(due), id: parse_name(id) }))
     ["WATCH"] => :watch
     [
-      "RECEIVE" | "CONSULT" | "CONCLUDE" | "CLOSE" | "DEADLINE" | "EXPLAIN" | "QUEUE" | "WATCH",
+      "RECEIVE" | "CONSULT" | "CONCLUDE" | "CLOSE" | "DEADLINE" | "EXPLAIN" | "HISTORY" | "QUEUE"
+        | "WATCH",
       ..,
     ] => fail Refusal.bad_arguments
     else => fail Refusal.unknown_command

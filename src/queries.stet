@@ -1,5 +1,6 @@
 // The questions that can be asked of the Office. They change nothing, and aren't logged.
 import ./calendar { Day, WorkingDays }
+import ./docket { Entry }
 import ./office { Office, Policy, QueueEntry }
 import ./refusal { Refusal }
 import ./reminders { Batch, Progress }
@@ -11,6 +12,7 @@ pub type Query =
   | policy
   | deadline(id: Name)
   | explanation(id: Name)
+  | history(id: Name)
   | queue(after: QueueEntry?)
   | reminders(progress: Progress, today: Day, notice: WorkingDays)
 
@@ -19,6 +21,7 @@ pub type Finding =
   | policy(Policy)
   | deadline(Day)
   | explanation(Request, Deadline)
+  | history(List<Entry>)
   | queue(List<QueueEntry>)
   | reminders(Batch)
 
@@ -36,6 +39,7 @@ fn find(office: Office, query: Query) -> Finding {
       request = office.request(id)
       :explanation(request, request.deadline(office.policy.calendar))
     }
+    :history(id) => :history(office.docket(id).entries)
     :queue(after) => :queue(office.queue_page(after, page_size))
     :reminders(progress, today, notice) =>
       :reminders(reminders.next_batch(office, progress, today, notice, page_size))
@@ -59,7 +63,12 @@ spec fn is_answer(found: Finding, query: Query, office: Office) -> Bool {
     } else {
       is_unknown
     }
-    :queue(after) => if after is some(entry) and office.named(entry.id) is none {
+    :history(id) => if office.docket_named(id) is some(docket) {
+      found is :history(entries) and entries == docket.entries
+    } else {
+      is_unknown
+    }
+    :queue(after) => if after is some(entry) and office.docket_named(entry.id) is none {
       is_unknown
     } else {
       found is :queue(page) and office.is_page(page, after, 100)

@@ -99,7 +99,7 @@ pub fn next_batch(
     if number < progress.covered or number >= end { continue }
 
     prove every place in places { place.1 != number }
-    prove every earlier in reminders { earlier.id != office.requests[number].id }
+    prove every earlier in reminders { earlier.id != office.dockets[number].id }
     reminders.push(Reminder {
       id: office.id_of(number),
       due,
@@ -151,7 +151,7 @@ spec fn Progress.has_passed(self, place: Place, today: Day) -> Bool {
 
 // It has covered no request that hasn't been entered yet.
 spec fn Progress.fits(self, office: Office) -> Bool {
-  (@sweep?.end else @covered) <= office.requests.size
+  (@sweep?.end else @covered) <= office.dockets.size
 }
 
 spec fn is_urgency(shown: Urgency, calendar: Calendar, today: Day, due: Day) -> Bool {
@@ -163,8 +163,8 @@ spec fn is_urgency(shown: Urgency, calendar: Calendar, today: Day, due: Day) -> 
 }
 
 spec fn is_reminder(reminder: Reminder, office: Office, place: Place, today: Day) -> Bool {
-  place.1 < office.requests.size
-    and reminder.id == office.requests[place.1].id
+  place.1 < office.dockets.size
+    and reminder.id == office.dockets[place.1].id
     and reminder.due == place.0
     and is_urgency(reminder.urgency, office.policy.calendar, today, place.0)
 }
@@ -209,7 +209,7 @@ pub spec fn Batch.advances(self, office: Office, so_far: Progress, today: Day, l
   end = if so_far.day == today and so_far.sweep is some(sweep) {
     sweep.end
   } else {
-    office.requests.size
+    office.dockets.size
   }
 
   @progress.day == today

@@ -7,7 +7,7 @@ fn office_with(ids: [Name]) -> Office {
   var office = Office()
   terms = Terms { statutory_days: 20, extension_days: 10 }
   office.set_policy(Policy { terms, calendar: with_holidays([]) })
-  for id in ids { office.receive(id, day("2027-03-01")) }
+  for id in ids { office.enter(id, :receive(day("2027-03-01"))) }
   office
 }
 
@@ -22,10 +22,10 @@ test "changes in the middle of a sweep neither lose a reminder nor repeat one" {
   var office = office_with(["a", "b", "c", "d", "e"]), progress = Progress()
   expect progress.next_ids(office, "2027-03-24") == "a b"
 
-  office.close("b", day("2027-03-24"))
-  office.consult("c", "acme", day("2027-03-24"))
-  office.receive("ahead", day("2027-02-01"))
-  office.receive("behind", day("2027-03-01"))
+  office.enter("b", :close(day("2027-03-24")))
+  office.enter("c", :consult("acme", day("2027-03-24")))
+  office.enter("ahead", :receive(day("2027-02-01")))
+  office.enter("behind", :receive(day("2027-03-01")))
   expect progress.next_ids(office, "2027-03-24") == "d e"
   expect progress.next_ids(office, "2027-03-24") == ""
   expect progress.next_ids(office, "2027-03-24") == "ahead behind"
@@ -44,7 +44,7 @@ test "a request that's extended in the middle of a sweep, and is still near, is 
   var office = office_with(["a", "b", "c"]), progress = Progress()
   expect progress.next_ids(office, "2027-04-09") == "a b"
 
-  office.consult("a", "acme", day("2027-03-29"))
-  office.consult("c", "acme", day("2027-03-29"))
+  office.enter("a", :consult("acme", day("2027-03-29")))
+  office.enter("c", :consult("acme", day("2027-03-29")))
   expect progress.next_ids(office, "2027-04-09") == "a c"
 }

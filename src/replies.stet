@@ -1,5 +1,6 @@
 // The text that caseworkers are sent. README.md describes it.
 import ./calendar { Day, format_day }
+import ./docket { Entry, Event }
 import ./queries { Finding }
 import ./refusal { Refusal }
 import ./reminders { Reminder }
@@ -16,6 +17,7 @@ pub fn finding(found: Finding) -> Text {
     :refused(reason) => refusal(reason)
     :deadline(day) => confirmation(day)
     :explanation(request, deadline) => listing(explain(request, deadline))
+    :history(entries) => listing(history(entries))
     :queue(page) => listing(page.map(entry => "{format_day(entry.due)} {entry.id}"))
     :policy(_) | :reminders(_) => panic("only the server itself asks for these")
   }
@@ -70,6 +72,21 @@ fn explain(request: Request, deadline: Deadline) -> List<Text> {
 
   lines.push("deadline {format_day(deadline.due)}")
   lines
+}
+
+fn history(entries: [Entry]) -> List<Text> {
+  var lines = List<Text>()
+  for at, entry in entries { lines.push("{at + 1} {format_event(entry.event)}") }
+  lines
+}
+
+fn format_event(event: Event) -> Text {
+  match event {
+    :receive(day) => "RECEIVE {format_day(day)}"
+    :consult(submitter, day) => "CONSULT {submitter} {format_day(day)}"
+    :conclude(submitter, day) => "CONCLUDE {submitter} {format_day(day)}"
+    :close(day) => "CLOSE {format_day(day)}"
+  }
 }
 
 fn format_span(first: Day, last: Day?) -> Text {

@@ -44,12 +44,7 @@ pub type Request {
   pub readonly closure: Closure? = none,
 }
   // Nothing that happens to a request changes where its count began.
-  claim every method {
-    @id == old @id
-      and @received == old @received
-      and @terms == old @terms
-      and @original_deadline == old @original_deadline
-  }
+  claim every method { @has_start_of(old self) }
 
   // A consultation is never dropped, and the extension is never taken back. Nor does a submitter
   // come to have two that are open.
@@ -187,6 +182,13 @@ pub fn Request.consultation_periods(self) -> List<Period> {
 
 // ## When a change is allowed, and what it does
 // The claims here and on the logged commands both use these.
+
+pub spec fn Request.has_start_of(self, other: Request) -> Bool {
+  @id == other.id
+    and @received == other.received
+    and @terms == other.terms
+    and @original_deadline == other.original_deadline
+}
 
 spec fn Consultation.is_open_with(self, submitter: Name) -> Bool {
   @submitter == submitter and @concluded is none

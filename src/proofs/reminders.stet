@@ -13,7 +13,7 @@ spec fn is_up_to_date(
 ) -> Bool {
   progress.fits(office) and every place: Place {
     if is_near(office, place, today, notice) and progress.has_passed(place, today) {
-      told.has(office.requests[place.1].id)
+      told.has(office.dockets[place.1].id)
     }
   }
 }
@@ -42,11 +42,12 @@ pub proof fn a_command_hides_no_request(
 
   prove every place: Place {
     if is_near(after, place, today, notice) and progress.has_passed(place, today) {
-      told.has(after.requests[place.1].id)
+      told.has(after.dockets[place.1].id)
     }
   } by {
     number = place.1
-    earlier: Place = (before.requests[number].deadline(before.policy.calendar).due, number)
+    earlier: Place =
+      (before.dockets[number].open_deadline(before.policy.calendar) else place.0, number)
     later_is_no_nearer(before.policy.calendar, today, earlier.0, place.0)
 
     // The request was near and passed before the command too, so it had been reminded of.
@@ -67,12 +68,16 @@ pub proof fn a_batch_keeps_up_to_date(
   claim if next_batch(office, progress, today, notice, limit) returns batch {
     all_told = told + batch.reminders.map(reminder => reminder.id)
     is_up_to_date(all_told, batch.progress, office, today, notice)
-      and every number, request in office.requests {
-        due = request.deadline(office.policy.calendar).due
+      and every number, docket in office.dockets {
         if number < batch.progress.covered
+            and docket.request is some(request)
             and request.closure is none
-            and days_worked(office.policy.calendar, today, due) <= notice {
-          all_told.has(request.id)
+            and days_worked(
+              office.policy.calendar,
+              today,
+              request.deadline(office.policy.calendar).due,
+            ) <= notice {
+          all_told.has(docket.id)
         }
       }
   }

@@ -8,7 +8,7 @@ import ../request { Name }
 
 // They agree on all that's saved.
 spec fn is_same(a: Office, b: Office) -> Bool {
-  identical(a.policy, b.policy) and a.requests == b.requests
+  identical(a.policy, b.policy) and a.dockets == b.dockets
 }
 
 pub proof fn a_row_reads_back(row: SavedRow) {
@@ -28,11 +28,11 @@ pub fn through_snapshot(saved: Office) -> Office {
     // The first row is the policy.
     invariant rows == 0 or identical(restored.policy, saved.policy)
 
-    // The others are the requests, in order.
-    invariant restored.requests == saved.requests[..max(rows - 1, 0)]
+    // The others are the dockets, in order.
+    invariant restored.dockets == saved.dockets[..max(rows - 1, 0)]
 
     // So `restore` doesn't panic over an id that it has had already.
-    prove if row is :request(next) { restored.named(next.id) is none }
+    prove if row is :docket(next) { restored.docket_named(next.id) is none }
     restored.restore(row)
     spec rows += 1
   })
@@ -43,7 +43,7 @@ pub fn through_snapshot(saved: Office) -> Office {
 // So what isn't saved makes no difference to a deadline or to the queue.
 pub proof fn the_same_deadlines(a: Office, b: Office, id: Name, place: Place) {
   require is_same(a, b)
-  claim a.named(id) == b.named(id)
+  claim a.docket_named(id) == b.docket_named(id)
   claim if a.due_day(id) returns day { b.due_day(id) == day }
   claim a.has_place(place) == b.has_place(place)
 }
