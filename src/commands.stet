@@ -3,7 +3,7 @@
 // run again by the settings of their own time.
 import bytes { Bytes }
 import ./calendar { Calendar, Day }
-import ./docket { Docket, Event }
+import ./docket { Docket, Event, Strike }
 import ./office { Office, Policy }
 import ./request { Name, Request }
 
@@ -13,10 +13,11 @@ pub type Command =
   | consult(id: Name, submitter: Name, day: Day)
   | conclude(id: Name, submitter: Name, day: Day)
   | close(id: Name, day: Day)
+  | strike(id: Name, entry: Int, strike: Strike)
 
 pub Command is Bytes
 
-// Returns the deadline of the request that the command was about, if it was about one.
+// Returns the deadline of the request that the command was about, if there is one now.
 pub fn run(edit office: Office, command: Command) -> Day? {
   claim succeeds == is_allowed(command, old office)
   claim if succeeds { was_carried_out(command, old office, office) }
@@ -34,20 +35,25 @@ pub fn run(edit office: Office, command: Command) -> Day? {
 
   // **The answer** is the named request's deadline, after the change.
   claim if succeeds {
-    if subject(command) is some(id) {
-      office.named(id) is some(request) and result == request.deadline(office.policy.calendar).due
+    if subject(command) is some(id) and office.named(id) is some(request) {
+      result == request.deadline(office.policy.calendar).due
     } else {
       result is none
     }
   }
 
-  // **Only a consultation that opens in time earns the extension,** and nothing takes it back.
+  // **Only a consultation that opens in time earns the extension,** and only a correction takes it
+  // back.
   claim every number, docket in office.dockets {
     was = (old office.dockets).get(number)?.request
     is_earned = succeeds
       and was is some(request)
       and consults_in_time(command, request, old office.policy.calendar)
-    is_extended(docket.request) == (is_extended(was) or is_earned)
+    if command is :strike(_, _, _) {
+      is_extended(was) or not is_extended(docket.request)
+    } else {
+      is_extended(docket.request) == (is_extended(was) or is_earned)
+    }
   }
 
   // **A missed deadline stays missed.** Nothing that's dated after a deadline moves it.
@@ -62,7 +68,7 @@ pub fn run(edit office: Office, command: Command) -> Day? {
   }
 
   // The reminders rely on this.
-  claim command is :set_policy(_) or office.only_postpones(old office)
+  claim command is :set_policy(_) | :strike(_, _, _) or office.only_postpones(old office)
 
   match command {
     :set_policy(policy) => {
@@ -85,6 +91,10 @@ pub fn run(edit office: Office, command: Command) -> Day? {
       office.enter(id, :close(day))
       office.due_day(id)
     }
+    :strike(id, entry, strike) => {
+      office.strike(id, entry, strike)
+      if office.docket(id).request is none { none } else { office.due_day(id) }
+    }
   }
 }
 
@@ -94,13 +104,14 @@ pub spec fn subject(command: Command) -> Name? {
   match command {
     :set_policy(_) => none
     :receive(id, _) | :consult(id, _, _) | :conclude(id, _, _) | :close(id, _) => id
+    :strike(id, _, _) => id
   }
 }
 
 // The event that a RECEIVE, CONSULT, CONCLUDE or CLOSE reports.
 pub spec fn reported(command: Command) -> Event? {
   match command {
-    :set_policy(_) => none
+    :set_policy(_) | :strike(_, _, _) => none
     :receive(_, day) => :receive(day)
     :consult(_, submitter, day) => :consult(submitter, day)
     :conclude(_, submitter, day) => :conclude(submitter, day)
@@ -112,7 +123,7 @@ spec fn is_extended(request: Request?) -> Bool { request is some(found) and foun
 
 spec fn is_dated_after(command: Command, limit: Day) -> Bool {
   match command {
-    :set_policy(_) => false
+    :set_policy(_) | :strike(_, _, _) => false
     :receive(_, day) | :consult(_, _, day) | :conclude(_, _, day) | :close(_, day) => day > limit
   }
 }
@@ -126,7 +137,11 @@ spec fn consults_in_time(command: Command, request: Request, calendar: Calendar)
 spec fn is_allowed(command: Command, office: Office) -> Bool {
   id = subject(command) else return true
   docket = office.docket_named(id) else Docket(id)
-  reported(command) is some(event) and docket.allows(event)
+  match command {
+    :strike(_, entry, _) => docket.may_strike(entry)
+    else =>
+      reported(command) is some(event) and docket.allows(event) and not docket.has_struck(event)
+  }
 }
 
 spec fn was_carried_out(command: Command, before: Office, after: Office) -> Bool {
@@ -135,5 +150,9 @@ spec fn was_carried_out(command: Command, before: Office, after: Office) -> Bool
   was = before.docket_named(id) else Docket(id)
   now = after.docket_named(id) else return false
   policy = before.policy
-  reported(command) is some(event) and now.is_after_enter(was, event, policy.terms, policy.calendar)
+  match command {
+    :strike(_, entry, strike) => now.is_after_strike(was, entry, strike)
+    else => reported(command) is some(event)
+      and now.is_after_enter(was, event, policy.terms, policy.calendar)
+  }
 }

@@ -1,11 +1,13 @@
 // Compares the Office with the plain model in model.tests.
-import ./model { Id, Length, Model, Offset, Step, monday, opening }
+import ./model { Id, Length, Model, Offset, Step, correction_day, monday, opening }
 import ./office { QueueEntry, SavedRow }
 import ./queries
 import ./refusal { Refusal }
 import ./reminders { Progress }
 import ./replies
 import ./request { Terms }
+
+const slip = Strike { day: monday + correction_day, reason: "slip" }
 
 fn command_for(step: Step) -> Command? {
   match step {
@@ -17,6 +19,7 @@ fn command_for(step: Step) -> Command? {
     :consult(id, submitter, day) => :consult(id.name, submitter.name, monday + day)
     :conclude(id, submitter, day) => :conclude(id.name, submitter.name, monday + day)
     :close(id, day) => :close(id.name, monday + day)
+    :strike(id, number) => :strike(id.name, number, slip)
     :snapshot => none
   }
 }
@@ -71,11 +74,8 @@ fn compare(steps: [Step], today: Offset, notice: Length) {
     }
 
     expect office.request_count() == plain.ids().size
-    for id in plain.ids() {
-      expect office.due_day(id.name) - monday == plain.deadline(id)
-    }
-
     for id in Id.all {
+      expect replies.finding(queries.run(office, :deadline(id.name))) == plain.confirmation(id)
       expect replies.finding(queries.run(office, :explanation(id.name))) == plain.explanation(id)
       expect replies.finding(queries.run(office, :history(id.name))) == plain.history(id)
     }

@@ -1,8 +1,11 @@
-// All that has been entered under one id: its history, and the request that those entries describe.
+// All that has been entered under one id: its history, and the request that its standing
+// entries describe. An entry stands until it's struck.
 import bytes { Bytes }
 import ./calendar { Calendar, Day }
 import ./refusal { Refusal }
 import ./request { Name, Request, Terms }
+
+const max_strikes = 1_000
 
 // What a caseworker says has happened to a request.
 pub type Event =
@@ -11,12 +14,17 @@ pub type Event =
   | conclude(submitter: Name, day: Day)
   | close(day: Day)
 
-pub data Entry { event: Event }
+pub type Reason = Text where 1 <= it.size <= 200 and it.bytes.all(byte => byte is ' '..='~')
+
+// When an entry was struck, and why.
+pub data Strike { day: Day, reason: Reason }
+
+pub data Entry { event: Event, struck: Strike? = none }
 
 pub type Docket {
   pub readonly id: Name,
   pub readonly entries: List<Entry> = [],  // Caseworkers number them from 1.
-  pub readonly request: Request? = none,
+  pub readonly request: Request? = none,   // There's none while no RECEIVE stands.
 }
   claim if @request is some(request) { request.id == @id }
 
@@ -49,14 +57,21 @@ pub fn Docket.open_deadline(self, calendar: Calendar) -> Day? {
   if request.closure is none { request.deadline(calendar).due } else { none }
 }
 
+pub fn Docket.strike_count(self) -> Size { @entries.count(entry => entry.struck is not none) }
+
 // ## Changes
 
 pub fn Docket.enter(edit self, event: Event, terms: Terms, calendar: Calendar) {
-  claim succeeds == (old self).allows(event)
+  claim succeeds == ((old self).allows(event) and not (old self).has_struck(event))
   claim if succeeds { @is_after_enter(old self, event, terms, calendar) }
   claim if fails { identical(self, old self) }
 
-  @request = @request_after(event, terms, calendar)
+  request = @request_after(event, terms, calendar)
+  if @entries.any(entry => entry.struck is not none and entry.event == event) {
+    fail Refusal.struck
+  }
+
+  @request = request
   @entries.push(Entry { event })
 }
 
@@ -76,13 +91,82 @@ fn Docket.request_after(self, event: Event, terms: Terms, calendar: Calendar) ->
   request
 }
 
+// ## Corrections
+
+pub fn Docket.strike(edit self, number: Int, strike: Strike) {
+  claim succeeds == (old self).may_strike(number)
+  claim if succeeds { @is_after_strike(old self, number, strike) }
+  claim if fails { identical(self, old self) }
+
+  at = @find_standing(number)
+  if @is_relied_on(at) { fail Refusal.relied_on }
+  @check_room_to_strike()
+
+  @request = @request_without(@entries[at].event)
+  @entries[at].struck = strike
+}
+
+fn Docket.is_relied_on(self, at: Size) -> Bool {
+  proved require at < @entries.size
+
+  match @entries[at].event {
+    // After a REDATE, the RECEIVE isn't the first entry that stands.
+    :receive(_) => @entries.any(entry => entry.struck is none and entry.event is not :receive(_))
+    :consult(submitter, _) | :conclude(submitter, _) => @request?.closure is not none
+      or @entries[at + 1..].any(entry => entry.struck is none and entry.event.is_with(submitter))
+    :close(_) => false
+  }
+}
+
+fn Event.is_with(self, submitter: Name) -> Bool {
+  self is :consult(named, _) | :conclude(named, _) and named == submitter
+}
+
+fn Docket.request_without(self, event: Event) -> Request? {
+  var request = @request else panic("an entry stands only while a RECEIVE does")
+  match event {
+    :receive(_) => return none
+    :consult(submitter, day) => request.undo_consult(submitter, day)
+    :conclude(submitter, day) => request.undo_conclude(submitter, day)
+    :close(day) => request.undo_close(day)
+  }
+
+  request
+}
+
+// Returns where the entry with that number is in the list.
+fn Docket.find(self, number: Int) -> Size {
+  if not 1 <= number <= @entries.size { fail Refusal.no_such_entry }
+  number - 1
+}
+
+fn Docket.find_standing(self, number: Int) -> Size {
+  at = @find(number)
+  if @entries[at].struck is not none { fail Refusal.already_struck }
+  at
+}
+
+fn Docket.check_room_to_strike(self) {
+  if @strike_count() >= max_strikes { fail Refusal.too_many_strikes }
+}
+
 // ## What the claims mean
 
-// It has every entry that it had `before`, under the same number.
+// It has every entry that it had `before`, under the same number, and those that were struck still
+// are, with the same date and reason.
 pub spec fn Docket.continues(self, before: Docket) -> Bool {
-  @id == before.id
-    and @entries.size >= before.entries.size
-    and every at, was in before.entries { @entries[at].event == was.event }
+  @id == before.id and @entries.size >= before.entries.size and every at, was in before.entries {
+    now = @entries[at]
+    now.event == was.event and if was.struck is not none { now.struck == was.struck }
+  }
+}
+
+pub spec fn Docket.has_struck(self, event: Event) -> Bool {
+  any entry in @entries { entry.event == event and entry.struck is not none }
+}
+
+pub spec fn Docket.entry(self, number: Int) -> Entry? {
+  if 1 <= number <= @entries.size { @entries[number - 1] } else { none }
 }
 
 pub spec fn Docket.allows(self, event: Event) -> Bool {
@@ -114,5 +198,41 @@ spec fn Docket.shows(self, before: Docket, event: Event, terms: Terms, calendar:
     :consult(submitter, day) => now.is_after_consult(was, submitter, day, calendar)
     :conclude(submitter, day) => now.is_after_conclude(was, submitter, day)
     :close(day) => now.is_after_close(was, day, calendar)
+  }
+}
+
+pub spec fn Docket.may_strike(self, number: Int) -> Bool {
+  @entry(number) is some(entry)
+    and entry.struck is none
+    and @entries.count(each => each.struck is not none) < 1_000
+    and match entry.event {
+      :receive(_) => every other in @entries {
+        other.struck is not none or other.event is :receive(_)
+      }
+      :consult(submitter, _) | :conclude(submitter, _) => @request?.closure is none
+        and every later in @entries[number..] {
+          if later.event is :consult(named, _) | :conclude(named, _) and named == submitter {
+            later.struck is not none
+          }
+        }
+      :close(_) => true
+    }
+}
+
+pub spec fn Docket.is_after_strike(self, before: Docket, number: Int, strike: Strike) -> Bool {
+  entry = before.entry(number) else return false
+  @entries == before.entries.with_item_at(number - 1, Entry { ..entry, struck: strike })
+    and @has_undone(before, entry.event)
+}
+
+// Its request is the one from `before`, without that event.
+spec fn Docket.has_undone(self, before: Docket, event: Event) -> Bool {
+  was = before.request else return false
+  now = @request else return event is :receive(_)
+  now.has_start_of(was) and match event {
+    :receive(_) => false
+    :consult(submitter, day) => now.is_after_undo_consult(was, submitter, day)
+    :conclude(submitter, day) => now.is_after_undo_conclude(was, submitter, day)
+    :close(day) => now.is_after_undo_close(was, day)
   }
 }

@@ -811,7 +811,7 @@ test "a history lists the changes that were accepted, as they were entered" {
 // The last build without histories left these at SIGTERM. It was sent birch's CONCLUDE first.
 const data_without_history = embed "../test/data_without_history/"
 
-// Starts on that data, with the sample config, on 2027-01-07.
+// Starts with those files in the data folder and the sample config, on 2027-01-07.
 fn with_saved_data(files: [(Str, [u8])], scene: fn()) {
   scenarios.run(
     main,
@@ -827,18 +827,79 @@ fn with_saved_data(files: [(Str, [u8])], scene: fn()) {
   )
 }
 
-test "a request that was saved without a history is given one" {
+test "a request that was saved without a history is given one, which can be corrected" {
   with_saved_data(data_without_history, () => {
     expect send("ann", "DEADLINE old") == "OK 2027-01-21"
+    expect send("ann", "STRIKE old 6 not answered yet") == "OK 2027-01-21"
+    expect send("ann", "CONSULT old cedar 2027-01-06") == "OK 2027-01-21"
     expect send("ann", "HISTORY old") == """
-      OK 6
+      OK 7
       1 RECEIVE 2026-12-07
       2 CONSULT acme 2026-12-09
       3 CONCLUDE acme 2026-12-18
       4 CONSULT birch 2026-12-10
       5 CONCLUDE birch 2026-12-11
-      6 CLOSE 2027-01-05
+      6 CLOSE 2027-01-05 struck 2027-01-07 not answered yet
+      7 CONSULT cedar 2027-01-06
       """
+  })
+}
+
+fn expect_replies(connection: Str, exchanges: [(Str, Str)]) {
+  for (line, reply) in exchanges { expect (line, send(connection, line)[..]) == (line, reply) }
+}
+
+test "entries are struck in order, and the extension goes with the last that earned it" {
+  with_saved_data([], () => {
+    expect_replies("ann", [
+      ("RECEIVE foi 2026-11-30", "OK 2026-12-30"),
+      ("CONSULT foi acme 2026-12-01", "OK 2027-01-14"),
+      ("CONSULT foi birch 2026-12-02", "OK 2027-01-14"),
+      ("CONCLUDE foi acme 2026-12-03", "OK 2027-01-14"),
+      ("CONSULT foi acme 2027-01-04", "OK 2027-01-14"),
+      ("CONCLUDE foi acme", "OK 2027-01-14"),
+      ("CONCLUDE foi birch", "OK 2027-01-14"),
+      ("CLOSE foi", "OK 2027-01-14"),
+      ("STRIKE foi 7 slip", "ERR relied_on"),
+      ("STRIKE foi 8 slip", "OK 2027-01-14"),
+      ("CLOSE foi", "ERR struck"),
+      ("STRIKE foi 4 slip", "ERR relied_on"),
+      ("STRIKE foi 7 slip", "OK 2027-01-14"),
+      ("STRIKE foi 3 slip", "OK 2027-01-14"),
+      ("STRIKE foi 6 slip", "OK 2027-01-14"),
+      ("STRIKE foi 5 slip", "OK 2027-01-14"),
+      ("STRIKE foi 4 slip", "OK 2027-01-14"),
+      ("CONSULT foi cedar", "OK 2027-01-14"),
+      ("STRIKE foi 2 slip", "OK 2026-12-30"),
+      ("STRIKE foi 1 slip", "ERR relied_on"),
+      ("STRIKE foi 9 slip", "OK 2026-12-30"),
+      ("STRIKE foi 1 slip", "OK"),
+      ("QUEUE", "OK 0"),
+    ])
+    for line in ["DEADLINE foi", "EXPLAIN foi", "CONSULT foi x", "CONCLUDE foi x", "CLOSE foi"] {
+      expect send("ann", line) == "ERR no_such_request"
+    }
+  })
+}
+
+test "a STRIKE needs a reason of up to 200 printable characters, and then an entry's number" {
+  with_server(() => {
+    longest = "{"x".repeat(100)} {"~".repeat(99)}"
+    expect_replies("ann", [
+      ("RECEIVE foi", "OK 2027-03-29"),
+      ("STRIKE foi 1  ", "ERR bad_arguments"),
+      ("STRIKE 2027-03-01 1 slip", "ERR bad_name"),
+      ("STRIKE nobody x slïp", "ERR bad_reason"),
+      ("STRIKE nobody x slip", "ERR no_such_request"),
+    ])
+    expect send("ann", "STRIKE foi 1 {longest}x") == "ERR bad_reason"
+    expect send("ann", "STRIKE foi 1 a{Char(u8(127))}") == "ERR bad_reason"
+    for number in ["-1", "+1", "1.0", "9223372036854775809", "18446744073709551617"] {
+      expect send("ann", "STRIKE foi {number} slip") == "ERR no_such_entry"
+    }
+
+    expect send("ann", "STRIKE foi 1 {longest.replace(" ", " \t ")} \r") == "OK"
+    expect send("ann", "HISTORY foi") == "OK 1\n1 RECEIVE 2027-03-01 struck 2027-03-01 {longest}"
   })
 }
 
@@ -856,6 +917,7 @@ fn take_step(connection: Str, step: Step, notice: Length) -> Text? {
     :consult(id, submitter, day) => "CONSULT {id.name} {submitter.name} {date(day)}"
     :conclude(id, submitter, day) => "CONCLUDE {id.name} {submitter.name} {date(day)}"
     :close(id, day) => "CLOSE {id.name} {date(day)}"
+    :strike(id, number) => "STRIKE {id.name} {number} slip"
     :configure(statutory_days, extension_days, offsets) => {
       holidays = offsets.map(day => date(day))
       restart_with(
@@ -873,11 +935,8 @@ fn take_step(connection: Str, step: Step, notice: Length) -> Text? {
 }
 
 fn expect_same_answers(connection: Str, plain: Model, notice: Length) {
-  for id in plain.ids() {
-    expect send(connection, "DEADLINE {id.name}") == "OK {date(plain.deadline(id))}"
-  }
-
   for id in Id.all {
+    expect send(connection, "DEADLINE {id.name}") == plain.confirmation(id).trim_end()
     expect send(connection, "EXPLAIN {id.name}") == plain.explanation(id).trim_end()
     expect send(connection, "HISTORY {id.name}") == plain.history(id).trim_end()
   }
@@ -899,7 +958,7 @@ test "every reply agrees with the model, through new settings, restarts and a po
       if refused_with is some(word) {
         expect reply == "ERR {word}"
       } else if step.id() is some(id) {
-        expect reply == "OK {date(plain.deadline(id))}"
+        expect reply == if plain.deadline(id) is some(day) { "OK {date(day)}" } else { "OK" }
       }
     }
 

@@ -7,6 +7,7 @@ pub type Id = a | b | c | d | e | f
 pub type Submitter = acme | birch
 pub type Offset = Int where 0 <= it <= 20
 pub type Length = Int where 1 <= it <= 6
+pub type Number = Int where 0 <= it <= 8
 
 pub type Step =
   | configure(statutory_days: Length, extension_days: Length, holidays: List<Offset>)
@@ -14,11 +15,13 @@ pub type Step =
   | consult(Id, Submitter, Offset)
   | conclude(Id, Submitter, Offset)
   | close(Id, Offset)
+  | strike(Id, Number)
   | snapshot
 
 pub fn Step.id(self) -> Id? {
   match self {
     :receive(id, _) | :consult(id, _, _) | :conclude(id, _, _) | :close(id, _) => id
+    :strike(id, _) => id
     :configure(_, _, _) | :snapshot => none
   }
 }
@@ -37,6 +40,9 @@ pub const opening: List<Step> = [
 
 pub const monday = 20_857
 
+// Each correction is made on this day, which is 2027-03-01, and has the reason "slip".
+pub const correction_day = 21
+
 pub fn date(day: Int) -> Text { "{time.Date.from_day_number(monday + day)}" }
 
 expect date(0) == "2027-02-08" and time.Date.from_day_number(monday).weekday() == 1
@@ -46,7 +52,7 @@ data Consulting { submitter: Submitter, opened: Int, concluded: Int? = none }
 // The day that a request was closed, and the holidays that were listed then.
 data Closing { day: Int, holidays: List<Int> }
 
-data Entry {
+data State {
   received: Int,
   statutory_days: Int,
   extension_days: Int,
@@ -56,20 +62,56 @@ data Entry {
   closing: Closing? = none,
 }
 
-// A line of a history.
-data Line { step: Step }
+// A line of a history, with what was settled as it was entered.
+data Line {
+  step: Step,
+  statutory_days: Int,
+  extension_days: Int,
+  holidays: List<Int>,
+  is_in_time: Bool = false,
+  is_struck: Bool = false,
+}
 
+// It keeps only the histories, and reads each request afresh from its standing lines.
 pub type Model {
   statutory_days: Int = 0,
   extension_days: Int = 0,
   holidays: List<Int> = [],
-  requests: Map<Id, Entry> = Map(),
   histories: Map<Id, List<Line>> = Map(),
 }
 
 pub fn Model.new() -> Model { Model {} }
 
-pub fn Model.ids(self) -> List<Id> { @requests.keys() }
+pub fn Model.ids(self) -> List<Id> { @histories.keys() }
+
+pub fn Model.history_size(self, id: Id) -> Int { @histories.get(id)?.size else 0 }
+
+fn Model.state(self, id: Id) -> State? {
+  standing = (try @histories.get(id)).filter(line => not line.is_struck)
+  receipt = try standing.first_where(line => line.step is :receive(_, _))
+  :receive(_, received) = receipt.step else panic("that's what was looked for")
+  var entry = State {
+    received,
+    statutory_days: receipt.statutory_days,
+    extension_days: receipt.extension_days,
+    original: working_days_after(received, receipt.holidays)[receipt.statutory_days - 1],
+    is_extended: standing.any(line => line.is_in_time),
+  }
+
+  for line in standing {
+    match line.step {
+      :consult(_, submitter, opened) => entry.consultations.push(Consulting { submitter, opened })
+      :conclude(_, submitter, day) => {
+        at = entry.find_open(submitter) else panic("a CONCLUDE stands without its CONSULT")
+        entry.consultations[at].concluded = day
+      }
+      :close(_, day) => entry.closing = Closing { day, holidays: line.holidays }
+      else => {}
+    }
+  }
+
+  entry
+}
 
 // ## Deadlines
 
@@ -80,20 +122,25 @@ fn working_days_after(start: Int, holidays: [Int]) -> List<Int> {
 }
 
 // Returns where the statutory period ends, the statutory deadline, and the deadline.
-fn Entry.count(self, holidays: [Int]) -> (Int, Int, Int) {
+fn State.count(self, holidays: [Int]) -> (Int, Int, Int) {
   days = working_days_after(@received, @closing?.holidays else holidays)
   statutory = max(@statutory_days - 1, days.count(day => day < @original))
   extension = if @is_extended { @extension_days } else { 0 }
   (days[@statutory_days - 1], days[statutory], days[statutory + extension])
 }
 
-pub fn Model.deadline(self, id: Id) -> Int {
-  working_days_after(@requests[id].count(@holidays).2 - 1, @holidays)[0]
+fn State.deadline(self, holidays: [Int]) -> Int {
+  working_days_after(@count(holidays).2 - 1, holidays)[0]
 }
 
+pub fn Model.deadline(self, id: Id) -> Int? { (try @state(id)).deadline(@holidays) }
+
 pub fn Model.queue(self) -> List<(Int, Id)> {
-  @requests
-    .filter_map((id, entry) => if entry.closing is none { (@deadline(id), id) } else { none })
+  @ids()
+    .filter_map(id => {
+      entry = try @state(id)
+      if entry.closing is none { (entry.deadline(@holidays), id) } else { none }
+    })
     .sorted_by(place => place.0)
 }
 
@@ -101,62 +148,90 @@ pub fn Model.queue(self) -> List<(Int, Id)> {
 
 // Takes the step, or returns the word that it's refused with.
 pub fn Model.apply(edit self, step: Step) -> Text? {
-  if @carry_out(step) is some(word) { return word }
-  if step.id() is some(id) { @histories.get_or_insert(id, []).push(Line { step }) }
-  none
-}
-
-fn Model.carry_out(edit self, step: Step) -> Text? {
   match step {
     :configure(statutory_days, extension_days, holidays) => {
       @statutory_days = statutory_days
       @extension_days = extension_days
       @holidays = holidays.map(day => Int(day))
     }
-    :receive(id, received) => {
-      if @requests.has(id) { return "request_exists" }
-      @requests[id] = Entry {
-        received,
-        statutory_days: @statutory_days,
-        extension_days: @extension_days,
-        original: working_days_after(received, @holidays)[@statutory_days - 1],
-      }
-    }
-    :consult(id, submitter, opened) => {
-      edit entry = @requests.get(id) else return "no_such_request"
-      if entry.closing is not none { return "request_closed" }
-      if entry.find_open(submitter) is not none { return "already_consulting" }
-      if opened < entry.received { return "date_too_early" }
-      theirs = entry.consultations.filter(each => each.submitter == submitter)
-      if theirs.filter_map(each => each.concluded).max() is some(latest) and opened <= latest {
-        return "date_too_early"
+    :receive(id, _) | :consult(id, _, _) | :conclude(id, _, _) | :close(id, _) => {
+      if @refusal(id, step) is some(word) { return word }
+      if @histories.get(id) is some(lines)
+          and lines.any(line => line.is_struck and line.step == step) {
+        return "struck"
       }
 
-      if opened <= entry.count(@holidays).1 { entry.is_extended = true }
-      entry.consultations.push(Consulting { submitter, opened })
+      @add_line(id, step)
     }
-    :conclude(id, submitter, day) => {
-      edit entry = @requests.get(id) else return "no_such_request"
-      if entry.closing is not none { return "request_closed" }
-      at = entry.find_open(submitter) else return "not_consulting"
-      if day < entry.consultations[at].opened { return "date_too_early" }
-      entry.consultations[at].concluded = day
-    }
-    :close(id, day) => {
-      edit entry = @requests.get(id) else return "no_such_request"
-      if entry.closing is not none { return "request_closed" }
-      ends = entry.consultations.filter_map(each => each.concluded)
-      if ends.size < entry.consultations.size { return "still_consulting" }
-      if day < (ends.max() else entry.received) { return "date_too_early" }
-      entry.closing = Closing { day, holidays: @holidays }
-    }
+    :strike(id, number) => return @strike(id, number)
     :snapshot => {}
   }
 
   none
 }
 
-fn Entry.find_open(self, submitter: Submitter) -> Size? {
+fn Model.refusal(self, id: Id, step: Step) -> Text? {
+  entry = @state(id) else return if step is :receive(_, _) { none } else { "no_such_request" }
+  if step is :receive(_, _) { return "request_exists" }
+  if entry.closing is not none { return "request_closed" }
+  match step {
+    :consult(_, submitter, opened) => {
+      if entry.find_open(submitter) is not none { return "already_consulting" }
+      if opened < entry.received { return "date_too_early" }
+      theirs = entry.consultations.filter(each => each.submitter == submitter)
+      if theirs.filter_map(each => each.concluded).max() is some(latest) and opened <= latest {
+        return "date_too_early"
+      }
+    }
+    :conclude(_, submitter, day) => {
+      at = entry.find_open(submitter) else return "not_consulting"
+      if day < entry.consultations[at].opened { return "date_too_early" }
+    }
+    :close(_, day) => {
+      ends = entry.consultations.filter_map(each => each.concluded)
+      if ends.size < entry.consultations.size { return "still_consulting" }
+      if day < (ends.max() else entry.received) { return "date_too_early" }
+    }
+    else => panic("no other step is an entry")
+  }
+
+  none
+}
+
+fn Model.add_line(edit self, id: Id, step: Step) {
+  line = Line {
+    step,
+    statutory_days: @statutory_days,
+    extension_days: @extension_days,
+    holidays: @holidays,
+    is_in_time: step is :consult(_, _, opened)
+      and @state(id) is some(entry)
+      and opened <= entry.count(@holidays).1,
+  }
+
+  @histories.get_or_insert(id, []).push(line)
+}
+
+fn Step.submitter(self) -> Submitter? {
+  if self is :consult(_, submitter, _) | :conclude(_, submitter, _) { submitter } else { none }
+}
+
+fn Model.strike(edit self, id: Id, number: Int) -> Text? {
+  edit lines = @histories.get(id) else return "no_such_request"
+  line = lines.get(number - 1) else return "no_such_entry"
+  if line.is_struck { return "already_struck" }
+  for at, other in lines {
+    goes_first = other.step is :close(_, _)
+      or line.step is :receive(_, _)
+      or (at >= number and line.step.submitter() is some(own) and other.step.submitter() == own)
+    if goes_first and at != number - 1 and not other.is_struck { return "relied_on" }
+  }
+
+  lines[number - 1].is_struck = true
+  none
+}
+
+fn State.find_open(self, submitter: Submitter) -> Size? {
   @consultations.find_where(each => each.submitter == submitter and each.concluded is none)
 }
 
@@ -166,6 +241,11 @@ pub fn listing(lines: [Text]) -> Text {
   "OK {lines.size}\n" + lines.map(line => "{line}\n").join("")
 }
 
+// The reply to DEADLINE.
+pub fn Model.confirmation(self, id: Id) -> Text {
+  if @deadline(id) is some(day) { "OK {date(day)}\n" } else { "ERR no_such_request\n" }
+}
+
 fn days_text(count: Int) -> Text {
   if count == 1 { "1 working day" } else { "{count} working days" }
 }
@@ -173,14 +253,14 @@ fn days_text(count: Int) -> Text {
 fn span(first: Int, last: Int?) -> Text { "{date(first)} {last.map(day => date(day)) else "open"}" }
 
 // Whether someone was being consulted on both that day and the next.
-fn Entry.runs_past(self, day: Int) -> Bool {
+fn State.runs_past(self, day: Int) -> Bool {
   @consultations.any(each => each.opened <= day < (each.concluded else 99))
 }
 
 pub fn Model.explanation(self, id: Id) -> Text {
-  entry = @requests.get(id) else return "ERR no_such_request\n"
+  entry = @state(id) else return "ERR no_such_request\n"
   (counted, statutory, due) = entry.count(@holidays)
-  deadline = @deadline(id)
+  deadline = entry.deadline(@holidays)
   var lines: List<Text> = [
     "received {date(entry.received)}",
     "original {date(entry.original)} after {days_text(entry.statutory_days)}",
@@ -218,6 +298,8 @@ pub fn Model.explanation(self, id: Id) -> Text {
 
   if entry.closing is some(closing) { lines.push("closed {date(closing.day)}") }
   if due != deadline { lines.push("due_when_closed {date(due)}") }
+  corrections = @histories[id].count(line => line.is_struck)
+  if corrections > 0 { lines.push("corrections {corrections}") }
   listing(lines + ["deadline {date(deadline)}"])
 }
 
@@ -233,7 +315,8 @@ pub fn Model.history(self, id: Id) -> Text {
       else => panic("no other step is an entry")
     }
 
-    lines.push("{at + 1} {words}")
+    mark: Text = if line.is_struck { " struck {date(correction_day)} slip" } else { "" }
+    lines.push("{at + 1} {words}{mark}")
   }
 
   listing(lines)

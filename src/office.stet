@@ -4,7 +4,7 @@ import bytes { Bytes }
 import sorted
 import server/state_machine
 import ./calendar { Calendar, Day, is_worked }
-import ./docket { Docket, Event }
+import ./docket { Docket, Event, Strike }
 import ./refusal { Refusal }
 import ./request { Name, Request, Terms }
 
@@ -38,8 +38,8 @@ pub type Office {
       and every number, was in old @dockets { @dockets[number].continues(was) }
   }
 
-  // No request is ever dropped, counted from another start, or changed once it's closed.
-  claim every pub method {
+  // Only a correction drops a request, counts it from another start, or changes one that's closed.
+  claim every pub method except [strike] {
     every number, docket in old @dockets {
       if docket.request is some(was) {
         @dockets.get(number)?.request is some(now)
@@ -92,6 +92,13 @@ pub fn Office.enter(edit self, id: Name, event: Event) {
   }
 }
 
+pub fn Office.strike(edit self, id: Name, entry: Int, strike: Strike) {
+  number = @number_of(id)
+  var docket = @dockets[number]
+  docket.strike(entry, strike)
+  @update(number, docket)
+}
+
 // Stores a changed docket, and moves its request in the queue or takes it out.
 fn Office.update(edit self, number: Size, take docket: Docket) {
   proved require number < @dockets.size and docket.id == @dockets[number].id
@@ -137,7 +144,7 @@ pub fn Office.due_day(self, id: Name) -> Day {
 }
 
 // Lists up to `limit` open requests, from the front of the queue or from behind `after`. That entry
-// marks a place, so the next page is right even if its request has since been extended or closed.
+// marks a place, so the next page is right even if its request has since moved or left the queue.
 pub fn Office.queue_page(self, after: QueueEntry?, limit: Size) -> List<QueueEntry> {
   claim fails == (after is some(entry) and @docket_named(entry.id) is none)
   claim if succeeds { @is_page(result, after, limit) }

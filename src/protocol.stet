@@ -1,6 +1,7 @@
 // Parses a caseworker's line. README.md lists the commands.
 import ./calendar { Day }
 import ./commands { Command }
+import ./docket { Reason, Strike }
 import ./office { QueueEntry }
 import ./queries { Query }
 import ./refusal { Refusal }
@@ -16,6 +17,7 @@ pub fn parse(line: [u8], today: Day) -> Line {
     match command {
       :set_policy(_) => false
       :receive(_, day) | :consult(_, _, day) | :conclude(_, _, day) | :close(_, day) => day <= today
+      :strike(_, _, strike) => strike.day == today
     }
   }
 
@@ -29,6 +31,8 @@ pub fn parse(line: [u8], today: Day) -> Line {
     ["CONCLUDE", id, submitter, ..] =>
       :command(:conclude(parse_name(id), parse_name(submitter), parse_event_day(words[3..], today)))
     ["CLOSE", id, ..] => :command(:close(parse_name(id), parse_event_day(words[2..], today)))
+    ["STRIKE", id, entry, _, ..] =>
+      :command(:strike(parse_name(id), parse_entry_number(entry), parse_strike(words[3..], today)))
     ["DEADLINE", id] => :query(:deadline(parse_name(id)))
     ["EXPLAIN", id] => :query(:explanation(parse_name(id)))
     ["HISTORY", id] => :query(:history(parse_name(id)))
@@ -36,15 +40,15 @@ pub fn parse(line: [u8], today: Day) -> Line {
     ["QUEUE", due, id] => :query(:queue(QueueEntry { due: parse_day(due), id: parse_name(id) }))
     ["WATCH"] => :watch
     [
-      "RECEIVE" | "CONSULT" | "CONCLUDE" | "CLOSE" | "DEADLINE" | "EXPLAIN" | "HISTORY" | "QUEUE"
-        | "WATCH",
+      "RECEIVE" | "CONSULT" | "CONCLUDE" | "CLOSE" | "STRIKE" | "DEADLINE" | "EXPLAIN" | "HISTORY"
+        | "QUEUE" | "WATCH",
       ..,
     ] => fail Refusal.bad_arguments
     else => fail Refusal.unknown_command
   }
 }
 
-// A date where a name belongs means that the name was left out, and an entry can't be taken back.
+// A date where a name belongs means that the name was left out.
 fn parse_name(word: Str) -> Name {
   if calendar.parse_day(word) is not none { fail Refusal.bad_name }
   Name.of(word) else fail Refusal.bad_name
@@ -72,4 +76,15 @@ fn parse_event_day(words: [Str], today: Day) -> Day {
 
   if day > today { fail Refusal.future_date }
   day
+}
+
+// A word that isn't a number is refused only once the request has been found, so it's passed on as
+// 0, which is no entry's number.
+fn parse_entry_number(word: Str) -> Int {
+  number = word.to_u64() else return 0
+  Int.of(number) else 0
+}
+
+fn parse_strike(words: [Str], today: Day) -> Strike {
+  Strike { day: today, reason: Reason.of(words.join(" ")) else fail Refusal.bad_reason }
 }

@@ -20,7 +20,7 @@ pub type Finding =
   | refused(Refusal)
   | policy(Policy)
   | deadline(Day)
-  | explanation(Request, Deadline)
+  | explanation(request: Request, deadline: Deadline, corrections: Size)
   | history(List<Entry>)
   | queue(List<QueueEntry>)
   | reminders(Batch)
@@ -37,7 +37,11 @@ fn find(office: Office, query: Query) -> Finding {
     :deadline(id) => :deadline(office.due_day(id))
     :explanation(id) => {
       request = office.request(id)
-      :explanation(request, request.deadline(office.policy.calendar))
+      :explanation(
+        request,
+        request.deadline(office.policy.calendar),
+        office.docket(id).strike_count(),
+      )
     }
     :history(id) => :history(office.docket(id).entries)
     :queue(after) => :queue(office.queue_page(after, page_size))
@@ -57,9 +61,11 @@ spec fn is_answer(found: Finding, query: Query, office: Office) -> Bool {
       is_unknown
     }
     :explanation(id) => if office.named(id) is some(request) {
-      found is :explanation(shown, deadline)
+      found is :explanation(shown, deadline, corrections)
         and shown == request
         and deadline == request.deadline(calendar)
+        and office.docket_named(id) is some(docket)
+        and corrections == docket.entries.count(entry => entry.struck is not none)
     } else {
       is_unknown
     }

@@ -6,10 +6,16 @@ pub type Refusal =
   | bad_date                // A date isn't YYYY-MM-DD, or doesn't exist.
   | future_date             // Something is said to have happened after today.
   | request_exists          // A request already has that id.
-  | no_such_request         // No request has that id.
+  | no_such_request         // No request has that id, or its RECEIVE has been struck.
   | date_too_early          // The date is before something that has to come first.
   | already_consulting      // That submitter's consultation is open already.
   | not_consulting          // That submitter has no open consultation.
   | too_many_consultations  // The request has no room for another.
   | request_closed          // The request has been closed.
   | still_consulting        // The request can't be closed, because a consultation is open.
+  | bad_reason              // A reason is too long, or isn't printable ASCII.
+  | no_such_entry           // The request's history has no entry with that number.
+  | already_struck          // That entry has been struck already.
+  | relied_on               // Another entry has to be struck first.
+  | too_many_strikes        // The history has no room for another struck entry.
+  | struck                  // The command repeats a struck entry, and so may be a resend.

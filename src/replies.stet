@@ -16,7 +16,7 @@ pub fn finding(found: Finding) -> Text {
   match found {
     :refused(reason) => refusal(reason)
     :deadline(day) => confirmation(day)
-    :explanation(request, deadline) => listing(explain(request, deadline))
+    :explanation(request, deadline, corrections) => listing(explain(request, deadline, corrections))
     :history(entries) => listing(history(entries))
     :queue(page) => listing(page.map(entry => "{format_day(entry.due)} {entry.id}"))
     :policy(_) | :reminders(_) => panic("only the server itself asks for these")
@@ -39,7 +39,7 @@ fn listing(lines: [Text]) -> Text {
   text
 }
 
-fn explain(request: Request, deadline: Deadline) -> List<Text> {
+fn explain(request: Request, deadline: Deadline, corrections: Size) -> List<Text> {
   original = request.original_deadline
   var lines: List<Text> = [
     "received {format_day(request.received)}",
@@ -70,13 +70,19 @@ fn explain(request: Request, deadline: Deadline) -> List<Text> {
     if kept != deadline.due { lines.push("due_when_closed {format_day(kept)}") }
   }
 
+  if corrections > 0 { lines.push("corrections {corrections}") }
   lines.push("deadline {format_day(deadline.due)}")
   lines
 }
 
 fn history(entries: [Entry]) -> List<Text> {
   var lines = List<Text>()
-  for at, entry in entries { lines.push("{at + 1} {format_event(entry.event)}") }
+  for at, entry in entries {
+    var line = "{at + 1} {format_event(entry.event)}"
+    if entry.struck is some(strike) { line.add(" struck {format_day(strike.day)} {strike.reason}") }
+    lines.push(line)
+  }
+
   lines
 }
 

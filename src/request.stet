@@ -46,18 +46,19 @@ pub type Request {
   // Nothing that happens to a request changes where its count began.
   claim every method { @has_start_of(old self) }
 
-  // A consultation is never dropped, and the extension is never taken back. Nor does a submitter
-  // come to have two that are open.
-  claim every method { @consultations.size >= old @consultations.size }
-  claim every method {
+  // Only a correction drops a consultation or takes the extension back.
+  claim every method except [undo_consult] { @consultations.size >= old @consultations.size }
+  claim every method except [undo_consult] {
     if (old self).is_extended() { @is_extended() }
   }
+
+  // A submitter never comes to have two consultations that are open.
   claim every method {
     if has_one_open_each(old @consultations) { has_one_open_each(@consultations) }
   }
 
-  // Closing a request is final.
-  claim every method {
+  // A closed request doesn't change until it's reopened.
+  claim every method except [undo_close] {
     if old @closure is not none { identical(self, old self) }
   }
 
@@ -249,6 +250,41 @@ pub spec fn Request.is_after_close(self, before: Request, day: Day, calendar: Ca
     and closure.deadline == before.deadline(calendar)
 }
 
+// That submitter's last consultation, which was open since that day, is gone.
+pub spec fn Request.is_after_undo_consult(
+  self,
+  before: Request,
+  submitter: Name,
+  day: Day,
+) -> Bool {
+  earlier = before.consultations
+  before.closure is none
+    and @closure is none
+    and earlier.find_last_where(each => each.submitter == submitter) is some(at)
+    and earlier[at].opened == day
+    and earlier[at].concluded is none
+    and @consultations == earlier.without(at)
+}
+
+// That submitter's last consultation, which had ended on that day, is open again.
+pub spec fn Request.is_after_undo_conclude(
+  self,
+  before: Request,
+  submitter: Name,
+  day: Day,
+) -> Bool {
+  earlier = before.consultations
+  before.closure is none
+    and @closure is none
+    and earlier.find_last_where(each => each.submitter == submitter) is some(at)
+    and earlier[at].concluded == day
+    and @consultations == earlier.with_item_at(at, Consultation { ..earlier[at], concluded: none })
+}
+
+pub spec fn Request.is_after_undo_close(self, before: Request, day: Day) -> Bool {
+  before.closure?.day == day and @closure is none and @consultations == before.consultations
+}
+
 spec fn keeps_deadline(before: Request, after: Request) -> Bool {
   every calendar: Calendar {
     if before.deadline(calendar) returns deadline { after.deadline(calendar) == deadline }
@@ -299,6 +335,44 @@ pub fn Request.close(edit self, day: Day, calendar: Calendar) {
   }
 
   @closure = Closure { day, deadline: @deadline(calendar) }
+}
+
+// ## Corrections
+// Each undoes the change that it names, which has to be one that no later change relies on.
+
+pub fn Request.undo_consult(edit self, submitter: Name, day: Day) {
+  claim @is_after_undo_consult(old self, submitter, day)
+
+  index = @last_consultation_with(submitter)
+  last = @consultations[index]
+  if last.opened != day or last.concluded is not none { panic("that CONSULT is their last entry") }
+  _ = @consultations.remove(index)
+}
+
+pub fn Request.undo_conclude(edit self, submitter: Name, day: Day) {
+  claim @is_after_undo_conclude(old self, submitter, day)
+  claim keeps_deadline(old self, self)
+
+  index = @last_consultation_with(submitter)
+  if @closure is not none or @consultations[index].concluded != day {
+    panic("that CONCLUDE is their last entry, and no CLOSE stands")
+  }
+
+  @consultations[index].concluded = none
+}
+
+pub fn Request.undo_close(edit self, day: Day) {
+  claim @is_after_undo_close(old self, day)
+
+  if @closure?.day != day { panic("that CLOSE stands") }
+  @closure = none
+}
+
+// ## Lookups
+
+fn Request.last_consultation_with(self, submitter: Name) -> Size {
+  @consultations.find_last_where(each => each.submitter == submitter)
+    else panic("a standing entry's consultation is on its request")
 }
 
 fn Request.check_open(self) {
