@@ -68,7 +68,22 @@ pub fn run(edit office: Office, command: Command) -> Day? {
   }
 
   // The reminders rely on this.
-  claim command is :set_policy(_) | :strike(_, _, _) or office.only_postpones(old office)
+  claim command is :set_policy(_) or office.hides_nothing(old office)
+
+  // **A request is reminded of afresh** just when it comes into the queue, or a correction moves
+  // it.
+  claim every number, now in office.dockets {
+    calendar = office.policy.calendar
+    was_due: Day? = if (old office.dockets).get(number) is some(was) {
+      was.open_deadline(calendar)
+    } else {
+      none
+    }
+
+    office.is_news(old office, number)
+      == (now.open_deadline(calendar) is some(due)
+        and (was_due is none or (is_correction(command) and was_due != due)))
+  }
 
   match command {
     :set_policy(policy) => {
@@ -118,6 +133,8 @@ pub spec fn reported(command: Command) -> Event? {
     :close(_, day) => :close(day)
   }
 }
+
+spec fn is_correction(command: Command) -> Bool { command is :strike(_, _, _) }
 
 spec fn is_extended(request: Request?) -> Bool { request is some(found) and found.is_extended() }
 

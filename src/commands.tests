@@ -43,8 +43,8 @@ fn through_snapshot(office: Office) -> Office {
 }
 
 // Takes all the reminders that are due, one to a batch.
-fn sweep(office: Office, today: Offset, notice: Length) -> Text {
-  var progress = Progress(), text = ""
+fn sweep(edit progress: Progress, office: Office, today: Offset, notice: Length) -> Text {
+  var text = ""
   loop {
     batch = reminders.next_batch(office, progress, monday + today, notice, 1)
     for each in batch.reminders { text.add(replies.reminder(each)) }
@@ -64,8 +64,9 @@ fn whole_queue(office: Office) -> List<QueueEntry> {
 }
 
 fn compare(steps: [Step], today: Offset, notice: Length) {
-  var office = Office(), plain = Model()
+  var office = Office(), plain = Model(), watcher = Progress()
   for step in steps {
+    queued = plain.queue()
     refused_with = plain.apply(step)
     if command_for(step) is some(command) {
       expect run_logged(edit office, command) == refused_with
@@ -73,7 +74,7 @@ fn compare(steps: [Step], today: Offset, notice: Length) {
       office = through_snapshot(office)
     }
 
-    expect office.request_count() == plain.ids().size
+    expect office.dockets.size == plain.ids().size
     for id in Id.all {
       expect replies.finding(queries.run(office, :deadline(id.name))) == plain.confirmation(id)
       expect replies.finding(queries.run(office, :explanation(id.name))) == plain.explanation(id)
@@ -82,7 +83,13 @@ fn compare(steps: [Step], today: Offset, notice: Length) {
 
     expect whole_queue(office)
       == plain.queue().map(((due, id)) => QueueEntry { due: monday + due, id: id.name })
-    expect sweep(office, today, notice) == plain.reminders(today, notice)
+    var newcomer = Progress()
+    expect sweep(edit newcomer, office, today, notice) == plain.reminders(today, notice)
+
+    // One who has been watching all day hears only of what this step entered or corrected.
+    is_news = step is :receive(_, _) | :strike(_, _)
+    heard = if is_news { queued } else { plain.queue() }
+    expect sweep(edit watcher, office, today, notice) == plain.reminders(today, notice, heard)
   }
 }
 

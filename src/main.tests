@@ -903,6 +903,55 @@ test "a STRIKE needs a reason of up to 200 printable characters, and then an ent
   })
 }
 
+test "each watcher is reminded again of a request that a STRIKE moves or reopens, and of no other" {
+  with_server(() => {
+    for id in ["moved", "other"] {
+      expect send("ann", "RECEIVE {id} 2027-01-18") == "OK 2027-02-15"
+    }
+
+    expect send("ann", "CONSULT moved acme 2027-01-19") == "OK 2027-03-01"
+    for name in ["bob", "cy"] {
+      expect send(name, "WATCH")
+        == "OK\nREMINDER 2027-02-15 other overdue\nREMINDER 2027-03-01 moved due today"
+    }
+
+    overdue = "REMINDER 2027-02-15 moved overdue"
+    for (line, reminders) in [
+      ("CONCLUDE moved acme", ""),
+      ("STRIKE moved 3 slip", ""),
+      ("STRIKE moved 2 slip", overdue),
+      ("CLOSE moved", ""),
+      ("STRIKE moved 4 slip", overdue),
+      ("STRIKE moved 1 slip", ""),
+      ("RECEIVE moved 2027-01-19", "REMINDER 2027-02-16 moved overdue"),
+    ] {
+      expect send("ann", line).starts_with("OK")
+      for name in ["bob", "cy"] { expect (line, reminders_sent(name)[..]) == (line, reminders) }
+    }
+  })
+}
+
+// A full disk makes the engine load the office again, while the watcher stays connected.
+test "a STRIKE that a full disk refused doesn't make a watcher miss the next, or hear of others" {
+  with_server(() => {
+    for id in ["a", "b", "c"] {
+      expect send("ann", "RECEIVE {id} 2027-02-01") == "OK 2027-03-01"
+      expect send("ann", "CLOSE {id}") == "OK 2027-03-01"
+    }
+
+    expect send("ann", "STRIKE a 2 slip") == "OK 2027-03-01"
+    if each(false, true) { restart_from_snapshot() }
+    expect send("bob", "WATCH") == "OK\nREMINDER 2027-03-01 a due today"
+    set_disk_fault(:full)
+    expect send("cy", "STRIKE b 2 slip") == "ERR unavailable"
+    expect reminders_sent("bob") == ""
+    set_disk_fault(:ok)
+    wait(1m)
+    expect send("di", "STRIKE c 2 slip") == "OK 2027-03-01"
+    expect reminders_sent("bob") == "REMINDER 2027-03-01 c due today"
+  })
+}
+
 // ## Against the model
 
 type Steps = List<Step> where it.size <= 24

@@ -322,7 +322,8 @@ pub fn Model.history(self, id: Id) -> Text {
   listing(lines)
 }
 
-pub fn Model.reminders(self, today: Int, notice: Int) -> Text {
+// Leaves out the places in the queue that are in `heard`.
+pub fn Model.reminders(self, today: Int, notice: Int, heard: [(Int, Id)] = []) -> Text {
   var text = ""
   for (due, id) in @queue() {
     left = working_days_after(today, @holidays).count(day => day <= due)
@@ -334,7 +335,9 @@ pub fn Model.reminders(self, today: Int, notice: Int) -> Text {
       "due in {days_text(left)}"
     }
 
-    if left <= notice { text.add("REMINDER {date(due)} {id.name} {urgency}\n") }
+    if left <= notice and not heard.has((due, id)) {
+      text.add("REMINDER {date(due)} {id.name} {urgency}\n")
+    }
   }
 
   text

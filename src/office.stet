@@ -24,6 +24,12 @@ pub type Office {
   pub readonly dockets: List<Docket> = [],
   numbers: Map<Name, Size> = Map(),
 
+  // A request gets the next *stamp* whenever it enters the queue or a correction moves it, which
+  // tells the reminders that it's news. The stamps are saved, because the engine may load the
+  // office again under a connected watcher, as it does when the disk is full.
+  pub readonly stamps: List<Size> = [],  // By number.
+  pub readonly next_stamp: Size = 0,
+
   // The open requests, most urgent first. It's sorted throughout, which a binary heap isn't, so a
   // request can leave from the middle, and the queue can be read a page at a time.
   queue: sorted.SortedMap<Place, ()> = sorted.SortedMap.new(),
@@ -31,6 +37,11 @@ pub type Office {
   // **Every request can be found by its id,** so no two share one.
   claim every id, number in @numbers { number < @dockets.size and @dockets[number].id == id }
   claim every number, docket in @dockets { @numbers.get(docket.id) == number }
+
+  // The next stamp is the lowest that's past them all, so it needn't be saved.
+  claim @stamps.size == @dockets.size
+  claim every stamp in @stamps { stamp < @next_stamp }
+  claim @next_stamp == 0 or @stamps.has(@next_stamp - 1)
 
   // **No history is lost,** and no id loses its number.
   claim every pub method {
@@ -84,11 +95,11 @@ pub fn Office.enter(edit self, id: Name, event: Event) {
   if @numbers.get(id) is some(number) {
     var docket = @dockets[number]
     docket.enter(event, @policy.terms, @policy.calendar)
-    @update(number, docket)
+    @update(number, docket, is_correction: false)
   } else {
     var docket = Docket(id)
     docket.enter(event, @policy.terms, @policy.calendar)
-    @add(docket)
+    @add(docket, @next_stamp)
   }
 }
 
@@ -96,27 +107,36 @@ pub fn Office.strike(edit self, id: Name, entry: Int, strike: Strike) {
   number = @number_of(id)
   var docket = @dockets[number]
   docket.strike(entry, strike)
-  @update(number, docket)
+  @update(number, docket, is_correction: true)
 }
 
 // Stores a changed docket, and moves its request in the queue or takes it out.
-fn Office.update(edit self, number: Size, take docket: Docket) {
+fn Office.update(edit self, number: Size, take docket: Docket, is_correction: Bool) {
   proved require number < @dockets.size and docket.id == @dockets[number].id
 
   was_due = @dockets[number].open_deadline(@policy.calendar)
   now_due = docket.open_deadline(@policy.calendar)
   if was_due is some(due) { _ = @queue.remove((due, number)) }
-  if now_due is some(due) { _ = @queue.put((due, number), ()) }
+  if now_due is some(due) {
+    _ = @queue.put((due, number), ())
+    if was_due is none or (is_correction and was_due != due) {
+      @stamps[number] = @next_stamp
+      @next_stamp += 1
+    }
+  }
+
   @dockets[number] = docket
 }
 
-fn Office.add(edit self, take docket: Docket) {
+fn Office.add(edit self, take docket: Docket, stamp: Size) {
   proved require not @numbers.has(docket.id)
 
   number = @dockets.size
   @numbers[docket.id] = number
   if docket.open_deadline(@policy.calendar) is some(due) { _ = @queue.put((due, number), ()) }
   @dockets.push(docket)
+  @stamps.push(stamp)
+  @next_stamp = max(@next_stamp, stamp + 1)
 }
 
 // ## Reading
@@ -201,8 +221,6 @@ fn Office.entry_at(self, place: Place) -> QueueEntry {
   QueueEntry { due, id: @id_of(number) }
 }
 
-pub fn Office.request_count(self) -> Size { @dockets.size }
-
 pub fn Office.id_of(self, number: Size) -> Name {
   (@dockets.get(number) else panic("the number came from the queue")).id
 }
@@ -222,7 +240,7 @@ fn Office.number_of(self, id: Name) -> Size {
 pub type SavedRow =
   | policy(Policy)
   | request(Request)  // Only earlier builds wrote these.
-  | docket(Docket)
+  | docket(docket: Docket, stamp: Size)
 
 pub SavedRow is Bytes
 
@@ -231,21 +249,21 @@ pub Office is state_machine.InRows {
 
   fn each_row(self, save: fn(take SavedRow)) {
     save(:policy(@policy))
-    for docket in @dockets { save(:docket(docket)) }
+    for number, docket in @dockets { save(:docket(docket, @stamps[number])) }
   }
 
   fn restore(edit self, row: SavedRow) {
     match row {
       :policy(policy) => @set_policy(policy)
-      :request(request) => @restore_docket(Docket.from_old(request))
-      :docket(docket) => @restore_docket(docket)
+      :request(request) => @restore_docket(Docket.from_old(request), @next_stamp)
+      :docket(docket, stamp) => @restore_docket(docket, stamp)
     }
   }
 }
 
-fn Office.restore_docket(edit self, take docket: Docket) {
+fn Office.restore_docket(edit self, take docket: Docket, stamp: Size) {
   if @numbers.has(docket.id) { panic("a snapshot has each id once") }
-  @add(docket)
+  @add(docket, stamp)
 }
 
 // ## What the claims mean
@@ -257,16 +275,24 @@ pub spec fn Office.docket_named(self, id: Name) -> Docket? {
 
 pub spec fn Office.named(self, id: Name) -> Request? { @docket_named(id)?.request }
 
-// Since `before`, no request has gone or been reopened, and no deadline has moved earlier.
-pub spec fn Office.only_postpones(self, before: Office) -> Bool {
+// It has had a new stamp since `before`.
+pub spec fn Office.is_news(self, before: Office, number: Int) -> Bool {
+  @stamps.get(number) is some(stamp) and stamp >= before.next_stamp
+}
+
+// Since `before`, no request has come into the queue or moved earlier in it, unless it's news.
+pub spec fn Office.hides_nothing(self, before: Office) -> Bool {
   identical(@policy, before.policy)
     and @dockets.size >= before.dockets.size
-    and every number, was in before.dockets {
-      now = @dockets[number]
-      now.id == was.id
-        and if now.open_deadline(@policy.calendar) is some(due) {
-          was.open_deadline(@policy.calendar) is some(was_due) and due >= was_due
-        }
+    and @next_stamp >= before.next_stamp
+    and every number, now in @dockets {
+      @is_news(before, number)
+        or (before.dockets.get(number) is some(was)
+          and now.id == was.id
+          and @stamps[number] == before.stamps[number]
+          and if now.open_deadline(@policy.calendar) is some(due) {
+            was.open_deadline(@policy.calendar) is some(was_due) and due >= was_due
+          })
     }
 }
 

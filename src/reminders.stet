@@ -2,8 +2,8 @@
 // saved, so a crash can't lose one: whoever begins to watch gets all that apply.
 //
 // A *sweep* goes through the front of the queue in batches. The day's first covers every request.
-// While the server runs, a deadline only moves later, so the day's other sweeps need to cover only
-// the requests that have been entered since. proofs/reminders.stet shows that it's enough.
+// A request gets a new stamp whenever it could have come nearer, so the day's other sweeps need to
+// cover only those that have been stamped since. proofs/reminders.stet shows that it's enough.
 import ./calendar { Calendar, Day, WorkingDays, days_worked, is_worked }
 import ./office { Office, Place, is_past }
 import ./request { Name }
@@ -17,12 +17,12 @@ pub data Reminder { id: Name, due: Day, urgency: Urgency }
 // How far one caseworker's reminders have got.
 pub type Progress {
   day: Day? = none,
-  covered: Size = 0,     // The requests with lower numbers have been swept on that day.
+  covered: Size = 0,     // The requests with lower stamps have been swept on that day.
   sweep: Sweep? = none,  // One that's unfinished.
 }
   claim if @sweep is some(sweep) { @covered < sweep.end }
 
-// It covers the requests from number `covered` up to `end`, and has got as far as `reached`.
+// It covers the requests from stamp `covered` up to `end`, and has got as far as `reached`.
 data Sweep { end: Size, reached: Place }
 
 pub data Batch { reminders: List<Reminder>, progress: Progress }
@@ -51,7 +51,7 @@ pub fn next_batch(
   }
 
   progress = if so_far.day == today { so_far } else { Progress { day: today } }
-  end = progress.sweep?.end else office.request_count()
+  end = progress.sweep?.end else office.next_stamp
   var reminders = List<Reminder>()
   if progress.covered == end { return Batch { reminders, progress } }
 
@@ -78,7 +78,7 @@ pub fn next_batch(
     invariant every i, place in places { is_reminder(reminders[i], office, place, today) }
     invariant every place in places { is_near(office, place, today, notice) }
     invariant every place in places {
-      progress.covered <= place.1 < end and is_past(place, progress.sweep?.reached)
+      is_stamped(office, place, progress.covered, end) and is_past(place, progress.sweep?.reached)
     }
 
     invariant every place in places {
@@ -89,14 +89,14 @@ pub fn next_batch(
     invariant every place: Place {
       if office.has_place(place)
           and is_past(place, progress.sweep?.reached)
-          and progress.covered <= place.1 < end {
+          and is_stamped(office, place, progress.covered, end) {
         places.has(place) or _rest.entries().any(left => left.key == place)
       }
     }
 
     (due, number) = entry.key
     if due > horizon { break }
-    if number < progress.covered or number >= end { continue }
+    if not progress.covered <= office.stamps[number] < end { continue }
 
     prove every place in places { place.1 != number }
     prove every earlier in reminders { earlier.id != office.dockets[number].id }
@@ -119,7 +119,7 @@ pub fn next_batch(
   prove every place: Place {
     if is_near(office, place, today, notice)
         and is_past(place, progress.sweep?.reached)
-        and progress.covered <= place.1 < end {
+        and is_stamped(office, place, progress.covered, end) {
       places.has(place)
     }
   }
@@ -142,16 +142,23 @@ spec fn is_near(office: Office, place: Place, today: Day, notice: Int) -> Bool {
   office.has_place(place) and days_worked(office.policy.calendar, today, place.0) <= notice
 }
 
-// Today's sweeps have been past that place, and won't come back to it.
-spec fn Progress.has_passed(self, place: Place, today: Day) -> Bool {
-  @day == today
-    and (place.1 < @covered
-      or (@sweep is some(sweep) and place.1 < sweep.end and place <= sweep.reached))
+// The request at that place has a stamp from `first` up to `end`.
+spec fn is_stamped(office: Office, place: Place, first: Int, end: Int) -> Bool {
+  office.stamps.get(place.1) is some(stamp) and first <= stamp < end
 }
 
-// It has covered no request that hasn't been entered yet.
+// Today's sweeps have been past that place, and won't come back unless it gets a new stamp.
+spec fn Progress.has_passed(self, office: Office, place: Place, today: Day) -> Bool {
+  @day == today
+    and (is_stamped(office, place, 0, @covered)
+      or (@sweep is some(sweep)
+        and is_stamped(office, place, 0, sweep.end)
+        and place <= sweep.reached))
+}
+
+// It has covered no stamp that hasn't been given yet.
 spec fn Progress.fits(self, office: Office) -> Bool {
-  (@sweep?.end else @covered) <= office.dockets.size
+  (@sweep?.end else @covered) <= office.next_stamp
 }
 
 spec fn is_urgency(shown: Urgency, calendar: Calendar, today: Day, due: Day) -> Bool {
@@ -178,8 +185,8 @@ pub spec fn Batch.skips_none(
   notice: Int,
 ) -> Bool {
   every place: Place {
-    if is_near(office, place, today, notice) and @progress.has_passed(place, today) {
-      so_far.has_passed(place, today)
+    if is_near(office, place, today, notice) and @progress.has_passed(office, place, today) {
+      so_far.has_passed(office, place, today)
         or @reminders.any(reminder => is_reminder(reminder, office, place, today))
     }
   }
@@ -197,19 +204,19 @@ pub spec fn Batch.has_only_those_owed(
     any place: Place {
       is_reminder(reminder, office, place, today)
         and is_near(office, place, today, notice)
-        and not so_far.has_passed(place, today)
-        and @progress.has_passed(place, today)
+        and not so_far.has_passed(office, place, today)
+        and @progress.has_passed(office, place, today)
     }
   }
 }
 
 // The sweep never goes back. It stops early only if the batch is full, and otherwise has passed
-// every request that had been entered when it began.
+// every request that has kept its stamp since it began.
 pub spec fn Batch.advances(self, office: Office, so_far: Progress, today: Day, limit: Int) -> Bool {
   end = if so_far.day == today and so_far.sweep is some(sweep) {
     sweep.end
   } else {
-    office.dockets.size
+    office.next_stamp
   }
 
   @progress.day == today
@@ -218,7 +225,7 @@ pub spec fn Batch.advances(self, office: Office, so_far: Progress, today: Day, l
     and (limit == 0 or @reminders.size <= limit)
     and if so_far.fits(office) {
       every place: Place {
-        if so_far.has_passed(place, today) { @progress.has_passed(place, today) }
+        if so_far.has_passed(office, place, today) { @progress.has_passed(office, place, today) }
       }
     }
 }

@@ -1,3 +1,4 @@
+import ./docket { Strike }
 import ./helpers { day, with_holidays }
 import ./office { Policy }
 import ./request { Terms }
@@ -47,4 +48,19 @@ test "a request that's extended in the middle of a sweep, and is still near, is 
   office.enter("a", :consult("acme", day("2027-03-29")))
   office.enter("c", :consult("acme", day("2027-03-29")))
   expect progress.next_ids(office, "2027-04-09") == "a c"
+}
+
+test "a request that's corrected in the middle of a sweep is reminded of once more, by the next" {
+  var office = office_with(["a", "b", "c", "d", "e"]), progress = Progress()
+  for id in ["a", "e"] { office.enter(Name(id), :consult("acme", day("2027-03-02"))) }
+  office.enter("b", :close(day("2027-03-02")))
+  expect progress.next_ids(office, "2027-04-09") == "c d"
+
+  // Each of these lands behind or ahead of the place that the sweep has reached.
+  slip = Strike { day: day("2027-04-09"), reason: "slip" }
+  for id in ["a", "b", "e"] { office.strike(Name(id), 2, slip) }
+  expect progress.next_ids(office, "2027-04-09") == ""
+  expect progress.next_ids(office, "2027-04-09") == "a b"
+  expect progress.next_ids(office, "2027-04-09") == "e"
+  expect progress.next_ids(office, "2027-04-09") == ""
 }

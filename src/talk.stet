@@ -35,7 +35,7 @@ spec fn is_all_sent() -> Bool {
 }
 
 pub fn handle_connection(edit connection: listener.Connection, config: Config) {
-  // No caseworker can change the policy, so none can move a deadline earlier.
+  // No caseworker can change the policy, which would move deadlines without a reminder.
   claim before engine.execute(command) { command is not :set_policy(_) }
   claim never uses engine.Engine except [engine.execute, engine.look_up]
 

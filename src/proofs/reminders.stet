@@ -1,7 +1,8 @@
 // Shows that no reminder is missed over a whole day.
 //
-// `told` is the ids that a watcher has been reminded of today. `is_up_to_date` holds when they
-// begin to watch and at each new day, and then through any mix of batches and commands.
+// `told` is the ids that a watcher has been reminded of today, since each last became news.
+// `is_up_to_date` holds when they begin to watch and at each new day, and then through any mix of
+// batches and commands.
 part of reminders
 
 spec fn is_up_to_date(
@@ -12,7 +13,7 @@ spec fn is_up_to_date(
   notice: Int,
 ) -> Bool {
   progress.fits(office) and every place: Place {
-    if is_near(office, place, today, notice) and progress.has_passed(place, today) {
+    if is_near(office, place, today, notice) and progress.has_passed(office, place, today) {
       told.has(office.dockets[place.1].id)
     }
   }
@@ -29,20 +30,26 @@ pub proof fn a_day_begins_up_to_date(
 }
 
 // A command can't move a request that wasn't reminded of to a place that the sweep has passed.
+// An earlier reminder doesn't count for a request that's news, so that one is owed another.
 pub proof fn a_command_hides_no_request(
   told: [Name],
+  still_told: [Name],
   progress: Progress,
   before: Office,
   after: Office,
   today: Day,
   notice: WorkingDays,
 ) {
-  require is_up_to_date(told, progress, before, today, notice), after.only_postpones(before)
-  claim is_up_to_date(told, progress, after, today, notice)
+  require is_up_to_date(told, progress, before, today, notice), after.hides_nothing(before)
+  require every number, docket in after.dockets {
+    if told.has(docket.id) and not after.is_news(before, number) { still_told.has(docket.id) }
+  }
+
+  claim is_up_to_date(still_told, progress, after, today, notice)
 
   prove every place: Place {
-    if is_near(after, place, today, notice) and progress.has_passed(place, today) {
-      told.has(after.dockets[place.1].id)
+    if is_near(after, place, today, notice) and progress.has_passed(after, place, today) {
+      still_told.has(after.dockets[place.1].id)
     }
   } by {
     number = place.1
@@ -51,7 +58,7 @@ pub proof fn a_command_hides_no_request(
     later_is_no_nearer(before.policy.calendar, today, earlier.0, place.0)
 
     // The request was near and passed before the command too, so it had been reminded of.
-    prove is_near(before, earlier, today, notice) and progress.has_passed(earlier, today)
+    prove is_near(before, earlier, today, notice) and progress.has_passed(before, earlier, today)
   }
 }
 
@@ -69,7 +76,7 @@ pub proof fn a_batch_keeps_up_to_date(
     all_told = told + batch.reminders.map(reminder => reminder.id)
     is_up_to_date(all_told, batch.progress, office, today, notice)
       and every number, docket in office.dockets {
-        if number < batch.progress.covered
+        if office.stamps[number] < batch.progress.covered
             and docket.request is some(request)
             and request.closure is none
             and days_worked(

@@ -8,7 +8,7 @@ import ../request { Name }
 
 // They agree on all that's saved.
 spec fn is_same(a: Office, b: Office) -> Bool {
-  identical(a.policy, b.policy) and a.dockets == b.dockets
+  identical(a.policy, b.policy) and a.dockets == b.dockets and a.stamps == b.stamps
 }
 
 pub proof fn a_row_reads_back(row: SavedRow) {
@@ -30,9 +30,10 @@ pub fn through_snapshot(saved: Office) -> Office {
 
     // The others are the dockets, in order.
     invariant restored.dockets == saved.dockets[..max(rows - 1, 0)]
+    invariant restored.stamps == saved.stamps[..max(rows - 1, 0)]
 
     // So `restore` doesn't panic over an id that it has had already.
-    prove if row is :docket(next) { restored.docket_named(next.id) is none }
+    prove if row is :docket(next, _) { restored.docket_named(next.id) is none }
     restored.restore(row)
     spec rows += 1
   })
@@ -40,12 +41,13 @@ pub fn through_snapshot(saved: Office) -> Office {
   restored
 }
 
-// So what isn't saved makes no difference to a deadline or to the queue.
+// So what isn't saved makes no difference to a deadline, to the queue or to the reminders.
 pub proof fn the_same_deadlines(a: Office, b: Office, id: Name, place: Place) {
   require is_same(a, b)
   claim a.docket_named(id) == b.docket_named(id)
   claim if a.due_day(id) returns day { b.due_day(id) == day }
   claim a.has_place(place) == b.has_place(place)
+  claim a.next_stamp == b.next_stamp
 }
 
 // Nor to what a command does, so two offices that are the same stay so through a whole log.
