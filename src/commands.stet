@@ -14,6 +14,7 @@ pub type Command =
   | conclude(id: Name, submitter: Name, day: Day)
   | close(id: Name, day: Day)
   | strike(id: Name, entry: Int, strike: Strike)
+  | reenter(id: Name, entry: Int, today: Day)
 
 pub Command is Bytes
 
@@ -46,9 +47,7 @@ pub fn run(edit office: Office, command: Command) -> Day? {
   // back.
   claim every number, docket in office.dockets {
     was = (old office.dockets).get(number)?.request
-    is_earned = succeeds
-      and was is some(request)
-      and consults_in_time(command, request, old office.policy.calendar)
+    is_earned = succeeds and was is some(request) and consults_in_time(command, old office, request)
     if command is :strike(_, _, _) {
       is_extended(was) or not is_extended(docket.request)
     } else {
@@ -60,7 +59,7 @@ pub fn run(edit office: Office, command: Command) -> Day? {
   claim every number, docket in old office.dockets {
     if docket.request is some(was) {
       due = was.deadline(old office.policy.calendar).due
-      if is_dated_after(command, due) {
+      if is_dated_after(command, old office, due) {
         office.dockets[number].request is some(now)
           and now.deadline(office.policy.calendar).due == due
       }
@@ -110,6 +109,10 @@ pub fn run(edit office: Office, command: Command) -> Day? {
       office.strike(id, entry, strike)
       if office.docket(id).request is none { none } else { office.due_day(id) }
     }
+    :reenter(id, entry, today) => {
+      office.reenter(id, entry, today)
+      office.due_day(id)
+    }
   }
 }
 
@@ -119,14 +122,14 @@ pub spec fn subject(command: Command) -> Name? {
   match command {
     :set_policy(_) => none
     :receive(id, _) | :consult(id, _, _) | :conclude(id, _, _) | :close(id, _) => id
-    :strike(id, _, _) => id
+    :strike(id, _, _) | :reenter(id, _, _) => id
   }
 }
 
 // The event that a RECEIVE, CONSULT, CONCLUDE or CLOSE reports.
 pub spec fn reported(command: Command) -> Event? {
   match command {
-    :set_policy(_) | :strike(_, _, _) => none
+    :set_policy(_) | :strike(_, _, _) | :reenter(_, _, _) => none
     :receive(_, day) => :receive(day)
     :consult(_, submitter, day) => :consult(submitter, day)
     :conclude(_, submitter, day) => :conclude(submitter, day)
@@ -138,17 +141,20 @@ spec fn is_correction(command: Command) -> Bool { command is :strike(_, _, _) }
 
 spec fn is_extended(request: Request?) -> Bool { request is some(found) and found.is_extended() }
 
-spec fn is_dated_after(command: Command, limit: Day) -> Bool {
-  match command {
-    :set_policy(_) | :strike(_, _, _) => false
-    :receive(_, day) | :consult(_, _, day) | :conclude(_, _, day) | :close(_, day) => day > limit
-  }
+// The event that a command enters, whether it's typed or comes from a struck entry.
+spec fn entered(command: Command, office: Office) -> Event? {
+  :reenter(id, entry, _) = command else return reported(command)
+  (try (try office.docket_named(id)).entry(entry)).event
 }
 
-spec fn consults_in_time(command: Command, request: Request, calendar: Calendar) -> Bool {
-  command is :consult(id, _, day)
-    and id == request.id
-    and day <= request.deadline(calendar).statutory
+spec fn is_dated_after(command: Command, office: Office, limit: Day) -> Bool {
+  entered(command, office) is some(event) and event.day() > limit
+}
+
+spec fn consults_in_time(command: Command, office: Office, request: Request) -> Bool {
+  entered(command, office) is some(:consult(_, day))
+    and subject(command) == request.id
+    and day <= request.deadline(office.policy.calendar).statutory
 }
 
 spec fn is_allowed(command: Command, office: Office) -> Bool {
@@ -156,6 +162,7 @@ spec fn is_allowed(command: Command, office: Office) -> Bool {
   docket = office.docket_named(id) else Docket(id)
   match command {
     :strike(_, entry, _) => docket.may_strike(entry)
+    :reenter(_, entry, today) => docket.may_reenter(entry, today)
     else =>
       reported(command) is some(event) and docket.allows(event) and not docket.has_struck(event)
   }
@@ -169,6 +176,7 @@ spec fn was_carried_out(command: Command, before: Office, after: Office) -> Bool
   policy = before.policy
   match command {
     :strike(_, entry, strike) => now.is_after_strike(was, entry, strike)
+    :reenter(_, entry, _) => now.is_after_reenter(was, entry, policy.terms, policy.calendar)
     else => reported(command) is some(event)
       and now.is_after_enter(was, event, policy.terms, policy.calendar)
   }

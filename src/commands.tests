@@ -20,6 +20,7 @@ fn command_for(step: Step) -> Command? {
     :conclude(id, submitter, day) => :conclude(id.name, submitter.name, monday + day)
     :close(id, day) => :close(id.name, monday + day)
     :strike(id, number) => :strike(id.name, number, slip)
+    :reenter(id, number) => :reenter(id.name, number, slip.day)
     :snapshot => none
   }
 }
@@ -87,7 +88,7 @@ fn compare(steps: [Step], today: Offset, notice: Length) {
     expect sweep(edit newcomer, office, today, notice) == plain.reminders(today, notice)
 
     // One who has been watching all day hears only of what this step entered or corrected.
-    is_news = step is :receive(_, _) | :strike(_, _)
+    is_news = step is :strike(_, _) or plain.queue().size > queued.size
     heard = if is_news { queued } else { plain.queue() }
     expect sweep(edit watcher, office, today, notice) == plain.reminders(today, notice, heard)
   }

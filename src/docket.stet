@@ -3,7 +3,7 @@
 import bytes { Bytes }
 import ./calendar { Calendar, Day }
 import ./refusal { Refusal }
-import ./request { Name, Request, Terms }
+import ./request { Name, Request, Terms, is_like_date }
 
 const max_strikes = 1_000
 
@@ -14,12 +14,18 @@ pub type Event =
   | conclude(submitter: Name, day: Day)
   | close(day: Day)
 
+pub fn Event.day(self) -> Day {
+  match self {
+    :receive(day) | :consult(_, day) | :conclude(_, day) | :close(day) => day
+  }
+}
+
 pub type Reason = Text where 1 <= it.size <= 200 and it.bytes.all(byte => byte is ' '..='~')
 
 // When an entry was struck, and why.
 pub data Strike { day: Day, reason: Reason }
 
-pub data Entry { event: Event, struck: Strike? = none }
+pub data Entry { event: Event, struck: Strike? = none, is_reentered: Bool = false }
 
 pub type Docket {
   pub readonly id: Name,
@@ -106,6 +112,27 @@ pub fn Docket.strike(edit self, number: Int, strike: Strike) {
   @entries[at].struck = strike
 }
 
+pub fn Docket.reenter(edit self, number: Int, today: Day, terms: Terms, calendar: Calendar) {
+  claim succeeds == (old self).may_reenter(number, today)
+  claim if succeeds { @is_after_reenter(old self, number, terms, calendar) }
+  claim if fails { identical(self, old self) }
+
+  at = @find(number)
+  entry = @entries[at]
+  if entry.struck is none { fail Refusal.not_struck }
+  if entry.is_reentered { fail Refusal.already_reentered }
+
+  // The parser checks these of a command that's typed. The entry may be an earlier build's, and the
+  // date at the office may have gone back since.
+  event = entry.event
+  if event is :consult(submitter, _) and is_like_date(submitter) { fail Refusal.bad_name }
+  if event.day() > today { fail Refusal.future_date }
+
+  @request = @request_after(event, terms, calendar)
+  @entries.push(Entry { event })
+  @entries[at].is_reentered = true
+}
+
 fn Docket.is_relied_on(self, at: Size) -> Bool {
   proved require at < @entries.size
 
@@ -153,11 +180,13 @@ fn Docket.check_room_to_strike(self) {
 // ## What the claims mean
 
 // It has every entry that it had `before`, under the same number, and those that were struck still
-// are, with the same date and reason.
+// are, with the same date and reason. None gets its REENTER back.
 pub spec fn Docket.continues(self, before: Docket) -> Bool {
   @id == before.id and @entries.size >= before.entries.size and every at, was in before.entries {
     now = @entries[at]
-    now.event == was.event and if was.struck is not none { now.struck == was.struck }
+    now.event == was.event
+      and if was.struck is not none { now.struck == was.struck }
+      and if was.is_reentered { now.is_reentered }
   }
 }
 
@@ -235,4 +264,26 @@ spec fn Docket.has_undone(self, before: Docket, event: Event) -> Bool {
     :conclude(submitter, day) => now.is_after_undo_conclude(was, submitter, day)
     :close(day) => now.is_after_undo_close(was, day)
   }
+}
+
+pub spec fn Docket.may_reenter(self, number: Int, today: Day) -> Bool {
+  @entry(number) is some(entry)
+    and entry.struck is not none
+    and not entry.is_reentered
+    and not (entry.event is :consult(submitter, _) and is_like_date(submitter))
+    and entry.event.day() <= today
+    and @allows(entry.event)
+}
+
+pub spec fn Docket.is_after_reenter(
+  self,
+  before: Docket,
+  number: Int,
+  terms: Terms,
+  calendar: Calendar,
+) -> Bool {
+  entry = before.entry(number) else return false
+  marked = before.entries.with_item_at(number - 1, Entry { ..entry, is_reentered: true })
+  @entries == marked + [Entry { event: entry.event }]
+    and @shows(before, entry.event, terms, calendar)
 }

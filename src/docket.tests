@@ -4,7 +4,7 @@ const plain = with_holidays([])
 const terms = Terms { statutory_days: 20, extension_days: 10 }
 const slip = Strike { day: day("2027-03-05"), reason: "slip" }
 
-// Entries 1 to 1,000 are struck, and the next is a RECEIVE that stands.
+// It has a thousand entries, each of which is a RECEIVE that's struck.
 fn with_all_strikes_used() -> Docket {
   var docket = Docket("foi-1")
   for number in 1..=1_000 {
@@ -12,12 +12,12 @@ fn with_all_strikes_used() -> Docket {
     docket.strike(number, slip)
   }
 
-  docket.enter(:receive(day("2027-03-01")), terms, plain)
   docket
 }
 
 test "a history has room for a thousand struck entries, which is the last thing checked" {
   var docket = with_all_strikes_used()
+  docket.enter(:receive(day("2027-03-01")), terms, plain)
   docket.enter(:consult("acme", day("2027-03-02")), terms, plain)
   expect docket.strike(1_000, slip) fails :already_struck
   expect docket.strike(1_001, slip) fails :relied_on
@@ -36,4 +36,10 @@ test "a struck consultation makes room for another" {
   expect docket.enter(one_more, terms, plain) fails :too_many_consultations
   docket.strike(2, slip)
   docket.enter(one_more, terms, plain)
+}
+
+test "a struck entry can still be entered again when there's no room to strike another" {
+  var docket = with_all_strikes_used()
+  docket.reenter(1, slip.day, terms, plain)
+  expect docket.open_deadline(plain) == day("2020-01-30")
 }

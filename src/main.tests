@@ -151,6 +151,10 @@ test "a command with a word too many or too few, or a bad one, changes nothing" 
       ("EXPLAIN", "bad_arguments"),
       ("HISTORY", "bad_arguments"),
       ("HISTORY foi-1 1", "bad_arguments"),
+      ("REENTER foi-1", "bad_arguments"),
+      ("REENTER foi-1 1 slip", "bad_arguments"),
+      ("REENTER foi-1 first", "no_such_entry"),
+      ("REENTER foi-2 first", "no_such_request"),
       ("QUEUE foi-1 2027-03-15", "bad_date"),
       ("WATCH foi-1", "bad_arguments"),
     ] {
@@ -924,6 +928,9 @@ test "each watcher is reminded again of a request that a STRIKE moves or reopens
       ("STRIKE moved 4 slip", overdue),
       ("STRIKE moved 1 slip", ""),
       ("RECEIVE moved 2027-01-19", "REMINDER 2027-02-16 moved overdue"),
+      ("STRIKE moved 5 slip", ""),
+      ("REENTER moved 1", overdue),
+      ("REENTER moved 2", ""),
     ] {
       expect send("ann", line).starts_with("OK")
       for name in ["bob", "cy"] { expect (line, reminders_sent(name)[..]) == (line, reminders) }
@@ -952,6 +959,31 @@ test "a STRIKE that a full disk refused doesn't make a watcher miss the next, or
   })
 }
 
+test "REENTER judges an earlier build's consultations by today's rules" {
+  with_saved_data(old_data, () => {
+    expect_replies("ann", [
+      ("STRIKE old 5 not a submitter", "OK 2027-01-14"),
+      ("REENTER old 5", "ERR bad_name"),
+      ("STRIKE old 2 twice", "ERR relied_on"),
+      ("STRIKE old 4 twice", "OK 2027-01-14"),
+      ("REENTER old 4", "ERR date_too_early"),
+      ("STRIKE old 3 slip", "OK 2027-01-14"),
+      ("STRIKE old 2 slip", "OK 2026-12-30"),
+      ("REENTER old 2", "OK 2026-12-30"),
+    ])
+  })
+}
+
+test "an entry isn't entered again while its date is in the future" {
+  with_server(() => {
+    expect_replies("ann", [("RECEIVE foi", "OK 2027-03-29"), ("STRIKE foi 1 slip", "OK")])
+    move_clock(-24h)
+    expect send("ann", "REENTER foi 1") == "ERR future_date"
+    move_clock(24h)
+    expect send("ann", "REENTER foi 1") == "OK 2027-03-29"
+  })
+}
+
 // ## Against the model
 
 type Steps = List<Step> where it.size <= 24
@@ -967,6 +999,7 @@ fn take_step(connection: Str, step: Step, notice: Length) -> Text? {
     :conclude(id, submitter, day) => "CONCLUDE {id.name} {submitter.name} {date(day)}"
     :close(id, day) => "CLOSE {id.name} {date(day)}"
     :strike(id, number) => "STRIKE {id.name} {number} slip"
+    :reenter(id, number) => "REENTER {id.name} {number}"
     :configure(statutory_days, extension_days, offsets) => {
       holidays = offsets.map(day => date(day))
       restart_with(

@@ -16,12 +16,13 @@ pub type Step =
   | conclude(Id, Submitter, Offset)
   | close(Id, Offset)
   | strike(Id, Number)
+  | reenter(Id, Number)
   | snapshot
 
 pub fn Step.id(self) -> Id? {
   match self {
     :receive(id, _) | :consult(id, _, _) | :conclude(id, _, _) | :close(id, _) => id
-    :strike(id, _) => id
+    :strike(id, _) | :reenter(id, _) => id
     :configure(_, _, _) | :snapshot => none
   }
 }
@@ -70,6 +71,7 @@ data Line {
   holidays: List<Int>,
   is_in_time: Bool = false,
   is_struck: Bool = false,
+  is_reentered: Bool = false,
 }
 
 // It keeps only the histories, and reads each request afresh from its standing lines.
@@ -164,6 +166,7 @@ pub fn Model.apply(edit self, step: Step) -> Text? {
       @add_line(id, step)
     }
     :strike(id, number) => return @strike(id, number)
+    :reenter(id, number) => return @reenter(id, number)
     :snapshot => {}
   }
 
@@ -228,6 +231,17 @@ fn Model.strike(edit self, id: Id, number: Int) -> Text? {
   }
 
   lines[number - 1].is_struck = true
+  none
+}
+
+fn Model.reenter(edit self, id: Id, number: Int) -> Text? {
+  lines = @histories.get(id) else return "no_such_request"
+  line = lines.get(number - 1) else return "no_such_entry"
+  if not line.is_struck { return "not_struck" }
+  if line.is_reentered { return "already_reentered" }
+  if @refusal(id, line.step) is some(word) { return word }
+  @add_line(id, line.step)
+  @histories[id][number - 1].is_reentered = true
   none
 }
 

@@ -103,6 +103,13 @@ pub fn Office.enter(edit self, id: Name, event: Event) {
   }
 }
 
+pub fn Office.reenter(edit self, id: Name, entry: Int, today: Day) {
+  number = @number_of(id)
+  var docket = @dockets[number]
+  docket.reenter(entry, today, @policy.terms, @policy.calendar)
+  @update(number, docket, is_correction: false)
+}
+
 pub fn Office.strike(edit self, id: Name, entry: Int, strike: Strike) {
   number = @number_of(id)
   var docket = @dockets[number]

@@ -5,9 +5,7 @@ import ./docket { Reason, Strike }
 import ./office { QueueEntry }
 import ./queries { Query }
 import ./refusal { Refusal }
-import ./request { Name }
-
-const date_separators = ascii_set("/-.")
+import ./request { Name, is_like_date }
 
 pub type Line = command(Command) | query(Query) | watch
 
@@ -18,6 +16,7 @@ pub fn parse(line: [u8], today: Day) -> Line {
       :set_policy(_) => false
       :receive(_, day) | :consult(_, _, day) | :conclude(_, _, day) | :close(_, day) => day <= today
       :strike(_, _, strike) => strike.day == today
+      :reenter(_, _, day) => day == today
     }
   }
 
@@ -33,6 +32,7 @@ pub fn parse(line: [u8], today: Day) -> Line {
     ["CLOSE", id, ..] => :command(:close(parse_name(id), parse_event_day(words[2..], today)))
     ["STRIKE", id, entry, _, ..] =>
       :command(:strike(parse_name(id), parse_entry_number(entry), parse_strike(words[3..], today)))
+    ["REENTER", id, entry] => :command(:reenter(parse_name(id), parse_entry_number(entry), today))
     ["DEADLINE", id] => :query(:deadline(parse_name(id)))
     ["EXPLAIN", id] => :query(:explanation(parse_name(id)))
     ["HISTORY", id] => :query(:history(parse_name(id)))
@@ -40,8 +40,8 @@ pub fn parse(line: [u8], today: Day) -> Line {
     ["QUEUE", due, id] => :query(:queue(QueueEntry { due: parse_day(due), id: parse_name(id) }))
     ["WATCH"] => :watch
     [
-      "RECEIVE" | "CONSULT" | "CONCLUDE" | "CLOSE" | "STRIKE" | "DEADLINE" | "EXPLAIN" | "HISTORY"
-        | "QUEUE" | "WATCH",
+      "RECEIVE" | "CONSULT" | "CONCLUDE" | "CLOSE" | "STRIKE" | "REENTER" | "DEADLINE" | "EXPLAIN"
+        | "HISTORY" | "QUEUE" | "WATCH",
       ..,
     ] => fail Refusal.bad_arguments
     else => fail Refusal.unknown_command
@@ -57,10 +57,7 @@ fn parse_name(word: Str) -> Name {
 // A mistyped date means that too. It's allowed as an id, and in CONCLUDE, since an earlier build
 // may have saved a consultation under it.
 fn parse_new_submitter(word: Str) -> Name {
-  runs = word.split_in(date_separators)
-  is_like_date = runs.size == 3
-    and runs.all(run => not run.is_empty() and run.bytes.all(byte => byte.is_digit()))
-  if is_like_date { fail Refusal.bad_name }
+  if is_like_date(word) { fail Refusal.bad_name }
   parse_name(word)
 }
 

@@ -19,3 +19,5 @@ pub type Refusal =
   | relied_on               // Another entry has to be struck first.
   | too_many_strikes        // The history has no room for another struck entry.
   | struck                  // The command repeats a struck entry, and so may be a resend.
+  | not_struck              // That entry stands, so it can't be entered again.
+  | already_reentered       // That entry has been entered again already.

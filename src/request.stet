@@ -6,9 +6,16 @@ import ./periods { Period }
 import ./refusal { Refusal }
 
 const max_consultations = 1_000
+const date_separators = ascii_set("/-.")
 
 // A request's id, or a submitter's name. It's one word of printable ASCII.
 pub type Name = Text where 1 <= it.size <= 64 and it.bytes.all(byte => byte is '!'..='~')
+
+// No consultation is opened with a submitter like that, though an earlier build may have saved one.
+pub fn is_like_date(word: Str) -> Bool {
+  runs = word.split_in(date_separators)
+  runs.size == 3 and runs.all(run => not run.is_empty() and run.bytes.all(byte => byte.is_digit()))
+}
 
 // The periods that the law allows.
 pub data Terms { statutory_days: WorkingDays, extension_days: WorkingDays }

@@ -15,6 +15,8 @@ spec fn is_on_record(command: Command, office: Office) -> Bool {
     :conclude(_, submitter, day) =>
       request.consultations.any(each => each.submitter == submitter and each.concluded == day)
     :close(_, _) => request.closure is not none
+    :reenter(_, entry, _) =>
+      office.docket_named(id) is some(docket) and docket.entry(entry)?.is_reentered == true
     :strike(_, entry, _) =>
       office.docket_named(id) is some(docket) and docket.entry(entry)?.struck is not none
   }
