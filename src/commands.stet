@@ -14,6 +14,7 @@ pub type Command =
   | conclude(id: Name, submitter: Name, day: Day)
   | close(id: Name, day: Day)
   | strike(id: Name, entry: Int, strike: Strike)
+  | redate(id: Name, entry: Int, day: Day, strike: Strike)
   | reenter(id: Name, entry: Int, today: Day)
 
 pub Command is Bytes
@@ -48,10 +49,13 @@ pub fn run(edit office: Office, command: Command) -> Day? {
   claim every number, docket in office.dockets {
     was = (old office.dockets).get(number)?.request
     is_earned = succeeds and was is some(request) and consults_in_time(command, old office, request)
-    if command is :strike(_, _, _) {
-      is_extended(was) or not is_extended(docket.request)
-    } else {
-      is_extended(docket.request) == (is_extended(was) or is_earned)
+    match command {
+      :strike(_, _, _) => is_extended(was) or not is_extended(docket.request)
+      :redate(id, _, _, _) if succeeds and id == docket.id => docket.request is some(now)
+        and now.is_extended() == now.consultations.any(
+          each => each.opened <= now.deadline(office.policy.calendar).statutory
+        )
+      else => is_extended(docket.request) == (is_extended(was) or is_earned)
     }
   }
 
@@ -109,6 +113,10 @@ pub fn run(edit office: Office, command: Command) -> Day? {
       office.strike(id, entry, strike)
       if office.docket(id).request is none { none } else { office.due_day(id) }
     }
+    :redate(id, entry, day, strike) => {
+      office.redate(id, entry, day, strike)
+      office.due_day(id)
+    }
     :reenter(id, entry, today) => {
       office.reenter(id, entry, today)
       office.due_day(id)
@@ -122,14 +130,14 @@ pub spec fn subject(command: Command) -> Name? {
   match command {
     :set_policy(_) => none
     :receive(id, _) | :consult(id, _, _) | :conclude(id, _, _) | :close(id, _) => id
-    :strike(id, _, _) | :reenter(id, _, _) => id
+    :strike(id, _, _) | :redate(id, _, _, _) | :reenter(id, _, _) => id
   }
 }
 
 // The event that a RECEIVE, CONSULT, CONCLUDE or CLOSE reports.
 pub spec fn reported(command: Command) -> Event? {
   match command {
-    :set_policy(_) | :strike(_, _, _) | :reenter(_, _, _) => none
+    :set_policy(_) | :strike(_, _, _) | :redate(_, _, _, _) | :reenter(_, _, _) => none
     :receive(_, day) => :receive(day)
     :consult(_, submitter, day) => :consult(submitter, day)
     :conclude(_, submitter, day) => :conclude(submitter, day)
@@ -137,7 +145,9 @@ pub spec fn reported(command: Command) -> Event? {
   }
 }
 
-spec fn is_correction(command: Command) -> Bool { command is :strike(_, _, _) }
+spec fn is_correction(command: Command) -> Bool {
+  command is :strike(_, _, _) | :redate(_, _, _, _)
+}
 
 spec fn is_extended(request: Request?) -> Bool { request is some(found) and found.is_extended() }
 
@@ -162,6 +172,7 @@ spec fn is_allowed(command: Command, office: Office) -> Bool {
   docket = office.docket_named(id) else Docket(id)
   match command {
     :strike(_, entry, _) => docket.may_strike(entry)
+    :redate(_, entry, day, _) => docket.may_redate(entry, day)
     :reenter(_, entry, today) => docket.may_reenter(entry, today)
     else =>
       reported(command) is some(event) and docket.allows(event) and not docket.has_struck(event)
@@ -176,6 +187,7 @@ spec fn was_carried_out(command: Command, before: Office, after: Office) -> Bool
   policy = before.policy
   match command {
     :strike(_, entry, strike) => now.is_after_strike(was, entry, strike)
+    :redate(_, entry, day, strike) => now.is_after_redate(was, entry, day, strike, policy.calendar)
     :reenter(_, entry, _) => now.is_after_reenter(was, entry, policy.terms, policy.calendar)
     else => reported(command) is some(event)
       and now.is_after_enter(was, event, policy.terms, policy.calendar)

@@ -20,6 +20,7 @@ fn command_for(step: Step) -> Command? {
     :conclude(id, submitter, day) => :conclude(id.name, submitter.name, monday + day)
     :close(id, day) => :close(id.name, monday + day)
     :strike(id, number) => :strike(id.name, number, slip)
+    :redate(id, number, day) => :redate(id.name, number, monday + day, slip)
     :reenter(id, number) => :reenter(id.name, number, slip.day)
     :snapshot => none
   }
@@ -88,7 +89,7 @@ fn compare(steps: [Step], today: Offset, notice: Length) {
     expect sweep(edit newcomer, office, today, notice) == plain.reminders(today, notice)
 
     // One who has been watching all day hears only of what this step entered or corrected.
-    is_news = step is :strike(_, _) or plain.queue().size > queued.size
+    is_news = step is :strike(_, _) | :redate(_, _, _) or plain.queue().size > queued.size
     heard = if is_news { queued } else { plain.queue() }
     expect sweep(edit watcher, office, today, notice) == plain.reminders(today, notice, heard)
   }

@@ -112,6 +112,22 @@ pub fn Docket.strike(edit self, number: Int, strike: Strike) {
   @entries[at].struck = strike
 }
 
+pub fn Docket.redate(edit self, number: Int, day: Day, strike: Strike, calendar: Calendar) {
+  claim succeeds == (old self).may_redate(number, day)
+  claim if succeeds { @is_after_redate(old self, number, day, strike, calendar) }
+  claim if fails { identical(self, old self) }
+
+  at = @find_standing(number)
+  if @entries[at].event is not :receive(_) { fail Refusal.not_a_receipt }
+  var request = @standing_request()
+  request.redate(day, calendar)
+  @check_room_to_strike()
+
+  @request = request
+  @entries[at].struck = strike
+  @entries.push(Entry { event: :receive(day) })
+}
+
 pub fn Docket.reenter(edit self, number: Int, today: Day, terms: Terms, calendar: Calendar) {
   claim succeeds == (old self).may_reenter(number, today)
   claim if succeeds { @is_after_reenter(old self, number, terms, calendar) }
@@ -150,7 +166,7 @@ fn Event.is_with(self, submitter: Name) -> Bool {
 }
 
 fn Docket.request_without(self, event: Event) -> Request? {
-  var request = @request else panic("an entry stands only while a RECEIVE does")
+  var request = @standing_request()
   match event {
     :receive(_) => return none
     :consult(submitter, day) => request.undo_consult(submitter, day)
@@ -159,6 +175,10 @@ fn Docket.request_without(self, event: Event) -> Request? {
   }
 
   request
+}
+
+fn Docket.standing_request(self) -> Request {
+  @request else panic("an entry stands only while a RECEIVE does")
 }
 
 // Returns where the entry with that number is in the list.
@@ -230,10 +250,14 @@ spec fn Docket.shows(self, before: Docket, event: Event, terms: Terms, calendar:
   }
 }
 
+spec fn Docket.has_room_to_strike(self) -> Bool {
+  @entries.count(entry => entry.struck is not none) < 1_000
+}
+
 pub spec fn Docket.may_strike(self, number: Int) -> Bool {
   @entry(number) is some(entry)
     and entry.struck is none
-    and @entries.count(each => each.struck is not none) < 1_000
+    and @has_room_to_strike()
     and match entry.event {
       :receive(_) => every other in @entries {
         other.struck is not none or other.event is :receive(_)
@@ -264,6 +288,31 @@ spec fn Docket.has_undone(self, before: Docket, event: Event) -> Bool {
     :conclude(submitter, day) => now.is_after_undo_conclude(was, submitter, day)
     :close(day) => now.is_after_undo_close(was, day)
   }
+}
+
+pub spec fn Docket.may_redate(self, number: Int, day: Day) -> Bool {
+  @entry(number) is some(entry)
+    and entry.struck is none
+    and entry.event is :receive(_)
+    and @request is some(request)
+    and request.may_redate(day)
+    and @has_room_to_strike()
+}
+
+pub spec fn Docket.is_after_redate(
+  self,
+  before: Docket,
+  number: Int,
+  day: Day,
+  strike: Strike,
+  calendar: Calendar,
+) -> Bool {
+  entry = before.entry(number) else return false
+  marked = before.entries.with_item_at(number - 1, Entry { ..entry, struck: strike })
+  @entries == marked + [Entry { event: :receive(day) }]
+    and before.request is some(was)
+    and @request is some(now)
+    and now.is_after_redate(was, day, calendar)
 }
 
 pub spec fn Docket.may_reenter(self, number: Int, today: Day) -> Bool {

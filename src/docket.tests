@@ -22,6 +22,8 @@ test "a history has room for a thousand struck entries, which is the last thing 
   expect docket.strike(1_000, slip) fails :already_struck
   expect docket.strike(1_001, slip) fails :relied_on
   expect docket.strike(1_002, slip) fails :too_many_strikes
+  expect docket.redate(1_001, day("2027-03-03"), slip, plain) fails :date_too_late
+  expect docket.redate(1_001, day("2027-03-02"), slip, plain) fails :too_many_strikes
   expect docket.open_deadline(plain) == day("2027-04-12")
 }
 

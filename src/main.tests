@@ -151,6 +151,12 @@ test "a command with a word too many or too few, or a bad one, changes nothing" 
       ("EXPLAIN", "bad_arguments"),
       ("HISTORY", "bad_arguments"),
       ("HISTORY foi-1 1", "bad_arguments"),
+      ("REDATE foi-1 1 2027-01-29", "bad_arguments"),
+      ("REDATE foi-1 1 a slip", "bad_date"),
+      ("REDATE foi-2 1 2027-01-29 slïp", "bad_reason"),
+      ("REDATE foi-2 1 2027-03-02 slip", "future_date"),
+      ("REDATE foi-2 x 2027-01-29 slip", "no_such_request"),
+      ("REDATE foi-1 3 2027-01-29 slip", "no_such_entry"),
       ("REENTER foi-1", "bad_arguments"),
       ("REENTER foi-1 1 slip", "bad_arguments"),
       ("REENTER foi-1 first", "no_such_entry"),
@@ -907,7 +913,7 @@ test "a STRIKE needs a reason of up to 200 printable characters, and then an ent
   })
 }
 
-test "each watcher is reminded again of a request that a STRIKE moves or reopens, and of no other" {
+test "each watcher is reminded again of a request that's moved or reopened, and of no other" {
   with_server(() => {
     for id in ["moved", "other"] {
       expect send("ann", "RECEIVE {id} 2027-01-18") == "OK 2027-02-15"
@@ -931,6 +937,9 @@ test "each watcher is reminded again of a request that a STRIKE moves or reopens
       ("STRIKE moved 5 slip", ""),
       ("REENTER moved 1", overdue),
       ("REENTER moved 2", ""),
+      ("REDATE moved 6 2027-01-19 slip", "REMINDER 2027-03-02 moved due in 1 working day"),
+      ("REDATE moved 8 2027-01-16 slip", "REMINDER 2027-02-26 moved overdue"),
+      ("REDATE moved 9 2027-01-17 the same deadline", ""),
     ] {
       expect send("ann", line).starts_with("OK")
       for name in ["bob", "cy"] { expect (line, reminders_sent(name)[..]) == (line, reminders) }
@@ -974,6 +983,15 @@ test "REENTER judges an earlier build's consultations by today's rules" {
   })
 }
 
+test "REDATE judges an earlier build's consultations again too" {
+  with_saved_data(old_data, () => {
+    expect_replies("ann", [
+      ("REDATE old 1 2026-11-27 slip", "OK 2026-12-29"),
+      ("REDATE old 6 2026-12-02 slip", "OK 2027-01-18"),
+    ])
+  })
+}
+
 test "an entry isn't entered again while its date is in the future" {
   with_server(() => {
     expect_replies("ann", [("RECEIVE foi", "OK 2027-03-29"), ("STRIKE foi 1 slip", "OK")])
@@ -999,6 +1017,7 @@ fn take_step(connection: Str, step: Step, notice: Length) -> Text? {
     :conclude(id, submitter, day) => "CONCLUDE {id.name} {submitter.name} {date(day)}"
     :close(id, day) => "CLOSE {id.name} {date(day)}"
     :strike(id, number) => "STRIKE {id.name} {number} slip"
+    :redate(id, number, day) => "REDATE {id.name} {number} {date(day)} slip"
     :reenter(id, number) => "REENTER {id.name} {number}"
     :configure(statutory_days, extension_days, offsets) => {
       holidays = offsets.map(day => date(day))

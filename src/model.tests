@@ -16,13 +16,14 @@ pub type Step =
   | conclude(Id, Submitter, Offset)
   | close(Id, Offset)
   | strike(Id, Number)
+  | redate(Id, Number, Offset)
   | reenter(Id, Number)
   | snapshot
 
 pub fn Step.id(self) -> Id? {
   match self {
     :receive(id, _) | :consult(id, _, _) | :conclude(id, _, _) | :close(id, _) => id
-    :strike(id, _) | :reenter(id, _) => id
+    :strike(id, _) | :redate(id, _, _) | :reenter(id, _) => id
     :configure(_, _, _) | :snapshot => none
   }
 }
@@ -166,6 +167,7 @@ pub fn Model.apply(edit self, step: Step) -> Text? {
       @add_line(id, step)
     }
     :strike(id, number) => return @strike(id, number)
+    :redate(id, number, day) => return @redate(id, number, day)
     :reenter(id, number) => return @reenter(id, number)
     :snapshot => {}
   }
@@ -231,6 +233,26 @@ fn Model.strike(edit self, id: Id, number: Int) -> Text? {
   }
 
   lines[number - 1].is_struck = true
+  none
+}
+
+fn Model.redate(edit self, id: Id, number: Int, day: Offset) -> Text? {
+  line =
+    (@histories.get(id) else return "no_such_request").get(number - 1) else return "no_such_entry"
+  if line.is_struck { return "already_struck" }
+  if line.step is not :receive(_, _) { return "not_a_receipt" }
+  entry = @state(id) else panic("its RECEIVE stands")
+  if entry.closing is not none { return "request_closed" }
+  if day == entry.received { return "same_date" }
+  if entry.consultations.any(each => day > each.opened) { return "date_too_late" }
+
+  @histories[id].push(Line { ..line, step: :receive(id, day), holidays: @holidays })
+  @histories[id][number - 1].is_struck = true
+  original = working_days_after(day, @holidays)[entry.statutory_days - 1]
+  for edit each in @histories[id] {
+    each.is_in_time = each.step is :consult(_, _, opened) and opened <= original
+  }
+
   none
 }
 

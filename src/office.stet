@@ -50,7 +50,7 @@ pub type Office {
   }
 
   // Only a correction drops a request, counts it from another start, or changes one that's closed.
-  claim every pub method except [strike] {
+  claim every pub method except [strike, redate] {
     every number, docket in old @dockets {
       if docket.request is some(was) {
         @dockets.get(number)?.request is some(now)
@@ -114,6 +114,13 @@ pub fn Office.strike(edit self, id: Name, entry: Int, strike: Strike) {
   number = @number_of(id)
   var docket = @dockets[number]
   docket.strike(entry, strike)
+  @update(number, docket, is_correction: true)
+}
+
+pub fn Office.redate(edit self, id: Name, entry: Int, day: Day, strike: Strike) {
+  number = @number_of(id)
+  var docket = @dockets[number]
+  docket.redate(entry, day, strike, @policy.calendar)
   @update(number, docket, is_correction: true)
 }
 

@@ -16,6 +16,7 @@ pub fn parse(line: [u8], today: Day) -> Line {
       :set_policy(_) => false
       :receive(_, day) | :consult(_, _, day) | :conclude(_, _, day) | :close(_, day) => day <= today
       :strike(_, _, strike) => strike.day == today
+      :redate(_, _, day, strike) => day <= today and strike.day == today
       :reenter(_, _, day) => day == today
     }
   }
@@ -32,6 +33,14 @@ pub fn parse(line: [u8], today: Day) -> Line {
     ["CLOSE", id, ..] => :command(:close(parse_name(id), parse_event_day(words[2..], today)))
     ["STRIKE", id, entry, _, ..] =>
       :command(:strike(parse_name(id), parse_entry_number(entry), parse_strike(words[3..], today)))
+    ["REDATE", id, entry, _, _, ..] => :command(
+      :redate(
+        parse_name(id),
+        parse_entry_number(entry),
+        parse_event_day(words[3..4], today),
+        parse_strike(words[4..], today),
+      )
+    )
     ["REENTER", id, entry] => :command(:reenter(parse_name(id), parse_entry_number(entry), today))
     ["DEADLINE", id] => :query(:deadline(parse_name(id)))
     ["EXPLAIN", id] => :query(:explanation(parse_name(id)))
@@ -40,8 +49,8 @@ pub fn parse(line: [u8], today: Day) -> Line {
     ["QUEUE", due, id] => :query(:queue(QueueEntry { due: parse_day(due), id: parse_name(id) }))
     ["WATCH"] => :watch
     [
-      "RECEIVE" | "CONSULT" | "CONCLUDE" | "CLOSE" | "STRIKE" | "REENTER" | "DEADLINE" | "EXPLAIN"
-        | "HISTORY" | "QUEUE" | "WATCH",
+      "RECEIVE" | "CONSULT" | "CONCLUDE" | "CLOSE" | "STRIKE" | "REDATE" | "REENTER" | "DEADLINE"
+        | "EXPLAIN" | "HISTORY" | "QUEUE" | "WATCH",
       ..,
     ] => fail Refusal.bad_arguments
     else => fail Refusal.unknown_command
@@ -63,7 +72,7 @@ fn parse_new_submitter(word: Str) -> Name {
 
 fn parse_day(word: Str) -> Day { calendar.parse_day(word) else fail Refusal.bad_date }
 
-// Parses the optional date at the end of a line, which says when something happened.
+// Parses a date that says when something happened, which is today if it's left out.
 fn parse_event_day(words: [Str], today: Day) -> Day {
   day = match words {
     [] => today

@@ -21,3 +21,6 @@ pub type Refusal =
   | struck                  // The command repeats a struck entry, and so may be a resend.
   | not_struck              // That entry stands, so it can't be entered again.
   | already_reentered       // That entry has been entered again already.
+  | not_a_receipt           // That entry isn't a RECEIVE.
+  | same_date               // The request has that date of receipt already.
+  | date_too_late           // The date of receipt is after a consultation opened.

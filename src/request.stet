@@ -25,8 +25,9 @@ pub data Consultation {
   opened: Day,
   concluded: Day? = none,
 
-  // Whether it opened by the statutory deadline, as that stood when it was entered. Earlier builds
-  // extended for every consultation and didn't save this, so the default keeps those extensions.
+  // Whether it opened by the statutory deadline, as that stood when it was entered or the request
+  // was last redated. Earlier builds extended for every consultation and didn't save this, so the
+  // default keeps those extensions.
   earns_extension: Bool = true,
 }
 
@@ -50,12 +51,12 @@ pub type Request {
   pub readonly consultations: List<Consultation> = [],
   pub readonly closure: Closure? = none,
 }
-  // Nothing that happens to a request changes where its count began.
-  claim every method { @has_start_of(old self) }
+  // Nothing but a new date of receipt changes where a request's count began.
+  claim every method except [redate] { @has_start_of(old self) }
 
   // Only a correction drops a consultation or takes the extension back.
   claim every method except [undo_consult] { @consultations.size >= old @consultations.size }
-  claim every method except [undo_consult] {
+  claim every method except [undo_consult, redate] {
     if (old self).is_extended() { @is_extended() }
   }
 
@@ -292,6 +293,25 @@ pub spec fn Request.is_after_undo_close(self, before: Request, day: Day) -> Bool
   before.closure?.day == day and @closure is none and @consultations == before.consultations
 }
 
+pub spec fn Request.may_redate(self, day: Day) -> Bool {
+  @closure is none and day != @received and @consultations.all(each => day <= each.opened)
+}
+
+// It's counted from that day by its own periods, and has the same consultations, each judged again.
+pub spec fn Request.is_after_redate(self, before: Request, day: Day, calendar: Calendar) -> Bool {
+  @id == before.id
+    and @received == day
+    and @terms == before.terms
+    and is_worked(calendar, @original_deadline)
+    and days_worked(calendar, day, @original_deadline) == @terms.statutory_days
+    and @closure is none
+    and @consultations.size == before.consultations.size
+    and every at, was in before.consultations {
+      @consultations[at]
+        == Consultation { ..was, earns_extension: was.opened <= @original_deadline }
+    }
+}
+
 spec fn keeps_deadline(before: Request, after: Request) -> Bool {
   every calendar: Calendar {
     if before.deadline(calendar) returns deadline { after.deadline(calendar) == deadline }
@@ -345,8 +365,26 @@ pub fn Request.close(edit self, day: Day, calendar: Calendar) {
 }
 
 // ## Corrections
-// Each undoes the change that it names, which has to be one that no later change relies on.
 
+pub fn Request.redate(edit self, day: Day, calendar: Calendar) {
+  claim succeeds == (old self).may_redate(day)
+  claim if succeeds { @is_after_redate(old self, day, calendar) }
+  claim if fails { identical(self, old self) }
+
+  // The earlier original deadline leaves no trace, even if it was later than the new one.
+  claim if succeeds { @deadline(calendar).statutory == @original_deadline }
+
+  @check_open()
+  if day == @received { fail Refusal.same_date }
+  if @consultations.any(each => each.opened < day) { fail Refusal.date_too_late }
+
+  statutory = calendar.add_working_days(day, @terms.statutory_days)
+  @received = day
+  @original_deadline = statutory
+  for edit each in @consultations { each.earns_extension = each.opened <= statutory }
+}
+
+// This and the next two each undo a change, which has to be one that no later change relies on.
 pub fn Request.undo_consult(edit self, submitter: Name, day: Day) {
   claim @is_after_undo_consult(old self, submitter, day)
 

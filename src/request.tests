@@ -99,3 +99,19 @@ test "a request is closed only after its consultations, and then can't change" {
   expect request.close(day("2027-03-10"), plain) fails :request_closed
   expect request.deadline(with_holidays(["2027-03-26"])).due == day("2027-04-12")
 }
+
+test "a new date of receipt judges each consultation again, by the deadline that it gives" {
+  var request = new_request()
+  request.consult("acme", day("2027-03-29"), plain)
+  request.consult("birch", day("2027-03-30"), plain)
+  for (received, due, verdicts) in [
+    ("2027-02-26", "2027-03-26", [false, false]),
+    ("2027-03-02", "2027-04-13", [true, true]),
+    ("2027-03-01", "2027-04-12", [true, false]),
+    ("2027-03-29", "2027-05-10", [true, true]),
+  ] {
+    request.redate(day(received), plain)
+    expect request.plain_due_day() == day(due)
+    expect request.consultations.map(each => each.earns_extension) == verdicts
+  }
+}

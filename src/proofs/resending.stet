@@ -17,7 +17,7 @@ spec fn is_on_record(command: Command, office: Office) -> Bool {
     :close(_, _) => request.closure is not none
     :reenter(_, entry, _) =>
       office.docket_named(id) is some(docket) and docket.entry(entry)?.is_reentered == true
-    :strike(_, entry, _) =>
+    :strike(_, entry, _) | :redate(_, entry, _, _) =>
       office.docket_named(id) is some(docket) and docket.entry(entry)?.struck is not none
   }
 }
