@@ -108,11 +108,22 @@ test "they agree over a long run" (steps: [Step; 60], today: Offset, notice: Len
   compare(opening[..1] + steps[..] + [:snapshot], today, notice)
 }
 
+// A correction is seldom accepted unless many steps have gone to the same request.
+test "they agree when every step is about one request" (
+  steps: [Step; 60],
+  id: Id,
+  today: Offset,
+  notice: Length,
+) {
+  compare(opening + steps.map(step => step.with_id(id)) + [:snapshot], today, notice)
+}
+
 test "a change that was accepted is refused if it's sent again, whatever came between" (
   steps: [Step; 60],
+  only: Id?,
 ) {
   var office = Office(), accepted = List<Command>()
-  for step in opening + steps[..] {
+  for step in opening + steps.map(step => if only is some(id) { step.with_id(id) } else { step }) {
     if command_for(step) is some(command) {
       is_accepted = run_logged(edit office, command) is none
       if is_accepted and command is not :set_policy(_) { accepted.push(command) }

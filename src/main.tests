@@ -1002,6 +1002,70 @@ test "an entry isn't entered again while its date is in the future" {
   })
 }
 
+test "when caseworkers correct the same entry at once, only one of them does" {
+  with_server(() => {
+    expect send("ann", "RECEIVE foi") == "OK 2027-03-29"
+    lines = ["STRIKE foi 1 slip", "REDATE foi 1 2027-02-01 slip", "CONSULT foi acme"]
+    replies = simulate(only: [], () => tasks.map(lines, line => send(line, line)))
+    outcome = replies.join(", ")
+    expect outcome[..] is "OK, ERR already_struck, ERR no_such_request"
+      | "ERR already_struck, OK 2027-03-01, OK 2027-03-15"
+      | "ERR already_struck, OK 2027-03-15, OK 2027-04-12"
+      | "ERR relied_on, OK 2027-03-15, OK 2027-04-12"
+  })
+}
+
+test "when caseworkers enter a struck entry again at once, it's entered once" {
+  with_server(() => {
+    expect_replies("ann", [("RECEIVE foi", "OK 2027-03-29"), ("STRIKE foi 1 slip", "OK")])
+    replies = simulate(only: [], () => tasks.map_index(3, i => send("{i}", "REENTER foi 1")))
+    expect replies.sorted() == ["ERR already_reentered", "ERR already_reentered", "OK 2027-03-29"]
+  })
+}
+
+test "whatever fails, a correction is saved whole or not at all, and acts once if it's sent again" {
+  with_server(() => {
+    expect send("ann", "RECEIVE foi") == "OK 2027-03-29"
+    expect send("ann", "CONSULT foi acme") == "OK 2027-04-12"
+    corrections = [
+      ("STRIKE foi 2 wrong request", "OK 2027-03-29", "ERR already_struck"),
+      ("REDATE foi 1 2027-02-22 misread", "OK 2027-03-22", "ERR already_struck"),
+      ("REENTER foi 2", "OK 2027-04-05", "ERR already_reentered"),
+    ]
+    replies = simulate(() => {
+      var heard = List<Text>()
+      for (line, confirmation, _) in corrections {
+        heard.push(send("first {line}", line))
+        if heard[heard.size - 1] != confirmation { break }
+      }
+
+      heard
+    })
+
+    power_loss()
+    start([])
+    for i, (line, confirmation, refusal) in corrections {
+      again = send("second {line}", line)
+      match replies.get(i) else "not sent" {
+        "ERR unavailable" | "not sent" => expect again == confirmation
+        "ERR outcome_unknown" | "" => expect again == confirmation or again == refusal
+        else => expect replies[i] == confirmation and again == refusal
+      }
+    }
+
+    move_clock(24h)
+    restart_from_snapshot()
+    expect send("bob", "REENTER foi 2") == "ERR already_reentered"
+    expect send("bob", "HISTORY foi") == """
+      OK 4
+      1 RECEIVE 2027-03-01 struck 2027-03-01 misread
+      2 CONSULT acme 2027-03-01 struck 2027-03-01 wrong request
+      3 RECEIVE 2027-02-22
+      4 CONSULT acme 2027-03-01
+      """
+  })
+}
+
 // A day of mistakes, in which each part goes on from the one before. Bob is watching.
 
 fn strike_a_consultation() {

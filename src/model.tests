@@ -28,6 +28,19 @@ pub fn Step.id(self) -> Id? {
   }
 }
 
+pub fn Step.with_id(self, id: Id) -> Step {
+  match self {
+    :receive(_, day) => :receive(id, day)
+    :consult(_, submitter, day) => :consult(id, submitter, day)
+    :conclude(_, submitter, day) => :conclude(id, submitter, day)
+    :close(_, day) => :close(id, day)
+    :strike(_, number) => :strike(id, number)
+    :redate(_, number, day) => :redate(id, number, day)
+    :reenter(_, number) => :reenter(id, number)
+    :configure(_, _, _) | :snapshot => self
+  }
+}
+
 // A run begins with requests in every state, so that even a short one has something to change.
 pub const opening: List<Step> = [
   :configure(5, 3, [4]),
@@ -86,8 +99,6 @@ pub type Model {
 pub fn Model.new() -> Model { Model {} }
 
 pub fn Model.ids(self) -> List<Id> { @histories.keys() }
-
-pub fn Model.history_size(self, id: Id) -> Int { @histories.get(id)?.size else 0 }
 
 fn Model.state(self, id: Id) -> State? {
   standing = (try @histories.get(id)).filter(line => not line.is_struck)

@@ -108,10 +108,15 @@ def a_busy_office_is_rebuilt():
             assert server.wait(30) == 0
 
 
-def the_largest_request_is_explained():
+def most_holidays():
     days = (date(2020, 1, 1) + timedelta(i) for i in range(14_000))
     holidays = {day for day in days if day.weekday() < 5}
     assert len(holidays) == 10_000
+    return holidays
+
+
+def the_largest_request_is_explained():
+    holidays = most_holidays()
     configure("largest", 1_000, 1_000, holidays)
     name, received = "r" * 64, date(2019, 12, 31)
     confirmed = f"OK {add_working_days(received, 2_000, holidays)}"
@@ -133,6 +138,37 @@ def the_largest_request_is_explained():
 
     with running("largest"):
         assert Caseworker().listing(f"EXPLAIN {name}") == explanation
+
+
+def the_longest_history_is_listed():
+    configure("longest", 1_000, 1_000, most_holidays())
+    name, received, reason = "r" * 64, date(2019, 12, 31), "x" * 200
+    confirmed = f"OK {add_working_days(received, 2_000, most_holidays())}"
+
+    with running("longest"):
+        caseworker = Caseworker()
+        assert caseworker.ask(f"RECEIVE {name} {received - timedelta(1)}").startswith("OK")
+        for i in range(1_000):
+            for verb in ["CONSULT", "CONCLUDE"]:
+                assert caseworker.ask(f"{verb} {name} {i:064} {received}").startswith("OK")
+
+        assert caseworker.ask(f"REDATE {name} 1 {received} {reason}") == confirmed
+        for number in [2_001, *range(2_003, 3_001)]:
+            assert caseworker.ask(f"STRIKE {name} {number} {reason}") == confirmed
+            assert caseworker.ask(f"REENTER {name} {number}") == confirmed
+
+        assert caseworker.ask(f"CLOSE {name}") == confirmed
+        assert caseworker.ask(f"STRIKE {name} 3002 {reason}") == "ERR too_many_strikes"
+        assert caseworker.listing(f"EXPLAIN {name}")[-2] == "corrections 1000"
+        history = caseworker.listing(f"HISTORY {name}")
+        assert len(history) == 3_002 and sum(line.endswith(reason) for line in history) == 1_000
+
+    # The first start follows a kill, and replays the log. The second loads a snapshot.
+    for _ in range(2):
+        with running("longest") as server:
+            assert Caseworker().listing(f"HISTORY {name}") == history
+            server.terminate()
+            assert server.wait(30) == 0
 
 
 def a_full_server_turns_a_newcomer_away():
@@ -189,5 +225,6 @@ def short_of_memory_nothing_confirmed_is_lost():
 
 a_busy_office_is_rebuilt()
 the_largest_request_is_explained()
+the_longest_history_is_listed()
 a_full_server_turns_a_newcomer_away()
 short_of_memory_nothing_confirmed_is_lost()
