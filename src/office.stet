@@ -93,9 +93,11 @@ pub fn Office.set_policy(edit self, policy: Policy) {
 
 pub fn Office.enter(edit self, id: Name, event: Event) {
   if @numbers.get(id) is some(number) {
-    var docket = @dockets[number]
-    docket.enter(event, @policy.terms, @policy.calendar)
-    @update(number, docket, is_correction: false)
+    @update(
+      number,
+      is_correction: false,
+      (docket, policy) => docket.enter(event, policy.terms, policy.calendar),
+    )
   } else {
     var docket = Docket(id)
     docket.enter(event, @policy.terms, @policy.calendar)
@@ -104,32 +106,38 @@ pub fn Office.enter(edit self, id: Name, event: Event) {
 }
 
 pub fn Office.reenter(edit self, id: Name, entry: Int, today: Day) {
-  number = @number_of(id)
-  var docket = @dockets[number]
-  docket.reenter(entry, today, @policy.terms, @policy.calendar)
-  @update(number, docket, is_correction: false)
+  @update(
+    @number_of(id),
+    is_correction: false,
+    (docket, policy) => docket.reenter(entry, today, policy.terms, policy.calendar),
+  )
 }
 
 pub fn Office.strike(edit self, id: Name, entry: Int, strike: Strike) {
-  number = @number_of(id)
-  var docket = @dockets[number]
-  docket.strike(entry, strike)
-  @update(number, docket, is_correction: true)
+  @update(@number_of(id), is_correction: true, (docket, _) => docket.strike(entry, strike))
 }
 
 pub fn Office.redate(edit self, id: Name, entry: Int, day: Day, strike: Strike) {
-  number = @number_of(id)
-  var docket = @dockets[number]
-  docket.redate(entry, day, strike, @policy.calendar)
-  @update(number, docket, is_correction: true)
+  @update(
+    @number_of(id),
+    is_correction: true,
+    (docket, policy) => docket.redate(entry, day, strike, policy.calendar),
+  )
 }
 
-// Stores a changed docket, and moves its request in the queue or takes it out.
-fn Office.update(edit self, number: Size, take docket: Docket, is_correction: Bool) {
-  proved require number < @dockets.size and docket.id == @dockets[number].id
+// Changes a docket in place, since its history may be long, and then moves its request in the queue
+// or takes it out.
+inline fn Office.update(
+  edit self,
+  number: Size,
+  is_correction: Bool,
+  change: fn(edit Docket, Policy) fails Refusal,
+) {
+  proved require number < @dockets.size
 
   was_due = @dockets[number].open_deadline(@policy.calendar)
-  now_due = docket.open_deadline(@policy.calendar)
+  change(edit @dockets[number], @policy)
+  now_due = @dockets[number].open_deadline(@policy.calendar)
   if was_due is some(due) { _ = @queue.remove((due, number)) }
   if now_due is some(due) {
     _ = @queue.put((due, number), ())
@@ -138,8 +146,6 @@ fn Office.update(edit self, number: Size, take docket: Docket, is_correction: Bo
       @next_stamp += 1
     }
   }
-
-  @dockets[number] = docket
 }
 
 fn Office.add(edit self, take docket: Docket, stamp: Size) {
