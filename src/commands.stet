@@ -2,10 +2,10 @@
 // including its date. The settings come in as a command too, so that the commands before it are
 // run again by the settings of their own time.
 import bytes { Bytes }
-import ./calendar { Calendar, Day }
-import ./docket { Docket, Event, Strike }
+import ./calendar { Day }
+import ./docket { Event, Strike }
 import ./office { Office, Policy }
-import ./request { Name, Request }
+import ./request { Name }
 
 pub type Command =
   | set_policy(Policy)
@@ -28,12 +28,11 @@ pub fn run(edit office: Office, command: Command) -> Day? {
   claim if fails { identical(office, old office) }
 
   // **Only the named request changes,** and it's the only one that can be added.
-  claim every number, docket in old office.dockets {
-    docket.id == subject(command) or office.dockets[number] == docket
+  claim if subject(command) is some(id) {
+    office.changes_only(old office, id)
+  } else {
+    office.dockets == old office.dockets and office.stamps == old office.stamps
   }
-
-  claim every docket in office.dockets[old office.dockets.size..] { docket.id == subject(command) }
-  claim command is :set_policy(_) or identical(office.policy, old office.policy)
 
   // **The answer** is the named request's deadline, after the change.
   claim if succeeds {
@@ -44,48 +43,25 @@ pub fn run(edit office: Office, command: Command) -> Day? {
     }
   }
 
-  // **Only a consultation that opens in time earns the extension,** and only a correction takes it
-  // back.
-  claim every number, docket in office.dockets {
-    was = (old office.dockets).get(number)?.request
-    is_earned = succeeds and was is some(request) and consults_in_time(command, old office, request)
-    match command {
-      :strike(_, _, _) => is_extended(was) or not is_extended(docket.request)
-      :redate(id, _, _, _) if succeeds and id == docket.id => docket.request is some(now)
-        and now.is_extended() == now.consultations.any(
-          each => each.opened <= now.deadline(office.policy.calendar).statutory
-        )
-      else => is_extended(docket.request) == (is_extended(was) or is_earned)
-    }
+  // **Only a consultation that opens in time earns the extension,** and no entry takes it back.
+  claim if succeeds
+      and subject(command) is some(id)
+      and entered(command, old office) is some(event) {
+    office.extends_only_for(old office, id, event)
   }
 
-  // **A missed deadline stays missed.** Nothing that's dated after a deadline moves it.
-  claim every number, docket in old office.dockets {
-    if docket.request is some(was) {
-      due = was.deadline(old office.policy.calendar).due
-      if is_dated_after(command, old office, due) {
-        office.dockets[number].request is some(now)
-          and now.deadline(office.policy.calendar).due == due
-      }
-    }
+  // **A missed deadline stays missed.** No entry that's dated after a deadline moves it, and no
+  // STRIKE extends a request.
+  claim if succeeds and entered(command, old office) is some(event) {
+    office.keeps_deadlines_before(old office, event.day())
   }
 
-  // The reminders rely on this.
-  claim command is :set_policy(_) or office.hides_nothing(old office)
+  claim if command is :strike(_, _, _) { office.extends_nothing(old office) }
 
   // **A request is reminded of afresh** just when it comes into the queue, or a correction moves
-  // it.
-  claim every number, now in office.dockets {
-    calendar = office.policy.calendar
-    was_due: Day? = if (old office.dockets).get(number) is some(was) {
-      was.open_deadline(calendar)
-    } else {
-      none
-    }
-
-    office.is_news(old office, number)
-      == (now.open_deadline(calendar) is some(due)
-        and (was_due is none or (is_correction(command) and was_due != due)))
+  // it. The reminders rely on that being enough.
+  claim if succeeds and command is not :set_policy(_) {
+    office.marks_news(old office, is_correction(command)) and office.hides_nothing(old office)
   }
 
   match command {
@@ -149,27 +125,15 @@ spec fn is_correction(command: Command) -> Bool {
   command is :strike(_, _, _) | :redate(_, _, _, _)
 }
 
-spec fn is_extended(request: Request?) -> Bool { request is some(found) and found.is_extended() }
-
 // The event that a command enters, whether it's typed or comes from a struck entry.
 spec fn entered(command: Command, office: Office) -> Event? {
   :reenter(id, entry, _) = command else return reported(command)
   (try (try office.docket_named(id)).entry(entry)).event
 }
 
-spec fn is_dated_after(command: Command, office: Office, limit: Day) -> Bool {
-  entered(command, office) is some(event) and event.day() > limit
-}
-
-spec fn consults_in_time(command: Command, office: Office, request: Request) -> Bool {
-  entered(command, office) is some(:consult(_, day))
-    and subject(command) == request.id
-    and day <= request.deadline(office.policy.calendar).statutory
-}
-
 spec fn is_allowed(command: Command, office: Office) -> Bool {
   id = subject(command) else return true
-  docket = office.docket_named(id) else Docket(id)
+  docket = office.docket_of(id)
   match command {
     :strike(_, entry, _) => docket.may_strike(entry)
     :redate(_, entry, day, _) => docket.may_redate(entry, day)
@@ -182,7 +146,7 @@ spec fn is_allowed(command: Command, office: Office) -> Bool {
 spec fn was_carried_out(command: Command, before: Office, after: Office) -> Bool {
   id = subject(command)
     else return command is :set_policy(adopted) and identical(after.policy, adopted)
-  was = before.docket_named(id) else Docket(id)
+  was = before.docket_of(id)
   now = after.docket_named(id) else return false
   policy = before.policy
   match command {

@@ -1,4 +1,5 @@
 // Compares the Office with the plain model in model.tests.
+import ./calendar { Calendar }
 import ./model { Id, Length, Model, Offset, Step, correction_day, monday, opening }
 import ./office { QueueEntry, SavedRow }
 import ./queries

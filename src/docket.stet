@@ -3,7 +3,7 @@
 import bytes { Bytes }
 import ./calendar { Calendar, Day }
 import ./refusal { Refusal }
-import ./request { Name, Request, Terms, is_like_date }
+import ./request { Consultation, Name, Request, Terms, is_like_date }
 
 const max_strikes = 1_000
 
@@ -44,9 +44,16 @@ pub fn Docket.new(id: Name) -> Docket { Docket { id } }
 // Earlier builds saved no history, so this writes one from what they did save.
 pub fn Docket.from_old(take request: Request) -> Docket {
   claim result.id == request.id and result.request == request
+  claim result.is_faithful() and result.entries.all(entry => entry.struck is none)
 
   var entries: List<Entry> = [Entry { event: :receive(request.received) }]
-  for each in request.consultations {
+  for at, each in request.consultations {
+    invariant every event: Event {
+      times_standing(entries, event)
+        == times_in(request.consultations[..at], event)
+          + if event == :receive(request.received) { 1 } else { 0 }
+    }
+
     entries.push(Entry { event: :consult(each.submitter, each.opened) })
     if each.concluded is some(day) {
       entries.push(Entry { event: :conclude(each.submitter, day) })
@@ -210,6 +217,34 @@ pub spec fn Docket.continues(self, before: Docket) -> Bool {
   }
 }
 
+// Each standing entry shows in its request once, and its request shows nothing else.
+pub spec fn Docket.is_faithful(self) -> Bool {
+  every event: Event { times_standing(@entries, event) == @times_shown(event) }
+}
+
+pub spec fn times_standing(entries: [Entry], event: Event) -> Int {
+  entries.count(entry => entry.struck is none and entry.event == event)
+}
+
+pub spec fn Docket.times_shown(self, event: Event) -> Int {
+  request = @request else return 0
+  match event {
+    :receive(day) => if request.received == day { 1 } else { 0 }
+    :consult(_, _) | :conclude(_, _) => times_in(request.consultations, event)
+    :close(day) => if request.closure?.day == day { 1 } else { 0 }
+  }
+}
+
+spec fn times_in(consultations: [Consultation], event: Event) -> Int {
+  match event {
+    :consult(submitter, day) =>
+      consultations.count(each => each.submitter == submitter and each.opened == day)
+    :conclude(submitter, day) =>
+      consultations.count(each => each.submitter == submitter and each.concluded == day)
+    :receive(_) | :close(_) => 0
+  }
+}
+
 pub spec fn Docket.has_struck(self, event: Event) -> Bool {
   any entry in @entries { entry.event == event and entry.struck is not none }
 }
@@ -241,7 +276,11 @@ pub spec fn Docket.is_after_enter(
 // Its request is the one from `before`, as that event leaves it.
 spec fn Docket.shows(self, before: Docket, event: Event, terms: Terms, calendar: Calendar) -> Bool {
   now = @request else return false
-  if event is :receive(day) { return now == Request(@id, day, terms, calendar) }
+  if event is :receive(day) {
+    return Request(@id, day, terms, calendar) returns _
+      and now == Request(@id, day, terms, calendar)
+  }
+
   before.request is some(was) and now.has_start_of(was) and match event {
     :receive(_) => false
     :consult(submitter, day) => now.is_after_consult(was, submitter, day, calendar)

@@ -49,6 +49,11 @@ pub type Office {
       and every number, was in old @dockets { @dockets[number].continues(was) }
   }
 
+  // A refused change leaves no trace.
+  claim every pub method {
+    if fails { identical(self, old self) }
+  }
+
   // Only a correction drops a request, counts it from another start, or changes one that's closed.
   claim every pub method except [strike, redate] {
     every number, docket in old @dockets {
@@ -84,6 +89,8 @@ pub fn Office.new() -> Office {
 // ## Changes
 
 pub fn Office.set_policy(edit self, policy: Policy) {
+  claim identical(@policy, policy) and @dockets == old @dockets and @stamps == old @stamps
+
   @policy = policy
   @queue.clear()
   for number, docket in @dockets {
@@ -92,6 +99,16 @@ pub fn Office.set_policy(edit self, policy: Policy) {
 }
 
 pub fn Office.enter(edit self, id: Name, event: Event) {
+  spec was = (old self).docket_of(id)
+  claim succeeds == (was.allows(event) and not was.has_struck(event))
+  claim if succeeds {
+    @docket_named(id) is some(now)
+      and now.is_after_enter(was, event, @policy.terms, @policy.calendar)
+  }
+
+  claim if succeeds { @is_after_entry(old self, id, event) }
+  claim @changes_only(old self, id)
+
   if @numbers.get(id) is some(number) {
     @update(
       number,
@@ -106,6 +123,19 @@ pub fn Office.enter(edit self, id: Name, event: Event) {
 }
 
 pub fn Office.reenter(edit self, id: Name, entry: Int, today: Day) {
+  spec was = (old self).docket_of(id)
+  claim succeeds == was.may_reenter(entry, today)
+  claim if succeeds {
+    @docket_named(id) is some(now)
+      and now.is_after_reenter(was, entry, @policy.terms, @policy.calendar)
+  }
+
+  claim if succeeds {
+    was.entry(entry) is some(struck) and @is_after_entry(old self, id, struck.event)
+  }
+
+  claim @changes_only(old self, id)
+
   @update(
     @number_of(id),
     is_correction: false,
@@ -114,10 +144,29 @@ pub fn Office.reenter(edit self, id: Name, entry: Int, today: Day) {
 }
 
 pub fn Office.strike(edit self, id: Name, entry: Int, strike: Strike) {
+  spec was = (old self).docket_of(id)
+  claim succeeds == was.may_strike(entry)
+  claim if succeeds {
+    @docket_named(id) is some(now) and now.is_after_strike(was, entry, strike)
+  }
+
+  claim @changes_only(old self, id) and @extends_nothing(old self)
+  claim if succeeds { @marks_news(old self, true) and @hides_nothing(old self) }
+
   @update(@number_of(id), is_correction: true, (docket, _) => docket.strike(entry, strike))
 }
 
 pub fn Office.redate(edit self, id: Name, entry: Int, day: Day, strike: Strike) {
+  spec was = (old self).docket_of(id)
+  claim succeeds == was.may_redate(entry, day)
+  claim if succeeds {
+    @docket_named(id) is some(now)
+      and now.is_after_redate(was, entry, day, strike, @policy.calendar)
+  }
+
+  claim @changes_only(old self, id)
+  claim if succeeds { @marks_news(old self, true) and @hides_nothing(old self) }
+
   @update(
     @number_of(id),
     is_correction: true,
@@ -156,7 +205,7 @@ fn Office.add(edit self, take docket: Docket, stamp: Size) {
   if docket.open_deadline(@policy.calendar) is some(due) { _ = @queue.put((due, number), ()) }
   @dockets.push(docket)
   @stamps.push(stamp)
-  @next_stamp = max(@next_stamp, stamp + 1)
+  @next_stamp = max(@next_stamp, Size.of(stamp + 1) else panic("stamps count from 0"))
 }
 
 // ## Reading
@@ -295,6 +344,75 @@ pub spec fn Office.docket_named(self, id: Name) -> Docket? {
 
 pub spec fn Office.named(self, id: Name) -> Request? { @docket_named(id)?.request }
 
+// An id that has never been received counts as having an empty docket.
+pub spec fn Office.docket_of(self, id: Name) -> Docket { @docket_named(id) else Docket(id) }
+
+// Since `before`, no other id's docket has changed or been added, and the policy is the same.
+pub spec fn Office.changes_only(self, before: Office, id: Name) -> Bool {
+  identical(@policy, before.policy)
+    and @dockets.size >= before.dockets.size
+    and every number, was in before.dockets { @dockets[number].id == was.id }
+    and every number, docket in @dockets { docket.id == id or before.dockets.get(number) == docket }
+}
+
+// The deadline of the request with that number, if it's open.
+pub spec fn Office.due_if_open(self, number: Int) -> Day? {
+  request = try @dockets.get(number)?.request
+  if request.closure is none { request.deadline(@policy.calendar).due } else { none }
+}
+
+spec fn Office.is_after_entry(self, before: Office, id: Name, event: Event) -> Bool {
+  @extends_only_for(before, id, event)
+    and @keeps_deadlines_before(before, event.day())
+    and @marks_news(before, false)
+    and @hides_nothing(before)
+}
+
+spec fn Office.is_extended(self, number: Int) -> Bool {
+  @dockets.get(number)?.request is some(request) and request.is_extended()
+}
+
+// The same requests are extended as `before`, and so is `id` if the event is a CONSULT in time.
+pub spec fn Office.extends_only_for(self, before: Office, id: Name, event: Event) -> Bool {
+  every number, docket in @dockets {
+    is_earned = docket.id == id
+      and event is :consult(_, day)
+      and before.dockets.get(number)?.request is some(was)
+      and day <= was.deadline(before.policy.calendar).statutory
+    @is_extended(number) == (before.is_extended(number) or is_earned)
+  }
+}
+
+pub spec fn Office.extends_nothing(self, before: Office) -> Bool {
+  every number in 0..@dockets.size { before.is_extended(number) or not @is_extended(number) }
+}
+
+// Each deadline that was before that day is where it was.
+pub spec fn Office.keeps_deadlines_before(self, before: Office, day: Day) -> Bool {
+  every number, docket in before.dockets {
+    if docket.request is some(was)
+        and was.deadline(before.policy.calendar) returns missed
+        and missed.due < day {
+      @dockets.get(number)?.request is some(now)
+        and now.deadline(@policy.calendar).due == missed.due
+    }
+  }
+}
+
+// A request has the next stamp if it has come into the queue, or a correction has moved it there.
+// Any other keeps the stamp that it had.
+pub spec fn Office.marks_news(self, before: Office, is_correction: Bool) -> Bool {
+  every number, stamp in @stamps {
+    was_due = before.due_if_open(number)
+    if @due_if_open(number) is some(due)
+        and (was_due is none or (is_correction and was_due != due)) {
+      stamp == before.next_stamp
+    } else {
+      before.stamps.get(number) == stamp
+    }
+  }
+}
+
 // It has had a new stamp since `before`.
 pub spec fn Office.is_news(self, before: Office, number: Int) -> Bool {
   @stamps.get(number) is some(stamp) and stamp >= before.next_stamp
@@ -310,8 +428,8 @@ pub spec fn Office.hides_nothing(self, before: Office) -> Bool {
         or (before.dockets.get(number) is some(was)
           and now.id == was.id
           and @stamps[number] == before.stamps[number]
-          and if now.open_deadline(@policy.calendar) is some(due) {
-            was.open_deadline(@policy.calendar) is some(was_due) and due >= was_due
+          and if @due_if_open(number) is some(due) {
+            before.due_if_open(number) is some(was_due) and due >= was_due
           })
     }
 }

@@ -302,14 +302,13 @@ pub spec fn Request.is_after_redate(self, before: Request, day: Day, calendar: C
   @id == before.id
     and @received == day
     and @terms == before.terms
-    and is_worked(calendar, @original_deadline)
-    and days_worked(calendar, day, @original_deadline) == @terms.statutory_days
+    and calendar.add_working_days(day, @terms.statutory_days) returns _
+    and @original_deadline == calendar.add_working_days(day, @terms.statutory_days)
     and @closure is none
-    and @consultations.size == before.consultations.size
-    and every at, was in before.consultations {
-      @consultations[at]
-        == Consultation { ..was, earns_extension: was.opened <= @original_deadline }
-    }
+    and @consultations == before.consultations.map(each => Consultation {
+      ..each,
+      earns_extension: each.opened <= @original_deadline,
+    })
 }
 
 spec fn keeps_deadline(before: Request, after: Request) -> Bool {
@@ -372,7 +371,9 @@ pub fn Request.redate(edit self, day: Day, calendar: Calendar) {
   claim if fails { identical(self, old self) }
 
   // The earlier original deadline leaves no trace, even if it was later than the new one.
-  claim if succeeds { @deadline(calendar).statutory == @original_deadline }
+  claim if succeeds and @deadline(calendar) returns deadline {
+    deadline.statutory == @original_deadline
+  }
 
   @check_open()
   if day == @received { fail Refusal.same_date }

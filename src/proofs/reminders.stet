@@ -53,8 +53,10 @@ pub proof fn a_command_hides_no_request(
     }
   } by {
     number = place.1
-    earlier: Place =
-      (before.dockets[number].open_deadline(before.policy.calendar) else place.0, number)
+    prove not after.is_news(before, number)
+    prove after.due_if_open(number) == place.0
+    was_due = before.due_if_open(number) else place.0
+    earlier: Place = (was_due, number)
     later_is_no_nearer(before.policy.calendar, today, earlier.0, place.0)
 
     // The request was near and passed before the command too, so it had been reminded of.

@@ -1,24 +1,21 @@
 // Shows that a change that was accepted is refused if it's sent again, whatever came between. It
 // leaves a record, no later command removes that, and a change that's on record is refused.
 //
-// The last step needs the request's history to be in order. It is for a request that hasn't been
-// entered yet, and then stays so. One that an earlier build saved may be out of order.
-import ../commands { Command, subject }
+// The last step needs the request to be faithful to its history, which history.stet shows, and to
+// be in order. It is for a request that hasn't been entered yet, and then stays so. One that an
+// earlier build saved may be out of order.
+import ../commands { Command, reported, subject }
+import ../docket { Event, times_standing }
 import ../office { Office }
 import ../request { Name }
+import ./history { try_to_run }
 
 spec fn is_on_record(command: Command, office: Office) -> Bool {
-  subject(command) is some(id) and office.named(id) is some(request) and match command {
-    :set_policy(_) | :receive(_, _) => true
-    :consult(_, submitter, day) =>
-      request.consultations.any(each => each.submitter == submitter and each.opened == day)
-    :conclude(_, submitter, day) =>
-      request.consultations.any(each => each.submitter == submitter and each.concluded == day)
-    :close(_, _) => request.closure is not none
-    :reenter(_, entry, _) =>
-      office.docket_named(id) is some(docket) and docket.entry(entry)?.is_reentered == true
-    :strike(_, entry, _) | :redate(_, entry, _, _) =>
-      office.docket_named(id) is some(docket) and docket.entry(entry)?.struck is not none
+  subject(command) is some(id) and office.docket_named(id) is some(docket) and match command {
+    :strike(_, number, _) | :redate(_, number, _, _) =>
+      docket.entry(number) is some(entry) and entry.struck is not none
+    :reenter(_, number, _) => docket.entry(number) is some(entry) and entry.is_reentered
+    else => docket.entries.any(entry => entry.event == reported(command))
   }
 }
 
@@ -36,17 +33,15 @@ spec fn is_in_order(office: Office, id: Name) -> Bool {
   }
 }
 
-// Returns whether the command was accepted.
-fn try_to_run(edit office: Office, command: Command) -> Bool {
-  _ = commands.run(edit office, command) catch _ { return false }
-  true
-}
-
 pub fn history_stays_in_order(take office: Office, command: Command, id: Name) -> ProofOnly<Bool> {
   proved require is_in_order(office, id)
   claim result
 
-  _ = try_to_run(edit office, command)
+  spec was = office.named(id)
+  is_accepted = try_to_run(edit office, command)
+
+  // The proof needs a long search unless the other requests are set aside first.
+  prove if not is_accepted or subject(command) != id { office.named(id) == was }
   proof_only(is_in_order(office, id))
 }
 
@@ -68,8 +63,41 @@ pub fn a_record_is_kept(take office: Office, change: Command, later: Command) ->
 
 pub fn a_change_on_record_is_refused(take office: Office, change: Command) -> Bool {
   proved require is_on_record(change, office)
-  proved require subject(change) is some(id) and is_in_order(office, id)
+  proved require subject(change) is some(id) and office.docket_of(id).is_faithful()
+  proved require subject(change) is some(id)
+    and (reported(change) is none or is_in_order(office, id))
   claim result
 
+  prove if subject(change) is some(id) and reported(change) is some(event) {
+    docket = office.docket_of(id)
+    docket.has_struck(event) or not docket.allows(event)
+  } by {
+    if subject(change) is some(id) and reported(change) is some(event) {
+      a_standing_event_is_refused(office, id, event)
+    }
+  }
+
   not try_to_run(edit office, change)
+}
+
+proof fn a_standing_event_is_refused(office: Office, id: Name, event: Event) {
+  require office.docket_of(id).is_faithful(), is_in_order(office, id)
+  require office.docket_of(id).entries.any(entry => entry.event == event)
+  claim office.docket_of(id).has_struck(event) or not office.docket_of(id).allows(event)
+
+  docket = office.docket_of(id)
+  if not docket.has_struck(event) {
+    prove times_standing(docket.entries, event) >= 1
+    prove docket.times_shown(event) >= 1
+    prove docket.request is not none and office.named(id) == docket.request
+    if docket.request is some(request) {
+      prove if event is :consult(submitter, day) {
+        request.consultations.any(each => each.submitter == submitter and each.opened == day)
+      }
+
+      prove if event is :conclude(submitter, day) {
+        request.consultations.any(each => each.submitter == submitter and each.concluded == day)
+      }
+    }
+  }
 }
