@@ -45,15 +45,6 @@ pub fn a_docket_stays_faithful(take office: Office, command: Command, id: Name) 
 proof fn after_enter(was: Docket, now: Docket, event: Event, terms: Terms, calendar: Calendar) {
   require was.is_faithful(), was.allows(event), now.is_after_enter(was, event, terms, calendar)
   claim now.is_faithful()
-
-  prove every other: Event {
-    now.times_shown(other) == was.times_shown(other) + if other == event { 1 } else { 0 }
-  }
-
-  prove every other: Event {
-    times_standing(now.entries, other)
-      == times_standing(was.entries, other) + if other == event { 1 } else { 0 }
-  }
 }
 
 proof fn after_reenter(
@@ -68,16 +59,6 @@ proof fn after_reenter(
     was.may_reenter(number, today),
     now.is_after_reenter(was, number, terms, calendar)
   claim now.is_faithful()
-
-  event = was.entries[number - 1].event
-  prove every other: Event {
-    now.times_shown(other) == was.times_shown(other) + if other == event { 1 } else { 0 }
-  }
-
-  prove every other: Event {
-    times_standing(now.entries, other)
-      == times_standing(was.entries, other) + if other == event { 1 } else { 0 }
-  }
 }
 
 proof fn after_strike(was: Docket, now: Docket, number: Int, strike: Strike) {
@@ -85,12 +66,6 @@ proof fn after_strike(was: Docket, now: Docket, number: Int, strike: Strike) {
   claim now.is_faithful()
 
   event = was.entries[number - 1].event
-  prove times_standing(was.entries, event) >= 1
-  prove every other: Event {
-    times_standing(now.entries, other)
-      == times_standing(was.entries, other) - if other == event { 1 } else { 0 }
-  }
-
   prove every other: Event {
     now.times_shown(other) == was.times_shown(other) - if other == event { 1 } else { 0 }
   }
@@ -108,15 +83,6 @@ proof fn after_redate(
     was.may_redate(number, day),
     now.is_after_redate(was, number, day, strike, calendar)
   claim now.is_faithful()
-
-  event = was.entries[number - 1].event
-  prove times_standing(was.entries, event) >= 1
-  prove every other: Event {
-    times_standing(now.entries, other)
-      == times_standing(was.entries, other)
-        - (if other == event { 1 } else { 0 })
-        + (if other == :receive(day) { 1 } else { 0 })
-  }
 
   prove every other: Event {
     if other is not :receive(_) { now.times_shown(other) == was.times_shown(other) }

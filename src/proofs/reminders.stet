@@ -53,8 +53,6 @@ pub proof fn a_command_hides_no_request(
     }
   } by {
     number = place.1
-    prove not after.is_news(before, number)
-    prove after.due_if_open(number) == place.0
     was_due = before.due_if_open(number) else place.0
     earlier: Place = (was_due, number)
     later_is_no_nearer(before.policy.calendar, today, earlier.0, place.0)

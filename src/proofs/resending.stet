@@ -86,18 +86,5 @@ proof fn a_standing_event_is_refused(office: Office, id: Name, event: Event) {
   claim office.docket_of(id).has_struck(event) or not office.docket_of(id).allows(event)
 
   docket = office.docket_of(id)
-  if not docket.has_struck(event) {
-    prove times_standing(docket.entries, event) >= 1
-    prove docket.times_shown(event) >= 1
-    prove docket.request is not none and office.named(id) == docket.request
-    if docket.request is some(request) {
-      prove if event is :consult(submitter, day) {
-        request.consultations.any(each => each.submitter == submitter and each.opened == day)
-      }
-
-      prove if event is :conclude(submitter, day) {
-        request.consultations.any(each => each.submitter == submitter and each.concluded == day)
-      }
-    }
-  }
+  if not docket.has_struck(event) { prove docket.times_shown(event) >= 1 }
 }

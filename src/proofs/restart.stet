@@ -57,7 +57,6 @@ pub fn replays_alike(take a: Office, take b: Office, command: Command) -> ProofO
 
   spec a_was = a
   spec b_was = b
-  prove a.next_stamp == b.next_stamp
   first: Day? = commands.run(edit a, command) catch _ { none }
   second: Day? = commands.run(edit b, command) catch _ { none }
   prove identical(a.policy, b.policy)
@@ -66,15 +65,10 @@ pub fn replays_alike(take a: Office, take b: Office, command: Command) -> ProofO
     if subject(command) is some(id) { the_same_dockets(a_was, b_was, a, b, id) }
   }
 
-  prove every number in 0..a.stamps.size {
-    a.due_if_open(number) == b.due_if_open(number)
-      and a_was.due_if_open(number) == b_was.due_if_open(number)
-  }
-
-  prove every number in 0..a.stamps.size { a.stamps[number] == b.stamps[number] }
   proof_only(first == second and is_same(a, b))
 }
 
+// A command adds one docket at most, so the one that it names is at the same place in both.
 proof fn the_same_dockets(a_was: Office, b_was: Office, a: Office, b: Office, id: Name) {
   require is_same(a_was, b_was), a.changes_only(a_was, id), b.changes_only(b_was, id)
   require a.docket_named(id) == b.docket_named(id)
@@ -83,15 +77,7 @@ proof fn the_same_dockets(a_was: Office, b_was: Office, a: Office, b: Office, id
   ids_are_distinct(a)
   ids_are_distinct(b)
   size = a_was.dockets.size
-  prove a.dockets.size <= size + 1 by {
-    if a.dockets.size > size + 1 { prove a.dockets[size].id == a.dockets[size + 1].id }
-  }
-
-  prove b.dockets.size <= size + 1 by {
-    if b.dockets.size > size + 1 { prove b.dockets[size].id == b.dockets[size + 1].id }
-  }
-
-  prove if a.dockets.size > size { a.dockets[size].id == id and b.dockets.size > size }
+  prove a.dockets.size <= size + 1
+  prove b.dockets.size <= size + 1
   prove if b.dockets.size > size { b.dockets[size].id == id and a.dockets.size > size }
-  prove every number in 0..a.dockets.size { a.dockets[number] == b.dockets[number] }
 }
