@@ -3,7 +3,8 @@
 A TCP server that keeps the legal deadlines of a public records office's information requests.
 Caseworkers tell it when a request arrives, and when consultations with outside submitters open and
 end. It counts working days, applies the statutory extension once, explains each deadline and sends
-reminders. Each change is on disk before it's confirmed.
+reminders. Mistakes can be corrected, and each correction stays on record. Each change is on disk
+before it's confirmed.
 
 ## Running it
 
@@ -53,8 +54,12 @@ two, for a mistyped date. So `CONSULT foi-17 07/01/2027` gets `ERR bad_name`.
 | `CONSULT id submitter [date]` | Opens a consultation. A request can have 1,000. | `OK deadline` |
 | `CONCLUDE id submitter [date]` | Ends that consultation. | `OK deadline` |
 | `CLOSE id [date]` | Closes a request that was answered or withdrawn. | `OK deadline` |
+| `STRIKE id n reason` | Takes back entry n. | `OK deadline`, or `OK` for a `RECEIVE` |
+| `REDATE id n date reason` | Strikes entry n, a `RECEIVE`, and adds one with that date. | `OK deadline` |
+| `REENTER id n` | Runs struck entry n as a new command. | `OK deadline` |
 | `DEADLINE id` | Gives its deadline. | `OK deadline` |
 | `EXPLAIN id` | Shows how that was reached. | `OK n`, then n lines |
+| `HISTORY id` | Lists its entries. | `OK n`, then n lines |
 | `QUEUE [deadline id]` | Lists 100 open requests, most urgent first. For the next page, add the last line. | `OK n`, then n lines |
 | `WATCH` | Asks for reminders on this connection. | `OK` |
 
@@ -87,21 +92,54 @@ that stands when the `CONSULT` is entered. The date on the command counts, so hi
 afterwards. A later change to the holidays neither grants the extension nor takes it back. A late
 consultation is still recorded, and has to be concluded before `CLOSE`. If all of a request's were
 late, `EXPLAIN` has `not extended: consulted late` in place of `extended once by …`. A request that
-an earlier build extended stays extended, however late it was consulted.
+an earlier build extended stays extended, however late it was consulted, until it's corrected.
 
 **Consulting again.** A `CONSULT` has to be dated after every conclusion of that submitter on that
 request, or it gets `ERR date_too_early`. So one submitter's history has to be entered in order, and
 they can't be consulted again on the day of a conclusion. Different submitters can be entered in any
 order.
 
+**Histories.** Each accepted `RECEIVE`, `CONSULT`, `CONCLUDE` or `CLOSE` is an *entry*, numbered
+from 1. An entry *stands* until it's struck, and every other rule goes by the standing ones. A
+request that an earlier build saved begins with its `RECEIVE`, then each `CONSULT` followed by its
+`CONCLUDE`, then its `CLOSE`. Going on from above:
+
+    > STRIKE foi-17 3 meant for foi-18
+    OK 2027-01-21
+    > HISTORY foi-17
+    OK 4
+    1 RECEIVE 2026-12-07
+    2 CONSULT acme 2026-12-09
+    3 CONSULT birch 2026-12-14 struck 2027-01-07 meant for foi-18
+    4 CONCLUDE acme 2026-12-18
+
+**Corrections.** A reason is the rest of the line's words, up to 200 printable ASCII characters. A
+history can have 1,000 struck entries.
+
+- A `CLOSE` has to be struck before anything else, a submitter's later entries before their earlier
+  ones, and the `RECEIVE` last.
+- Striking a `CLOSE` reopens the request, counted by the current holidays. Striking a `CONCLUDE`
+  reopens the consultation. Striking a `CONSULT` removes the extension, unless a standing one earned
+  it too.
+- Striking the `RECEIVE` removes the request. Its id keeps its history and its place among ties in
+  the queue, can still mark a page, and can be received afresh.
+- `REDATE` needs an open request, and a different date that isn't after any standing `CONSULT`'s. It
+  counts the original deadline afresh, by the request's own periods and the current holidays, and
+  judges each consultation again as in time or late.
+- A command that repeats a struck entry, date included, may only be a resend. So if it would
+  otherwise be accepted, it gets `ERR struck`. If it's meant, use `REENTER`, which works once for
+  each entry.
+
 **Explanations.** A `period` is a run of overlapping consultations, merged. If the holidays have
 changed since the request was entered, `recounted` is where the statutory period ends by the new
 list, and `moved` is the statutory deadline if that's no longer the original. A closed request also
-has a `closed` line, and `due_when_closed` if its deadline has since been moved off a holiday.
+has a `closed` line, and `due_when_closed` if its deadline has since been moved off a holiday. If
+any entries are struck, `corrections` gives their count.
 
 **Reminders.** After `WATCH`, the connection gets one line a day for each open request that's near
 its deadline or past it, starting with today's. They come between replies, and within a minute of
-midnight or of the request being entered. A line looks like
+midnight or of the request being entered. If `STRIKE` or `REDATE` reopens a request or moves its
+deadline, its reminder comes within a minute too, even as a second one that day. A line looks like
 `REMINDER 2027-01-21 foi-17 due in 3 working days`, or ends in `due today` or `overdue`.
 
 **Errors.** A refused command changes nothing, and gets `ERR` and one of the words that
@@ -119,31 +157,45 @@ silent minutes unless it's watching, and after these:
 
 **Deadlines**
 - A request becomes extended just when a consultation is entered that opened on or before its
-  statutory deadline. No other command or change of settings grants the extension, and none takes
-  it back.
+  statutory deadline, or `REDATE` finds that one did. No other command or change of settings grants
+  the extension, and only `STRIKE` and `REDATE` take it back.
 - An open request's deadline is exactly one extension past its statutory deadline if it's extended,
   and otherwise is the statutory deadline. Once it's extended, a further consultation doesn't move
   it, and the end of one never does.
-- A command that's dated after a request's deadline doesn't move that deadline.
-- The original deadline is the statutory number of working days after receipt. It never changes,
-  and the deadline is never before it, whatever happens to the holiday list.
+- A `CONSULT`, `CONCLUDE` or `CLOSE` that's dated after a request's deadline doesn't move that
+  deadline, even through `REENTER`.
+- The original deadline is the statutory number of working days after receipt. It doesn't change
+  while that `RECEIVE` stands, and the deadline is never before it, whatever happens to the holiday
+  list.
 - Every deadline is a working day, and so not a Saturday, a Sunday or a listed holiday.
 - Closing a request keeps the deadline that it has then. While that day is listed as a holiday, the
-  deadline is the next working day. A closed request has no open consultation, and never changes.
+  deadline is the next working day. A closed request has no open consultation, and doesn't change
+  unless it's reopened.
 - A request's merged periods cover exactly the days of its consultations, and don't overlap.
   Consultations that overlap are in one period, and one that shares no day with an earlier one
   begins another.
 - An open request's explanation has just the weekday holidays from receipt to its deadline.
 
+**Histories and corrections**
+- A history only grows. No command loses, renumbers or rewords an entry, and a struck one stays
+  struck, with its date and reason.
+- A request has just the dates of receipt, consulting, concluding and closing that its standing
+  entries give, including a request that an earlier build saved.
+- `STRIKE` undoes only the entry that it names, and leaves the other consultations judged as they
+  were. `REDATE` keeps the request's periods and consultations, and judges each by the new original
+  deadline.
+
 **Commands and questions**
 - Every request can be found by its id, and no two share one.
 - A command is accepted just when its request allows it, and no line is taken as a command that's
   dated after today. An accepted command does what it says to that request, leaves the others
-  alone, and returns that request's deadline. A refused one changes nothing.
+  alone, and returns that request's deadline if it still has one. A refused one changes nothing.
 - A change that was accepted is refused if it's sent again with its date, whatever commands came
-  between. That leaves out a request on which an earlier build let one submitter's consultations
-  share a day or be entered out of order.
-- `DEADLINE` and `EXPLAIN` find the named request and its deadline.
+  between. For `STRIKE`, `REDATE` and `REENTER` that's always so. For the others it leaves out a
+  request on which an earlier build let one submitter's consultations share a day or be entered out
+  of order.
+- `DEADLINE` and `EXPLAIN` find the named request and its deadline, `EXPLAIN` counts its struck
+  entries, and `HISTORY` finds all of its entries.
 - A reply or reminder that's ready isn't held back while its connection runs the next command or
   question.
 - The queue holds every open request under its deadline, and nothing else. A page has the next 100
@@ -152,15 +204,16 @@ silent minutes unless it's watching, and after these:
 **Reminders**
 - A reminder is of an open request that's near its deadline or past it, and has the right deadline
   and number of days.
-- A day's pass through the queue misses no such request that was there when the pass began,
-  whatever commands come in the middle. A later pass picks up those entered since.
-- The periods and holidays don't change while the server is listening, and no caseworker's command
-  moves a deadline earlier.
+- A day's passes through the queue miss no such request, whatever commands come in the middle. One
+  that's entered, reopened or moved by a correction after a pass began is left to the next.
+- A request is owed a fresh reminder just when it comes into the queue, or `STRIKE` or `REDATE`
+  moves its deadline.
+- The periods and holidays don't change while the server is listening.
 
 **Restarts**
 - A snapshot's rows and the logged commands read back from their bytes as they were written.
-- Restoring those rows gives the same requests, deadlines and queue, and the same command then
-  has the same effect. A changed holiday list is applied after that.
+- Restoring those rows gives the same histories, requests, deadlines and queue, and the same command
+  then has the same effect. A changed holiday list is applied after that.
 
 **Where the proofs stop.** They take today's date and the settings as given, and don't say which
 command a line's words become. They end at the dates and lists that a reply is made from, before
@@ -171,6 +224,9 @@ those are put into words. They say nothing of a call that panics, and rely on th
 The server stops if a count would run past the year 9999, or if a snapshot has an id twice. It
 won't load a closed request that has an open consultation, or a deadline before its original.
 
+Each `STRIKE` of a `CONSULT` or a `CONCLUDE` checks that it's undoing that submitter's latest step,
+and stops the server if it isn't. That the order of striking always makes it so is only tested.
+
 ## What's only tested
 
 - That the engine is wired to the proved commands and queries, and that the right snapshot and
@@ -178,24 +234,29 @@ won't load a closed request that has an open consultation, or a deadline before 
   during each kind of command, a shutdown and a start.
 - That what an earlier build saved keeps its extension, and can be concluded and closed. The test
   starts on test/old_data, which that build wrote.
+- The order of the history that an earlier build's request is given. test/data_without_history is
+  what the last such build wrote.
 - Reading and adopting the config, the date at the office, the words of a command, which error a
   refused command gets, and the text of the replies. Generated sessions compare the server's replies
   with a plain model, src/model.tests, through changes of settings and restarts.
 - That each watcher's reminders are fetched and sent, within a minute and once a day, and when a
   silent connection is closed.
-- Many caseworkers at once, the largest request, a full listener and running short of memory, which
-  test/run.py tries on the built server.
+- Many caseworkers at once, the largest request, the longest history, a full listener and running
+  short of memory, which test/run.py tries on the built server.
 
 ## How it's built
 
 - **main** and **config** start the server. **talk** runs each connection, with **protocol** to parse
   a line and **replies** to word the answer.
 - **engine** logs the **commands** and answers the **queries**, over one **office**, which has the
-  requests and their queue. **reminders** sweeps the front of that queue.
+  dockets and their queue. **reminders** sweeps the front of that queue.
+- A **docket** is one id's history, with the request that it describes and the rules for correcting
+  it.
 - **request** has the rules for one request, using **calendar** and **periods**.
-- src/proofs/ has the proofs that span several calls: a restart, a change that's sent again, and a
-  day of reminders.
+- src/proofs/ has the proofs that span several calls: a restart, a request's agreement with its
+  history, a change that's sent again, and a day of reminders.
 
-Every request stays in memory, even once it's closed. Near the memory limit, changes get
-`ERR unavailable`, even `CLOSE`, until the server is restarted with more. The limit is `STET_MEMORY`
-if that's set, and otherwise the container's or the machine's memory.
+Every request stays in memory with its history, even once it's closed or struck. One with four
+entries takes about 750 bytes, where builds without histories took about 450. Near the memory limit,
+changes get `ERR unavailable`, even `CLOSE`, until the server is restarted with more. The limit is
+`STET_MEMORY` if that's set, and otherwise the container's or the machine's memory.
