@@ -1,7 +1,11 @@
 # Notes
 
 ## Open questions
-None.
+- Should a second CONCLUDEALL with the same id and date ever be accepted? Its ticket would have it
+  end any consultation that was entered since the first. But it can't be told from a resend, and
+  rule 8 outranks the ticket, so it gets `ERR already_concluded`. A caseworker who means it has to
+  CONCLUDE each one. To accept it, rule 8 would need an exception, and a resend could then end a
+  colleague's new consultation unseen.
 
 ## Rules that must always hold
 Rules 1 to 6 are about a request's standing entries, which are those that aren't struck.
@@ -18,10 +22,13 @@ Rules 1 to 6 are about a request's standing entries, which are those that aren't
 6. A request isn't closed while a submitter is still being consulted.
 7. Installing a new build moves no saved request's deadline.
 8. A change that was accepted is refused if it's sent again with its date, whatever came between.
-   That includes STRIKE, REDATE and REENTER. It leaves out the CONSULTs and CONCLUDEs of requests
-   from before the rule, whose history may be out of order.
+   That includes CONCLUDEALL, STRIKE, REDATE and REENTER. It leaves out the CONSULTs and CONCLUDEs
+   of requests from before the rule, whose history may be out of order.
 9. A history only grows. No entry is ever lost, renumbered or reworded, and a struck one stays
    struck, with its date and reason, through any crash.
+10. CONCLUDEALL ends all of a request's open consultations or none of them, through any crash.
+11. CONCLUDEALL moves no deadline, and changes no other request and no consultation that was already
+    concluded.
 
 ## Other rules
 - A request keeps the statutory and extension periods that were configured when it was entered.
@@ -56,3 +63,5 @@ Rules 1 to 6 are about a request's standing entries, which are those that aren't
 - A correction that neither reopens a request nor moves its deadline brings no second reminder.
   Several that come between two checks for reminders bring one, of the request as it then stands.
 - An id that's received afresh is reminded of as a new request is.
+- A CONCLUDEALL uses up its date for that id for good, even if its entries are struck or the id is
+  received afresh. One with no date counts as dated today. A CONCLUDE uses up no date.
