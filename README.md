@@ -53,6 +53,7 @@ two, for a mistyped date. So `CONSULT foi-17 07/01/2027` gets `ERR bad_name`.
 | `RECEIVE id [date]` | Enters a request. | `OK deadline` |
 | `CONSULT id submitter [date]` | Opens a consultation. A request can have 1,000. | `OK deadline` |
 | `CONCLUDE id submitter [date]` | Ends that consultation. | `OK deadline` |
+| `CONCLUDEALL id [date]` | Ends every open consultation on that request, or none. | `OK deadline` |
 | `CLOSE id [date]` | Closes a request that was answered or withdrawn. | `OK deadline` |
 | `STRIKE id n reason` | Takes back entry n. | `OK deadline`, or `OK` for a `RECEIVE` |
 | `REDATE id n date reason` | Strikes entry n, a `RECEIVE`, and adds one with that date. | `OK deadline` |
@@ -98,6 +99,11 @@ an earlier build extended stays extended, however late it was consulted, until i
 request, or it gets `ERR date_too_early`. So one submitter's history has to be entered in order, and
 they can't be consulted again on the day of a conclusion. Different submitters can be entered in any
 order.
+
+**Ending them all.** `CONCLUDEALL` enters an ordinary `CONCLUDE` for each open consultation, late
+ones included, in the order that `EXPLAIN` lists them. Each can be struck, and entered again, by
+itself. If any would be refused, it ends none, and gives the first one's refusal. If none is open,
+it gives `ERR not_consulting`. The request stays open, and can be consulted on again.
 
 **Histories.** Each accepted `RECEIVE`, `CONSULT`, `CONCLUDE` or `CLOSE` is an *entry*, numbered
 from 1. An entry *stands* until it's struck, and every other rule goes by the standing ones. A

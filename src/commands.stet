@@ -16,6 +16,7 @@ pub type Command =
   | strike(id: Name, entry: Int, strike: Strike)
   | redate(id: Name, entry: Int, day: Day, strike: Strike)
   | reenter(id: Name, entry: Int, today: Day)
+  | conclude_all(id: Name, day: Day)
 
 pub Command is Bytes
 
@@ -81,6 +82,10 @@ pub fn run(edit office: Office, command: Command) -> Day? {
       office.enter(id, :conclude(submitter, day))
       office.due_day(id)
     }
+    :conclude_all(id, day) => {
+      office.conclude_all(id, day)
+      office.due_day(id)
+    }
     :close(id, day) => {
       office.enter(id, :close(day))
       office.due_day(id)
@@ -106,7 +111,7 @@ pub spec fn subject(command: Command) -> Name? {
   match command {
     :set_policy(_) => none
     :receive(id, _) | :consult(id, _, _) | :conclude(id, _, _) | :close(id, _) => id
-    :strike(id, _, _) | :redate(id, _, _, _) | :reenter(id, _, _) => id
+    :strike(id, _, _) | :redate(id, _, _, _) | :reenter(id, _, _) | :conclude_all(id, _) => id
   }
 }
 
@@ -114,6 +119,7 @@ pub spec fn subject(command: Command) -> Name? {
 pub spec fn reported(command: Command) -> Event? {
   match command {
     :set_policy(_) | :strike(_, _, _) | :redate(_, _, _, _) | :reenter(_, _, _) => none
+    :conclude_all(_, _) => none
     :receive(_, day) => :receive(day)
     :consult(_, submitter, day) => :consult(submitter, day)
     :conclude(_, submitter, day) => :conclude(submitter, day)
@@ -138,6 +144,7 @@ spec fn is_allowed(command: Command, office: Office) -> Bool {
     :strike(_, entry, _) => docket.may_strike(entry)
     :redate(_, entry, day, _) => docket.may_redate(entry, day)
     :reenter(_, entry, today) => docket.may_reenter(entry, today)
+    :conclude_all(_, day) => docket.may_conclude_all(day)
     else =>
       reported(command) is some(event) and docket.allows(event) and not docket.has_struck(event)
   }
@@ -153,6 +160,7 @@ spec fn was_carried_out(command: Command, before: Office, after: Office) -> Bool
     :strike(_, entry, strike) => now.is_after_strike(was, entry, strike)
     :redate(_, entry, day, strike) => now.is_after_redate(was, entry, day, strike, policy.calendar)
     :reenter(_, entry, _) => now.is_after_reenter(was, entry, policy.terms, policy.calendar)
+    :conclude_all(_, day) => now.is_after_conclude_all(was, day)
     else => reported(command) is some(event)
       and now.is_after_enter(was, event, policy.terms, policy.calendar)
   }

@@ -80,12 +80,41 @@ pub fn Docket.enter(edit self, event: Event, terms: Terms, calendar: Calendar) {
   claim if fails { identical(self, old self) }
 
   request = @request_after(event, terms, calendar)
-  if @entries.any(entry => entry.struck is not none and entry.event == event) {
-    fail Refusal.struck
-  }
+  @check_not_struck(event)
 
   @request = request
   @entries.push(Entry { event })
+}
+
+// Enters a CONCLUDE for each open consultation, or for none if any of them is refused.
+pub fn Docket.conclude_all(edit self, day: Day) {
+  claim succeeds == (old self).may_conclude_all(day)
+  claim if succeeds { @is_after_conclude_all(old self, day) }
+  claim if fails { identical(self, old self) }
+
+  was = @request else fail Refusal.no_such_request
+  was.check_open()
+
+  var request = copy was, added = List<Entry>()
+  for each in was.consultations {
+    if each.concluded is none {
+      event: Event = :conclude(each.submitter, day)
+      request.conclude(each.submitter, day)
+      @check_not_struck(event)
+      added.push(Entry { event })
+    }
+  }
+
+  if added.is_empty() { fail Refusal.not_consulting }
+
+  @request = request
+  @entries.append(added)
+}
+
+fn Docket.check_not_struck(self, event: Event) {
+  if @entries.any(entry => entry.struck is not none and entry.event == event) {
+    fail Refusal.struck
+  }
 }
 
 fn Docket.request_after(self, event: Event, terms: Terms, calendar: Calendar) -> Request {
@@ -287,6 +316,37 @@ spec fn Docket.shows(self, before: Docket, event: Event, terms: Terms, calendar:
     :conclude(submitter, day) => now.is_after_conclude(was, submitter, day)
     :close(day) => now.is_after_close(was, day, calendar)
   }
+}
+
+pub spec fn Docket.may_conclude_all(self, day: Day) -> Bool {
+  @request is some(request)
+    and request.consultations.any(each => each.concluded is none)
+    and every each in request.consultations {
+      if each.concluded is none {
+        each.opened <= day and not @has_struck(:conclude(each.submitter, day))
+      }
+    }
+}
+
+// Each consultation that was open has ended on that day and has an entry, in the same order. The
+// others are as they were.
+pub spec fn Docket.is_after_conclude_all(self, before: Docket, day: Day) -> Bool {
+  before.request is some(was)
+    and @request is some(now)
+    and now.has_start_of(was)
+    and now.closure is none
+    and now.consultations == all_ended(was.consultations, day)
+    and @entries == before.entries + conclusions(was.consultations, day)
+}
+
+spec fn all_ended(consultations: [Consultation], day: Day) -> [Consultation] {
+  consultations.map(each => Consultation { ..each, concluded: each.concluded else day })
+}
+
+spec fn conclusions(consultations: [Consultation], day: Day) -> [Entry] {
+  consultations
+    .filter(each => each.concluded is none)
+    .map(each => Entry { event: :conclude(each.submitter, day) })
 }
 
 spec fn Docket.has_room_to_strike(self) -> Bool {

@@ -122,6 +122,19 @@ pub fn Office.enter(edit self, id: Name, event: Event) {
   }
 }
 
+pub fn Office.conclude_all(edit self, id: Name, day: Day) {
+  spec was = (old self).docket_of(id)
+  claim succeeds == was.may_conclude_all(day)
+  claim if succeeds {
+    @docket_named(id) is some(now) and now.is_after_conclude_all(was, day)
+  }
+
+  claim @changes_only(old self, id)
+  claim if succeeds { @marks_news(old self, false) and @hides_nothing(old self) }
+
+  @update(@number_of(id), is_correction: false, (docket, _) => docket.conclude_all(day))
+}
+
 pub fn Office.reenter(edit self, id: Name, entry: Int, today: Day) {
   spec was = (old self).docket_of(id)
   claim succeeds == was.may_reenter(entry, today)

@@ -15,6 +15,7 @@ pub fn parse(line: [u8], today: Day) -> Line {
     match command {
       :set_policy(_) => false
       :receive(_, day) | :consult(_, _, day) | :conclude(_, _, day) | :close(_, day) => day <= today
+      :conclude_all(_, day) => day <= today
       :strike(_, _, strike) => strike.day == today
       :redate(_, _, day, strike) => day <= today and strike.day == today
       :reenter(_, _, day) => day == today
@@ -30,6 +31,8 @@ pub fn parse(line: [u8], today: Day) -> Line {
     )
     ["CONCLUDE", id, submitter, ..] =>
       :command(:conclude(parse_name(id), parse_name(submitter), parse_event_day(words[3..], today)))
+    ["CONCLUDEALL", id, ..] =>
+      :command(:conclude_all(parse_name(id), parse_event_day(words[2..], today)))
     ["CLOSE", id, ..] => :command(:close(parse_name(id), parse_event_day(words[2..], today)))
     ["STRIKE", id, entry, _, ..] =>
       :command(:strike(parse_name(id), parse_entry_number(entry), parse_strike(words[3..], today)))
@@ -49,8 +52,8 @@ pub fn parse(line: [u8], today: Day) -> Line {
     ["QUEUE", due, id] => :query(:queue(QueueEntry { due: parse_day(due), id: parse_name(id) }))
     ["WATCH"] => :watch
     [
-      "RECEIVE" | "CONSULT" | "CONCLUDE" | "CLOSE" | "STRIKE" | "REDATE" | "REENTER" | "DEADLINE"
-        | "EXPLAIN" | "HISTORY" | "QUEUE" | "WATCH",
+      "RECEIVE" | "CONSULT" | "CONCLUDE" | "CONCLUDEALL" | "CLOSE" | "STRIKE" | "REDATE" | "REENTER"
+        | "DEADLINE" | "EXPLAIN" | "HISTORY" | "QUEUE" | "WATCH",
       ..,
     ] => fail Refusal.bad_arguments
     else => fail Refusal.unknown_command

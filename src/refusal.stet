@@ -9,7 +9,7 @@ pub type Refusal =
   | no_such_request         // No request has that id, or its RECEIVE has been struck.
   | date_too_early          // The date is before something that has to come first.
   | already_consulting      // That submitter's consultation is open already.
-  | not_consulting          // That submitter has no open consultation.
+  | not_consulting          // That submitter has no open consultation, or for CONCLUDEALL none has.
   | too_many_consultations  // The request has no room for another.
   | request_closed          // The request has been closed.
   | still_consulting        // The request can't be closed, because a consultation is open.

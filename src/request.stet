@@ -421,7 +421,7 @@ fn Request.last_consultation_with(self, submitter: Name) -> Size {
     else panic("a standing entry's consultation is on its request")
 }
 
-fn Request.check_open(self) {
+pub fn Request.check_open(self) {
   if @closure is not none { fail Refusal.request_closed }
 }
 

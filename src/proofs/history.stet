@@ -30,6 +30,7 @@ pub fn a_docket_stays_faithful(take office: Office, command: Command, id: Name) 
         after_enter(was, now, :consult(submitter, day), policy.terms, policy.calendar)
       :conclude(_, submitter, day) =>
         after_enter(was, now, :conclude(submitter, day), policy.terms, policy.calendar)
+      :conclude_all(_, day) => after_conclude_all(was, now, day)
       :close(_, day) => after_enter(was, now, :close(day), policy.terms, policy.calendar)
       :strike(_, entry, strike) => after_strike(was, now, entry, strike)
       :redate(_, entry, day, strike) => after_redate(was, now, entry, day, strike, policy.calendar)
@@ -44,6 +45,11 @@ pub fn a_docket_stays_faithful(take office: Office, command: Command, id: Name) 
 
 proof fn after_enter(was: Docket, now: Docket, event: Event, terms: Terms, calendar: Calendar) {
   require was.is_faithful(), was.allows(event), now.is_after_enter(was, event, terms, calendar)
+  claim now.is_faithful()
+}
+
+proof fn after_conclude_all(was: Docket, now: Docket, day: Day) {
+  require was.is_faithful(), was.may_conclude_all(day), now.is_after_conclude_all(was, day)
   claim now.is_faithful()
 }
 
