@@ -105,6 +105,10 @@ ones included, in the order that `EXPLAIN` lists them. Each can be struck, and e
 itself. If any would be refused, it ends none, and gives the first one's refusal. If none is open,
 it gives `ERR not_consulting`. The request stays open, and can be consulted on again.
 
+A second `CONCLUDEALL` with the same id and date may only be a resend, and would end consultations
+that the first never saw. So if it would otherwise be accepted, it gets `ERR already_concluded`. If
+it's meant, send a `CONCLUDE` for each.
+
 **Histories.** Each accepted `RECEIVE`, `CONSULT`, `CONCLUDE` or `CLOSE` is an *entry*, numbered
 from 1. An entry *stands* until it's struck, and every other rule goes by the standing ones. A
 request that an earlier build saved begins with its `RECEIVE`, then each `CONSULT` followed by its

@@ -19,6 +19,7 @@ fn command_for(step: Step) -> Command? {
     :receive(id, day) => :receive(id.name, monday + day)
     :consult(id, submitter, day) => :consult(id.name, submitter.name, monday + day)
     :conclude(id, submitter, day) => :conclude(id.name, submitter.name, monday + day)
+    :conclude_all(id, day) => :conclude_all(id.name, monday + day)
     :close(id, day) => :close(id.name, monday + day)
     :strike(id, number) => :strike(id.name, number, slip)
     :redate(id, number, day) => :redate(id.name, number, monday + day, slip)

@@ -25,7 +25,12 @@ pub type Reason = Text where 1 <= it.size <= 200 and it.bytes.all(byte => byte i
 // When an entry was struck, and why.
 pub data Strike { day: Day, reason: Reason }
 
-pub data Entry { event: Event, struck: Strike? = none, is_reentered: Bool = false }
+pub data Entry {
+  event: Event,
+  struck: Strike? = none,
+  is_reentered: Bool = false,
+  is_by_conclude_all: Bool = false,  // It's only there so that a resend can be refused.
+}
 
 pub type Docket {
   pub readonly id: Name,
@@ -101,11 +106,16 @@ pub fn Docket.conclude_all(edit self, day: Day) {
       event: Event = :conclude(each.submitter, day)
       request.conclude(each.submitter, day)
       @check_not_struck(event)
-      added.push(Entry { event })
+      added.push(Entry { event, is_by_conclude_all: true })
     }
   }
 
   if added.is_empty() { fail Refusal.not_consulting }
+
+  // A resend would otherwise end the consultations that were entered or reopened since.
+  if @entries.any(entry => entry.is_by_conclude_all and entry.event.day() == day) {
+    fail Refusal.already_concluded
+  }
 
   @request = request
   @entries.append(added)
@@ -241,6 +251,7 @@ pub spec fn Docket.continues(self, before: Docket) -> Bool {
   @id == before.id and @entries.size >= before.entries.size and every at, was in before.entries {
     now = @entries[at]
     now.event == was.event
+      and now.is_by_conclude_all == was.is_by_conclude_all
       and if was.struck is not none { now.struck == was.struck }
       and if was.is_reentered { now.is_reentered }
   }
@@ -276,6 +287,10 @@ spec fn times_in(consultations: [Consultation], event: Event) -> Int {
 
 pub spec fn Docket.has_struck(self, event: Event) -> Bool {
   any entry in @entries { entry.event == event and entry.struck is not none }
+}
+
+pub spec fn Docket.has_concluded_all(self, day: Day) -> Bool {
+  any entry in @entries { entry.is_by_conclude_all and entry.event.day() == day }
 }
 
 pub spec fn Docket.entry(self, number: Int) -> Entry? {
@@ -320,6 +335,7 @@ spec fn Docket.shows(self, before: Docket, event: Event, terms: Terms, calendar:
 
 pub spec fn Docket.may_conclude_all(self, day: Day) -> Bool {
   @request is some(request)
+    and not @has_concluded_all(day)
     and request.consultations.any(each => each.concluded is none)
     and every each in request.consultations {
       if each.concluded is none {
@@ -346,7 +362,7 @@ spec fn all_ended(consultations: [Consultation], day: Day) -> [Consultation] {
 spec fn conclusions(consultations: [Consultation], day: Day) -> [Entry] {
   consultations
     .filter(each => each.concluded is none)
-    .map(each => Entry { event: :conclude(each.submitter, day) })
+    .map(each => Entry { event: :conclude(each.submitter, day), is_by_conclude_all: true })
 }
 
 spec fn Docket.has_room_to_strike(self) -> Bool {

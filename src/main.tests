@@ -1340,6 +1340,83 @@ test "CONCLUDEALL ends none if one would be refused, and gives the first one's r
   })
 }
 
+test "a CONCLUDEALL that's sent again doesn't end a consultation that was entered since" {
+  restart = each("none", "kill", "shutdown")
+  with_server(() => {
+    expect_replies("ann", [
+      ("RECEIVE foi 2027-02-01", "OK 2027-03-01"),
+      ("CONSULT foi acme 2027-02-02", "OK 2027-03-15"),
+      ("CONCLUDEALL foi", "OK 2027-03-15"),
+      ("CONCLUDEALL foi 2027-03-01", "ERR not_consulting"),
+      ("CONSULT foi birch", "OK 2027-03-15"),
+    ])
+    if restart == "kill" { kill() } else if restart == "shutdown" { send_sigterm() }
+    if restart != "none" { start([]) }
+    expect_replies("bob", [
+      ("CONCLUDEALL foi 2027-03-01", "ERR already_concluded"),
+      ("CONCLUDEALL foi", "ERR already_concluded"),
+      ("CLOSE foi", "ERR still_consulting"),
+      ("CONCLUDE foi birch", "OK 2027-03-15"),
+    ])
+  })
+}
+
+test "a CONCLUDEALL's entries are struck and entered again singly, and its date stays used" {
+  with_server(() => {
+    expect_replies("ann", [
+      ("RECEIVE foi 2027-02-01", "OK 2027-03-01"),
+      ("CONSULT foi acme 2027-02-02", "OK 2027-03-15"),
+      ("CONSULT foi birch 2027-02-02", "OK 2027-03-15"),
+      ("CONCLUDEALL foi 2027-02-10", "OK 2027-03-15"),
+      ("STRIKE foi 4 slip", "OK 2027-03-15"),
+      ("CONCLUDEALL foi 2027-02-10", "ERR struck"),
+      ("REENTER foi 4", "OK 2027-03-15"),
+      ("CONCLUDEALL foi 2027-02-10", "ERR not_consulting"),
+    ])
+    for number in [5, 3, 6, 2, 1] {
+      expect send("ann", "STRIKE foi {number} slip").starts_with("OK")
+    }
+
+    expect_replies("ann", [
+      ("CONCLUDEALL foi 2027-02-10", "ERR no_such_request"),
+      ("RECEIVE foi 2027-02-02", "OK 2027-03-02"),
+      ("CONSULT foi cedar 2027-02-03", "OK 2027-03-16"),
+      ("CONCLUDEALL foi 2027-02-10", "ERR already_concluded"),
+      ("CONCLUDEALL foi 2027-02-09", "OK 2027-03-16"),
+    ])
+  })
+}
+
+// The last build without CONCLUDEALL left these at SIGTERM.
+const data_before_conclude_all = embed "../test/data_before_conclude_all/"
+
+test "a history that an earlier build saved is kept, and its CONCLUDEs use up no date" {
+  with_saved_data(data_before_conclude_all, () => {
+    expect send("ann", "CONCLUDEALL old 2026-12-18") == "ERR struck"
+    expect send("ann", "CONCLUDEALL old 2026-12-21") == "OK 2027-01-21"
+    expect send("ann", "HISTORY old") == """
+      OK 8
+      1 RECEIVE 2026-12-07
+      2 CONSULT acme 2026-12-09
+      3 CONSULT birch 2026-12-10
+      4 CONSULT cedar 2026-12-10
+      5 CONCLUDE birch 2026-12-21
+      6 CONCLUDE cedar 2026-12-18 struck 2027-01-07 given more time
+      7 CONCLUDE acme 2026-12-21
+      8 CONCLUDE cedar 2026-12-21
+      """
+  })
+}
+
+test "CONCLUDEALL ends an earlier build's duplicate consultation, and one that's named like a date" {
+  with_saved_data(old_data, () => {
+    expect send("ann", "CONCLUDEALL old 2027-01-05") == "OK 2027-01-14"
+    expect send("ann", "HISTORY old")
+      .ends_with("\n6 CONCLUDE acme 2027-01-05\n7 CONCLUDE 07/01/2027 2027-01-05")
+    expect send("ann", "CLOSE old") == "OK 2027-01-14"
+  })
+}
+
 // ## Against the model
 
 type Steps = List<Step> where it.size <= 24
@@ -1353,6 +1430,7 @@ fn take_step(connection: Str, step: Step, notice: Length) -> Text? {
     :receive(id, day) => "RECEIVE {id.name} {date(day)}"
     :consult(id, submitter, day) => "CONSULT {id.name} {submitter.name} {date(day)}"
     :conclude(id, submitter, day) => "CONCLUDE {id.name} {submitter.name} {date(day)}"
+    :conclude_all(id, day) => "CONCLUDEALL {id.name} {date(day)}"
     :close(id, day) => "CLOSE {id.name} {date(day)}"
     :strike(id, number) => "STRIKE {id.name} {number} slip"
     :redate(id, number, day) => "REDATE {id.name} {number} {date(day)} slip"

@@ -14,6 +14,7 @@ pub type Step =
   | receive(Id, Offset)
   | consult(Id, Submitter, Offset)
   | conclude(Id, Submitter, Offset)
+  | conclude_all(Id, Offset)
   | close(Id, Offset)
   | strike(Id, Number)
   | redate(Id, Number, Offset)
@@ -23,7 +24,7 @@ pub type Step =
 pub fn Step.id(self) -> Id? {
   match self {
     :receive(id, _) | :consult(id, _, _) | :conclude(id, _, _) | :close(id, _) => id
-    :strike(id, _) | :redate(id, _, _) | :reenter(id, _) => id
+    :strike(id, _) | :redate(id, _, _) | :reenter(id, _) | :conclude_all(id, _) => id
     :configure(_, _, _) | :snapshot => none
   }
 }
@@ -33,6 +34,7 @@ pub fn Step.with_id(self, id: Id) -> Step {
     :receive(_, day) => :receive(id, day)
     :consult(_, submitter, day) => :consult(id, submitter, day)
     :conclude(_, submitter, day) => :conclude(id, submitter, day)
+    :conclude_all(_, day) => :conclude_all(id, day)
     :close(_, day) => :close(id, day)
     :strike(_, number) => :strike(id, number)
     :redate(_, number, day) => :redate(id, number, day)
@@ -88,12 +90,13 @@ data Line {
   is_reentered: Bool = false,
 }
 
-// It keeps only the histories, and reads each request afresh from its standing lines.
+// It keeps no requests, and reads each afresh from its history's standing lines.
 pub type Model {
   statutory_days: Int = 0,
   extension_days: Int = 0,
   holidays: List<Int> = [],
   histories: Map<Id, List<Line>> = Map(),
+  concluded_all: List<(Id, Int)> = [],  // Each CONCLUDEALL that was accepted.
 }
 
 pub fn Model.new() -> Model { Model {} }
@@ -177,6 +180,7 @@ pub fn Model.apply(edit self, step: Step) -> Text? {
 
       @add_line(id, step)
     }
+    :conclude_all(id, day) => return @conclude_all(id, day)
     :strike(id, number) => return @strike(id, number)
     :redate(id, number, day) => return @redate(id, number, day)
     :reenter(id, number) => return @reenter(id, number)
@@ -226,6 +230,24 @@ fn Model.add_line(edit self, id: Id, step: Step) {
   }
 
   @histories.get_or_insert(id, []).push(line)
+}
+
+// Types each CONCLUDE in turn, and goes back to where it began if one is refused.
+fn Model.conclude_all(edit self, id: Id, day: Offset) -> Text? {
+  entry = @state(id) else return "no_such_request"
+  if entry.closing is not none { return "request_closed" }
+  open = entry.consultations.filter(each => each.concluded is none)
+  if open.is_empty() { return "not_consulting" }
+
+  var trial = copy self
+  for each in open {
+    if trial.apply(:conclude(id, each.submitter, day)) is some(word) { return word }
+  }
+
+  if @concluded_all.has((id, day)) { return "already_concluded" }
+  @concluded_all.push((id, day))
+  @histories = trial.histories
+  none
 }
 
 fn Step.submitter(self) -> Submitter? {

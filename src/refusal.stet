@@ -24,3 +24,4 @@ pub type Refusal =
   | not_a_receipt           // That entry isn't a RECEIVE.
   | same_date               // The request has that date of receipt already.
   | date_too_late           // The date of receipt is after a consultation opened.
+  | already_concluded       // The id has had a CONCLUDEALL with that date, so it may be a resend.

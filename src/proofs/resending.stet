@@ -15,6 +15,7 @@ spec fn is_on_record(command: Command, office: Office) -> Bool {
     :strike(_, number, _) | :redate(_, number, _, _) =>
       docket.entry(number) is some(entry) and entry.struck is not none
     :reenter(_, number, _) => docket.entry(number) is some(entry) and entry.is_reentered
+    :conclude_all(_, day) => docket.has_concluded_all(day)
     else => docket.entries.any(entry => entry.event == reported(command))
   }
 }
