@@ -1387,6 +1387,60 @@ test "a CONCLUDEALL's entries are struck and entered again singly, and its date 
   })
 }
 
+fn consult_three() {
+  expect send("ann", "RECEIVE foi") == "OK 2027-03-29"
+  for submitter in ["acme", "birch", "cedar"] {
+    expect send("ann", "CONSULT foi {submitter}") == "OK 2027-04-12"
+  }
+}
+
+test "whatever fails, CONCLUDEALL ends all or none, and acts once if it's sent again" {
+  with_server(() => {
+    consult_three()
+    reply = simulate(() => send("bob", "CONCLUDEALL foi"))
+
+    power_loss()
+    start([])
+    ended = send("cy", "HISTORY foi").count("CONCLUDE")
+    expect send("cy", "EXPLAIN foi").count("2027-03-01 2027-03-01\n")
+      == if ended == 0 { 0 } else { 4 }
+    match reply {
+      "OK 2027-04-12" => expect ended == 3
+      "ERR unavailable" => expect ended == 0
+      "ERR outcome_unknown" | "" => expect ended is 0 | 3
+      else => panic("an unexpected reply")
+    }
+
+    expect send("cy", "CONSULT foi dale") == "OK 2027-04-12"
+    expect send("cy", "CONCLUDEALL foi 2027-03-01")
+      == if ended == 0 { "OK 2027-04-12" } else { "ERR already_concluded" }
+  })
+}
+
+test "when caseworkers conclude and consult at once, each consultation is ended at most once" {
+  with_server(() => {
+    consult_three()
+    lines = ["CONCLUDEALL foi", "CONCLUDEALL foi", "CONCLUDE foi birch", "CONSULT foi dale"]
+    replies = simulate(only: [], () => tasks.map_index(4, i => send("{i}", lines[i])))
+    both = replies[..2].sorted()
+    expect both[0][..] is "ERR not_consulting" | "ERR already_concluded"
+    expect both[1] == "OK 2027-04-12" and replies[3] == "OK 2027-04-12"
+
+    history = send("ann", "HISTORY foi")
+    for submitter in ["acme", "birch", "cedar"] {
+      expect history.count("CONCLUDE {submitter}") == 1
+    }
+
+    is_birch_first = history.bytes.find_bytes("CONCLUDE birch") is some(at)
+      and history[at..].contains("CONCLUDE acme")
+    expect replies[2] == if is_birch_first { "OK 2027-04-12" } else { "ERR not_consulting" }
+
+    // Dale's consultation is ended only if it came before the CONCLUDEALL.
+    is_dale_late = history.ends_with("CONSULT dale 2027-03-01")
+    expect history.count("CONCLUDE dale") == if is_dale_late { 0 } else { 1 }
+  })
+}
+
 // The last build without CONCLUDEALL left these at SIGTERM.
 const data_before_conclude_all = embed "../test/data_before_conclude_all/"
 

@@ -171,6 +171,37 @@ def the_longest_history_is_listed():
             assert server.wait(30) == 0
 
 
+def the_most_consultations_are_ended_at_once():
+    configure("tender", 1_000, 1_000, most_holidays())
+    name, received = "r" * 64, date(2019, 12, 31)
+    confirmed = f"OK {add_working_days(received, 2_000, most_holidays())}"
+    last = f"CONCLUDEALL {name} {received + timedelta(1)}"
+
+    with running("tender"):
+        caseworker = Caseworker()
+        assert caseworker.ask(f"RECEIVE {name} {received}").startswith("OK")
+        for i in range(1_000):
+            assert caseworker.ask(f"CONSULT {name} {i:064} {received}") == confirmed
+
+        assert caseworker.ask(f"CONCLUDEALL {name} {received}") == confirmed
+        for number in range(1_002, 2_002):
+            assert caseworker.ask(f"STRIKE {name} {number} slip") == confirmed
+
+        assert caseworker.ask(f"CONCLUDEALL {name} {received}") == "ERR struck"
+        assert caseworker.ask(last) == confirmed
+
+    # The first start follows a kill, and replays the log. The second loads a snapshot.
+    for _ in range(2):
+        with running("tender") as server:
+            caseworker = Caseworker()
+            assert caseworker.listing(f"HISTORY {name}")[2_001:] == [
+                f"{2_002 + i} CONCLUDE {i:064} {received + timedelta(1)}" for i in range(1_000)
+            ]
+            assert caseworker.ask(last) == "ERR not_consulting"
+            server.terminate()
+            assert server.wait(30) == 0
+
+
 def a_full_server_turns_a_newcomer_away():
     configure("crowded", 20, 10, [])
 
@@ -226,5 +257,6 @@ def short_of_memory_nothing_confirmed_is_lost():
 a_busy_office_is_rebuilt()
 the_largest_request_is_explained()
 the_longest_history_is_listed()
+the_most_consultations_are_ended_at_once()
 a_full_server_turns_a_newcomer_away()
 short_of_memory_nothing_confirmed_is_lost()
