@@ -59,6 +59,10 @@ pub fn run(edit office: Office, command: Command) -> Day? {
 
   claim if command is :strike(_, _, _) { office.extends_nothing(old office) }
 
+  // **CONCLUDEALL moves no deadline,** whatever its date, and neither earns nor loses the
+  // extension.
+  claim if command is :conclude_all(_, _) { office.keeps_every_deadline(old office) }
+
   // **A request is reminded of afresh** just when it comes into the queue, or a correction moves
   // it. The reminders rely on that being enough.
   claim if succeeds and command is not :set_policy(_) {

@@ -97,11 +97,29 @@ pub fn Docket.conclude_all(edit self, day: Day) {
   claim if succeeds { @is_after_conclude_all(old self, day) }
   claim if fails { identical(self, old self) }
 
+  // It leaves nobody to hold up a CLOSE, and ends no consultation before it began.
+  claim if succeeds and old @request is some(before) {
+    @request is some(now) and every at, each in before.consultations {
+      now.consultations.get(at)?.concluded is some(end)
+        and (each.concluded == end or (each.concluded is none and each.opened <= end))
+    }
+  }
+
   was = @request else fail Refusal.no_such_request
   was.check_open()
 
   var request = copy was, added = List<Entry>()
-  for each in was.consultations {
+  for at, each in was.consultations {
+    invariant request.has_start_of(was) and request.closure is none
+    invariant request.consultations
+      == all_ended(was.consultations[..at], day) + was.consultations[at..]
+    invariant added == conclusions(was.consultations[..at], day)
+    invariant every done in was.consultations[..at] {
+      if done.concluded is none {
+        done.opened <= day and not @has_struck(:conclude(done.submitter, day))
+      }
+    }
+
     if each.concluded is none {
       event: Event = :conclude(each.submitter, day)
       request.conclude(each.submitter, day)

@@ -130,6 +130,7 @@ pub fn Office.conclude_all(edit self, id: Name, day: Day) {
   }
 
   claim @changes_only(old self, id)
+  claim @keeps_every_deadline(old self)
   claim if succeeds { @marks_news(old self, false) and @hides_nothing(old self) }
 
   @update(@number_of(id), is_correction: false, (docket, _) => docket.conclude_all(day))
@@ -409,6 +410,16 @@ pub spec fn Office.keeps_deadlines_before(self, before: Office, day: Day) -> Boo
       @dockets.get(number)?.request is some(now)
         and now.deadline(@policy.calendar).due == missed.due
     }
+  }
+}
+
+// Each request has the deadline that it had `before`, and is extended just if it was.
+pub spec fn Office.keeps_every_deadline(self, before: Office) -> Bool {
+  every number, docket in before.dockets {
+    @is_extended(number) == before.is_extended(number)
+      and if docket.request is some(was) and was.deadline(before.policy.calendar) returns kept {
+        @dockets.get(number)?.request is some(now) and now.deadline(@policy.calendar) == kept
+      }
   }
 }
 

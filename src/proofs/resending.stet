@@ -4,8 +4,9 @@
 // The last step needs the request to be faithful to its history, which history.stet shows, and to
 // be in order. It is for a request that hasn't been entered yet, and then stays so. One that an
 // earlier build saved may be out of order.
+import ../calendar { Day }
 import ../commands { Command, reported, subject }
-import ../docket { Event, times_standing }
+import ../docket { Docket, Event, times_standing }
 import ../office { Office }
 import ../request { Name }
 import ./history { try_to_run }
@@ -50,8 +51,25 @@ pub fn a_change_leaves_a_record(take office: Office, change: Command) -> ProofOn
   proved require change is not :set_policy(_)
   claim result
 
+  spec before = office
   is_accepted = try_to_run(edit office, change)
+  prove if is_accepted and change is :conclude_all(id, day) {
+    office.docket_of(id).has_concluded_all(day)
+  } by {
+    if change is :conclude_all(id, day) {
+      conclude_all_leaves_a_record(before.docket_of(id), office.docket_of(id), day)
+    }
+  }
+
   proof_only(if is_accepted { is_on_record(change, office) })
+}
+
+proof fn conclude_all_leaves_a_record(was: Docket, now: Docket, day: Day) {
+  require was.may_conclude_all(day), now.is_after_conclude_all(was, day)
+  claim now.has_concluded_all(day)
+
+  prove now.entries.size > was.entries.size
+  prove now.entries[was.entries.size].is_by_conclude_all
 }
 
 pub fn a_record_is_kept(take office: Office, change: Command, later: Command) -> ProofOnly<Bool> {
