@@ -110,7 +110,6 @@ pub fn Docket.conclude_all(edit self, day: Day) {
 
   var request = copy was, added = List<Entry>()
   for at, each in was.consultations {
-    invariant request.has_start_of(was) and request.closure is none
     invariant request.consultations
       == all_ended(was.consultations[..at], day) + was.consultations[at..]
     invariant added == conclusions(was.consultations[..at], day)

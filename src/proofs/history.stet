@@ -89,8 +89,4 @@ proof fn after_redate(
     was.may_redate(number, day),
     now.is_after_redate(was, number, day, strike, calendar)
   claim now.is_faithful()
-
-  prove every other: Event {
-    if other is not :receive(_) { now.times_shown(other) == was.times_shown(other) }
-  }
 }

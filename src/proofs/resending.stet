@@ -67,9 +67,6 @@ pub fn a_change_leaves_a_record(take office: Office, change: Command) -> ProofOn
 proof fn conclude_all_leaves_a_record(was: Docket, now: Docket, day: Day) {
   require was.may_conclude_all(day), now.is_after_conclude_all(was, day)
   claim now.has_concluded_all(day)
-
-  prove now.entries.size > was.entries.size
-  prove now.entries[was.entries.size].is_by_conclude_all
 }
 
 pub fn a_record_is_kept(take office: Office, change: Command, later: Command) -> ProofOnly<Bool> {
