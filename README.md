@@ -195,15 +195,20 @@ silent minutes unless it's watching, and after these:
   were. `REDATE` keeps the request's periods and consultations, and judges each by the new original
   deadline.
 
+**Ending all consultations**
+- An accepted `CONCLUDEALL` ends every open consultation on its date, and none before it opened. It
+  adds one `CONCLUDE` entry for each, in the consultations' order. A refused one ends none.
+- It moves no deadline, and changes no other request and no consultation that was already concluded.
+
 **Commands and questions**
 - Every request can be found by its id, and no two share one.
 - A command is accepted just when its request allows it, and no line is taken as a command that's
   dated after today. An accepted command does what it says to that request, leaves the others
   alone, and returns that request's deadline if it still has one. A refused one changes nothing.
 - A change that was accepted is refused if it's sent again with its date, whatever commands came
-  between. For `STRIKE`, `REDATE` and `REENTER` that's always so. For the others it leaves out a
-  request on which an earlier build let one submitter's consultations share a day or be entered out
-  of order.
+  between. For `CONCLUDEALL`, `STRIKE`, `REDATE` and `REENTER` that's always so. For the others it
+  leaves out a request on which an earlier build let one submitter's consultations share a day or be
+  entered out of order.
 - `DEADLINE` and `EXPLAIN` find the named request and its deadline, `EXPLAIN` counts its struck
   entries, and `HISTORY` finds all of its entries.
 - A reply or reminder that's ready isn't held back while its connection runs the next command or
@@ -241,18 +246,21 @@ and stops the server if it isn't. That the order of striking always makes it so 
 
 - That the engine is wired to the proved commands and queries, and that the right snapshot and
   commands reach the disk and come back. The tests cut the power, fail the disk and kill the server
-  during each kind of command, a shutdown and a start.
+  during each kind of command, a shutdown and a start. That includes a crash leaving all of a
+  `CONCLUDEALL`'s entries or none.
 - That what an earlier build saved keeps its extension, and can be concluded and closed. The test
   starts on test/old_data, which that build wrote.
 - The order of the history that an earlier build's request is given. test/data_without_history is
   what the last such build wrote.
+- That the histories which the last build without `CONCLUDEALL` saved still open. It wrote
+  test/data_before_conclude_all.
 - Reading and adopting the config, the date at the office, the words of a command, which error a
   refused command gets, and the text of the replies. Generated sessions compare the server's replies
   with a plain model, src/model.tests, through changes of settings and restarts.
 - That each watcher's reminders are fetched and sent, within a minute and once a day, and when a
   silent connection is closed.
-- Many caseworkers at once, the largest request, the longest history, a full listener and running
-  short of memory, which test/run.py tries on the built server.
+- Many caseworkers at once, the largest request, the longest history, ending 1,000 consultations at
+  once, a full listener and running short of memory, which test/run.py tries on the built server.
 
 ## How it's built
 
