@@ -149,8 +149,9 @@ any entries are struck, `corrections` gives their count.
 **Reminders.** After `WATCH`, the connection gets one line a day for each open request that's near
 its deadline or past it, starting with today's. They come between replies, and within a minute of
 midnight or of the request being entered. If `STRIKE` or `REDATE` reopens a request or moves its
-deadline, its reminder comes within a minute too, even as a second one that day. A line looks like
-`REMINDER 2027-01-21 foi-17 due in 3 working days`, or ends in `due today` or `overdue`.
+deadline, and leaves it near or overdue, its reminder comes within a minute too, even as a second
+one that day. A line looks like `REMINDER 2027-01-21 foi-17 due in 3 working days`, or ends in
+`due today` or `overdue`.
 
 **Errors.** A refused command changes nothing, and gets `ERR` and one of the words that
 src/refusal.stet explains. The server closes the connection after `unknown_command`, after 30
@@ -166,6 +167,11 @@ silent minutes unless it's watching, and after these:
 ## What's proved
 
 **Deadlines**
+- The *original* deadline is the statutory number of working days after receipt, as counted
+  when the `RECEIVE` was entered. It doesn't change while that entry stands, and the deadline is
+  never before it, whatever happens to the holiday list.
+- An open request's *statutory* deadline is that count made by the current holidays, but is never
+  before the original.
 - A request becomes extended just when a consultation is entered that opened on or before its
   statutory deadline, or `REDATE` finds that one did. No other command or change of settings grants
   the extension, and only `STRIKE` and `REDATE` take it back.
@@ -174,17 +180,16 @@ silent minutes unless it's watching, and after these:
   it, and the end of one never does.
 - A `CONSULT`, `CONCLUDE` or `CLOSE` that's dated after a request's deadline doesn't move that
   deadline, even through `REENTER`.
-- The original deadline is the statutory number of working days after receipt. It doesn't change
-  while that `RECEIVE` stands, and the deadline is never before it, whatever happens to the holiday
-  list.
 - Every deadline is a working day, and so not a Saturday, a Sunday or a listed holiday.
 - Closing a request keeps the deadline that it has then. While that day is listed as a holiday, the
   deadline is the next working day. A closed request has no open consultation, and doesn't change
   unless it's reopened.
-- A request's merged periods cover exactly the days of its consultations, and don't overlap.
+- The `period`s in `EXPLAIN` cover exactly the days of the consultations, and don't overlap.
   Consultations that overlap are in one period, and one that shares no day with an earlier one
   begins another.
-- An open request's explanation has just the weekday holidays from receipt to its deadline.
+- An open request's explanation has just the weekday holidays after receipt and up to its deadline.
+- The numbers of statutory and extension days, and the holidays, don't change while the server is
+  listening.
 
 **Histories and corrections**
 - A history only grows. No command loses, renumbers or rewords an entry, and a struck one stays
@@ -192,8 +197,8 @@ silent minutes unless it's watching, and after these:
 - A request has just the dates of receipt, consulting, concluding and closing that its standing
   entries give, including a request that an earlier build saved.
 - `STRIKE` undoes only the entry that it names, and leaves the other consultations judged as they
-  were. `REDATE` keeps the request's periods and consultations, and judges each by the new original
-  deadline.
+  were. `REDATE` keeps the request's consultations and its numbers of statutory and extension days,
+  and judges each consultation as in time or late by the new original deadline.
 
 **Ending all consultations**
 - An accepted `CONCLUDEALL` ends every open consultation on its date, and none before it opened. It
@@ -202,37 +207,37 @@ silent minutes unless it's watching, and after these:
 
 **Commands and questions**
 - Every request can be found by its id, and no two share one.
-- A command is accepted just when its request allows it, and no line is taken as a command that's
-  dated after today. An accepted command does what it says to that request, leaves the others
-  alone, and returns that request's deadline if it still has one. A refused one changes nothing.
+- No command that's dated after today is accepted.
+- A well-formed command is accepted just when the rules under "The protocol" allow it, as long as
+  the server can save it. It then does what it says to that request, leaves the others alone, and
+  returns that request's deadline if it still has one. A refused one changes nothing.
 - A change that was accepted is refused if it's sent again with its date, whatever commands came
-  between. For `CONCLUDEALL`, `STRIKE`, `REDATE` and `REENTER` that's always so. For the others it
-  leaves out a request on which an earlier build let one submitter's consultations share a day or be
-  entered out of order.
+  between. The exception is a request on which an earlier build let one submitter's consultations
+  share a day or be entered out of order. There it's proved only of `CONCLUDEALL`, `STRIKE`,
+  `REDATE` and `REENTER`.
 - `DEADLINE` and `EXPLAIN` find the named request and its deadline, `EXPLAIN` counts its struck
   entries, and `HISTORY` finds all of its entries.
-- A reply or reminder that's ready isn't held back while its connection runs the next command or
-  question.
+- Once a reply or reminder is written to a connection, it's sent before that connection's next
+  command or question runs. That each is written as soon as it's ready is only tested.
 - The queue holds every open request under its deadline, and nothing else. A page has the next 100
   in order, or all that are left.
 
 **Reminders**
 - A reminder is of an open request that's near its deadline or past it, and has the right deadline
   and number of days.
-- A day's passes through the queue miss no such request, whatever commands come in the middle. One
-  that's entered, reopened or moved by a correction after a pass began is left to the next.
-- A request is owed a fresh reminder just when it comes into the queue, or `STRIKE` or `REDATE`
-  moves its deadline.
-- The periods and holidays don't change while the server is listening.
+- Each day's checks for a watcher's reminders find every such request, whatever commands come in
+  the middle of a check.
+- If such a request has just been entered or reopened, or had its deadline moved by `STRIKE` or
+  `REDATE`, the next check finds it, even if it has had a reminder that day.
 
 **Restarts**
-- A snapshot's rows and the logged commands read back from their bytes as they were written.
-- Restoring those rows gives the same histories, requests, deadlines and queue, and the same command
-  then has the same effect. A changed holiday list is applied after that.
+- From the snapshot and the commands that it saved, the same build gets back the same histories,
+  requests, deadlines and queue. Writing and reading the files is only tested.
 
 **Where the proofs stop.** They take today's date and the settings as given, and don't say which
 command a line's words become. They end at the dates and lists that a reply is made from, before
-those are put into words. They say nothing of a call that panics, and rely on the libraries' claims.
+those are put into words. They don't rule out the server stopping on a failed check, such as those
+below, and they rely on what Stet's libraries claim.
 
 ## What's checked at run time
 
@@ -248,15 +253,15 @@ and stops the server if it isn't. That the order of striking always makes it so 
   commands reach the disk and come back. The tests cut the power, fail the disk and kill the server
   during each kind of command, a shutdown and a start. That includes a crash leaving all of a
   `CONCLUDEALL`'s entries or none.
-- That what an earlier build saved keeps its extension, and can be concluded and closed. The test
-  starts on test/old_data, which that build wrote.
+- That what an earlier build saved keeps its deadline and extension, and can be concluded and
+  closed. The test starts on test/old_data, which that build wrote.
 - The order of the history that an earlier build's request is given. test/data_without_history is
   what the last such build wrote.
 - That the histories which the last build without `CONCLUDEALL` saved still open. It wrote
   test/data_before_conclude_all.
-- Reading and adopting the config, the date at the office, the words of a command, which error a
-  refused command gets, and the text of the replies. Generated sessions compare the server's replies
-  with a plain model, src/model.tests, through changes of settings and restarts.
+- Reading the config and applying it at a start, the date at the office, the words of a command,
+  which error a refused command gets, and the text of the replies. Generated sessions compare the
+  server's replies with a plain model, src/model.tests, through changes of settings and restarts.
 - That each watcher's reminders are fetched and sent, within a minute and once a day, and when a
   silent connection is closed.
 - Many caseworkers at once, the largest request, the longest history, ending 1,000 consultations at
