@@ -1471,6 +1471,100 @@ test "CONCLUDEALL ends an earlier build's duplicate consultation, and one that's
   })
 }
 
+// ## Putting a request right after a wrong config
+
+fn sample_with_holiday(holiday: Str) -> Text {
+  sample_config.replace(`"2026-12-25"`, "\"{holiday}\", \"2026-12-25\"")
+}
+
+test "REDATE to a request's own date takes back the day that a wrong holiday gave it" {
+  with_saved_data([], () => {
+    restart_with(sample_with_holiday("2026-12-24"))
+    expect send("ann", "RECEIVE h 2026-11-30") == "OK 2026-12-31"
+    restart_with(sample_config)
+    expect send("bob", "CONSULT h x 2026-12-31") == "OK 2027-01-15"
+    expect send("cy", "WATCH") == "OK"
+    expect send("bob", "REDATE h 1 2026-11-30 wrong holiday") == "OK 2026-12-30"
+    expect reminders_sent("cy") == "REMINDER 2026-12-30 h overdue"
+    expect_replies("bob", [
+      ("REDATE h 1 2026-11-30 wrong holiday", "ERR already_struck"),
+      ("REDATE h 3 2026-11-30 again", "ERR same_date"),
+    ])
+
+    kill()
+    start([])
+    explanation = send("di", "EXPLAIN h")
+    expect explanation.contains("\noriginal 2026-12-30 after 20 working days\n")
+    expect explanation.contains("\nnot extended: consulted late\n")
+    expect explanation.contains("\ncorrections 1\n")
+    expect send("di", "HISTORY h") == """
+      OK 3
+      1 RECEIVE 2026-11-30 struck 2027-01-07 wrong holiday
+      2 CONSULT x 2026-12-31
+      3 RECEIVE 2026-11-30
+      """
+  })
+}
+
+test "REDATE to a request's own date extends it if only a missing holiday made a consultation late" {
+  with_saved_data([], () => {
+    restart_with(config_file(["2026-12-25", "2026-12-28"]))
+    expect send("ann", "RECEIVE y 2026-12-03") == "OK 2027-01-04"
+    expect send("ann", "CONSULT y acme 2027-01-05") == "OK 2027-01-04"
+    restart_with(sample_config)
+    expect send("bob", "DEADLINE y") == "OK 2027-01-05"
+    expect send("bob", "REDATE y 1 2026-12-03 holiday added") == "OK 2027-01-19"
+  })
+}
+
+test "REDATE to a request's own date is accepted if it changes only whether one was in time" {
+  with_saved_data([], () => {
+    expect send("ann", "RECEIVE j 2026-12-04") == "OK 2027-01-06"
+    restart_with(sample_with_holiday("2027-01-06"))
+    expect send("bob", "CONSULT j x 2027-01-07") == "OK 2027-01-21"
+    restart_with(sample_config)
+    expect send("cy", "DEADLINE j") == "OK 2027-01-20"
+    expect send("cy", "REDATE j 1 2026-12-04 not a holiday") == "OK 2027-01-06"
+  })
+}
+
+test "REDATE to its own date judges a consultation again even if another keeps the extension" {
+  with_saved_data([], () => {
+    expect send("ann", "RECEIVE j 2026-12-04") == "OK 2027-01-06"
+    expect send("ann", "CONSULT j early 2026-12-07") == "OK 2027-01-20"
+    restart_with(sample_with_holiday("2027-01-06"))
+    expect send("bob", "CONSULT j x 2027-01-07") == "OK 2027-01-21"
+    restart_with(sample_config)
+    expect send("cy", "REDATE j 1 2026-12-04 not a holiday") == "OK 2027-01-20"
+    expect send("cy", "STRIKE j 2 wrong request") == "OK 2027-01-06"
+  })
+}
+
+test "REDATE to its own date takes back the extension that an earlier build gave for a late one" {
+  with_saved_data(old_data, () => {
+    expect send("ann", "REDATE old 1 2026-11-30 consulted late") == "OK 2026-12-30"
+  })
+}
+
+test "a wrong period outlasts REDATE, and is put right by striking and entering again" {
+  with_saved_data([], () => {
+    restart_with(sample_config.replace(`"statutory_days": 20`, `"statutory_days": 30`))
+    expect send("ann", "RECEIVE p 2026-11-30") == "OK 2027-01-14"
+    expect send("ann", "RECEIVE q 2026-11-30") == "OK 2027-01-14"
+    expect send("ann", "CONSULT q acme 2026-12-01") == "OK 2027-01-28"
+    restart_with(sample_config)
+    expect_replies("bob", [
+      ("REDATE p 1 2026-11-30 wrong period", "ERR same_date"),
+      ("STRIKE p 1 wrong period", "OK"),
+      ("REENTER p 1", "OK 2026-12-30"),
+      ("STRIKE q 2 wrong period", "OK 2027-01-14"),
+      ("STRIKE q 1 wrong period", "OK"),
+      ("REENTER q 1", "OK 2026-12-30"),
+      ("REENTER q 2", "OK 2027-01-14"),
+    ])
+  })
+}
+
 // ## Against the model
 
 type Steps = List<Step> where it.size <= 24
