@@ -120,6 +120,31 @@ test "they agree when every step is about one request" (
   compare(opening + steps.map(step => step.with_id(id)) + [:snapshot], today, notice)
 }
 
+// The steps above seldom redate a request to its own date after the holidays have changed.
+test "they agree when the settings change under a request, and it's redated to its own date" (
+  settings: [(Length, Length, List<Offset>); 3],
+  received: Offset,
+  opened: [Offset; 2],
+  today: Offset,
+  notice: Length,
+) {
+  changes =
+    settings.map(((statutory, extension, days)) => Step.configure(statutory, extension, days))
+  compare(
+    [
+      changes[0],
+      :receive(:a, received),
+      :consult(:a, :acme, opened[0]),
+      changes[1],
+      :consult(:a, :birch, opened[1]),
+      changes[2],
+      :redate(:a, 1, received),
+    ],
+    today,
+    notice,
+  )
+}
+
 test "a change that was accepted is refused if it's sent again, whatever came between" (
   steps: [Step; 60],
   only: Id?,

@@ -276,16 +276,23 @@ fn Model.redate(edit self, id: Id, number: Int, day: Offset) -> Text? {
   if line.step is not :receive(_, _) { return "not_a_receipt" }
   entry = @state(id) else panic("its RECEIVE stands")
   if entry.closing is not none { return "request_closed" }
-  if day == entry.received { return "same_date" }
   if entry.consultations.any(each => day > each.opened) { return "date_too_late" }
 
-  @histories[id].push(Line { ..line, step: :receive(id, day), holidays: @holidays })
-  @histories[id][number - 1].is_struck = true
   original = working_days_after(day, @holidays)[entry.statutory_days - 1]
-  for edit each in @histories[id] {
-    each.is_in_time = each.step is :consult(_, _, opened) and opened <= original
+  var judged = copy @histories[id]
+  for edit each in judged {
+    if not each.is_struck and each.step is :consult(_, _, opened) {
+      each.is_in_time = opened <= original
+    }
   }
 
+  if (day, original) == (entry.received, entry.original) and judged == @histories[id] {
+    return "same_date"
+  }
+
+  judged[number - 1].is_struck = true
+  judged.push(Line { ..line, step: :receive(id, day), holidays: @holidays })
+  @histories[id] = judged
   none
 }
 

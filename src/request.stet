@@ -293,6 +293,14 @@ pub spec fn Request.is_after_undo_close(self, before: Request, day: Day) -> Bool
   before.closure?.day == day and @closure is none and @consultations == before.consultations
 }
 
+// Its original deadline, and which consultations were in time, are what its date of receipt, its
+// own periods and those holidays give.
+spec fn Request.is_counted_by(self, calendar: Calendar) -> Bool {
+  is_worked(calendar, @original_deadline)
+    and days_worked(calendar, @received, @original_deadline) == @terms.statutory_days
+    and @consultations.all(each => each.earns_extension == (each.opened <= @original_deadline))
+}
+
 pub spec fn Request.may_redate(self, day: Day) -> Bool {
   @closure is none and day != @received and @consultations.all(each => day <= each.opened)
 }
@@ -369,6 +377,9 @@ pub fn Request.redate(edit self, day: Day, calendar: Calendar) {
   claim succeeds == (old self).may_redate(day)
   claim if succeeds { @is_after_redate(old self, day, calendar) }
   claim if fails { identical(self, old self) }
+
+  // **No wrong count outlasts it.** It's refused as needless only if there's nothing to put right.
+  claim if succeeds or fails Refusal.same_date { @is_counted_by(calendar) }
 
   // The earlier original deadline leaves no trace, even if it was later than the new one.
   claim if succeeds and @deadline(calendar) returns deadline {
