@@ -29,6 +29,8 @@ Rules 1 to 6 are about a request's standing entries, which are those that aren't
 10. CONCLUDEALL ends all of a request's open consultations or none of them, through any crash.
 11. CONCLUDEALL moves no deadline, and changes no other request and no consultation that was already
     concluded.
+12. After an accepted REDATE, to any date, the original deadline and each consultation's being in
+    time or late follow from that date, the request's own periods and the current holidays.
 
 ## Other rules
 - A request keeps the statutory and extension periods that were configured when it was entered.
@@ -56,7 +58,7 @@ Rules 1 to 6 are about a request's standing entries, which are those that aren't
 - A REENTER that's refused doesn't use up the entry's one turn. It's refused just as the command
   would be today, which includes `future_date`, and `bad_name` for a submitter like a date.
 - REDATE and REENTER judge an earlier build's consultation like any other, so a late one then loses
-  the extension that it had.
+  the extension that it had. That's enough for a REDATE to the request's own date to be accepted.
 - The limit of 1,000 struck entries and EXPLAIN's `corrections` count an id's whole history, even if
   it was received afresh. At that limit REENTER still works, since it strikes nothing.
 - The limit of 1,000 consultations counts only standing ones.

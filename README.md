@@ -133,12 +133,24 @@ history can have 1,000 struck entries.
   it too.
 - Striking the `RECEIVE` removes the request. Its id keeps its history and its place among ties in
   the queue, can still mark a page, and can be received afresh.
-- `REDATE` needs an open request, and a different date that isn't after any standing `CONSULT`'s. It
-  counts the original deadline afresh, by the request's own periods and the current holidays, and
-  judges each consultation again as in time or late.
+- `REDATE` needs an open request, and a date that isn't after any standing `CONSULT`'s. It counts
+  the original deadline afresh, by the request's own periods and the current holidays, and judges
+  each consultation again as in time or late. The date can be the request's own, but if that would
+  change neither the original deadline nor how any consultation is judged, it gets `ERR same_date`.
 - A command that repeats a struck entry, date included, may only be a resend. So if it would
   otherwise be accepted, it gets `ERR struck`. If it's meant, use `REENTER`, which works once for
   each entry.
+
+**After a wrong config.** Mending the file and restarting isn't enough, since a request keeps its
+periods, its original deadline and how its consultations were judged. Do that first, and then put
+right each request that was entered, consulted on or redated meanwhile.
+
+- After a wrong or missing holiday, `REDATE` it to its own date, as in
+  `REDATE foi-17 1 2026-12-07 wrong holiday`. `ERR same_date` means that it's right already. If it's
+  closed, `STRIKE` its `CLOSE` first, and `REENTER` that afterwards.
+- After a wrong `statutory_days` or `extension_days`, `REDATE` doesn't help. `STRIKE` each standing
+  entry, from the latest back, leaving the `RECEIVE` until last. Then `REENTER` the `RECEIVE`, and
+  the others in their order.
 
 **Explanations.** A `period` is a run of overlapping consultations, merged. If the holidays have
 changed since the request was entered, `recounted` is where the statutory period ends by the new
@@ -199,6 +211,9 @@ silent minutes unless it's watching, and after these:
 - `STRIKE` undoes only the entry that it names, and leaves the other consultations judged as they
   were. `REDATE` keeps the request's consultations and its numbers of statutory and extension days,
   and judges each consultation as in time or late by the new original deadline.
+- After a `REDATE` that's accepted, to any date, the original deadline and each consultation's being
+  in time or late follow from that date, the request's own periods and the current holidays. It's
+  refused as `same_date` only if they do already.
 
 **Ending all consultations**
 - An accepted `CONCLUDEALL` ends every open consultation on its date, and none before it opened. It

@@ -146,7 +146,7 @@ spec fn is_allowed(command: Command, office: Office) -> Bool {
   docket = office.docket_of(id)
   match command {
     :strike(_, entry, _) => docket.may_strike(entry)
-    :redate(_, entry, day, _) => docket.may_redate(entry, day)
+    :redate(_, entry, day, _) => docket.may_redate(entry, day, office.policy.calendar)
     :reenter(_, entry, today) => docket.may_reenter(entry, today)
     :conclude_all(_, day) => docket.may_conclude_all(day)
     else =>

@@ -176,7 +176,7 @@ pub fn Docket.strike(edit self, number: Int, strike: Strike) {
 }
 
 pub fn Docket.redate(edit self, number: Int, day: Day, strike: Strike, calendar: Calendar) {
-  claim succeeds == (old self).may_redate(number, day)
+  claim succeeds == (old self).may_redate(number, day, calendar)
   claim if succeeds { @is_after_redate(old self, number, day, strike, calendar) }
   claim if fails { identical(self, old self) }
 
@@ -422,12 +422,12 @@ spec fn Docket.has_undone(self, before: Docket, event: Event) -> Bool {
   }
 }
 
-pub spec fn Docket.may_redate(self, number: Int, day: Day) -> Bool {
+pub spec fn Docket.may_redate(self, number: Int, day: Day, calendar: Calendar) -> Bool {
   @entry(number) is some(entry)
     and entry.struck is none
     and entry.event is :receive(_)
     and @request is some(request)
-    and request.may_redate(day)
+    and request.may_redate(day, calendar)
     and @has_room_to_strike()
 }
 

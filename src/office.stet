@@ -172,7 +172,7 @@ pub fn Office.strike(edit self, id: Name, entry: Int, strike: Strike) {
 
 pub fn Office.redate(edit self, id: Name, entry: Int, day: Day, strike: Strike) {
   spec was = (old self).docket_of(id)
-  claim succeeds == was.may_redate(entry, day)
+  claim succeeds == was.may_redate(entry, day, @policy.calendar)
   claim if succeeds {
     @docket_named(id) is some(now)
       and now.is_after_redate(was, entry, day, strike, @policy.calendar)

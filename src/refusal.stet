@@ -22,6 +22,6 @@ pub type Refusal =
   | not_struck              // That entry stands, so it can't be entered again.
   | already_reentered       // That entry has been entered again already.
   | not_a_receipt           // That entry isn't a RECEIVE.
-  | same_date               // The request has that date of receipt already.
+  | same_date               // The request has that date already, and REDATE would change nothing.
   | date_too_late           // The date of receipt is after a consultation opened.
   | already_concluded       // The id has had a CONCLUDEALL with that date, so it may be a resend.

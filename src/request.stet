@@ -51,7 +51,7 @@ pub type Request {
   pub readonly consultations: List<Consultation> = [],
   pub readonly closure: Closure? = none,
 }
-  // Nothing but a new date of receipt changes where a request's count began.
+  // Nothing but a REDATE changes where a request's count began.
   claim every method except [redate] { @has_start_of(old self) }
 
   // Only a correction drops a consultation or takes the extension back.
@@ -301,8 +301,10 @@ spec fn Request.is_counted_by(self, calendar: Calendar) -> Bool {
     and @consultations.all(each => each.earns_extension == (each.opened <= @original_deadline))
 }
 
-pub spec fn Request.may_redate(self, day: Day) -> Bool {
-  @closure is none and day != @received and @consultations.all(each => day <= each.opened)
+pub spec fn Request.may_redate(self, day: Day, calendar: Calendar) -> Bool {
+  @closure is none
+    and not (day == @received and @is_counted_by(calendar))
+    and @consultations.all(each => day <= each.opened)
 }
 
 // It's counted from that day by its own periods, and has the same consultations, each judged again.
@@ -374,7 +376,7 @@ pub fn Request.close(edit self, day: Day, calendar: Calendar) {
 // ## Corrections
 
 pub fn Request.redate(edit self, day: Day, calendar: Calendar) {
-  claim succeeds == (old self).may_redate(day)
+  claim succeeds == (old self).may_redate(day, calendar)
   claim if succeeds { @is_after_redate(old self, day, calendar) }
   claim if fails { identical(self, old self) }
 
@@ -387,13 +389,19 @@ pub fn Request.redate(edit self, day: Day, calendar: Calendar) {
   }
 
   @check_open()
-  if day == @received { fail Refusal.same_date }
   if @consultations.any(each => each.opened < day) { fail Refusal.date_too_late }
 
+  // Even the same date can give another count, if the holidays have changed.
   statutory = calendar.add_working_days(day, @terms.statutory_days)
+  judged =
+    @consultations.map(each => Consultation { ..each, earns_extension: each.opened <= statutory })
+  if day == @received and statutory == @original_deadline and judged == @consultations {
+    fail Refusal.same_date
+  }
+
   @received = day
   @original_deadline = statutory
-  for edit each in @consultations { each.earns_extension = each.opened <= statutory }
+  @consultations = judged
 }
 
 // This and the next two each undo a change, which has to be one that no later change relies on.

@@ -86,7 +86,7 @@ proof fn after_redate(
   calendar: Calendar,
 ) {
   require was.is_faithful(),
-    was.may_redate(number, day),
+    was.may_redate(number, day, calendar),
     now.is_after_redate(was, number, day, strike, calendar)
   claim now.is_faithful()
 }
