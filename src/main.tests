@@ -1565,6 +1565,42 @@ test "a wrong period outlasts REDATE, and is put right by striking and entering 
   })
 }
 
+// ## Blank lines
+
+test "a blank line is skipped, so a watcher goes on watching and a batch is run to its end" {
+  with_saved_data([], () => {
+    expect send("bob", "WATCH") == "OK"
+    expect send("bob", "") == ""
+    expect send("ann", "\nRECEIVE a 2026-12-07\n\r\n  \t\nRECEIVE b 2026-12-08")
+      == "OK 2027-01-07\nOK 2027-01-08"
+    expect reminders_sent("bob") == """
+      REMINDER 2027-01-07 a due today
+      REMINDER 2027-01-08 b due in 1 working day
+      """
+
+    expect write_bytes("browser", "\nPOST / HTTP/1.1\n\nCLOSE a\n", 5s).is_closed()
+    expect send("ann", "QUEUE") == "OK 2\n2027-01-07 a\n2027-01-08 b"
+  })
+}
+
+test "a blank line has the same limit on its length as any other" {
+  ending = each("\n", "\r\n")
+  with_server(() => {
+    expect send("ann", "{" ".repeat(1_024)}{ending}QUEUE") == "OK 0"
+    reply = write_bytes("ann", "{" ".repeat(1_025)}{ending}QUEUE\n", 5s)
+    expect reply.bytes() == "ERR line_too_long\n" and reply.is_closed()
+  })
+}
+
+test "a line with any other white space isn't blank, and closes the connection" {
+  space = each(0x0b, 0x0c, 0x0d, 0xa0, 0x200b)
+  with_server(() => {
+    other = Char.of(u32(space)) else panic("it's a character")
+    reply = write_bytes("stranger", " {other} \nQUEUE\n", 5s)
+    expect reply.bytes() == "ERR unknown_command\n" and reply.is_closed()
+  })
+}
+
 // ## Against the model
 
 type Steps = List<Step> where it.size <= 24
