@@ -31,6 +31,7 @@ Rules 1 to 6 are about a request's standing entries, which are those that aren't
     concluded.
 12. After an accepted REDATE, to any date, the original deadline and each consultation's being in
     time or late follow from that date, the request's own periods and the current holidays.
+13. Blank lines, wherever they come, change no reply, no reminder and no request.
 
 ## Other rules
 - A request keeps the statutory and extension periods that were configured when it was entered.
@@ -43,7 +44,8 @@ Rules 1 to 6 are about a request's standing entries, which are those that aren't
 - An id or a submitter that's a valid YYYY-MM-DD is refused, since it means that a word was left
   out. Other words that look like dates are allowed as ids, and as the submitter in a CONCLUDE.
 - A submitter can be consulted again on a request only once their open consultation is concluded.
-- A blank line is an `unknown_command`, and so is a line that isn't UTF-8.
+- A line that isn't UTF-8 is an `unknown_command`.
+- A blank line isn't silence, so it starts a connection's 30 minutes again.
 - A consultation can't open before its request was received, or be concluded before it opened.
 - A request can't be closed on a day before it was received or a consultation was concluded. While
   its CLOSE stands it can't be changed, and its id can't be used again.

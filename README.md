@@ -43,7 +43,7 @@ counts as a working day, with no warning. The sample's list ends in December 202
 A command is one line of words. A date is YYYY-MM-DD, and one in brackets defaults to today and
 can't be later. An id or a submitter is 1 to 64 printable ASCII characters, and case matters. A
 client may send many lines at once, but has to stay connected and read the replies, or the later
-lines may not be run.
+lines may not be run. A line that's empty, or has only spaces and tabs, is skipped with no reply.
 
 `CONSULT` takes a submitter that's just three runs of digits, with a `/`, `-` or `.` between each
 two, for a mistyped date. So `CONSULT foi-17 07/01/2027` gets `ERR bad_name`.
@@ -279,6 +279,7 @@ and stops the server if it isn't. That the order of striking always makes it so 
   server's replies with a plain model, src/model.tests, through changes of settings and restarts.
 - That each watcher's reminders are fetched and sent, within a minute and once a day, and when a
   silent connection is closed.
+- That blank lines change no reply, reminder or request. Generated sessions have them anywhere.
 - Many caseworkers at once, the largest request, the longest history, ending 1,000 consultations at
   once, a full listener and running short of memory, which test/run.py tries on the built server.
 

@@ -199,7 +199,8 @@ test "a silent connection is closed after thirty minutes" {
 
 test "whatever came last, only thirty silent minutes close a connection, and never a watcher's" {
   is_watching = each(false, true)
-  last_sent = each("", "QUEUE\n", "CLOSE\n", "RECEIVE foi-1\n", "QUE", "QUEUE\r", "QUEUE\nQUE")
+  last_sent =
+    each("", "\n", "QUEUE\n", "CLOSE\n", "RECEIVE foi-1\n", "QUE", "QUEUE\r", "QUEUE\nQUE")
   silence = each(2m, 29m, 31m, 24h)
   with_server(() => {
     if is_watching { expect send("ann", "WATCH") == "OK" }
@@ -1589,6 +1590,15 @@ test "a blank line has the same limit on its length as any other" {
     expect send("ann", "{" ".repeat(1_024)}{ending}QUEUE") == "OK 0"
     reply = write_bytes("ann", "{" ".repeat(1_025)}{ending}QUEUE\n", 5s)
     expect reply.bytes() == "ERR line_too_long\n" and reply.is_closed()
+  })
+}
+
+test "a blank line starts a connection's thirty minutes again" {
+  with_server(() => {
+    for line in ["", "", "QUEUE"] {
+      expect not write_bytes("ann", "{line}\n", 1s).is_closed()
+      wait(20m, jumps: 10)
+    }
   })
 }
 

@@ -9,6 +9,9 @@ import ./request { Name, is_like_date }
 
 pub type Line = command(Command) | query(Query) | watch
 
+// A line that's skipped. Other white space doesn't count, as it would for `Str.is_blank`.
+pub fn is_blank(line: [u8]) -> Bool { line.all(byte => byte is ' ' | '\t') }
+
 pub fn parse(line: [u8], today: Day) -> Line {
   // A caseworker's command is about a request, and is dated no later than today.
   claim if succeeds and result is :command(command) {

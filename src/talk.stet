@@ -62,6 +62,8 @@ fn converse(edit connection: listener.Connection, config: Config) {
       connection.read_line(max_line_size)
     }
 
+    if protocol.is_blank(line) { continue }
+
     reply = respond(line, config.today(), edit watcher) catch Refusal(reason) {
       // The client may be speaking another protocol, so its later lines mustn't run as commands.
       if reason is :unknown_command { return connection.send(replies.refusal(reason)) }
