@@ -1611,6 +1611,74 @@ test "a line with any other white space isn't blank, and closes the connection" 
   })
 }
 
+// ## A holiday list that has run out
+
+// Returns the warnings about holidays that the log has as the server starts with that config.
+fn warnings_at_start(file: Str) -> List<Text> {
+  since = checkpoint()
+  restart_with(file)
+  since.log_lines().filter(line => line.contains("no holidays"))
+}
+
+test "the log and an explanation warn of a year with no holidays, until it has some" {
+  with_saved_data([], () => {
+    short_list = config_file(["2026-12-25", "2026-12-28"])
+    for _ in 0..2 {
+      expect warnings_at_start(short_list) == ["no holidays listed in 2027"]
+    }
+
+    expect send("ann", "RECEIVE z 2026-12-02") == "OK 2027-01-01"
+    expect send("ann", "EXPLAIN z") == """
+      OK 6
+      received 2026-12-02
+      original 2027-01-01 after 20 working days
+      holiday 2026-12-25
+      holiday 2026-12-28
+      no holidays listed in 2027
+      deadline 2027-01-01
+      """
+
+    expect warnings_at_start(sample_config).is_empty()
+    expect not send("bob", "EXPLAIN z").contains("no holidays")
+  })
+}
+
+test "an open request is warned of each year with no holidays, and a closed one of none" {
+  with_saved_data([], () => {
+    restart_with(config_file())
+    expect send("ann", "RECEIVE e 2026-12-07") == "OK 2027-01-04"
+    expect send("ann", "EXPLAIN e") == """
+      OK 5
+      received 2026-12-07
+      original 2027-01-04 after 20 working days
+      no holidays listed in 2026
+      no holidays listed in 2027
+      deadline 2027-01-04
+      """
+
+    expect send("ann", "CLOSE e 2026-12-21") == "OK 2027-01-04"
+    expect send("ann", "EXPLAIN e") == """
+      OK 4
+      received 2026-12-07
+      original 2027-01-04 after 20 working days
+      closed 2026-12-21
+      deadline 2027-01-04
+      """
+  })
+}
+
+// With one weekday holiday, 2027 has 218 working days left after 2027-03-01.
+test "the log warns of a year as soon as an extension would reach it" {
+  extension_days = each(198, 199)
+  with_server(() => {
+    expect warnings_at_start(config_file(["2027-05-03"], extension_days: extension_days))
+      == if extension_days == 199 { ["no holidays listed in 2028"] } else { [] }
+    expect send("ann", "RECEIVE foi") == "OK 2027-03-29"
+    expect send("ann", "CONSULT foi acme")
+      == if extension_days == 199 { "OK 2028-01-03" } else { "OK 2027-12-31" }
+  })
+}
+
 // ## Against the model
 
 type Steps = List<Step> where it.size <= 24
