@@ -372,6 +372,8 @@ pub fn Model.explanation(self, id: Id) -> Text {
     if is_listed and day % 7 < 5 { lines.push("holiday {date(day)}") }
   }
 
+  // All of the model's days are in one year.
+  if entry.closing is none and @holidays.is_empty() { lines.push("no holidays listed in 2027") }
   if entry.closing is some(closing) { lines.push("closed {date(closing.day)}") }
   if due != deadline { lines.push("due_when_closed {date(due)}") }
   corrections = @histories[id].count(line => line.is_struck)
