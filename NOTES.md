@@ -32,6 +32,8 @@ Rules 1 to 6 are about a request's standing entries, which are those that aren't
 12. After an accepted REDATE, to any date, the original deadline and each consultation's being in
     time or late follow from that date, the request's own periods and the current holidays.
 13. Blank lines, wherever they come, change no reply, no reminder and no request.
+14. An open request's explanation names every year that it spans in which no holiday is listed, and
+    no other.
 
 ## Other rules
 - A request keeps the statutory and extension periods that were configured when it was entered.

@@ -36,7 +36,10 @@ holiday on it for as long as they count across it. A closed request's deadline m
 that day itself is listed.
 
 Keep the holiday list ahead of the deadlines, including any extension. Past its end, every weekday
-counts as a working day, with no warning. The sample's list ends in December 2027.
+counts as a working day. At each start, the log has `no holidays listed in YYYY` for each year with
+no date on the list that a request would span if it were received that day and extended. `EXPLAIN`
+warns in the same words, and nothing is refused. A year that's only partly listed brings no warning.
+The sample's list runs from Christmas 2026 to December 2027.
 
 ## The protocol
 
@@ -156,7 +159,9 @@ right each request that was entered, consulted on or redated meanwhile.
 changed since the request was entered, `recounted` is where the statutory period ends by the new
 list, and `moved` is the statutory deadline if that's no longer the original. A closed request also
 has a `closed` line, and `due_when_closed` if its deadline has since been moved off a holiday. If
-any entries are struck, `corrections` gives their count.
+any entries are struck, `corrections` gives their count. After any `holiday` lines, an open request
+has `no holidays listed in YYYY` for each year, from that of its receipt to that of its deadline, in
+which the list has no date.
 
 **Reminders.** After `WATCH`, the connection gets one line a day for each open request that's near
 its deadline or past it, starting with today's. They come between replies, and within a minute of
@@ -200,6 +205,8 @@ silent minutes unless it's watching, and after these:
   Consultations that overlap are in one period, and one that shares no day with an earlier one
   begins another.
 - An open request's explanation has just the weekday holidays after receipt and up to its deadline.
+- It names, in order, every year from that of receipt to that of the deadline in which no holiday is
+  listed, and no other. A closed request's names none.
 - The numbers of statutory and extension days, and the holidays, don't change while the server is
   listening.
 
@@ -279,6 +286,7 @@ and stops the server if it isn't. That the order of striking always makes it so 
   server's replies with a plain model, src/model.tests, through changes of settings and restarts.
 - That each watcher's reminders are fetched and sent, within a minute and once a day, and when a
   silent connection is closed.
+- The log's warning, at a start, of years with no holidays.
 - That blank lines change no reply, reminder or request. Generated sessions have them anywhere.
 - Many caseworkers at once, the largest request, the longest history, ending 1,000 consultations at
   once, a full listener and running short of memory, which test/run.py tries on the built server.

@@ -3,6 +3,7 @@ import time
 
 // A date, as a count from 1970-01-01.
 pub type Day = time.DayNumber
+pub type Year = time.Year
 
 // The length of a period that the law sets.
 pub type WorkingDays = Int where 1 <= it <= 1_000
@@ -20,6 +21,15 @@ pub spec fn days_worked(calendar: Calendar, after: Int, through: Int) -> Int {
 
 pub spec fn is_weekday_holiday(calendar: Calendar, day: Int) -> Bool {
   (day + 3).floor_mod(7) < 5 and calendar.holidays.has(day)
+}
+
+// It has just the years from that of `start` to that of `end` in which no holiday falls, in order.
+pub spec fn are_unlisted_years(years: [Year], calendar: Calendar, start: Day, end: Day) -> Bool {
+  (every i in 1..years.size { years[i - 1] < years[i] }) and every year: Year {
+    years.has(year)
+      == (time.Date.from_day_number(start).year <= year <= time.Date.from_day_number(end).year
+        and not calendar.holidays.any(day => time.Date.from_day_number(day).year == year))
+  }
 }
 
 pub fn parse_day(text: Str) -> Day? { time.Date.parse(text).map(date => date.day_number()) }
@@ -89,6 +99,25 @@ pub fn Calendar.holidays_skipped(self, start: Day, end: Day) -> List<Day> {
 
   skipped
 }
+
+// Lists the years from that of `start` to that of `end` that have no holiday, even at a weekend.
+pub fn Calendar.unlisted_years(self, start: Day, end: Day) -> List<Year> {
+  claim are_unlisted_years(result, self, start, end)
+
+  listed = Set.of(@holidays.map(day => year_of(day)))
+  var unlisted = List<Year>()
+  for year in year_of(start)..year_of(end) + 1 {
+    invariant every each: Year {
+      unlisted.has(each) == (year_of(start) <= each < year and not listed.has(each))
+    }
+
+    if not listed.has(year) { unlisted.push(year) }
+  }
+
+  unlisted
+}
+
+fn year_of(day: Day) -> Year { time.Date.from_day_number(day).year }
 
 // Counts start no later than today, and the periods and the holiday list have limited sizes, so a
 // count ends long before the year 9999 does.

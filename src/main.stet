@@ -11,6 +11,7 @@ import server/listener
 import server/state_machine
 import ./config { Config }
 import ./engine { Engine }
+import ./office { Policy }
 import ./talk
 
 data Options is cli.Cli {
@@ -37,6 +38,7 @@ fn serve(address: net.Address, settings: Config) {
   claim never uses Engine except [engine.adopt, engine.look_up, talk.handle_connection]
 
   engine.adopt(settings.policy)
+  warn_of_unlisted_years(settings)
   has_listened = listener.serve(
     address.host,
     address.port,
@@ -47,4 +49,13 @@ fn serve(address: net.Address, settings: Config) {
     background: talk.wake_watchers,
   )
   if not has_listened { fail error.other("can't listen for caseworkers") }
+}
+
+// It looks as far ahead as a request would run if it were received today and extended.
+fn warn_of_unlisted_years(settings: Config) {
+  Policy { terms, calendar } = settings.policy
+  today = settings.today()
+  statutory = calendar.add_working_days(today, terms.statutory_days)
+  due = calendar.add_working_days(statutory, terms.extension_days)
+  for year in calendar.unlisted_years(today, due) { Log.line("no holidays listed in {year}") }
 }

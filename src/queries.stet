@@ -1,5 +1,5 @@
 // The questions that can be asked of the Office. They change nothing, and aren't logged.
-import ./calendar { Day, WorkingDays }
+import ./calendar { Day, WorkingDays, Year, are_unlisted_years }
 import ./docket { Entry }
 import ./office { Office, Policy, QueueEntry }
 import ./refusal { Refusal }
@@ -20,7 +20,7 @@ pub type Finding =
   | refused(Refusal)
   | policy(Policy)
   | deadline(Day)
-  | explanation(request: Request, deadline: Deadline, corrections: Size)
+  | explanation(request: Request, deadline: Deadline, unlisted_years: List<Year>, corrections: Size)
   | history(List<Entry>)
   | queue(List<QueueEntry>)
   | reminders(Batch)
@@ -37,11 +37,14 @@ fn find(office: Office, query: Query) -> Finding {
     :deadline(id) => :deadline(office.due_day(id))
     :explanation(id) => {
       request = office.request(id)
-      :explanation(
-        request,
-        request.deadline(office.policy.calendar),
-        office.docket(id).strike_count(),
-      )
+      deadline = request.deadline(office.policy.calendar)
+      unlisted_years: List<Year> = if request.closure is none {
+        office.policy.calendar.unlisted_years(request.received, deadline.due)
+      } else {
+        []
+      }
+
+      :explanation(request, deadline, unlisted_years, office.docket(id).strike_count())
     }
     :history(id) => :history(office.docket(id).entries)
     :queue(after) => :queue(office.queue_page(after, page_size))
@@ -61,11 +64,16 @@ spec fn is_answer(found: Finding, query: Query, office: Office) -> Bool {
       is_unknown
     }
     :explanation(id) => if office.named(id) is some(request) {
-      found is :explanation(shown, deadline, corrections)
+      found is :explanation(shown, deadline, years, corrections)
         and shown == request
         and deadline == request.deadline(calendar)
         and office.docket_named(id) is some(docket)
         and corrections == docket.entries.count(entry => entry.struck is not none)
+        and if request.closure is none {
+          are_unlisted_years(years, calendar, request.received, deadline.due)
+        } else {
+          years.is_empty()
+        }
     } else {
       is_unknown
     }

@@ -1,5 +1,5 @@
 // The text that caseworkers are sent. README.md describes it.
-import ./calendar { Day, format_day }
+import ./calendar { Day, Year, format_day }
 import ./docket { Entry, Event }
 import ./queries { Finding }
 import ./refusal { Refusal }
@@ -16,7 +16,8 @@ pub fn finding(found: Finding) -> Text {
   match found {
     :refused(reason) => refusal(reason)
     :deadline(day) => confirmation(day)
-    :explanation(request, deadline, corrections) => listing(explain(request, deadline, corrections))
+    :explanation(request, deadline, unlisted_years, corrections) =>
+      listing(explain(request, deadline, unlisted_years, corrections))
     :history(entries) => listing(history(entries))
     :queue(page) => listing(page.map(entry => "{format_day(entry.due)} {entry.id}"))
     :policy(_) | :reminders(_) => panic("only the server itself asks for these")
@@ -39,7 +40,12 @@ fn listing(lines: [Text]) -> Text {
   text
 }
 
-fn explain(request: Request, deadline: Deadline, corrections: Size) -> List<Text> {
+fn explain(
+  request: Request,
+  deadline: Deadline,
+  unlisted_years: [Year],
+  corrections: Size,
+) -> List<Text> {
   original = request.original_deadline
   var lines: List<Text> = [
     "received {format_day(request.received)}",
@@ -64,6 +70,7 @@ fn explain(request: Request, deadline: Deadline, corrections: Size) -> List<Text
   }
 
   for holiday in deadline.holidays { lines.push("holiday {format_day(holiday)}") }
+  for year in unlisted_years { lines.push("no holidays listed in {year.zero_pad(4)}") }
   if request.closure is some(closure) {
     lines.push("closed {format_day(closure.day)}")
     kept = closure.deadline.due

@@ -1,4 +1,3 @@
-import ./commands
 import ./helpers { day, with_holidays }
 import ./office { Office, Policy }
 import ./queries
