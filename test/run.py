@@ -222,6 +222,10 @@ def a_full_server_turns_a_newcomer_away():
             assert caseworker.ask(f"DEADLINE foi-{len(seated)}") == "ERR no_such_request"
 
 
+def with_memory(limit):
+    return {**os.environ, "STET_MEMORY": limit}
+
+
 def short_of_memory_nothing_confirmed_is_lost():
     configure("cramped", 20, 10, [])
 
@@ -237,7 +241,7 @@ def short_of_memory_nothing_confirmed_is_lost():
         assert reply == "ERR unavailable"
         return entries
 
-    little_memory = {**os.environ, "STET_MEMORY": "24M"}
+    little_memory = with_memory("24M")
     with running("cramped", env=little_memory), ThreadPoolExecutor(CASEWORKERS) as pool:
         confirmed = sum(pool.map(enter_until_refused, range(CASEWORKERS)), [])
         watcher = Caseworker()
@@ -254,9 +258,62 @@ def short_of_memory_nothing_confirmed_is_lost():
         assert Caseworker().ask("RECEIVE one-more 2020-03-02") == "OK 2020-03-30"
 
 
+def refuses_to_start(name, limit):
+    """Tries a start with that much memory. A refusal has to fail, and say what to change."""
+    pipes = {"stdout": subprocess.PIPE, "stderr": subprocess.PIPE}
+    with subprocess.Popen(command_line(name), env=with_memory(limit), **pipes) as server:
+        if server.stdout.readline().startswith(b"listening on"):
+            server.kill()
+            return False
+
+        assert server.wait(30) > 0 and b"STET_MEMORY" in server.stderr.read()
+        return True
+
+
+def enter_all(requests):
+    """Each request is a list of lines, all of which have to be accepted."""
+
+    def enter_share(worker):
+        caseworker = Caseworker()
+        for lines in requests[worker::CASEWORKERS]:
+            replies = [caseworker.ask("\n".join(lines))] + [caseworker.read() for _ in lines[1:]]
+            assert all(reply.startswith("OK") for reply in replies), replies
+
+    with ThreadPoolExecutor(CASEWORKERS) as pool:
+        list(pool.map(enter_share, range(CASEWORKERS)))
+
+
+def closed_request(name):
+    return [
+        f"RECEIVE {name} 2026-12-07",
+        f"CONSULT {name} a 2026-12-08",
+        f"CONCLUDE {name} a 2026-12-09",
+        f"CLOSE {name} 2026-12-10",
+    ]
+
+
+def data_that_leaves_no_room_to_answer_stops_the_start():
+    configure("archive", 20, 10, ["2026-12-25", "2026-12-28", "2027-01-01"])
+    with running("archive") as server:
+        enter_all([closed_request(f"r{i}") for i in range(1, 100_001)])
+        server.terminate()
+        assert server.wait(30) == 0
+
+    for limit in ["64M", "32M"]:
+        assert refuses_to_start("archive", limit), f"it listens with {limit}"
+
+    for limit, reply in [("80M", "ERR unavailable"), ("128M", "OK 2027-01-07")]:
+        with running("archive", env=with_memory(limit)):
+            caseworker = Caseworker()
+            for name in ["r1", "r100000"]:
+                assert caseworker.ask(f"DEADLINE {name}") == "OK 2027-01-21"
+            assert caseworker.ask("RECEIVE new 2026-12-07") == reply
+
+
 a_busy_office_is_rebuilt()
 the_largest_request_is_explained()
 the_longest_history_is_listed()
 the_most_consultations_are_ended_at_once()
 a_full_server_turns_a_newcomer_away()
 short_of_memory_nothing_confirmed_is_lost()
+data_that_leaves_no_room_to_answer_stops_the_start()
