@@ -7,6 +7,7 @@ requests each caseworker enters.
 import json
 import os
 import resource
+import shutil
 import socket
 import subprocess
 from concurrent.futures import ThreadPoolExecutor
@@ -258,16 +259,23 @@ def short_of_memory_nothing_confirmed_is_lost():
         assert Caseworker().ask("RECEIVE one-more 2020-03-02") == "OK 2020-03-30"
 
 
-def refuses_to_start(name, limit):
+def refuses_to_start(name, limit, if_listening=lambda: None):
     """Tries a start with that much memory. A refusal has to fail, and say what to change."""
-    pipes = {"stdout": subprocess.PIPE, "stderr": subprocess.PIPE}
-    with subprocess.Popen(command_line(name), env=with_memory(limit), **pipes) as server:
-        if server.stdout.readline().startswith(b"listening on"):
-            server.kill()
-            return False
+    with open(f"{name}.log", "w+") as log:
+        options = {"env": with_memory(limit), "stdout": subprocess.PIPE, "stderr": log}
+        server = subprocess.Popen(command_line(name), **options)
+        try:
+            if server.stdout.readline().startswith(b"listening on"):
+                if_listening()
+                return False
 
-        assert server.wait(30) > 0 and b"STET_MEMORY" in server.stderr.read()
-        return True
+            assert server.wait(30) > 0
+            log.seek(0)
+            assert "STET_MEMORY" in log.read()
+            return True
+        finally:
+            server.kill()
+            server.wait()
 
 
 def enter_all(requests):
@@ -310,6 +318,47 @@ def data_that_leaves_no_room_to_answer_stops_the_start():
             assert caseworker.ask("RECEIVE new 2026-12-07") == reply
 
 
+def whatever_its_memory_a_server_that_listens_answers():
+    configure("tight", 20, 10, ["2020-12-25"])
+    names = [f"{i:064}" for i in range(35_000)]
+
+    def answers_everything():
+        caseworker, watcher = Caseworker(), Caseworker()
+        assert caseworker.ask(f"DEADLINE {names[0]}") == "OK 2020-03-30"
+        assert caseworker.listing(f"EXPLAIN {names[0]}")[-1] == "deadline 2020-03-30"
+        assert caseworker.listing(f"HISTORY {names[-1]}") == ["1 RECEIVE 2020-03-02"]
+        assert len(caseworker.listing("QUEUE")) == 100
+        assert watcher.ask("WATCH") == "OK"
+        reminders = sorted(watcher.read() for _ in names)
+        assert reminders == [f"REMINDER 2020-03-30 {name} overdue" for name in names]
+
+    with running("tight"):
+        enter_all([[f"RECEIVE {name} 2020-03-02"] for name in names])
+
+    # The first search starts from what a kill left, and the second from a shutdown's snapshot.
+    for _ in range(2):
+        shutil.move("tight", "saved")
+
+        # It closes in on the least memory that the server starts with, in KB.
+        too_little, enough = 16 << 10, 64 << 10
+        while enough - too_little > 16:
+            limit = (too_little + enough) // 2
+            shutil.copytree("saved", "tight")
+            if refuses_to_start("tight", f"{limit}K", answers_everything):
+                too_little = limit
+            else:
+                enough = limit
+            shutil.rmtree("tight")
+
+        assert enough < 64 << 10, "it never started"
+        shutil.move("saved", "tight")
+        assert refuses_to_start("tight", "16M")
+        with running("tight") as server:
+            answers_everything()
+            server.terminate()
+            assert server.wait(30) == 0
+
+
 a_busy_office_is_rebuilt()
 the_largest_request_is_explained()
 the_longest_history_is_listed()
@@ -317,3 +366,4 @@ the_most_consultations_are_ended_at_once()
 a_full_server_turns_a_newcomer_away()
 short_of_memory_nothing_confirmed_is_lost()
 data_that_leaves_no_room_to_answer_stops_the_start()
+whatever_its_memory_a_server_that_listens_answers()
