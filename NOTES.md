@@ -41,8 +41,8 @@ Rules 1 to 6 are about a request's standing entries, which are those that aren't
 - When the holidays change, an open request is counted again, but a closed one isn't. Moving a
   closed deadline off a new holiday can make a late answer count as on time.
 - Every watcher is reminded of every request.
-- If the periods or holidays have changed and can't be saved, as on a full disk, the server doesn't
-  start.
+- If the periods or holidays have changed and can't be saved, as on a full disk or when memory is
+  too full for changes, the server doesn't start.
 - An id or a submitter that's a valid YYYY-MM-DD is refused, since it means that a word was left
   out. Other words that look like dates are allowed as ids, and as the submitter in a CONCLUDE.
 - A submitter can be consulted again on a request only once their open consultation is concluded.

@@ -290,6 +290,7 @@ and stops the server if it isn't. That the order of striking always makes it so 
 - That blank lines change no reply, reminder or request. Generated sessions have them anywhere.
 - Many caseworkers at once, the largest request, the longest history, ending 1,000 consultations at
   once, a full listener and running short of memory, which test/run.py tries on the built server.
+  That includes refusing to start with too little, and answering with the least that it starts with.
 
 ## How it's built
 
@@ -307,3 +308,8 @@ Every request stays in memory with its history, even once it's closed or struck.
 entries takes about 750 bytes, where builds without histories took about 450. Near the memory limit,
 changes get `ERR unavailable`, even `CLOSE`, until the server is restarted with more. The limit is
 `STET_MEMORY` if that's set, and otherwise the container's or the machine's memory.
+
+The server refuses to start if its data takes more than 15/16 of that limit, less half a megabyte,
+which is about 93%. It exits with 1 and an error that names `STET_MEMORY`, and loses nothing. Under
+that it starts and answers questions, but when it's close there's room for only a few connections,
+and one that asks for a very long reply is cut off.

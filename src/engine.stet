@@ -21,7 +21,7 @@ pub fn run(folder: Path, serve: concurrent fn() fails error.Error) {
   )
 }
 
-// The claims in main and talk see only calls of these two, so neither may run a command of its own.
+// The claims in main and talk see only calls of these three, so none may run a command of its own.
 pub fn execute(command: Command) -> Day? {
   claim before state_machine.execute<Office, Command>(_, sent) { identical(sent, command) }
   claim never uses state_machine.call_all except [state_machine.execute]
@@ -34,6 +34,14 @@ pub fn look_up(query: Query) -> Finding {
   claim never uses state_machine.call_all except [state_machine.look_up]
 
   state_machine.look_up(Engine, query)
+}
+
+// Returns once a snapshot has been taken, or has failed, as on a full disk. That loses nothing.
+pub fn try_snapshot() {
+  claim never uses state_machine.execute
+  claim never uses state_machine.call_all
+
+  _ = state_machine.snapshot_now(Engine)
 }
 
 // Logs the policy only if it has changed, so that a restart on a full disk can still answer

@@ -6,6 +6,8 @@ must only panic explicitly
 import cli
 import error
 import net
+import runtime
+import serving
 import system
 import server/listener
 import server/state_machine
@@ -13,6 +15,9 @@ import ./config { Config }
 import ./engine { Engine }
 import ./office { Policy }
 import ./talk
+
+// The memory that the listener and a few caseworkers' connections need.
+const room_to_answer = 512 << 10
 
 data Options is cli.Cli {
   listen: net.Address,  // where caseworkers connect
@@ -35,8 +40,17 @@ fn serve(address: net.Address, settings: Config) {
   // The policy is in place before anyone connects, and stays as it is while they watch.
   claim before listener.serve { engine.adopt(settings.policy) returned _ }
   claim engine.adopt.calls.size <= 1
-  claim never uses Engine except [engine.adopt, engine.look_up, talk.handle_connection]
+  claim never uses Engine except [
+    engine.adopt,
+    engine.look_up,
+    engine.try_snapshot,
+    talk.handle_connection,
+  ]
 
+  // It never says that it's listening unless it has found room to answer.
+  claim before listener.serve { ensure_room_to_answer returned _ }
+
+  ensure_room_to_answer()
   engine.adopt(settings.policy)
   warn_of_unlisted_years(settings)
   has_listened = listener.serve(
@@ -49,6 +63,19 @@ fn serve(address: net.Address, settings: Config) {
     background: talk.wake_watchers,
   )
   if not has_listened { fail error.other("can't listen for caseworkers") }
+}
+
+// Past `Split.last`, the runtime stops every connection's task, though the listener stays open.
+fn ensure_room_to_answer() {
+  // The runtime gives none for these only where there's no limit, as in a test.
+  limit = runtime.read(:memory_limit) else return
+  used = runtime.read(:memory_long_lived) else return
+  if used > serving.Split.last.of(limit) - room_to_answer {
+    fail error.other("the data takes {used >> 20} MB, leaving no room to answer. Raise STET_MEMORY")
+  }
+
+  // After a crash the engine begins a snapshot, which would crowd out the first callers.
+  if used > serving.Split.full.of(limit) { engine.try_snapshot() }
 }
 
 // It looks as far ahead as a request would run if it were received today and extended.

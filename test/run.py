@@ -310,7 +310,8 @@ def data_that_leaves_no_room_to_answer_stops_the_start():
     for limit in ["64M", "32M"]:
         assert refuses_to_start("archive", limit), f"it listens with {limit}"
 
-    for limit, reply in [("80M", "ERR unavailable"), ("128M", "OK 2027-01-07")]:
+    # The data takes 74 MB in what `stet build` makes, but 82 MB in the test runner's build.
+    for limit, reply in [("92M", "ERR unavailable"), ("128M", "OK 2027-01-07")]:
         with running("archive", env=with_memory(limit)):
             caseworker = Caseworker()
             for name in ["r1", "r100000"]:
