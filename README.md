@@ -289,8 +289,9 @@ and stops the server if it isn't. That the order of striking always makes it so 
 - The log's warning, at a start, of years with no holidays.
 - That blank lines change no reply, reminder or request. Generated sessions have them anywhere.
 - Many caseworkers at once, the largest request, the longest history, ending 1,000 consultations at
-  once, a full listener and running short of memory, which test/run.py tries on the built server.
-  That includes refusing to start with too little, and answering with the least that it starts with.
+  once, a full listener and running short of memory, which test/run.py and test/memory.py try on the
+  built server. That includes refusing to start with too little, and answering with the least that
+  it starts with.
 
 ## How it's built
 
