@@ -1,11 +1,9 @@
 # Notes
 
 ## Open questions
-- Should a second CONCLUDEALL with the same id and date ever be accepted? Its ticket would have it
-  end any consultation that was entered since the first. But it can't be told from a resend, and
-  rule 8 outranks the ticket, so it gets `ERR already_concluded`. A caseworker who means it has to
-  CONCLUDE each one. To accept it, rule 8 would need an exception, and a resend could then end a
-  colleague's new consultation unseen.
+- Should a server that's too full for changes start if its periods or holidays have changed too? It
+  can't save them, so it doesn't, as on a full disk. Starting would mean giving deadlines by the old
+  list. More memory, or the old config, gets it going.
 
 ## Rules that must always hold
 Rules 1 to 6 are about a request's standing entries, which are those that aren't struck.
