@@ -120,6 +120,32 @@ def the_longest_history_is_listed():
             assert server.wait(30) == 0
 
 
+def the_largest_request_is_put_right():
+    configure("mended", 1_000, 1_000, most_holidays())
+    name, received = "r" * 64, date(2019, 12, 31)
+    late = add_working_days(received, 1_001, set())
+
+    with running("mended"):
+        assert Caseworker().ask(f"RECEIVE {name} {received}").startswith("OK")
+
+    configure("mended", 1_000, 1_000, [])
+    with running("mended"):
+        caseworker = Caseworker()
+        for i in range(1_000):
+            assert caseworker.ask(f"CONSULT {name} {i:064} {late}").startswith("OK")
+
+        def warnings():
+            return [line for line in caseworker.listing(f"EXPLAIN {name}") if "holiday" in line]
+
+        last_year = add_working_days(received, 2_000, most_holidays()).year
+        assert warnings() == [f"no holidays listed in {year}" for year in range(2019, last_year + 1)]
+
+        due = add_working_days(received, 1_000, set())
+        assert caseworker.ask(f"REDATE {name} 1 {received} wrong holidays") == f"OK {due}"
+        assert caseworker.ask(f"REDATE {name} 1002 {received} again") == "ERR same_date"
+        assert warnings() == [f"no holidays listed in {year}" for year in range(2019, due.year + 1)]
+
+
 def the_most_consultations_are_ended_at_once():
     configure("tender", 1_000, 1_000, most_holidays())
     name, received = "r" * 64, date(2019, 12, 31)
@@ -174,5 +200,6 @@ def a_full_server_turns_a_newcomer_away():
 a_busy_office_is_rebuilt()
 the_largest_request_is_explained()
 the_longest_history_is_listed()
+the_largest_request_is_put_right()
 the_most_consultations_are_ended_at_once()
 a_full_server_turns_a_newcomer_away()
