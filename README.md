@@ -144,9 +144,9 @@ history can have 1,000 struck entries.
   otherwise be accepted, it gets `ERR struck`. If it's meant, use `REENTER`, which works once for
   each entry.
 
-**After a wrong config.** Mending the file and restarting isn't enough, since a request keeps its
-periods, its original deadline and how its consultations were judged. Do that first, and then put
-right each request that was entered, consulted on or redated meanwhile.
+**After a wrong config.** Mend the file and restart. A request still keeps its periods, its original
+deadline and how its consultations were judged, so then put right each one that was entered or
+changed while the config was wrong.
 
 - After a wrong or missing holiday, `REDATE` it to its own date, as in
   `REDATE foi-17 1 2026-12-07 wrong holiday`. `ERR same_date` means that it's right already. If it's
