@@ -1,53 +1,20 @@
-// These tests run the real main on a simulated network, disk and clock. Each begins on Monday
-// 2027-03-01.
-import json
+// These tests run the real main on a simulated network, disk and clock.
 import tasks
 import server/scenarios {
   checkpoint, kill, main_host, move_clock, power_loss, set_disk_fault, send_sigterm, start, wait,
   write_bytes, write_bytes_until,
 }
 import ./model { Id, Length, Model, Step, date, listing, opening }
+import ./scenes/harness {
+  config_file, expect_replies, flags, reminders_sent, restart_with, sample_config,
+  sample_with_holiday, send, without_server, with_server,
+}
 
 with scenarios
-
-const flags = ["--listen", "127.0.0.1:8090", "--config", "office.json", "--data", "data"]
-
-fn with_server(scene: fn()) {
-  scenarios.run(main, settings: flags, files: [("office.json", config_file())], scene)
-}
-
-fn config_file(
-  holidays: [Str] = [],
-  statutory_days: Int = 20,
-  time_zone: Str = "UTC",
-  extension_days: Int = 10,
-  reminder_days: Int? = none,
-) -> Text {
-  var file = json.object()
-  if reminder_days is some(days) { file = file.put("reminder_days", days) }
-  file
-    .put("statutory_days", statutory_days)
-    .put("extension_days", extension_days)
-    .put("time_zone", time_zone)
-    .put("holidays", holidays)
-    .finish()
-}
-
-fn restart_with(file: Str) {
-  kill()
-  main_host().write_file("office.json", file)
-  start([])
-}
 
 fn restart_from_snapshot() {
   send_sigterm()
   start([])
-}
-
-// Sends a line on the named connection, which stays open. Returns the reply, which is empty if
-// there wasn't one.
-fn send(connection: Str, line: Str) -> Text {
-  write_bytes(connection, "{line}\n", 10s).bytes().utf8_lossy().trim_end()
 }
 
 test "a request gets its statutory deadline" {
@@ -60,14 +27,8 @@ test "a request gets its statutory deadline" {
   })
 }
 
-const sample_config: Str = embed "../office.json"
-
-fn with_sample_server(scene: fn()) {
-  scenarios.run(main, settings: flags, files: [("office.json", sample_config)], scene)
-}
-
 test "the sample config gives the deadlines that README.md shows" {
-  with_sample_server(() => {
+  with_server(sample_config, () => {
     expect send("ann", "RECEIVE foi-17 2026-12-07") == "OK 2027-01-07"
     expect send("ann", "CONSULT foi-17 acme 2026-12-09") == "OK 2027-01-21"
     expect send("ann", "QUEUE") == "OK 1\n2027-01-21 foi-17"
@@ -79,43 +40,35 @@ test "the sample config gives the deadlines that README.md shows" {
 const old_data = embed "../test/old_data/"
 
 test "what an earlier build saved keeps its extension, and can be concluded and closed" {
-  scenarios.run(
-    main,
-    autostart: false,
-    settings: flags,
-    files: [("office.json", sample_config)],
-    () => {
-      for (name, contents) in old_data { main_host().write_file("data/{name}", contents) }
-      start([])
-      restart = each("none", "kill", "shutdown")
-      for line in [
-        "DEADLINE old",
-        "CONCLUDE old acme 2027-01-05",
-        "CONCLUDE old 07/01/2027 2027-01-05",
-        "CLOSE old 2027-01-06",
-      ] {
-        expect send(line, line) == "OK 2027-01-14"
-        if restart == "kill" { kill() } else if restart == "shutdown" { send_sigterm() }
-        if restart != "none" { start([]) }
-      }
+  with_server(sample_config, saved: old_data, () => {
+    restart = each("none", "kill", "shutdown")
+    for line in [
+      "DEADLINE old",
+      "CONCLUDE old acme 2027-01-05",
+      "CONCLUDE old 07/01/2027 2027-01-05",
+      "CLOSE old 2027-01-06",
+    ] {
+      expect send(line, line) == "OK 2027-01-14"
+      if restart == "kill" { kill() } else if restart == "shutdown" { send_sigterm() }
+      if restart != "none" { start([]) }
+    }
 
-      expect send("ann", "EXPLAIN old") == """
-        OK 12
-        received 2026-11-30
-        original 2026-12-30 after 20 working days
-        consultation acme 2027-01-04 2027-01-05
-        consultation acme 2027-01-04 2027-01-05
-        consultation 07/01/2027 2027-01-05 2027-01-05
-        period 2027-01-04 2027-01-05
-        extended once by 10 working days
-        holiday 2026-12-25
-        holiday 2026-12-28
-        holiday 2027-01-01
-        closed 2027-01-06
-        deadline 2027-01-14
-        """
-    },
-  )
+    expect send("ann", "EXPLAIN old") == """
+      OK 12
+      received 2026-11-30
+      original 2026-12-30 after 20 working days
+      consultation acme 2027-01-04 2027-01-05
+      consultation acme 2027-01-04 2027-01-05
+      consultation 07/01/2027 2027-01-05 2027-01-05
+      period 2027-01-04 2027-01-05
+      extended once by 10 working days
+      holiday 2026-12-25
+      holiday 2026-12-28
+      holiday 2027-01-01
+      closed 2027-01-06
+      deadline 2027-01-14
+      """
+  })
 }
 
 test "a malformed command is refused, and the connection goes on" {
@@ -241,8 +194,7 @@ test "a new holiday pushes a deadline back, and taking it off the list undoes th
 }
 
 test "no change to the holidays brings a deadline to before its original" {
-  with_server(() => {
-    restart_with(config_file(["2027-03-26", "2027-03-29"]))
+  with_server(config_file(["2027-03-26", "2027-03-29"]), () => {
     expect send("a", "RECEIVE foi-1") == "OK 2027-03-31"
     restart_with(config_file())
     expect send("b", "DEADLINE foi-1") == "OK 2027-03-31"
@@ -271,8 +223,7 @@ test "a new extension period applies only to later requests" {
 }
 
 test "today is the date at the office" {
-  with_server(() => {
-    restart_with(config_file(time_zone: "Pacific/Auckland"))
+  with_server(config_file(time_zone: "Pacific/Auckland"), () => {
     expect send("a", "RECEIVE foi-1") == "OK 2027-03-29"
     move_clock(3h)  // It's noon in UTC, and one in the morning in Auckland.
     expect send("a", "RECEIVE foi-2") == "OK 2027-03-30"
@@ -286,9 +237,7 @@ test "a bad config file stops the server from starting" {
     config_file(time_zone: "Atlantis"),
     config_file().replace("holidays", "holiday"),
   )
-  scenarios.run(main, autostart: false, files: [("office.json", file)], () => {
-    expect scenarios.run_command(flags.join(" ")).exit_code == 2
-  })
+  without_server(file, () => { expect scenarios.run_command(flags.join(" ")).exit_code == 2 })
 }
 
 test "on a full disk, changes are refused and deadlines can still be read" {
@@ -354,7 +303,7 @@ test "a consultation is opened and concluded" {
 }
 
 test "a consultation that opens after the deadline leaves the request overdue" {
-  with_sample_server(() => {
+  with_server(sample_config, () => {
     expect send("ann", "RECEIVE late 2026-11-30") == "OK 2026-12-30"
     expect send("ann", "CONSULT late acme 2027-01-07") == "OK 2026-12-30"
     expect send("ann", "CONCLUDE late acme 2027-01-07") == "OK 2026-12-30"
@@ -365,7 +314,7 @@ test "a consultation that opens after the deadline leaves the request overdue" {
 }
 
 test "a late consultation is recorded, and one that opened in time still earns the extension" {
-  with_sample_server(() => {
+  with_server(sample_config, () => {
     expect send("ann", "RECEIVE late 2026-11-30") == "OK 2026-12-30"
     expect send("ann", "CONSULT late acme 2026-12-31") == "OK 2026-12-30"
     expect send("ann", "CLOSE late") == "ERR still_consulting"
@@ -396,7 +345,7 @@ test "a late consultation is recorded, and one that opened in time still earns t
 
 test "a change of holidays neither grants the extension nor takes it back" {
   is_from_snapshot = each(false, true)
-  with_sample_server(() => {
+  with_server(sample_config, () => {
     expect send("a", "RECEIVE gap 2026-11-30") == "OK 2026-12-30"
     expect send("a", "CONSULT gap acme 2026-12-31") == "OK 2026-12-30"
 
@@ -422,7 +371,7 @@ test "a consultation that's sent again after its end is refused, and doesn't blo
 }
 
 test "a submitter is consulted again only after their conclusion, which then can't act twice" {
-  with_sample_server(() => {
+  with_server(sample_config, () => {
     expect send("ann", "RECEIVE foi 2026-12-07") == "OK 2027-01-07"
     expect send("ann", "CONSULT foi acme 2026-12-09") == "OK 2027-01-21"
     expect send("bob", "CONCLUDE foi acme 2026-12-18") == "OK 2027-01-21"
@@ -456,7 +405,7 @@ test "a consultation that's sent again as a colleague concludes it is refused ei
 }
 
 test "a mistyped date isn't taken for a submitter" {
-  with_sample_server(() => {
+  with_server(sample_config, () => {
     expect send("ann", "RECEIVE 27/01/003 2026-12-07") == "OK 2027-01-07"
     for slip in ["07/01/2027", "2027-1-7", "7.1.27", "2026-02-30"] {
       expect send("ann", "CONSULT 27/01/003 {slip}") == "ERR bad_name"
@@ -496,8 +445,7 @@ test "when one caseworker closes a request as another consults on it, only one s
 }
 
 test "an explanation shows the merged consultations, the one extension and the holidays" {
-  with_server(() => {
-    restart_with(config_file(["2027-03-29", "2027-03-27", "2027-03-26", "2027-05-03"]))
+  with_server(config_file(["2027-03-29", "2027-03-27", "2027-03-26", "2027-05-03"]), () => {
     expect send("ann", "RECEIVE foi-1 2027-02-15") == "OK 2027-03-15"
     for line in [
       "CONSULT foi-1 acme 2027-02-17",
@@ -597,15 +545,8 @@ test "the queue is listed a hundred at a time" {
   })
 }
 
-// Returns what the connection has been sent, once the server has had a minute to notice the date.
-fn reminders_sent(connection: Str) -> Text {
-  wait(1m)
-  write_bytes(connection, "", 1s).bytes().utf8_lossy().trim_end()
-}
-
 test "a watcher is reminded once a day, from three working days ahead until the request is closed" {
-  with_server(() => {
-    restart_with(config_file(["2027-03-04"]))
+  with_server(config_file(["2027-03-04"]), () => {
     expect send("ann", "RECEIVE foi-1 2027-02-05") == "OK 2027-03-08"
     expect send("bob", "WATCH") == "OK"
     expect reminders_sent("bob") == ""
@@ -822,24 +763,8 @@ test "a history lists the changes that were accepted, as they were entered" {
 // The last build without histories left these at SIGTERM. It was sent birch's CONCLUDE first.
 const data_without_history = embed "../test/data_without_history/"
 
-// Starts with those files in the data folder and the sample config, on 2027-01-07.
-fn with_saved_data(files: [(Str, [u8])], scene: fn()) {
-  scenarios.run(
-    main,
-    autostart: false,
-    settings: flags,
-    files: [("office.json", sample_config)],
-    () => {
-      for (name, contents) in files { main_host().write_file("data/{name}", contents) }
-      move_clock(24h * -53)
-      start([])
-      scene()
-    },
-  )
-}
-
 test "a request that was saved without a history is given one, which can be corrected" {
-  with_saved_data(data_without_history, () => {
+  with_server(sample_config, today: "2027-01-07", saved: data_without_history, () => {
     expect send("ann", "DEADLINE old") == "OK 2027-01-21"
     expect send("ann", "STRIKE old 6 not answered yet") == "OK 2027-01-21"
     expect send("ann", "CONSULT old cedar 2027-01-06") == "OK 2027-01-21"
@@ -856,12 +781,8 @@ test "a request that was saved without a history is given one, which can be corr
   })
 }
 
-fn expect_replies(connection: Str, exchanges: [(Str, Str)]) {
-  for (line, reply) in exchanges { expect (line, send(connection, line)[..]) == (line, reply) }
-}
-
 test "entries are struck in order, and the extension goes with the last that earned it" {
-  with_saved_data([], () => {
+  with_server(sample_config, today: "2027-01-07", () => {
     expect_replies("ann", [
       ("RECEIVE foi 2026-11-30", "OK 2026-12-30"),
       ("CONSULT foi acme 2026-12-01", "OK 2027-01-14"),
@@ -970,7 +891,7 @@ test "a STRIKE that a full disk refused doesn't make a watcher miss the next, or
 }
 
 test "REENTER judges an earlier build's consultations by today's rules" {
-  with_saved_data(old_data, () => {
+  with_server(sample_config, today: "2027-01-07", saved: old_data, () => {
     expect_replies("ann", [
       ("STRIKE old 5 not a submitter", "OK 2027-01-14"),
       ("REENTER old 5", "ERR bad_name"),
@@ -985,7 +906,7 @@ test "REENTER judges an earlier build's consultations by today's rules" {
 }
 
 test "REDATE judges an earlier build's consultations again too" {
-  with_saved_data(old_data, () => {
+  with_server(sample_config, today: "2027-01-07", saved: old_data, () => {
     expect_replies("ann", [
       ("REDATE old 1 2026-11-27 slip", "OK 2026-12-29"),
       ("REDATE old 6 2026-12-02 slip", "OK 2027-01-18"),
@@ -1205,7 +1126,7 @@ fn correct_under_new_settings() {
 }
 
 test "a day's mistakes are corrected, and each stays on record" {
-  with_saved_data([], () => {
+  with_server(sample_config, today: "2027-01-07", () => {
     strike_a_consultation()
     take_back_the_extension()
     reenter_and_reopen()
@@ -1313,7 +1234,7 @@ fn conclude_a_thousand() {
 }
 
 test "one command ends all of a request's open consultations" {
-  with_saved_data([], () => {
+  with_server(sample_config, today: "2027-01-07", () => {
     consult_on_a_tender()
     conclude_all_and_crash()
     give_one_more_time()
@@ -1446,7 +1367,7 @@ test "when caseworkers conclude and consult at once, each consultation is ended 
 const data_before_conclude_all = embed "../test/data_before_conclude_all/"
 
 test "a history that an earlier build saved is kept, and its CONCLUDEs use up no date" {
-  with_saved_data(data_before_conclude_all, () => {
+  with_server(sample_config, today: "2027-01-07", saved: data_before_conclude_all, () => {
     expect send("ann", "CONCLUDEALL old 2026-12-18") == "ERR struck"
     expect send("ann", "CONCLUDEALL old 2026-12-21") == "OK 2027-01-21"
     expect send("ann", "HISTORY old") == """
@@ -1464,7 +1385,7 @@ test "a history that an earlier build saved is kept, and its CONCLUDEs use up no
 }
 
 test "CONCLUDEALL ends an earlier build's duplicate consultation, and one that's named like a date" {
-  with_saved_data(old_data, () => {
+  with_server(sample_config, today: "2027-01-07", saved: old_data, () => {
     expect send("ann", "CONCLUDEALL old 2027-01-05") == "OK 2027-01-14"
     expect send("ann", "HISTORY old")
       .ends_with("\n6 CONCLUDE acme 2027-01-05\n7 CONCLUDE 07/01/2027 2027-01-05")
@@ -1474,13 +1395,8 @@ test "CONCLUDEALL ends an earlier build's duplicate consultation, and one that's
 
 // ## Putting a request right after a wrong config
 
-fn sample_with_holiday(holiday: Str) -> Text {
-  sample_config.replace(`"2026-12-25"`, "\"{holiday}\", \"2026-12-25\"")
-}
-
 test "REDATE to a request's own date takes back the day that a wrong holiday gave it" {
-  with_saved_data([], () => {
-    restart_with(sample_with_holiday("2026-12-24"))
+  with_server(sample_with_holiday("2026-12-24"), today: "2027-01-07", () => {
     expect send("ann", "RECEIVE h 2026-11-30") == "OK 2026-12-31"
     restart_with(sample_config)
     expect send("bob", "CONSULT h x 2026-12-31") == "OK 2027-01-15"
@@ -1508,8 +1424,7 @@ test "REDATE to a request's own date takes back the day that a wrong holiday gav
 }
 
 test "REDATE to a request's own date extends it if only a missing holiday made a consultation late" {
-  with_saved_data([], () => {
-    restart_with(config_file(["2026-12-25", "2026-12-28"]))
+  with_server(config_file(["2026-12-25", "2026-12-28"]), today: "2027-01-07", () => {
     expect send("ann", "RECEIVE y 2026-12-03") == "OK 2027-01-04"
     expect send("ann", "CONSULT y acme 2027-01-05") == "OK 2027-01-04"
     restart_with(sample_config)
@@ -1519,7 +1434,7 @@ test "REDATE to a request's own date extends it if only a missing holiday made a
 }
 
 test "REDATE to a request's own date is accepted if it changes only whether one was in time" {
-  with_saved_data([], () => {
+  with_server(sample_config, today: "2027-01-07", () => {
     expect send("ann", "RECEIVE j 2026-12-04") == "OK 2027-01-06"
     restart_with(sample_with_holiday("2027-01-06"))
     expect send("bob", "CONSULT j x 2027-01-07") == "OK 2027-01-21"
@@ -1530,7 +1445,7 @@ test "REDATE to a request's own date is accepted if it changes only whether one 
 }
 
 test "REDATE to its own date judges a consultation again even if another keeps the extension" {
-  with_saved_data([], () => {
+  with_server(sample_config, today: "2027-01-07", () => {
     expect send("ann", "RECEIVE j 2026-12-04") == "OK 2027-01-06"
     expect send("ann", "CONSULT j early 2026-12-07") == "OK 2027-01-20"
     restart_with(sample_with_holiday("2027-01-06"))
@@ -1542,14 +1457,14 @@ test "REDATE to its own date judges a consultation again even if another keeps t
 }
 
 test "REDATE to its own date takes back the extension that an earlier build gave for a late one" {
-  with_saved_data(old_data, () => {
+  with_server(sample_config, today: "2027-01-07", saved: old_data, () => {
     expect send("ann", "REDATE old 1 2026-11-30 consulted late") == "OK 2026-12-30"
   })
 }
 
 test "a wrong period outlasts REDATE, and is put right by striking and entering again" {
-  with_saved_data([], () => {
-    restart_with(sample_config.replace(`"statutory_days": 20`, `"statutory_days": 30`))
+  config = sample_config.replace(`"statutory_days": 20`, `"statutory_days": 30`)
+  with_server(config, today: "2027-01-07", () => {
     expect send("ann", "RECEIVE p 2026-11-30") == "OK 2027-01-14"
     expect send("ann", "RECEIVE q 2026-11-30") == "OK 2027-01-14"
     expect send("ann", "CONSULT q acme 2026-12-01") == "OK 2027-01-28"
@@ -1569,7 +1484,7 @@ test "a wrong period outlasts REDATE, and is put right by striking and entering 
 // ## Blank lines
 
 test "a blank line is skipped, so a watcher goes on watching and a batch is run to its end" {
-  with_saved_data([], () => {
+  with_server(sample_config, today: "2027-01-07", () => {
     expect send("bob", "WATCH") == "OK"
     expect send("bob", "") == ""
     expect send("ann", "\nRECEIVE a 2026-12-07\n\r\n  \t\nRECEIVE b 2026-12-08")
@@ -1621,7 +1536,7 @@ fn warnings_at_start(file: Str) -> List<Text> {
 }
 
 test "the log and an explanation warn of a year with no holidays, until it has some" {
-  with_saved_data([], () => {
+  with_server(sample_config, today: "2027-01-07", () => {
     short_list = config_file(["2026-12-25", "2026-12-28"])
     for _ in 0..2 {
       expect warnings_at_start(short_list) == ["no holidays listed in 2027"]
@@ -1644,8 +1559,7 @@ test "the log and an explanation warn of a year with no holidays, until it has s
 }
 
 test "an open request is warned of each year with no holidays, and a closed one of none" {
-  with_saved_data([], () => {
-    restart_with(config_file())
+  with_server(today: "2027-01-07", () => {
     expect send("ann", "RECEIVE e 2026-12-07") == "OK 2027-01-04"
     expect send("ann", "EXPLAIN e") == """
       OK 5
