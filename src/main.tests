@@ -1,21 +1,16 @@
 // These tests run the real main on a simulated network, disk and clock.
 import tasks
 import server/scenarios {
-  checkpoint, kill, main_host, move_clock, power_loss, set_disk_fault, send_sigterm, start, wait,
-  write_bytes, write_bytes_until,
+  checkpoint, kill, main_host, move_clock, set_disk_fault, start, wait, write_bytes,
+  write_bytes_until,
 }
 import ./model { Id, Length, Model, Step, date, listing, opening }
 import ./scenes/harness {
-  config_file, expect_replies, flags, reminders_sent, restart_with, sample_config,
+  Restart, config_file, expect_replies, flags, reminders_sent, restart, restart_with, sample_config,
   sample_with_holiday, send, without_server, with_server,
 }
 
 with scenarios
-
-fn restart_from_snapshot() {
-  send_sigterm()
-  start([])
-}
 
 test "a request gets its statutory deadline" {
   with_server(() => {
@@ -41,7 +36,7 @@ const old_data = embed "../test/old_data/"
 
 test "what an earlier build saved keeps its extension, and can be concluded and closed" {
   with_server(sample_config, saved: old_data, () => {
-    restart = each("none", "kill", "shutdown")
+    how = each(Restart.skipped, :after_kill, :after_shutdown)
     for line in [
       "DEADLINE old",
       "CONCLUDE old acme 2027-01-05",
@@ -49,8 +44,7 @@ test "what an earlier build saved keeps its extension, and can be concluded and 
       "CLOSE old 2027-01-06",
     ] {
       expect send(line, line) == "OK 2027-01-14"
-      if restart == "kill" { kill() } else if restart == "shutdown" { send_sigterm() }
-      if restart != "none" { start([]) }
+      restart(how)
     }
 
     expect send("ann", "EXPLAIN old") == """
@@ -176,8 +170,7 @@ test "a line that isn't a command closes the connection, and the lines after it 
 test "a request outlasts a kill and a shutdown" {
   with_server(() => {
     expect send("ann", "RECEIVE foi-1") == "OK 2027-03-29"
-    if each(true, false) { kill() } else { send_sigterm() }
-    start([])
+    restart(each(:after_kill, :after_shutdown))
     expect send("bob", "RECEIVE foi-1") == "ERR request_exists"
     expect send("bob", "DEADLINE foi-1") == "OK 2027-03-29"
   })
@@ -245,8 +238,7 @@ test "on a full disk, changes are refused and deadlines can still be read" {
     expect send("a", "RECEIVE foi-1") == "OK 2027-03-29"
     set_disk_fault(:full)
     expect send("a", "RECEIVE foi-2") == "ERR unavailable"
-    kill()
-    start([])
+    restart(:after_kill)
     expect send("b", "DEADLINE foi-1") == "OK 2027-03-29"
     expect send("b", "DEADLINE foi-2") == "ERR no_such_request"
   })
@@ -337,24 +329,23 @@ test "a late consultation is recorded, and one that opened in time still earns t
     expect explanation.contains("\nextended once by 10 working days\n")
     expect not explanation.contains("not extended")
 
-    kill()
-    start([])
+    restart(:after_kill)
     expect send("cy", "DEADLINE late") == "OK 2027-01-14"
   })
 }
 
 test "a change of holidays neither grants the extension nor takes it back" {
-  is_from_snapshot = each(false, true)
+  how = each(Restart.skipped, :after_shutdown)
   with_server(sample_config, () => {
     expect send("a", "RECEIVE gap 2026-11-30") == "OK 2026-12-30"
     expect send("a", "CONSULT gap acme 2026-12-31") == "OK 2026-12-30"
 
-    if is_from_snapshot { restart_from_snapshot() }
+    restart(how)
     restart_with(sample_config.replace(`"2026-12-25"`, `"2026-12-24", "2026-12-25"`))
     expect send("b", "DEADLINE gap") == "OK 2026-12-31"
     expect send("b", "CONSULT gap birch 2026-12-31") == "OK 2027-01-15"
 
-    if is_from_snapshot { restart_from_snapshot() }
+    restart(how)
     restart_with(sample_config)
     expect send("c", "DEADLINE gap") == "OK 2027-01-14"
   })
@@ -647,8 +638,7 @@ test "whoever begins to watch gets all of the day's reminders, even after a cras
       expect send("ann", "RECEIVE foi-{i} 2027-01-04") == "OK 2027-02-01"
     }
 
-    kill()
-    start([])
+    restart(:after_kill)
     expected = List.filled_by(101, i => "REMINDER 2027-02-01 foi-{i} overdue").join("\n")
     expect send("bob", "WATCH") == "OK\n{expected}"
   })
@@ -672,8 +662,7 @@ test "whatever fails, a confirmed consultation is kept, and sending it again ext
       }
     }
 
-    power_loss()
-    start([])
+    restart(:after_power_cut)
     expect send("bob", "QUEUE") == "OK 1\n2027-04-12 foi-1"
   })
 }
@@ -689,10 +678,7 @@ test "whatever fails during a shutdown and a start, every deadline is rebuilt ex
     questions = ["QUEUE", "EXPLAIN closed", "EXPLAIN extended", "EXPLAIN plain"]
     before = questions.map(line => send("b", line))
 
-    simulate(() => {
-      send_sigterm()
-      start([])
-    })
+    simulate(() => restart(:after_shutdown))
 
     move_clock(24h * 400)
     expect questions.map(line => send("c", line)) == before
@@ -712,8 +698,7 @@ test "whatever fails as a request is entered, concluded and closed, what was con
       heard
     })
 
-    power_loss()
-    start([])
+    restart(:after_power_cut)
     explanation = send("bob", "EXPLAIN foi-1")
     traces = ["received", "consultation acme", "acme 2027-03-01 2027-03-01", "closed"]
     for i, reply in replies {
@@ -746,8 +731,7 @@ test "a history lists the changes that were accepted, as they were entered" {
       _ = send("ann", line)
     }
 
-    if each(true, false) { kill() } else { send_sigterm() }
-    start([])
+    restart(each(:after_kill, :after_shutdown))
     expect send("bob", "HISTORY foi") == """
       OK 6
       1 RECEIVE 2027-02-01
@@ -878,7 +862,7 @@ test "a STRIKE that a full disk refused doesn't make a watcher miss the next, or
     }
 
     expect send("ann", "STRIKE a 2 slip") == "OK 2027-03-01"
-    if each(false, true) { restart_from_snapshot() }
+    restart(each(:skipped, :after_shutdown))
     expect send("bob", "WATCH") == "OK\nREMINDER 2027-03-01 a due today"
     set_disk_fault(:full)
     expect send("cy", "STRIKE b 2 slip") == "ERR unavailable"
@@ -964,8 +948,7 @@ test "whatever fails, a correction is saved whole or not at all, and acts once i
       heard
     })
 
-    power_loss()
-    start([])
+    restart(:after_power_cut)
     for i, (line, confirmation, refusal) in corrections {
       again = send("second {line}", line)
       match replies.get(i) else "not sent" {
@@ -976,7 +959,7 @@ test "whatever fails, a correction is saved whole or not at all, and acts once i
     }
 
     move_clock(24h)
-    restart_from_snapshot()
+    restart(:after_shutdown)
     expect send("bob", "REENTER foi 2") == "ERR already_reentered"
     expect send("bob", "HISTORY foi") == """
       OK 4
@@ -1071,8 +1054,7 @@ fn redate_twice_and_crash() {
   expect reminders_sent("bob") == "REMINDER 2026-12-30 post overdue"
   expect send("ann", "REDATE post 3 2026-12-02 stamp misread") == "OK 2027-01-18"
 
-  kill()
-  start([])
+  restart(:after_kill)
   expect_replies("cy", [("DEADLINE post", "OK 2027-01-18"), ("HISTORY post", post_history)])
 }
 
@@ -1159,8 +1141,7 @@ fn conclude_all_and_crash() {
   expect send("ann", "CONCLUDEALL tender 2026-12-21") == "OK 2027-01-21"
   expect send("ann", "CLOSE other") == "ERR still_consulting"
 
-  kill()
-  start([])
+  restart(:after_kill)
   expect send("bob", "HISTORY tender") == """
     OK 7
     1 RECEIVE 2026-12-07
@@ -1263,7 +1244,7 @@ test "CONCLUDEALL ends none if one would be refused, and gives the first one's r
 }
 
 test "a CONCLUDEALL that's sent again doesn't end a consultation that was entered since" {
-  restart = each("none", "kill", "shutdown")
+  how = each(Restart.skipped, :after_kill, :after_shutdown)
   with_server(() => {
     expect_replies("ann", [
       ("RECEIVE foi 2027-02-01", "OK 2027-03-01"),
@@ -1272,8 +1253,7 @@ test "a CONCLUDEALL that's sent again doesn't end a consultation that was entere
       ("CONCLUDEALL foi 2027-03-01", "ERR not_consulting"),
       ("CONSULT foi birch", "OK 2027-03-15"),
     ])
-    if restart == "kill" { kill() } else if restart == "shutdown" { send_sigterm() }
-    if restart != "none" { start([]) }
+    restart(how)
     expect_replies("bob", [
       ("CONCLUDEALL foi 2027-03-01", "ERR already_concluded"),
       ("CONCLUDEALL foi", "ERR already_concluded"),
@@ -1321,8 +1301,7 @@ test "whatever fails, CONCLUDEALL ends all or none, and acts once if it's sent a
     consult_three()
     reply = simulate(() => send("bob", "CONCLUDEALL foi"))
 
-    power_loss()
-    start([])
+    restart(:after_power_cut)
     ended = send("cy", "HISTORY foi").count("CONCLUDE")
     expect send("cy", "EXPLAIN foi").count("2027-03-01 2027-03-01\n")
       == if ended == 0 { 0 } else { 4 }
@@ -1408,8 +1387,7 @@ test "REDATE to a request's own date takes back the day that a wrong holiday gav
       ("REDATE h 3 2026-11-30 again", "ERR same_date"),
     ])
 
-    kill()
-    start([])
+    restart(:after_kill)
     explanation = send("di", "EXPLAIN h")
     expect explanation.contains("\noriginal 2026-12-30 after 20 working days\n")
     expect explanation.contains("\nnot extended: consulted late\n")
@@ -1624,7 +1602,7 @@ fn take_step(connection: Str, step: Step, notice: Length) -> Text? {
       config_file(holidays.map(day => day[..]), statutory_days, "UTC", extension_days, notice)
     )
   } else {
-    restart_from_snapshot()
+    restart(:after_shutdown)
   }
 
   none
@@ -1659,8 +1637,7 @@ test "every reply agrees with the model, through new settings, restarts and a po
     }
 
     expect_same_answers("before", plain, notice)
-    power_loss()
-    start([])
+    restart(:after_power_cut)
     expect_same_answers("after", plain, notice)
   })
 }

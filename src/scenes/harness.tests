@@ -1,7 +1,9 @@
 // What the scenes in this folder share. A scene runs the real main on a simulated network, disk and
 // clock.
 import json
-import server/scenarios { kill, main_host, move_clock, start, wait, write_bytes }
+import server/scenarios {
+  kill, main_host, move_clock, power_loss, send_sigterm, start, wait, write_bytes,
+}
 import ../helpers { day }
 import ../main
 
@@ -61,6 +63,22 @@ pub fn without_server(config: Str, scene: fn()) {
   scenarios.run(main.main, autostart: false, files: [("office.json", config.bytes)], scene)
 }
 
+// After a kill or a power cut the server replays its log, and after a shutdown it loads a snapshot.
+// A power cut also loses what wasn't synced.
+pub type Restart = skipped | after_kill | after_power_cut | after_shutdown
+
+pub fn restart(how: Restart) {
+  match how {
+    :skipped => return
+    :after_kill => kill()
+    :after_power_cut => power_loss()
+    :after_shutdown => send_sigterm()
+  }
+
+  start([])
+}
+
+// Kills the server, and starts it with another config.
 pub fn restart_with(config: Str) {
   kill()
   main_host().write_file("office.json", config)
