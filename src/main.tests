@@ -6,8 +6,8 @@ import server/scenarios {
 }
 import ./model { Id, Length, Model, Step, date, listing, opening }
 import ./scenes/harness {
-  Restart, config_file, expect_replies, flags, reminders_sent, restart, restart_with, sample_config,
-  sample_with_holiday, send, without_server, with_server,
+  Restart, config_file, enter_all, expect_replies, flags, reminders_sent, restart, restart_with,
+  sample_config, sample_with_holiday, send, without_server, with_server,
 }
 
 with scenarios
@@ -971,151 +971,197 @@ test "whatever fails, a correction is saved whole or not at all, and acts once i
   })
 }
 
-// A day of mistakes, in which each part goes on from the one before. Bob is watching.
-
-fn strike_a_consultation() {
-  expect_replies("ann", [
-    ("RECEIVE foi 2026-12-07", "OK 2027-01-07"),
-    ("CONSULT foi acme 2026-12-09", "OK 2027-01-21"),
-    ("CONSULT foi birch 2026-12-14", "OK 2027-01-21"),
-    ("CONCLUDE foi acme 2026-12-18", "OK 2027-01-21"),
-    ("STRIKE foi 2 wrong request", "ERR relied_on"),
-    ("STRIKE foi 1 wrong request", "ERR relied_on"),
-    ("STRIKE foi 3 meant   for foi-18", "OK 2027-01-21"),
-    ("STRIKE foi 3 meant   for foi-18", "ERR already_struck"),
-  ])
-  expect send("ann", "HISTORY foi") == """
-    OK 4
-    1 RECEIVE 2026-12-07
-    2 CONSULT acme 2026-12-09
-    3 CONSULT birch 2026-12-14 struck 2027-01-07 meant for foi-18
-    4 CONCLUDE acme 2026-12-18
-    """
-}
-
-fn take_back_the_extension() {
-  expect send("bob", "WATCH") == "OK"
-  expect_replies("ann", [
-    ("STRIKE foi 4 wrong request", "OK 2027-01-21"),
-    ("CLOSE foi", "ERR still_consulting"),
-    ("STRIKE foi 2 wrong request", "OK 2027-01-07"),
-  ])
-  expect reminders_sent("bob") == "REMINDER 2027-01-07 foi due today"
-  expect send("ann", "EXPLAIN foi") == """
-    OK 7
-    received 2026-12-07
-    original 2027-01-07 after 20 working days
-    holiday 2026-12-25
-    holiday 2026-12-28
-    holiday 2027-01-01
-    corrections 3
-    deadline 2027-01-07
-    """
-}
-
-fn reenter_and_reopen() {
-  expect_replies("ann", [
-    ("CONSULT foi acme 2026-12-09", "ERR struck"),
-    ("REENTER foi 4", "ERR not_consulting"),
-    ("REENTER foi 1", "ERR not_struck"),
-    ("REENTER foi 2", "OK 2027-01-21"),
-    ("REENTER foi 2", "ERR already_reentered"),
-    ("CONSULT foi acme 2026-12-09", "ERR already_consulting"),
-    ("REENTER foi 4", "OK 2027-01-21"),
-    ("CLOSE foi 2027-01-05", "OK 2027-01-21"),
-    ("STRIKE foi 6 slip", "ERR relied_on"),
-    ("REDATE foi 1 2026-12-04 slip", "ERR request_closed"),
-    ("STRIKE foi 7 not answered yet", "OK 2027-01-21"),
-    ("QUEUE", "OK 1\n2027-01-21 foi"),
-    ("CLOSE foi 2027-01-05", "ERR struck"),
-    ("CLOSE foi 2027-01-06", "OK 2027-01-21"),
-  ])
-}
-
-const post_history = """
-  OK 4
-  1 RECEIVE 2026-12-07 struck 2027-01-07 found in the post room
-  2 CONSULT acme 2027-01-04
-  3 RECEIVE 2026-11-30 struck 2027-01-07 stamp misread
-  4 RECEIVE 2026-12-02
-  """
-
-fn redate_twice_and_crash() {
-  expect_replies("ann", [
-    ("RECEIVE post 2026-12-07", "OK 2027-01-07"),
-    ("CONSULT post acme 2027-01-04", "OK 2027-01-21"),
-    ("REDATE post 1 2026-11-30 found in the post room", "OK 2026-12-30"),
-    ("REDATE post 1 2026-11-30 found in the post room", "ERR already_struck"),
-  ])
-  explanation = send("ann", "EXPLAIN post")
-  expect explanation.contains("\noriginal 2026-12-30 after 20 working days\n")
-  expect explanation.contains("\nnot extended: consulted late\n")
-  expect explanation.contains("\ncorrections 1\n")
-  expect reminders_sent("bob") == "REMINDER 2026-12-30 post overdue"
-  expect send("ann", "REDATE post 3 2026-12-02 stamp misread") == "OK 2027-01-18"
-
-  restart(:after_kill)
-  expect_replies("cy", [("DEADLINE post", "OK 2027-01-18"), ("HISTORY post", post_history)])
-}
-
-fn be_refused() {
-  expect send("cy", "STRIKE post 2 {"x".repeat(201)}") == "ERR bad_reason"
-  expect_replies("cy", [
-    ("REDATE post 2 2026-12-03 slip", "ERR not_a_receipt"),
-    ("REDATE post 4 2026-12-02 slip", "ERR same_date"),
-    ("REDATE post 4 2027-01-05 slip", "ERR date_too_late"),
-    ("REDATE post 4 2099-01-05 slip", "ERR future_date"),
-    ("REENTER post 1", "ERR request_exists"),
-    ("STRIKE post 2", "ERR bad_arguments"),
-    ("STRIKE post 0 slip", "ERR no_such_entry"),
-    ("STRIKE post 5 slip", "ERR no_such_entry"),
-    ("STRIKE post two slip", "ERR no_such_entry"),
-    ("HISTORY nobody", "ERR no_such_request"),
-    ("STRIKE nobody 1 slip", "ERR no_such_request"),
-    ("DEADLINE post", "OK 2027-01-18"),
-    ("HISTORY post", post_history),
-  ])
-}
-
-fn receive_afresh() {
-  expect_replies("cy", [
-    ("RECEIVE typo 2026-01-05", "OK 2026-02-02"),
-    ("RECEIVE twin 2027-01-05", "OK 2027-02-02"),
-    ("STRIKE typo 1 wrong year", "OK"),
-    ("DEADLINE typo", "ERR no_such_request"),
-    ("HISTORY typo", "OK 1\n1 RECEIVE 2026-01-05 struck 2027-01-07 wrong year"),
-    ("QUEUE 2026-02-02 typo", "OK 2\n2027-01-18 post\n2027-02-02 twin"),
-    ("RECEIVE typo 2026-01-05", "ERR struck"),
-    ("RECEIVE typo 2027-01-05", "OK 2027-02-02"),
-    ("QUEUE", "OK 3\n2027-01-18 post\n2027-02-02 typo\n2027-02-02 twin"),
-  ])
-  expect send("cy", "HISTORY typo").ends_with("\n2 RECEIVE 2027-01-05")
-}
-
-fn correct_under_new_settings() {
-  restart_with(
-    sample_config
-      .replace(`"statutory_days": 20`, `"statutory_days": 5`)
-      .replace(`"2027-01-01"`, `"2027-01-01", "2027-01-11"`)
-  )
-  expect_replies("di", [
-    ("DEADLINE foi", "OK 2027-01-21"),
-    ("STRIKE foi 8 sent to the wrong address", "OK 2027-01-22"),
-    ("REDATE twin 1 2027-01-04 came a day sooner", "OK 2027-02-02"),
-    ("STRIKE typo 2 duplicate", "OK"),
-    ("REENTER typo 2", "OK 2027-01-13"),
-  ])
-}
-
-test "a day's mistakes are corrected, and each stays on record" {
+test "a struck entry stays in the history, with its date and reason" {
   with_server(sample_config, today: "2027-01-07", () => {
-    strike_a_consultation()
-    take_back_the_extension()
-    reenter_and_reopen()
-    redate_twice_and_crash()
-    be_refused()
-    receive_afresh()
-    correct_under_new_settings()
+    expect_replies("ann", [
+      ("RECEIVE foi 2026-12-07", "OK 2027-01-07"),
+      ("CONSULT foi acme 2026-12-09", "OK 2027-01-21"),
+      ("CONSULT foi birch 2026-12-14", "OK 2027-01-21"),
+      ("CONCLUDE foi acme 2026-12-18", "OK 2027-01-21"),
+      ("STRIKE foi 2 wrong request", "ERR relied_on"),
+      ("STRIKE foi 1 wrong request", "ERR relied_on"),
+      ("STRIKE foi 3 meant   for foi-18", "OK 2027-01-21"),
+      ("STRIKE foi 3 meant   for foi-18", "ERR already_struck"),
+    ])
+    expect send("ann", "HISTORY foi") == """
+      OK 4
+      1 RECEIVE 2026-12-07
+      2 CONSULT acme 2026-12-09
+      3 CONSULT birch 2026-12-14 struck 2027-01-07 meant for foi-18
+      4 CONCLUDE acme 2026-12-18
+      """
+  })
+}
+
+test "striking the last consultation takes the extension back, and a watcher hears of it" {
+  with_server(sample_config, today: "2027-01-07", () => {
+    enter_all("ann", [
+      "RECEIVE foi 2026-12-07",
+      "CONSULT foi acme 2026-12-09",
+      "CONSULT foi birch 2026-12-14",
+      "CONCLUDE foi acme 2026-12-18",
+      "STRIKE foi 3 wrong request",
+    ])
+    expect send("bob", "WATCH") == "OK"
+    expect_replies("ann", [
+      ("STRIKE foi 4 wrong request", "OK 2027-01-21"),
+      ("CLOSE foi", "ERR still_consulting"),
+      ("STRIKE foi 2 wrong request", "OK 2027-01-07"),
+    ])
+    expect reminders_sent("bob") == "REMINDER 2027-01-07 foi due today"
+    expect send("ann", "EXPLAIN foi") == """
+      OK 7
+      received 2026-12-07
+      original 2027-01-07 after 20 working days
+      holiday 2026-12-25
+      holiday 2026-12-28
+      holiday 2027-01-01
+      corrections 3
+      deadline 2027-01-07
+      """
+  })
+}
+
+test "a struck entry can't be typed again, but REENTER runs it once" {
+  with_server(sample_config, today: "2027-01-07", () => {
+    enter_all("ann", [
+      "RECEIVE foi 2026-12-07",
+      "CONSULT foi acme 2026-12-09",
+      "CONCLUDE foi acme 2026-12-18",
+      "STRIKE foi 3 wrong request",
+      "STRIKE foi 2 wrong request",
+    ])
+    expect_replies("ann", [
+      ("CONSULT foi acme 2026-12-09", "ERR struck"),
+      ("REENTER foi 3", "ERR not_consulting"),
+      ("REENTER foi 1", "ERR not_struck"),
+      ("REENTER foi 2", "OK 2027-01-21"),
+      ("REENTER foi 2", "ERR already_reentered"),
+      ("CONSULT foi acme 2026-12-09", "ERR already_consulting"),
+      ("REENTER foi 3", "OK 2027-01-21"),
+      ("CLOSE foi 2027-01-05", "OK 2027-01-21"),
+    ])
+    restart(:after_kill)
+    expect send("bob", "DEADLINE foi") == "OK 2027-01-21"
+  })
+}
+
+test "a closed request can't be corrected until its CLOSE is struck, which reopens it" {
+  with_server(sample_config, today: "2027-01-07", () => {
+    enter_all("ann", [
+      "RECEIVE foi 2026-12-07",
+      "CONSULT foi acme 2026-12-09",
+      "CONCLUDE foi acme 2026-12-18",
+      "CLOSE foi 2027-01-05",
+    ])
+    expect_replies("ann", [
+      ("STRIKE foi 3 slip", "ERR relied_on"),
+      ("REDATE foi 1 2026-12-04 slip", "ERR request_closed"),
+      ("STRIKE foi 4 not answered yet", "OK 2027-01-21"),
+      ("QUEUE", "OK 1\n2027-01-21 foi"),
+      ("CLOSE foi 2027-01-05", "ERR struck"),
+      ("CLOSE foi 2027-01-06", "OK 2027-01-21"),
+    ])
+    restart(:after_kill)
+    expect send("bob", "QUEUE") == "OK 0"
+  })
+}
+
+test "REDATE counts the deadline afresh, judges a consultation again and outlasts a kill" {
+  with_server(sample_config, today: "2027-01-07", () => {
+    expect send("bob", "WATCH") == "OK"
+    expect_replies("ann", [
+      ("RECEIVE post 2026-12-07", "OK 2027-01-07"),
+      ("CONSULT post acme 2027-01-04", "OK 2027-01-21"),
+      ("REDATE post 1 2026-11-30 found in the post room", "OK 2026-12-30"),
+      ("REDATE post 1 2026-11-30 found in the post room", "ERR already_struck"),
+    ])
+    explanation = send("ann", "EXPLAIN post")
+    expect explanation.contains("\noriginal 2026-12-30 after 20 working days\n")
+    expect explanation.contains("\nnot extended: consulted late\n")
+    expect explanation.contains("\ncorrections 1\n")
+    expect reminders_sent("bob") == "REMINDER 2026-12-30 post overdue"
+    expect send("ann", "REDATE post 3 2026-12-02 stamp misread") == "OK 2027-01-18"
+
+    restart(:after_kill)
+    expect send("cy", "DEADLINE post") == "OK 2027-01-18"
+    expect send("cy", "HISTORY post") == """
+      OK 4
+      1 RECEIVE 2026-12-07 struck 2027-01-07 found in the post room
+      2 CONSULT acme 2027-01-04
+      3 RECEIVE 2026-11-30 struck 2027-01-07 stamp misread
+      4 RECEIVE 2026-12-02
+      """
+  })
+}
+
+test "a correction that's refused changes nothing" {
+  with_server(sample_config, today: "2027-01-07", () => {
+    enter_all("ann", [
+      "RECEIVE post 2026-12-07",
+      "CONSULT post acme 2027-01-04",
+      "REDATE post 1 2026-11-30 slip",
+      "REDATE post 3 2026-12-02 slip",
+    ])
+    history = send("ann", "HISTORY post")
+    restart(:after_kill)
+    expect send("bob", "STRIKE post 2 {"x".repeat(201)}") == "ERR bad_reason"
+    expect_replies("bob", [
+      ("REDATE post 2 2026-12-03 slip", "ERR not_a_receipt"),
+      ("REDATE post 4 2026-12-02 slip", "ERR same_date"),
+      ("REDATE post 4 2027-01-05 slip", "ERR date_too_late"),
+      ("REDATE post 4 2099-01-05 slip", "ERR future_date"),
+      ("REENTER post 1", "ERR request_exists"),
+      ("STRIKE post 2", "ERR bad_arguments"),
+      ("STRIKE post 0 slip", "ERR no_such_entry"),
+      ("STRIKE post 5 slip", "ERR no_such_entry"),
+      ("STRIKE post two slip", "ERR no_such_entry"),
+      ("HISTORY nobody", "ERR no_such_request"),
+      ("STRIKE nobody 1 slip", "ERR no_such_request"),
+      ("DEADLINE post", "OK 2027-01-18"),
+      ("HISTORY post", history),
+    ])
+  })
+}
+
+test "an id whose RECEIVE is struck keeps its history and its place, and can be received afresh" {
+  with_server(sample_config, today: "2027-01-07", () => {
+    enter_all("ann", ["RECEIVE post 2026-12-02", "CONSULT post acme 2027-01-04"])
+    expect_replies("ann", [
+      ("RECEIVE typo 2026-01-05", "OK 2026-02-02"),
+      ("RECEIVE twin 2027-01-05", "OK 2027-02-02"),
+      ("STRIKE typo 1 wrong year", "OK"),
+      ("DEADLINE typo", "ERR no_such_request"),
+      ("HISTORY typo", "OK 1\n1 RECEIVE 2026-01-05 struck 2027-01-07 wrong year"),
+      ("QUEUE 2026-02-02 typo", "OK 2\n2027-01-18 post\n2027-02-02 twin"),
+      ("RECEIVE typo 2026-01-05", "ERR struck"),
+      ("RECEIVE typo 2027-01-05", "OK 2027-02-02"),
+      ("QUEUE", "OK 3\n2027-01-18 post\n2027-02-02 typo\n2027-02-02 twin"),
+    ])
+    expect send("ann", "HISTORY typo").ends_with("\n2 RECEIVE 2027-01-05")
+  })
+}
+
+test "a correction counts by the new holidays, but only a fresh RECEIVE gets the new periods" {
+  with_server(sample_config, today: "2027-01-07", () => {
+    enter_all("ann", [
+      "RECEIVE foi 2026-12-07",
+      "CONSULT foi acme 2026-12-09",
+      "CONCLUDE foi acme 2026-12-18",
+      "CLOSE foi 2027-01-06",
+      "RECEIVE twin 2027-01-05",
+      "RECEIVE typo 2027-01-05",
+    ])
+    restart_with(
+      sample_with_holiday("2027-01-11").replace(`"statutory_days": 20`, `"statutory_days": 5`)
+    )
+    expect_replies("bob", [
+      ("DEADLINE foi", "OK 2027-01-21"),
+      ("STRIKE foi 4 sent to the wrong address", "OK 2027-01-22"),
+      ("REDATE twin 1 2027-01-04 came a day sooner", "OK 2027-02-02"),
+      ("STRIKE typo 1 duplicate", "OK"),
+      ("REENTER typo 1", "OK 2027-01-13"),
+    ])
   })
 }
 

@@ -97,6 +97,13 @@ pub fn expect_replies(connection: Str, exchanges: [(Str, Str)]) {
   for (line, reply) in exchanges { expect (line, send(connection, line)[..]) == (line, reply) }
 }
 
+// Sets a test up with commands that all have to be accepted.
+pub fn enter_all(connection: Str, lines: [Str]) {
+  for line in lines {
+    expect (line, send(connection, line).cut(' ').0) == (line, "OK")
+  }
+}
+
 // Returns what the connection has been sent, once the server has had a minute to notice the date.
 pub fn reminders_sent(connection: Str) -> Text {
   wait(1m)
