@@ -1167,107 +1167,117 @@ test "a correction counts by the new holidays, but only a fresh RECEIVE gets the
 
 // ## Ending all of a request's consultations
 
-// A tender's consultations, in which each part goes on from the one before.
-
-fn consult_on_a_tender() {
-  expect_replies("ann", [
-    ("RECEIVE tender 2026-12-07", "OK 2027-01-07"),
-    ("RECEIVE other 2026-12-07", "OK 2027-01-07"),
-    ("CONSULT tender cedar 2026-12-14", "OK 2027-01-21"),
-    ("CONSULT tender birch 2026-12-09", "OK 2027-01-21"),
-    ("CONSULT tender acme 2026-12-10", "OK 2027-01-21"),
-    ("CONCLUDE tender birch 2026-12-11", "OK 2027-01-21"),
-    ("CONSULT other acme 2026-12-10", "OK 2027-01-21"),
-    ("CONCLUDEALL tender 2026-12-11", "ERR date_too_early"),
-  ])
-  expect send("ann", "HISTORY tender").starts_with("OK 5\n")
-}
-
-fn conclude_all_and_crash() {
-  expect send("ann", "CONCLUDEALL tender 2026-12-21") == "OK 2027-01-21"
-  expect send("ann", "CLOSE other") == "ERR still_consulting"
-
-  restart(:after_kill)
-  expect send("bob", "HISTORY tender") == """
-    OK 7
-    1 RECEIVE 2026-12-07
-    2 CONSULT cedar 2026-12-14
-    3 CONSULT birch 2026-12-09
-    4 CONSULT acme 2026-12-10
-    5 CONCLUDE birch 2026-12-11
-    6 CONCLUDE cedar 2026-12-21
-    7 CONCLUDE acme 2026-12-21
-    """
-}
-
-fn give_one_more_time() {
-  expect send("bob", "STRIKE tender 6 given more time") == "OK 2027-01-21"
-  explanation = send("bob", "EXPLAIN tender")
-  expect explanation.contains("\nconsultation cedar 2026-12-14 open\n")
-  expect explanation.contains("\nconsultation acme 2026-12-10 2026-12-21\n")
-  for line in ["CONSULT tender dale 2027-01-04", "CONCLUDEALL tender", "CLOSE tender"] {
-    expect send("bob", line) == "OK 2027-01-21"
-  }
-
-  expect send("bob", "HISTORY tender").lines().last_items(4).join("\n") == """
-    8 CONSULT dale 2027-01-04
-    9 CONCLUDE cedar 2027-01-07
-    10 CONCLUDE dale 2027-01-07
-    11 CLOSE 2027-01-07
-    """
-}
-
-fn conclude_a_late_one() {
-  expect_replies("bob", [
-    ("RECEIVE late 2026-11-30", "OK 2026-12-30"),
-    ("CONCLUDEALL late 2027-01-04", "ERR not_consulting"),
-    ("CONSULT late acme 2027-01-05", "OK 2026-12-30"),
-    ("CONCLUDEALL late 2027-01-05", "OK 2026-12-30"),
-    ("QUEUE", "OK 2\n2026-12-30 late\n2027-01-21 other"),
-  ])
-  explanation = send("bob", "EXPLAIN late")
-  expect explanation.contains("\nconsultation acme 2027-01-05 2027-01-05\n")
-  expect explanation.contains("\nnot extended: consulted late\n")
-}
-
-fn conclude_none() {
-  questions = ["QUEUE", "HISTORY tender", "HISTORY other", "EXPLAIN other", "HISTORY nobody"]
-  before = questions.map(line => send("bob", line))
-  expect_replies("bob", [
-    ("CONCLUDEALL", "ERR bad_arguments"),
-    ("CONCLUDEALL other acme 2027-01-05", "ERR bad_arguments"),
-    ("CONCLUDEALL other acme", "ERR bad_date"),
-    ("CONCLUDEALL 2027-01-05", "ERR bad_name"),
-    ("CONCLUDEALL other 2099-01-05", "ERR future_date"),
-    ("CONCLUDEALL nobody 2099-01-05", "ERR future_date"),
-    ("CONCLUDEALL nobody", "ERR no_such_request"),
-    ("CONCLUDEALL tender 2027-01-06", "ERR request_closed"),
-  ])
-  expect questions.map(line => send("bob", line)) == before
-}
-
-fn conclude_a_thousand() {
-  expect send("bob", "RECEIVE big 2026-12-07") == "OK 2027-01-07"
-  for i in 1..=1_000 {
-    expect send("bob", "CONSULT big s{i} 2026-12-09") == "OK 2027-01-21"
-  }
-
-  expect send("bob", "CONCLUDEALL big 2026-12-21") == "OK 2027-01-21"
-  expect send("bob", "CLOSE big 2026-12-21") == "OK 2027-01-21"
-  history = send("bob", "HISTORY big")
-  expect history.starts_with("OK 2002\n")
-  expect history.contains("\n1002 CONCLUDE s1 2026-12-21\n")
-  expect history.contains("\n2001 CONCLUDE s1000 2026-12-21\n")
-}
-
-test "one command ends all of a request's open consultations" {
+test "CONCLUDEALL ends that request's open consultations in order, and outlasts a kill" {
   with_server(sample_config, today: "2027-01-07", () => {
-    consult_on_a_tender()
-    conclude_all_and_crash()
-    give_one_more_time()
-    conclude_a_late_one()
-    conclude_none()
-    conclude_a_thousand()
+    expect_replies("ann", [
+      ("RECEIVE tender 2026-12-07", "OK 2027-01-07"),
+      ("RECEIVE other 2026-12-07", "OK 2027-01-07"),
+      ("CONSULT tender cedar 2026-12-14", "OK 2027-01-21"),
+      ("CONSULT tender birch 2026-12-09", "OK 2027-01-21"),
+      ("CONSULT tender acme 2026-12-10", "OK 2027-01-21"),
+      ("CONCLUDE tender birch 2026-12-11", "OK 2027-01-21"),
+      ("CONSULT other acme 2026-12-10", "OK 2027-01-21"),
+      ("CONCLUDEALL tender 2026-12-11", "ERR date_too_early"),
+    ])
+    expect send("ann", "HISTORY tender").starts_with("OK 5\n")
+    expect send("ann", "CONCLUDEALL tender 2026-12-21") == "OK 2027-01-21"
+    expect send("ann", "CLOSE other") == "ERR still_consulting"
+
+    restart(:after_kill)
+    expect send("bob", "HISTORY tender") == """
+      OK 7
+      1 RECEIVE 2026-12-07
+      2 CONSULT cedar 2026-12-14
+      3 CONSULT birch 2026-12-09
+      4 CONSULT acme 2026-12-10
+      5 CONCLUDE birch 2026-12-11
+      6 CONCLUDE cedar 2026-12-21
+      7 CONCLUDE acme 2026-12-21
+      """
+  })
+}
+
+test "one of a CONCLUDEALL's consultations can be reopened, and the next CONCLUDEALL ends it" {
+  with_server(sample_config, today: "2027-01-07", () => {
+    enter_all("ann", [
+      "RECEIVE tender 2026-12-07",
+      "CONSULT tender cedar 2026-12-14",
+      "CONSULT tender acme 2026-12-10",
+      "CONCLUDEALL tender 2026-12-21",
+    ])
+    restart(:after_kill)
+    expect send("bob", "STRIKE tender 4 given more time") == "OK 2027-01-21"
+    explanation = send("bob", "EXPLAIN tender")
+    expect explanation.contains("\nconsultation cedar 2026-12-14 open\n")
+    expect explanation.contains("\nconsultation acme 2026-12-10 2026-12-21\n")
+    for line in ["CONSULT tender dale 2027-01-04", "CONCLUDEALL tender", "CLOSE tender"] {
+      expect send("bob", line) == "OK 2027-01-21"
+    }
+
+    expect send("bob", "HISTORY tender").lines().last_items(4).join("\n") == """
+      6 CONSULT dale 2027-01-04
+      7 CONCLUDE cedar 2027-01-07
+      8 CONCLUDE dale 2027-01-07
+      9 CLOSE 2027-01-07
+      """
+  })
+}
+
+test "CONCLUDEALL ends a late consultation, and leaves the request overdue" {
+  with_server(sample_config, today: "2027-01-07", () => {
+    enter_all("ann", ["RECEIVE other 2026-12-07", "CONSULT other acme 2026-12-10"])
+    expect_replies("ann", [
+      ("RECEIVE late 2026-11-30", "OK 2026-12-30"),
+      ("CONCLUDEALL late 2027-01-04", "ERR not_consulting"),
+      ("CONSULT late acme 2027-01-05", "OK 2026-12-30"),
+      ("CONCLUDEALL late 2027-01-05", "OK 2026-12-30"),
+      ("QUEUE", "OK 2\n2026-12-30 late\n2027-01-21 other"),
+    ])
+    explanation = send("ann", "EXPLAIN late")
+    expect explanation.contains("\nconsultation acme 2027-01-05 2027-01-05\n")
+    expect explanation.contains("\nnot extended: consulted late\n")
+  })
+}
+
+test "a CONCLUDEALL that's malformed, or names no open request, changes nothing" {
+  with_server(sample_config, today: "2027-01-07", () => {
+    enter_all("ann", [
+      "RECEIVE tender 2026-12-07",
+      "CONSULT tender acme 2026-12-10",
+      "CONCLUDEALL tender",
+      "CLOSE tender",
+      "RECEIVE other 2026-12-07",
+      "CONSULT other acme 2026-12-10",
+    ])
+    questions = ["QUEUE", "HISTORY tender", "HISTORY other", "EXPLAIN other", "HISTORY nobody"]
+    before = questions.map(line => send("ann", line))
+    expect_replies("ann", [
+      ("CONCLUDEALL", "ERR bad_arguments"),
+      ("CONCLUDEALL other acme 2027-01-05", "ERR bad_arguments"),
+      ("CONCLUDEALL other acme", "ERR bad_date"),
+      ("CONCLUDEALL 2027-01-05", "ERR bad_name"),
+      ("CONCLUDEALL other 2099-01-05", "ERR future_date"),
+      ("CONCLUDEALL nobody 2099-01-05", "ERR future_date"),
+      ("CONCLUDEALL nobody", "ERR no_such_request"),
+      ("CONCLUDEALL tender 2027-01-06", "ERR request_closed"),
+    ])
+    expect questions.map(line => send("ann", line)) == before
+  })
+}
+
+test "CONCLUDEALL ends a thousand consultations" {
+  with_server(sample_config, today: "2027-01-07", () => {
+    expect send("ann", "RECEIVE big 2026-12-07") == "OK 2027-01-07"
+    for i in 1..=1_000 {
+      expect send("ann", "CONSULT big s{i} 2026-12-09") == "OK 2027-01-21"
+    }
+
+    expect send("ann", "CONCLUDEALL big 2026-12-21") == "OK 2027-01-21"
+    expect send("ann", "CLOSE big 2026-12-21") == "OK 2027-01-21"
+    history = send("ann", "HISTORY big")
+    expect history.starts_with("OK 2002\n")
+    expect history.contains("\n1002 CONCLUDE s1 2026-12-21\n")
+    expect history.contains("\n2001 CONCLUDE s1000 2026-12-21\n")
   })
 }
 
