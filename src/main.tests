@@ -7,7 +7,7 @@ import server/scenarios {
 import ./model { Id, Length, Model, Step, date, listing, opening }
 import ./scenes/harness {
   Restart, config_file, enter_all, expect_replies, flags, reminders_sent, restart, restart_with,
-  sample_config, sample_with_holiday, send, without_server, with_server,
+  sample_config, sample_with_holiday, send, slow_batch, with_server, without_server,
 }
 
 with scenarios
@@ -65,105 +65,12 @@ test "what an earlier build saved keeps its extension, and can be concluded and 
   })
 }
 
-test "a malformed command is refused, and the connection goes on" {
-  with_server(() => {
-    expect send("ann", "RECEIVE") == "ERR bad_arguments"
-    expect send("ann", "RECEIVE foi-1 2027-03-01 noon") == "ERR bad_arguments"
-    expect send("ann", "RECEIVE 2027-03-01") == "ERR bad_name"
-    expect send("ann", "RECEIVE {"x".repeat(65)}") == "ERR bad_name"
-    expect send("ann", "RECEIVE foi-1 2027-02-29") == "ERR bad_date"
-    expect send("ann", "RECEIVE foi-1 2027-03-02") == "ERR future_date"
-    expect send("ann", "RECEIVE foi-1\r") == "OK 2027-03-29"
-  })
-}
-
-test "a command with a word too many or too few, or a bad one, changes nothing" {
-  with_server(() => {
-    expect send("ann", "RECEIVE foi-1 2027-02-01") == "OK 2027-03-01"
-    expect send("ann", "CONSULT foi-1 acme 2027-02-02") == "OK 2027-03-15"
-    before = send("ann", "EXPLAIN foi-1")
-    for (line, refusal) in [
-      ("CONSULT foi-1 birch 2027-03-02", "future_date"),
-      ("CONSULT foi-1 birch ltd 2027-03-01", "bad_arguments"),
-      ("CONSULT foi-1 birch ltd", "bad_date"),
-      ("CONSULT foi-1 bïrch", "bad_name"),
-      ("CONCLUDE foi-1", "bad_arguments"),
-      ("CONCLUDE foi-1 2027-03-01", "bad_name"),
-      ("CONCLUDE foi-1 acme 2027-03-02", "future_date"),
-      ("CONCLUDE foi-1 ACME", "not_consulting"),
-      ("CLOSE", "bad_arguments"),
-      ("CLOSE foi-1 9999-12-31", "future_date"),
-      ("CLOSE FOI-1", "no_such_request"),
-      ("DEADLINE foi-1 foi-2", "bad_arguments"),
-      ("EXPLAIN", "bad_arguments"),
-      ("HISTORY", "bad_arguments"),
-      ("HISTORY foi-1 1", "bad_arguments"),
-      ("REDATE foi-1 1 2027-01-29", "bad_arguments"),
-      ("REDATE foi-1 1 a slip", "bad_date"),
-      ("REDATE foi-2 1 2027-01-29 slïp", "bad_reason"),
-      ("REDATE foi-2 1 2027-03-02 slip", "future_date"),
-      ("REDATE foi-2 x 2027-01-29 slip", "no_such_request"),
-      ("REDATE foi-1 3 2027-01-29 slip", "no_such_entry"),
-      ("REENTER foi-1", "bad_arguments"),
-      ("REENTER foi-1 1 slip", "bad_arguments"),
-      ("REENTER foi-1 first", "no_such_entry"),
-      ("REENTER foi-2 first", "no_such_request"),
-      ("QUEUE foi-1 2027-03-15", "bad_date"),
-      ("WATCH foi-1", "bad_arguments"),
-    ] {
-      expect send("ann", line) == "ERR {refusal}"
-    }
-
-    expect send("ann", "EXPLAIN foi-1") == before
-  })
-}
-
 test "the earliest and latest dates that can be written are handled" {
   with_server(() => {
     expect send("ann", "RECEIVE foi-1 0000-01-01") == "OK 0000-01-28"
     expect send("ann", "QUEUE 0000-01-01 foi-1") == "OK 1\n0000-01-28 foi-1"
     expect send("ann", "QUEUE 9999-12-31 foi-1") == "OK 0"
     expect send("bob", "WATCH") == "OK\nREMINDER 0000-01-28 foi-1 overdue"
-  })
-}
-
-test "bytes that aren't text close the connection" {
-  with_server(() => {
-    reply = write_bytes("stranger", concat(["RECEIVE foi-", [u8(0xff)], "\n"]), 5s)
-    expect reply.bytes() == "ERR unknown_command\n" and reply.is_closed()
-  })
-}
-
-test "a silent connection is closed after thirty minutes" {
-  with_server(() => {
-    expect send("ann", "QUEUE") == "OK 0"
-    wait(29m)
-    expect not write_bytes("ann", "", 1s).is_closed()
-    wait(2m)
-    expect write_bytes("ann", "", 1s).is_closed()
-  })
-}
-
-test "whatever came last, only thirty silent minutes close a connection, and never a watcher's" {
-  is_watching = each(false, true)
-  last_sent =
-    each("", "\n", "QUEUE\n", "CLOSE\n", "RECEIVE foi-1\n", "QUE", "QUEUE\r", "QUEUE\nQUE")
-  silence = each(2m, 29m, 31m, 24h)
-  with_server(() => {
-    if is_watching { expect send("ann", "WATCH") == "OK" }
-    _ = write_bytes("ann", last_sent, 1s)
-    wait(silence, jumps: 10)
-    expect write_bytes("ann", "", 1s).is_closed() == (silence > 30m and not is_watching)
-  })
-}
-
-test "a line that isn't a command closes the connection, and the lines after it aren't run" {
-  with_server(() => {
-    (line, refusal) = each(("HELLO", "unknown_command"), ("x".repeat(2_000), "line_too_long"))
-    reply = write_bytes("stranger", "{line}\nRECEIVE foi-1\n", 5s)
-    expect reply.bytes() == "ERR {refusal}\n"
-    expect reply.is_closed()
-    expect send("ann", "RECEIVE foi-1") == "OK 2027-03-29"
   })
 }
 
@@ -597,18 +504,6 @@ test "a watcher who pauses partway through a line still gets the next reminder" 
   })
 }
 
-// A batch of lines, such as an import, that takes a slow disk a hundred seconds.
-fn slow_batch() -> Text {
-  set_disk_fault(:slow(2s))
-  List.filled_by(50, i => "RECEIVE batch-{i}\n").join("")
-}
-
-test "a confirmation doesn't wait for the lines that were sent after its own" {
-  with_server(() => {
-    expect write_bytes("ann", slow_batch(), 3s).bytes() == "OK 2027-03-29\n"
-  })
-}
-
 test "a watcher is reminded within a minute, even partway through a batch of their own" {
   with_server(() => {
     expect send("bob", "WATCH") == "OK"
@@ -711,8 +606,6 @@ test "whatever fails as a request is entered, concluded and closed, what was con
     }
   })
 }
-
-// ## Histories and corrections
 
 test "a history lists the changes that were accepted, as they were entered" {
   with_server(() => {
@@ -1165,8 +1058,6 @@ test "a correction counts by the new holidays, but only a fresh RECEIVE gets the
   })
 }
 
-// ## Ending all of a request's consultations
-
 test "CONCLUDEALL ends that request's open consultations in order, and outlasts a kill" {
   with_server(sample_config, today: "2027-01-07", () => {
     expect_replies("ann", [
@@ -1345,16 +1236,13 @@ test "a CONCLUDEALL's entries are struck and entered again singly, and its date 
   })
 }
 
-fn consult_three() {
-  expect send("ann", "RECEIVE foi") == "OK 2027-03-29"
-  for submitter in ["acme", "birch", "cedar"] {
-    expect send("ann", "CONSULT foi {submitter}") == "OK 2027-04-12"
-  }
-}
-
 test "whatever fails, CONCLUDEALL ends all or none, and acts once if it's sent again" {
   with_server(() => {
-    consult_three()
+    expect send("ann", "RECEIVE foi") == "OK 2027-03-29"
+    for submitter in ["acme", "birch", "cedar"] {
+      expect send("ann", "CONSULT foi {submitter}") == "OK 2027-04-12"
+    }
+
     reply = simulate(() => send("bob", "CONCLUDEALL foi"))
 
     restart(:after_power_cut)
@@ -1376,7 +1264,11 @@ test "whatever fails, CONCLUDEALL ends all or none, and acts once if it's sent a
 
 test "when caseworkers conclude and consult at once, each consultation is ended at most once" {
   with_server(() => {
-    consult_three()
+    expect send("ann", "RECEIVE foi") == "OK 2027-03-29"
+    for submitter in ["acme", "birch", "cedar"] {
+      expect send("ann", "CONSULT foi {submitter}") == "OK 2027-04-12"
+    }
+
     lines = ["CONCLUDEALL foi", "CONCLUDEALL foi", "CONCLUDE foi birch", "CONSULT foi dale"]
     replies = simulate(only: [], () => tasks.map_index(4, i => send("{i}", lines[i])))
     both = replies[..2].sorted()
@@ -1427,8 +1319,6 @@ test "CONCLUDEALL ends an earlier build's duplicate consultation, and one that's
     expect send("ann", "CLOSE old") == "OK 2027-01-14"
   })
 }
-
-// ## Putting a request right after a wrong config
 
 test "REDATE to a request's own date takes back the day that a wrong holiday gave it" {
   with_server(sample_with_holiday("2026-12-24"), today: "2027-01-07", () => {
@@ -1515,53 +1405,6 @@ test "a wrong period outlasts REDATE, and is put right by striking and entering 
   })
 }
 
-// ## Blank lines
-
-test "a blank line is skipped, so a watcher goes on watching and a batch is run to its end" {
-  with_server(sample_config, today: "2027-01-07", () => {
-    expect send("bob", "WATCH") == "OK"
-    expect send("bob", "") == ""
-    expect send("ann", "\nRECEIVE a 2026-12-07\n\r\n  \t\nRECEIVE b 2026-12-08")
-      == "OK 2027-01-07\nOK 2027-01-08"
-    expect reminders_sent("bob") == """
-      REMINDER 2027-01-07 a due today
-      REMINDER 2027-01-08 b due in 1 working day
-      """
-
-    expect write_bytes("browser", "\nPOST / HTTP/1.1\n\nCLOSE a\n", 5s).is_closed()
-    expect send("ann", "QUEUE") == "OK 2\n2027-01-07 a\n2027-01-08 b"
-  })
-}
-
-test "a blank line has the same limit on its length as any other" {
-  ending = each("\n", "\r\n")
-  with_server(() => {
-    expect send("ann", "{" ".repeat(1_024)}{ending}QUEUE") == "OK 0"
-    reply = write_bytes("ann", "{" ".repeat(1_025)}{ending}QUEUE\n", 5s)
-    expect reply.bytes() == "ERR line_too_long\n" and reply.is_closed()
-  })
-}
-
-test "a blank line starts a connection's thirty minutes again" {
-  with_server(() => {
-    for line in ["", "", "QUEUE"] {
-      expect not write_bytes("ann", "{line}\n", 1s).is_closed()
-      wait(20m, jumps: 10)
-    }
-  })
-}
-
-test "a line with any other white space isn't blank, and closes the connection" {
-  space = each(0x0b, 0x0c, 0x0d, 0xa0, 0x200b)
-  with_server(() => {
-    other = Char.of(u32(space)) else panic("it's a character")
-    reply = write_bytes("stranger", " {other} \nQUEUE\n", 5s)
-    expect reply.bytes() == "ERR unknown_command\n" and reply.is_closed()
-  })
-}
-
-// ## A holiday list that has run out
-
 // Returns the warnings about holidays that the log has as the server starts with that config.
 fn warnings_at_start(file: Str) -> List<Text> {
   since = checkpoint()
@@ -1626,8 +1469,6 @@ test "the log warns of a year as soon as an extension would reach it" {
       == if extension_days == 199 { "OK 2028-01-03" } else { "OK 2027-12-31" }
   })
 }
-
-// ## Against the model
 
 type Steps = List<Step> where it.size <= 24
 

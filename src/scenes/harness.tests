@@ -2,7 +2,7 @@
 // clock.
 import json
 import server/scenarios {
-  kill, main_host, move_clock, power_loss, send_sigterm, start, wait, write_bytes,
+  kill, main_host, move_clock, power_loss, send_sigterm, set_disk_fault, start, wait, write_bytes,
 }
 import ../helpers { day }
 import ../main
@@ -108,4 +108,10 @@ pub fn enter_all(connection: Str, lines: [Str]) {
 pub fn reminders_sent(connection: Str) -> Text {
   wait(1m)
   write_bytes(connection, "", 1s).bytes().utf8_lossy().trim_end()
+}
+
+// A batch of lines, such as an import, that takes a slow disk a hundred seconds.
+pub fn slow_batch() -> Text {
+  set_disk_fault(:slow(2s))
+  List.filled_by(50, i => "RECEIVE batch-{i}\n").join("")
 }
