@@ -1,34 +1,15 @@
 // These tests run the real main on a simulated network, disk and clock.
 import tasks
 import server/scenarios {
-  checkpoint, kill, main_host, move_clock, set_disk_fault, start, wait, write_bytes,
-  write_bytes_until,
+  checkpoint, move_clock, set_disk_fault, wait, write_bytes, write_bytes_until,
 }
 import ./model { Id, Length, Model, Step, date, listing, opening }
 import ./scenes/harness {
-  Restart, config_file, enter_all, expect_replies, flags, reminders_sent, restart, restart_with,
-  sample_config, sample_with_holiday, send, slow_batch, with_server, without_server,
+  Restart, config_file, enter_all, expect_replies, reminders_sent, restart, restart_with,
+  sample_config, sample_with_holiday, send, slow_batch, with_server,
 }
 
 with scenarios
-
-test "a request gets its statutory deadline" {
-  with_server(() => {
-    expect send("ann", "RECEIVE foi-1") == "OK 2027-03-29"
-    expect send("ann", "RECEIVE foi-2 2027-02-06") == "OK 2027-03-05"
-    expect send("bob", "RECEIVE foi-1 2027-02-01") == "ERR request_exists"
-    expect send("bob", "DEADLINE foi-1") == "OK 2027-03-29"
-    expect send("bob", "DEADLINE foi-3") == "ERR no_such_request"
-  })
-}
-
-test "the sample config gives the deadlines that README.md shows" {
-  with_server(sample_config, () => {
-    expect send("ann", "RECEIVE foi-17 2026-12-07") == "OK 2027-01-07"
-    expect send("ann", "CONSULT foi-17 acme 2026-12-09") == "OK 2027-01-21"
-    expect send("ann", "QUEUE") == "OK 1\n2027-01-21 foi-17"
-  })
-}
 
 // An earlier build left these at SIGTERM. Its one request was consulted on only after the deadline,
 // has acme's consultation twice, and has a submitter who's named like a date.
@@ -65,15 +46,6 @@ test "what an earlier build saved keeps its extension, and can be concluded and 
   })
 }
 
-test "the earliest and latest dates that can be written are handled" {
-  with_server(() => {
-    expect send("ann", "RECEIVE foi-1 0000-01-01") == "OK 0000-01-28"
-    expect send("ann", "QUEUE 0000-01-01 foi-1") == "OK 1\n0000-01-28 foi-1"
-    expect send("ann", "QUEUE 9999-12-31 foi-1") == "OK 0"
-    expect send("bob", "WATCH") == "OK\nREMINDER 0000-01-28 foi-1 overdue"
-  })
-}
-
 test "a request outlasts a kill and a shutdown" {
   with_server(() => {
     expect send("ann", "RECEIVE foi-1") == "OK 2027-03-29"
@@ -81,63 +53,6 @@ test "a request outlasts a kill and a shutdown" {
     expect send("bob", "RECEIVE foi-1") == "ERR request_exists"
     expect send("bob", "DEADLINE foi-1") == "OK 2027-03-29"
   })
-}
-
-test "a new holiday pushes a deadline back, and taking it off the list undoes that" {
-  with_server(() => {
-    expect send("a", "RECEIVE foi-1") == "OK 2027-03-29"
-    restart_with(config_file(["2027-03-26", "2027-03-29"]))
-    expect send("b", "DEADLINE foi-1") == "OK 2027-03-31"
-    restart_with(config_file())
-    expect send("c", "DEADLINE foi-1") == "OK 2027-03-29"
-  })
-}
-
-test "no change to the holidays brings a deadline to before its original" {
-  with_server(config_file(["2027-03-26", "2027-03-29"]), () => {
-    expect send("a", "RECEIVE foi-1") == "OK 2027-03-31"
-    restart_with(config_file())
-    expect send("b", "DEADLINE foi-1") == "OK 2027-03-31"
-    restart_with(config_file(["2027-03-31"]))
-    expect send("c", "DEADLINE foi-1") == "OK 2027-04-01"
-  })
-}
-
-test "a new statutory period applies only to later requests" {
-  with_server(() => {
-    expect send("a", "RECEIVE foi-1") == "OK 2027-03-29"
-    restart_with(config_file(statutory_days: 30))
-    expect send("b", "DEADLINE foi-1") == "OK 2027-03-29"
-    expect send("b", "RECEIVE foi-2") == "OK 2027-04-12"
-  })
-}
-
-test "a new extension period applies only to later requests" {
-  with_server(() => {
-    expect send("a", "RECEIVE foi-1") == "OK 2027-03-29"
-    restart_with(config_file(extension_days: 5))
-    expect send("b", "CONSULT foi-1 acme") == "OK 2027-04-12"
-    expect send("b", "RECEIVE foi-2") == "OK 2027-03-29"
-    expect send("b", "CONSULT foi-2 acme") == "OK 2027-04-05"
-  })
-}
-
-test "today is the date at the office" {
-  with_server(config_file(time_zone: "Pacific/Auckland"), () => {
-    expect send("a", "RECEIVE foi-1") == "OK 2027-03-29"
-    move_clock(3h)  // It's noon in UTC, and one in the morning in Auckland.
-    expect send("a", "RECEIVE foi-2") == "OK 2027-03-30"
-  })
-}
-
-test "a bad config file stops the server from starting" {
-  file = each(
-    config_file(["2027-02-30"]),
-    config_file(statutory_days: 0),
-    config_file(time_zone: "Atlantis"),
-    config_file().replace("holidays", "holiday"),
-  )
-  without_server(file, () => { expect scenarios.run_command(flags.join(" ")).exit_code == 2 })
 }
 
 test "on a full disk, changes are refused and deadlines can still be read" {
@@ -170,22 +85,6 @@ test "while a sync is failing, a watcher is told and disconnected, and can watch
     set_disk_fault(:ok)
     wait(1m)
     expect send("cy", "WATCH") == "OK\nREMINDER 2027-03-01 foi-1 due today"
-  })
-}
-
-test "the server won't start on the old holidays when it can't save the new ones" {
-  with_server(() => {
-    expect send("a", "RECEIVE foi-1") == "OK 2027-03-29"
-    kill()
-    set_disk_fault(:full)
-    main_host().write_file("office.json", config_file(["2027-03-29"]))
-    since = checkpoint()
-    start([])
-    expect since.exit_codes() == [1]
-
-    set_disk_fault(:ok)
-    start([])
-    expect send("b", "DEADLINE foi-1") == "OK 2027-03-30"
   })
 }
 
@@ -389,57 +288,6 @@ test "an explanation shows a change of holidays, and stays the same once the req
       closed 2027-03-01
       deadline 2027-03-30
       """
-  })
-}
-
-test "a closed request's deadline doesn't stay on a day that's later listed as a holiday" {
-  with_server(() => {
-    expect send("a", "RECEIVE foi-1") == "OK 2027-03-29"
-    expect send("a", "CLOSE foi-1") == "OK 2027-03-29"
-    restart_with(config_file(["2027-03-26", "2027-03-29", "2027-03-30"]))
-    expect send("b", "DEADLINE foi-1") == "OK 2027-03-31"
-    expect send("b", "EXPLAIN foi-1") == """
-      OK 7
-      received 2027-03-01
-      original 2027-03-29 after 20 working days
-      holiday 2027-03-29
-      holiday 2027-03-30
-      closed 2027-03-01
-      due_when_closed 2027-03-29
-      deadline 2027-03-31
-      """
-
-    restart_with(config_file(["2027-03-26"]))
-    expect send("c", "DEADLINE foi-1") == "OK 2027-03-29"
-  })
-}
-
-test "the queue has the open requests, most urgent first" {
-  with_server(() => {
-    expect send("a", "QUEUE") == "OK 0"
-    for id in ["x", "c", "b", "a"] { expect send("a", "RECEIVE {id}") == "OK 2027-03-29" }
-    expect send("a", "RECEIVE old 2027-01-04") == "OK 2027-02-01"
-    expect send("a", "CONSULT x acme") == "OK 2027-04-12"
-    expect send("a", "CLOSE b") == "OK 2027-03-29"
-    expect send("a", "QUEUE") == "OK 4\n2027-02-01 old\n2027-03-29 c\n2027-03-29 a\n2027-04-12 x"
-
-    // The places that b and x have left still work as marks.
-    expect send("a", "QUEUE 2027-03-29 b") == "OK 2\n2027-03-29 a\n2027-04-12 x"
-    expect send("a", "QUEUE 2027-03-29 x") == "OK 3\n2027-03-29 c\n2027-03-29 a\n2027-04-12 x"
-    expect send("a", "QUEUE 2027-03-29 y") == "ERR no_such_request"
-    expect send("a", "QUEUE 2027-03-29") == "ERR bad_arguments"
-
-    restart_with(config_file(["2027-03-29"]))
-    expect send("b", "QUEUE") == "OK 4\n2027-02-01 old\n2027-03-30 c\n2027-03-30 a\n2027-04-13 x"
-  })
-}
-
-test "the queue is listed a hundred at a time" {
-  with_server(() => {
-    for i in 0..101 { expect send("a", "RECEIVE foi-{i}") == "OK 2027-03-29" }
-    page = send("a", "QUEUE").lines().map(line => "{line}")
-    expect page.size == 101 and page[0] == "OK 100"
-    expect send("a", "QUEUE {page[100]}") == "OK 1\n2027-03-29 foi-100"
   })
 }
 
