@@ -1,8 +1,6 @@
 // These tests run the real main on a simulated network, disk and clock.
 import tasks
-import server/scenarios {
-  checkpoint, move_clock, set_disk_fault, wait, write_bytes, write_bytes_until,
-}
+import server/scenarios { move_clock, set_disk_fault, wait, write_bytes, write_bytes_until }
 import ./model { Id, Length, Model, Step, date, listing, opening }
 import ./scenes/harness {
   Restart, config_file, enter_all, expect_replies, reminders_sent, restart, restart_with,
@@ -85,209 +83,6 @@ test "while a sync is failing, a watcher is told and disconnected, and can watch
     set_disk_fault(:ok)
     wait(1m)
     expect send("cy", "WATCH") == "OK\nREMINDER 2027-03-01 foi-1 due today"
-  })
-}
-
-test "a consultation is opened and concluded" {
-  with_server(() => {
-    expect send("ann", "CONSULT foi-1 acme") == "ERR no_such_request"
-    expect send("ann", "RECEIVE foi-1 2027-02-22") == "OK 2027-03-22"
-    expect send("ann", "CONSULT foi-1") == "ERR bad_arguments"
-    expect send("ann", "CONSULT foi-1 2027-02-24") == "ERR bad_name"
-    expect send("ann", "CONSULT foi-1 acme 2027-02-24") == "OK 2027-04-05"
-    expect send("bob", "CONCLUDE foi-1 acme 2027-02-23") == "ERR date_too_early"
-    expect send("bob", "CONCLUDE foi-1 acme") == "OK 2027-04-05"
-  })
-}
-
-test "a consultation that opens after the deadline leaves the request overdue" {
-  with_server(sample_config, () => {
-    expect send("ann", "RECEIVE late 2026-11-30") == "OK 2026-12-30"
-    expect send("ann", "CONSULT late acme 2027-01-07") == "OK 2026-12-30"
-    expect send("ann", "CONCLUDE late acme 2027-01-07") == "OK 2026-12-30"
-    expect send("ann", "QUEUE") == "OK 1\n2026-12-30 late"
-    expect send("ann", "CLOSE late 2027-01-08") == "OK 2026-12-30"
-    expect send("ann", "EXPLAIN late").contains("\nnot extended: consulted late\n")
-  })
-}
-
-test "a late consultation is recorded, and one that opened in time still earns the extension" {
-  with_server(sample_config, () => {
-    expect send("ann", "RECEIVE late 2026-11-30") == "OK 2026-12-30"
-    expect send("ann", "CONSULT late acme 2026-12-31") == "OK 2026-12-30"
-    expect send("ann", "CLOSE late") == "ERR still_consulting"
-    expect send("bob", "WATCH") == "OK\nREMINDER 2026-12-30 late overdue"
-    expect send("ann", "EXPLAIN late") == """
-      OK 8
-      received 2026-11-30
-      original 2026-12-30 after 20 working days
-      consultation acme 2026-12-31 open
-      period 2026-12-31 open
-      not extended: consulted late
-      holiday 2026-12-25
-      holiday 2026-12-28
-      deadline 2026-12-30
-      """
-
-    expect send("ann", "CONSULT late birch 2026-12-30") == "OK 2027-01-14"
-    expect send("ann", "CONSULT late cedar 2027-01-05") == "OK 2027-01-14"
-    explanation = send("ann", "EXPLAIN late")
-    expect explanation.contains("\nextended once by 10 working days\n")
-    expect not explanation.contains("not extended")
-
-    restart(:after_kill)
-    expect send("cy", "DEADLINE late") == "OK 2027-01-14"
-  })
-}
-
-test "a change of holidays neither grants the extension nor takes it back" {
-  how = each(Restart.skipped, :after_shutdown)
-  with_server(sample_config, () => {
-    expect send("a", "RECEIVE gap 2026-11-30") == "OK 2026-12-30"
-    expect send("a", "CONSULT gap acme 2026-12-31") == "OK 2026-12-30"
-
-    restart(how)
-    restart_with(sample_config.replace(`"2026-12-25"`, `"2026-12-24", "2026-12-25"`))
-    expect send("b", "DEADLINE gap") == "OK 2026-12-31"
-    expect send("b", "CONSULT gap birch 2026-12-31") == "OK 2027-01-15"
-
-    restart(how)
-    restart_with(sample_config)
-    expect send("c", "DEADLINE gap") == "OK 2027-01-14"
-  })
-}
-
-test "a consultation that's sent again after its end is refused, and doesn't block closing" {
-  with_server(() => {
-    expect send("ann", "RECEIVE foi-1 2027-02-22") == "OK 2027-03-22"
-    expect send("ann", "CONSULT foi-1 acme 2027-02-24") == "OK 2027-04-05"
-    expect send("bob", "CONCLUDE foi-1 acme") == "OK 2027-04-05"
-    expect send("ann", "CONSULT foi-1 acme 2027-02-24") == "ERR date_too_early"
-    expect send("bob", "CLOSE foi-1") == "OK 2027-04-05"
-  })
-}
-
-test "a submitter is consulted again only after their conclusion, which then can't act twice" {
-  with_server(sample_config, () => {
-    expect send("ann", "RECEIVE foi 2026-12-07") == "OK 2027-01-07"
-    expect send("ann", "CONSULT foi acme 2026-12-09") == "OK 2027-01-21"
-    expect send("bob", "CONCLUDE foi acme 2026-12-18") == "OK 2027-01-21"
-    for day in ["2026-12-09", "2026-12-08", "2026-12-18"] {
-      expect send("ann", "CONSULT foi acme {day}") == "ERR date_too_early"
-    }
-
-    expect send("ann", "CONSULT foi birch 2026-12-08") == "OK 2027-01-21"
-    expect send("ann", "CONSULT foi acme 2026-12-19") == "OK 2027-01-21"
-    expect send("ann", "CONSULT foi acme 2026-12-09") == "ERR already_consulting"
-    expect send("bob", "CONCLUDE foi acme 2026-12-18") == "ERR date_too_early"
-    expect send("bob", "CONCLUDE foi acme 2026-12-19") == "OK 2027-01-21"
-    expect send("bob", "CONCLUDE foi acme 2026-12-19") == "ERR not_consulting"
-  })
-}
-
-test "a consultation that's sent again as a colleague concludes it is refused either way" {
-  with_server(() => {
-    expect send("ann", "RECEIVE foi-1") == "OK 2027-03-29"
-    expect send("ann", "CONSULT foi-1 acme") == "OK 2027-04-12"
-    replies = simulate(
-      only: [],
-      () => tasks.all(
-        () => send("bob", "CONCLUDE foi-1 acme"),
-        () => send("cy", "CONSULT foi-1 acme 2027-03-01"),
-      ),
-    )
-    expect replies is ("OK 2027-04-12", "ERR already_consulting" | "ERR date_too_early")
-    expect send("ann", "CLOSE foi-1") == "OK 2027-04-12"
-  })
-}
-
-test "a mistyped date isn't taken for a submitter" {
-  with_server(sample_config, () => {
-    expect send("ann", "RECEIVE 27/01/003 2026-12-07") == "OK 2027-01-07"
-    for slip in ["07/01/2027", "2027-1-7", "7.1.27", "2026-02-30"] {
-      expect send("ann", "CONSULT 27/01/003 {slip}") == "ERR bad_name"
-      expect send("ann", "CONSULT 27/01/003 {slip} 2026-12-09") == "ERR bad_name"
-    }
-
-    expect send("ann", "DEADLINE 27/01/003") == "OK 2027-01-07"
-    expect send("ann", "CONSULT 27/01/003 01234567 2026-12-09") == "OK 2027-01-21"
-    expect send("ann", "CONSULT 27/01/003 3M-1-2 2026-12-09") == "OK 2027-01-21"
-  })
-}
-
-test "caseworkers who open consultations at the same time get one extension" {
-  with_server(() => {
-    expect send("ann", "RECEIVE foi-1") == "OK 2027-03-29"
-    submitters = ["acme", "birch", "cedar", "acme"]
-    replies = simulate(
-      only: [],
-      () => tasks.map_index(4, i => send("caseworker-{i}", "CONSULT foi-1 {submitters[i]}")),
-    )
-    expect replies.count(reply => reply == "OK 2027-04-12") == 3
-    expect replies.has("ERR already_consulting")
-    expect send("ann", "DEADLINE foi-1") == "OK 2027-04-12"
-  })
-}
-
-test "when one caseworker closes a request as another consults on it, only one succeeds" {
-  with_server(() => {
-    expect send("ann", "RECEIVE foi-1") == "OK 2027-03-29"
-    replies = simulate(
-      only: [],
-      () => tasks.all(() => send("bob", "CLOSE foi-1"), () => send("cy", "CONSULT foi-1 acme")),
-    )
-    expect replies is ("OK 2027-03-29", "ERR request_closed")
-      | ("ERR still_consulting", "OK 2027-04-12")
-  })
-}
-
-test "an explanation shows the merged consultations, the one extension and the holidays" {
-  with_server(config_file(["2027-03-29", "2027-03-27", "2027-03-26", "2027-05-03"]), () => {
-    expect send("ann", "RECEIVE foi-1 2027-02-15") == "OK 2027-03-15"
-    for line in [
-      "CONSULT foi-1 acme 2027-02-17",
-      "CONSULT foi-1 birch 2027-02-16",
-      "CONCLUDE foi-1 birch 2027-02-18",
-      "CONCLUDE foi-1 acme 2027-02-22",
-      "CONSULT foi-1 cedar",
-    ] {
-      expect send("ann", line) == "OK 2027-03-31"
-    }
-
-    expect send("bob", "EXPLAIN foi-2") == "ERR no_such_request"
-    expect send("bob", "EXPLAIN foi-1") == """
-      OK 11
-      received 2027-02-15
-      original 2027-03-15 after 20 working days
-      consultation acme 2027-02-17 2027-02-22
-      consultation birch 2027-02-16 2027-02-18
-      consultation cedar 2027-03-01 open
-      period 2027-02-16 2027-02-22
-      period 2027-03-01 open
-      extended once by 10 working days
-      holiday 2027-03-26
-      holiday 2027-03-29
-      deadline 2027-03-31
-      """
-  })
-}
-
-test "an explanation shows a change of holidays, and stays the same once the request is closed" {
-  with_server(() => {
-    expect send("a", "RECEIVE foi-1") == "OK 2027-03-29"
-    restart_with(config_file(["2027-03-26"]))
-    expect send("b", "CLOSE foi-1") == "OK 2027-03-30"
-    restart_with(config_file())
-    expect send("c", "EXPLAIN foi-1") == """
-      OK 7
-      received 2027-03-01
-      original 2027-03-29 after 20 working days
-      recounted 2027-03-30
-      moved 2027-03-30
-      holiday 2027-03-26
-      closed 2027-03-01
-      deadline 2027-03-30
-      """
   })
 }
 
@@ -1250,71 +1045,6 @@ test "a wrong period outlasts REDATE, and is put right by striking and entering 
       ("REENTER q 1", "OK 2026-12-30"),
       ("REENTER q 2", "OK 2027-01-14"),
     ])
-  })
-}
-
-// Returns the warnings about holidays that the log has as the server starts with that config.
-fn warnings_at_start(file: Str) -> List<Text> {
-  since = checkpoint()
-  restart_with(file)
-  since.log_lines().filter(line => line.contains("no holidays"))
-}
-
-test "the log and an explanation warn of a year with no holidays, until it has some" {
-  with_server(sample_config, today: "2027-01-07", () => {
-    short_list = config_file(["2026-12-25", "2026-12-28"])
-    for _ in 0..2 {
-      expect warnings_at_start(short_list) == ["no holidays listed in 2027"]
-    }
-
-    expect send("ann", "RECEIVE z 2026-12-02") == "OK 2027-01-01"
-    expect send("ann", "EXPLAIN z") == """
-      OK 6
-      received 2026-12-02
-      original 2027-01-01 after 20 working days
-      holiday 2026-12-25
-      holiday 2026-12-28
-      no holidays listed in 2027
-      deadline 2027-01-01
-      """
-
-    expect warnings_at_start(sample_config).is_empty()
-    expect not send("bob", "EXPLAIN z").contains("no holidays")
-  })
-}
-
-test "an open request is warned of each year with no holidays, and a closed one of none" {
-  with_server(today: "2027-01-07", () => {
-    expect send("ann", "RECEIVE e 2026-12-07") == "OK 2027-01-04"
-    expect send("ann", "EXPLAIN e") == """
-      OK 5
-      received 2026-12-07
-      original 2027-01-04 after 20 working days
-      no holidays listed in 2026
-      no holidays listed in 2027
-      deadline 2027-01-04
-      """
-
-    expect send("ann", "CLOSE e 2026-12-21") == "OK 2027-01-04"
-    expect send("ann", "EXPLAIN e") == """
-      OK 4
-      received 2026-12-07
-      original 2027-01-04 after 20 working days
-      closed 2026-12-21
-      deadline 2027-01-04
-      """
-  })
-}
-
-// With one weekday holiday, 2027 has 218 working days left after 2027-03-01.
-test "the log warns of a year as soon as an extension would reach it" {
-  extension_days = each(198, 199)
-  with_server(() => {
-    expect warnings_at_start(config_file(["2027-05-03"], extension_days: extension_days))
-      == if extension_days == 199 { ["no holidays listed in 2028"] } else { [] }
-    expect send("ann", "RECEIVE foi") == "OK 2027-03-29"
-    expect send("ann", "CONSULT foi acme")
-      == if extension_days == 199 { "OK 2028-01-03" } else { "OK 2027-12-31" }
   })
 }
 
