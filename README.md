@@ -276,7 +276,7 @@ and stops the server if it isn't. That the order of striking always makes it so 
   during each kind of command, a shutdown and a start. That includes a crash leaving all of a
   `CONCLUDEALL`'s entries or none.
 - That what an earlier build saved keeps its deadline and extension, and can be concluded and
-  closed. The test starts on test/old_data, which that build wrote.
+  closed. The test starts on test/data_from_first_build.
 - The order of the history that an earlier build's request is given. test/data_without_history is
   what the last such build wrote.
 - That the histories which the last build without `CONCLUDEALL` saved still open. It wrote
