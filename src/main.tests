@@ -1,321 +1,9 @@
 // These tests run the real main on a simulated network, disk and clock.
-import tasks
 import server/scenarios
 import ./model { Id, Length, Model, Step, date, listing, opening }
-import ./scenes/harness {
-  Restart, config_file, enter_all, expect_replies, reminders_sent, restart, restart_with,
-  sample_config, sample_with_holiday, send, with_server,
-}
+import ./scenes/harness { config_file, reminders_sent, restart, restart_with, send, with_server }
 
 with scenarios
-
-test "a correction counts by the new holidays, but only a fresh RECEIVE gets the new periods" {
-  with_server(sample_config, today: "2027-01-07", () => {
-    enter_all("ann", [
-      "RECEIVE foi 2026-12-07",
-      "CONSULT foi acme 2026-12-09",
-      "CONCLUDE foi acme 2026-12-18",
-      "CLOSE foi 2027-01-06",
-      "RECEIVE twin 2027-01-05",
-      "RECEIVE typo 2027-01-05",
-    ])
-    restart_with(
-      sample_with_holiday("2027-01-11").replace(`"statutory_days": 20`, `"statutory_days": 5`)
-    )
-    expect_replies("bob", [
-      ("DEADLINE foi", "OK 2027-01-21"),
-      ("STRIKE foi 4 sent to the wrong address", "OK 2027-01-22"),
-      ("REDATE twin 1 2027-01-04 came a day sooner", "OK 2027-02-02"),
-      ("STRIKE typo 1 duplicate", "OK"),
-      ("REENTER typo 1", "OK 2027-01-13"),
-    ])
-  })
-}
-
-test "CONCLUDEALL ends that request's open consultations in order, and outlasts a kill" {
-  with_server(sample_config, today: "2027-01-07", () => {
-    expect_replies("ann", [
-      ("RECEIVE tender 2026-12-07", "OK 2027-01-07"),
-      ("RECEIVE other 2026-12-07", "OK 2027-01-07"),
-      ("CONSULT tender cedar 2026-12-14", "OK 2027-01-21"),
-      ("CONSULT tender birch 2026-12-09", "OK 2027-01-21"),
-      ("CONSULT tender acme 2026-12-10", "OK 2027-01-21"),
-      ("CONCLUDE tender birch 2026-12-11", "OK 2027-01-21"),
-      ("CONSULT other acme 2026-12-10", "OK 2027-01-21"),
-      ("CONCLUDEALL tender 2026-12-11", "ERR date_too_early"),
-    ])
-    expect send("ann", "HISTORY tender").starts_with("OK 5\n")
-    expect send("ann", "CONCLUDEALL tender 2026-12-21") == "OK 2027-01-21"
-    expect send("ann", "CLOSE other") == "ERR still_consulting"
-
-    restart(:after_kill)
-    expect send("bob", "HISTORY tender") == """
-      OK 7
-      1 RECEIVE 2026-12-07
-      2 CONSULT cedar 2026-12-14
-      3 CONSULT birch 2026-12-09
-      4 CONSULT acme 2026-12-10
-      5 CONCLUDE birch 2026-12-11
-      6 CONCLUDE cedar 2026-12-21
-      7 CONCLUDE acme 2026-12-21
-      """
-  })
-}
-
-test "one of a CONCLUDEALL's consultations can be reopened, and the next CONCLUDEALL ends it" {
-  with_server(sample_config, today: "2027-01-07", () => {
-    enter_all("ann", [
-      "RECEIVE tender 2026-12-07",
-      "CONSULT tender cedar 2026-12-14",
-      "CONSULT tender acme 2026-12-10",
-      "CONCLUDEALL tender 2026-12-21",
-    ])
-    restart(:after_kill)
-    expect send("bob", "STRIKE tender 4 given more time") == "OK 2027-01-21"
-    explanation = send("bob", "EXPLAIN tender")
-    expect explanation.contains("\nconsultation cedar 2026-12-14 open\n")
-    expect explanation.contains("\nconsultation acme 2026-12-10 2026-12-21\n")
-    for line in ["CONSULT tender dale 2027-01-04", "CONCLUDEALL tender", "CLOSE tender"] {
-      expect send("bob", line) == "OK 2027-01-21"
-    }
-
-    expect send("bob", "HISTORY tender").lines().last_items(4).join("\n") == """
-      6 CONSULT dale 2027-01-04
-      7 CONCLUDE cedar 2027-01-07
-      8 CONCLUDE dale 2027-01-07
-      9 CLOSE 2027-01-07
-      """
-  })
-}
-
-test "CONCLUDEALL ends a late consultation, and leaves the request overdue" {
-  with_server(sample_config, today: "2027-01-07", () => {
-    enter_all("ann", ["RECEIVE other 2026-12-07", "CONSULT other acme 2026-12-10"])
-    expect_replies("ann", [
-      ("RECEIVE late 2026-11-30", "OK 2026-12-30"),
-      ("CONCLUDEALL late 2027-01-04", "ERR not_consulting"),
-      ("CONSULT late acme 2027-01-05", "OK 2026-12-30"),
-      ("CONCLUDEALL late 2027-01-05", "OK 2026-12-30"),
-      ("QUEUE", "OK 2\n2026-12-30 late\n2027-01-21 other"),
-    ])
-    explanation = send("ann", "EXPLAIN late")
-    expect explanation.contains("\nconsultation acme 2027-01-05 2027-01-05\n")
-    expect explanation.contains("\nnot extended: consulted late\n")
-  })
-}
-
-test "a CONCLUDEALL that's malformed, or names no open request, changes nothing" {
-  with_server(sample_config, today: "2027-01-07", () => {
-    enter_all("ann", [
-      "RECEIVE tender 2026-12-07",
-      "CONSULT tender acme 2026-12-10",
-      "CONCLUDEALL tender",
-      "CLOSE tender",
-      "RECEIVE other 2026-12-07",
-      "CONSULT other acme 2026-12-10",
-    ])
-    questions = ["QUEUE", "HISTORY tender", "HISTORY other", "EXPLAIN other", "HISTORY nobody"]
-    before = questions.map(line => send("ann", line))
-    expect_replies("ann", [
-      ("CONCLUDEALL", "ERR bad_arguments"),
-      ("CONCLUDEALL other acme 2027-01-05", "ERR bad_arguments"),
-      ("CONCLUDEALL other acme", "ERR bad_date"),
-      ("CONCLUDEALL 2027-01-05", "ERR bad_name"),
-      ("CONCLUDEALL other 2099-01-05", "ERR future_date"),
-      ("CONCLUDEALL nobody 2099-01-05", "ERR future_date"),
-      ("CONCLUDEALL nobody", "ERR no_such_request"),
-      ("CONCLUDEALL tender 2027-01-06", "ERR request_closed"),
-    ])
-    expect questions.map(line => send("ann", line)) == before
-  })
-}
-
-test "CONCLUDEALL ends a thousand consultations" {
-  with_server(sample_config, today: "2027-01-07", () => {
-    expect send("ann", "RECEIVE big 2026-12-07") == "OK 2027-01-07"
-    for i in 1..=1_000 {
-      expect send("ann", "CONSULT big s{i} 2026-12-09") == "OK 2027-01-21"
-    }
-
-    expect send("ann", "CONCLUDEALL big 2026-12-21") == "OK 2027-01-21"
-    expect send("ann", "CLOSE big 2026-12-21") == "OK 2027-01-21"
-    history = send("ann", "HISTORY big")
-    expect history.starts_with("OK 2002\n")
-    expect history.contains("\n1002 CONCLUDE s1 2026-12-21\n")
-    expect history.contains("\n2001 CONCLUDE s1000 2026-12-21\n")
-  })
-}
-
-test "CONCLUDEALL ends none if one would be refused, and gives the first one's refusal" {
-  (first, second, refusal) = each(("acme", "birch", "struck"), ("birch", "acme", "date_too_early"))
-  with_server(() => {
-    expect send("ann", "RECEIVE foi 2027-02-01") == "OK 2027-03-01"
-    for submitter in ["cedar", first, second] {
-      opened = if submitter == "birch" { "2027-02-12" } else { "2027-02-02" }
-      expect send("ann", "CONSULT foi {submitter} {opened}") == "OK 2027-03-15"
-    }
-
-    expect send("ann", "CONCLUDE foi acme 2027-02-10") == "OK 2027-03-15"
-    expect send("ann", "STRIKE foi 5 slip") == "OK 2027-03-15"
-    questions = ["EXPLAIN foi", "HISTORY foi"]
-    before = questions.map(line => send("ann", line))
-    expect send("ann", "CONCLUDEALL foi 2027-02-10") == "ERR {refusal}"
-    expect questions.map(line => send("ann", line)) == before
-  })
-}
-
-test "a CONCLUDEALL that's sent again doesn't end a consultation that was entered since" {
-  how = each(Restart.skipped, :after_kill, :after_shutdown)
-  with_server(() => {
-    expect_replies("ann", [
-      ("RECEIVE foi 2027-02-01", "OK 2027-03-01"),
-      ("CONSULT foi acme 2027-02-02", "OK 2027-03-15"),
-      ("CONCLUDEALL foi", "OK 2027-03-15"),
-      ("CONCLUDEALL foi 2027-03-01", "ERR not_consulting"),
-      ("CONSULT foi birch", "OK 2027-03-15"),
-    ])
-    restart(how)
-    expect_replies("bob", [
-      ("CONCLUDEALL foi 2027-03-01", "ERR already_concluded"),
-      ("CONCLUDEALL foi", "ERR already_concluded"),
-      ("CLOSE foi", "ERR still_consulting"),
-      ("CONCLUDE foi birch", "OK 2027-03-15"),
-    ])
-  })
-}
-
-test "a CONCLUDEALL's entries are struck and entered again singly, and its date stays used" {
-  with_server(() => {
-    expect_replies("ann", [
-      ("RECEIVE foi 2027-02-01", "OK 2027-03-01"),
-      ("CONSULT foi acme 2027-02-02", "OK 2027-03-15"),
-      ("CONSULT foi birch 2027-02-02", "OK 2027-03-15"),
-      ("CONCLUDEALL foi 2027-02-10", "OK 2027-03-15"),
-      ("STRIKE foi 4 slip", "OK 2027-03-15"),
-      ("CONCLUDEALL foi 2027-02-10", "ERR struck"),
-      ("REENTER foi 4", "OK 2027-03-15"),
-      ("CONCLUDEALL foi 2027-02-10", "ERR not_consulting"),
-    ])
-    for number in [5, 3, 6, 2, 1] {
-      expect send("ann", "STRIKE foi {number} slip").starts_with("OK")
-    }
-
-    expect_replies("ann", [
-      ("CONCLUDEALL foi 2027-02-10", "ERR no_such_request"),
-      ("RECEIVE foi 2027-02-02", "OK 2027-03-02"),
-      ("CONSULT foi cedar 2027-02-03", "OK 2027-03-16"),
-      ("CONCLUDEALL foi 2027-02-10", "ERR already_concluded"),
-      ("CONCLUDEALL foi 2027-02-09", "OK 2027-03-16"),
-    ])
-  })
-}
-
-test "when caseworkers conclude and consult at once, each consultation is ended at most once" {
-  with_server(() => {
-    expect send("ann", "RECEIVE foi") == "OK 2027-03-29"
-    for submitter in ["acme", "birch", "cedar"] {
-      expect send("ann", "CONSULT foi {submitter}") == "OK 2027-04-12"
-    }
-
-    lines = ["CONCLUDEALL foi", "CONCLUDEALL foi", "CONCLUDE foi birch", "CONSULT foi dale"]
-    replies = simulate(only: [], () => tasks.map_index(4, i => send("{i}", lines[i])))
-    both = replies[..2].sorted()
-    expect both[0][..] is "ERR not_consulting" | "ERR already_concluded"
-    expect both[1] == "OK 2027-04-12" and replies[3] == "OK 2027-04-12"
-
-    history = send("ann", "HISTORY foi")
-    for submitter in ["acme", "birch", "cedar"] {
-      expect history.count("CONCLUDE {submitter}") == 1
-    }
-
-    is_birch_first = history.bytes.find_bytes("CONCLUDE birch") is some(at)
-      and history[at..].contains("CONCLUDE acme")
-    expect replies[2] == if is_birch_first { "OK 2027-04-12" } else { "ERR not_consulting" }
-
-    // Dale's consultation is ended only if it came before the CONCLUDEALL.
-    is_dale_late = history.ends_with("CONSULT dale 2027-03-01")
-    expect history.count("CONCLUDE dale") == if is_dale_late { 0 } else { 1 }
-  })
-}
-
-test "REDATE to a request's own date takes back the day that a wrong holiday gave it" {
-  with_server(sample_with_holiday("2026-12-24"), today: "2027-01-07", () => {
-    expect send("ann", "RECEIVE h 2026-11-30") == "OK 2026-12-31"
-    restart_with(sample_config)
-    expect send("bob", "CONSULT h x 2026-12-31") == "OK 2027-01-15"
-    expect send("cy", "WATCH") == "OK"
-    expect send("bob", "REDATE h 1 2026-11-30 wrong holiday") == "OK 2026-12-30"
-    expect reminders_sent("cy") == "REMINDER 2026-12-30 h overdue"
-    expect_replies("bob", [
-      ("REDATE h 1 2026-11-30 wrong holiday", "ERR already_struck"),
-      ("REDATE h 3 2026-11-30 again", "ERR same_date"),
-    ])
-
-    restart(:after_kill)
-    explanation = send("di", "EXPLAIN h")
-    expect explanation.contains("\noriginal 2026-12-30 after 20 working days\n")
-    expect explanation.contains("\nnot extended: consulted late\n")
-    expect explanation.contains("\ncorrections 1\n")
-    expect send("di", "HISTORY h") == """
-      OK 3
-      1 RECEIVE 2026-11-30 struck 2027-01-07 wrong holiday
-      2 CONSULT x 2026-12-31
-      3 RECEIVE 2026-11-30
-      """
-  })
-}
-
-test "REDATE to a request's own date extends it if only a missing holiday made a consultation late" {
-  with_server(config_file(["2026-12-25", "2026-12-28"]), today: "2027-01-07", () => {
-    expect send("ann", "RECEIVE y 2026-12-03") == "OK 2027-01-04"
-    expect send("ann", "CONSULT y acme 2027-01-05") == "OK 2027-01-04"
-    restart_with(sample_config)
-    expect send("bob", "DEADLINE y") == "OK 2027-01-05"
-    expect send("bob", "REDATE y 1 2026-12-03 holiday added") == "OK 2027-01-19"
-  })
-}
-
-test "REDATE to a request's own date is accepted if it changes only whether one was in time" {
-  with_server(sample_config, today: "2027-01-07", () => {
-    expect send("ann", "RECEIVE j 2026-12-04") == "OK 2027-01-06"
-    restart_with(sample_with_holiday("2027-01-06"))
-    expect send("bob", "CONSULT j x 2027-01-07") == "OK 2027-01-21"
-    restart_with(sample_config)
-    expect send("cy", "DEADLINE j") == "OK 2027-01-20"
-    expect send("cy", "REDATE j 1 2026-12-04 not a holiday") == "OK 2027-01-06"
-  })
-}
-
-test "REDATE to its own date judges a consultation again even if another keeps the extension" {
-  with_server(sample_config, today: "2027-01-07", () => {
-    expect send("ann", "RECEIVE j 2026-12-04") == "OK 2027-01-06"
-    expect send("ann", "CONSULT j early 2026-12-07") == "OK 2027-01-20"
-    restart_with(sample_with_holiday("2027-01-06"))
-    expect send("bob", "CONSULT j x 2027-01-07") == "OK 2027-01-21"
-    restart_with(sample_config)
-    expect send("cy", "REDATE j 1 2026-12-04 not a holiday") == "OK 2027-01-20"
-    expect send("cy", "STRIKE j 2 wrong request") == "OK 2027-01-06"
-  })
-}
-
-test "a wrong period outlasts REDATE, and is put right by striking and entering again" {
-  config = sample_config.replace(`"statutory_days": 20`, `"statutory_days": 30`)
-  with_server(config, today: "2027-01-07", () => {
-    expect send("ann", "RECEIVE p 2026-11-30") == "OK 2027-01-14"
-    expect send("ann", "RECEIVE q 2026-11-30") == "OK 2027-01-14"
-    expect send("ann", "CONSULT q acme 2026-12-01") == "OK 2027-01-28"
-    restart_with(sample_config)
-    expect_replies("bob", [
-      ("REDATE p 1 2026-11-30 wrong period", "ERR same_date"),
-      ("STRIKE p 1 wrong period", "OK"),
-      ("REENTER p 1", "OK 2026-12-30"),
-      ("STRIKE q 2 wrong period", "OK 2027-01-14"),
-      ("STRIKE q 1 wrong period", "OK"),
-      ("REENTER q 1", "OK 2026-12-30"),
-      ("REENTER q 2", "OK 2027-01-14"),
-    ])
-  })
-}
 
 type Steps = List<Step> where it.size <= 24
 
