@@ -1,7 +1,7 @@
-// These tests run the real main on a simulated network, disk and clock.
+// Generated sessions, in which each of the server's replies is compared with the plain model's.
 import server/scenarios
-import ./model { Id, Length, Model, Step, date, listing, opening }
-import ./scenes/harness { config_file, reminders_sent, restart, restart_with, send, with_server }
+import ../model { Id, Length, Model, Step, date, listing, opening }
+import ./harness { config_file, reminders_sent, restart, restart_with, send, with_server }
 
 with scenarios
 
@@ -73,6 +73,8 @@ test "every reply agrees with the model, through new settings, restarts and a po
     expect_same_answers("after", plain, notice)
   })
 }
+
+// ## Blank lines
 
 table Blank | text: Str {
   space     | " "
