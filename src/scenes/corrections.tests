@@ -213,6 +213,22 @@ test "REDATE counts the deadline afresh, judges a consultation again and outlast
   })
 }
 
+test "an entry's number may begin with zeros, and REDATE may go back to a struck date" {
+  with_server(sample_config, today: "2027-01-07", () => {
+    expect_replies("ann", [
+      ("RECEIVE r 2026-12-07", "OK 2027-01-07"),
+      ("REDATE r 01 2026-12-04 misread", "OK 2027-01-06"),
+      ("REDATE r 002 2026-12-07 right after all", "OK 2027-01-07"),
+    ])
+    expect send("ann", "HISTORY r") == """
+      OK 3
+      1 RECEIVE 2026-12-07 struck 2027-01-07 misread
+      2 RECEIVE 2026-12-04 struck 2027-01-07 right after all
+      3 RECEIVE 2026-12-07
+      """
+  })
+}
+
 test "a correction that's refused changes nothing" {
   with_server(sample_config, today: "2027-01-07", () => {
     enter_all("ann", [

@@ -110,6 +110,23 @@ test "an open request is warned of each year with no holidays, and a closed one 
   })
 }
 
+test "a reopened request is warned again, and a holiday at a weekend counts as listing its year" {
+  with_server(config_file(["2026-12-26"]), today: "2027-01-07", () => {
+    for line in ["RECEIVE w 2026-12-07", "CLOSE w 2026-12-21", "STRIKE w 2 not answered"] {
+      expect send("ann", line) == "OK 2027-01-04"
+    }
+
+    expect send("ann", "EXPLAIN w") == """
+      OK 5
+      received 2026-12-07
+      original 2027-01-04 after 20 working days
+      no holidays listed in 2027
+      corrections 1
+      deadline 2027-01-04
+      """
+  })
+}
+
 // With one weekday holiday, 2027 has 218 working days left after 2027-03-01.
 test "the log warns of a year as soon as an extension would reach it" {
   extension_days = each(198, 199)

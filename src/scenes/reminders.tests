@@ -1,6 +1,8 @@
 // The reminders that a watcher is sent.
 import server/scenarios { move_clock, set_disk_fault, wait, write_bytes, write_bytes_until }
-import ./harness { config_file, reminders_sent, restart, send, slow_batch, with_server }
+import ./harness {
+  config_file, reminders_sent, restart, sample_config, send, slow_batch, with_server,
+}
 
 with scenarios
 
@@ -74,6 +76,20 @@ test "each watcher is reminded again of a request that's moved or reopened, and 
       expect send("ann", line).starts_with("OK")
       for name in ["bob", "cy"] { expect (line, reminders_sent(name)[..]) == (line, reminders) }
     }
+  })
+}
+
+test "two corrections between two checks bring one reminder" {
+  with_server(sample_config, today: "2027-01-07", () => {
+    expect send("bob", "WATCH") == "OK"
+    expect send("ann", "RECEIVE m 2026-12-07") == "OK 2027-01-07"
+
+    // This returns as soon as the reminder comes, and so just after a check.
+    expect write_bytes("bob", "", 1m).bytes() == "REMINDER 2027-01-07 m due today\n"
+    expect send("ann", "REDATE m 1 2026-12-04 slip") == "OK 2027-01-06"
+    expect send("ann", "REDATE m 2 2026-12-03 slip") == "OK 2027-01-05"
+    expect reminders_sent("bob") == "REMINDER 2027-01-05 m overdue"
+    expect reminders_sent("bob") == ""
   })
 }
 

@@ -92,6 +92,32 @@ test "REDATE to its own date judges a consultation again even if another keeps t
   })
 }
 
+test "a closed request is put right after a wrong holiday, by reopening it for the REDATE" {
+  with_server(sample_with_holiday("2026-12-24"), today: "2027-01-07", () => {
+    expect send("ann", "RECEIVE c 2026-11-30") == "OK 2026-12-31"
+    expect send("ann", "CLOSE c 2026-12-31") == "OK 2026-12-31"
+    restart_with(sample_config)
+    expect_replies("bob", [
+      ("REDATE c 1 2026-11-30 wrong holiday", "ERR request_closed"),
+      ("STRIKE c 2 wrong holiday", "OK 2026-12-31"),
+      ("REDATE c 1 2026-11-30 wrong holiday", "OK 2026-12-30"),
+      ("CLOSE c 2026-12-31", "ERR struck"),
+      ("REENTER c 2", "OK 2026-12-30"),
+      ("QUEUE", "OK 0"),
+    ])
+    expect send("bob", "EXPLAIN c") == """
+      OK 7
+      received 2026-11-30
+      original 2026-12-30 after 20 working days
+      holiday 2026-12-25
+      holiday 2026-12-28
+      closed 2026-12-31
+      corrections 2
+      deadline 2026-12-30
+      """
+  })
+}
+
 // ## A wrong period
 
 test "a wrong period outlasts REDATE, and is put right by striking and entering again" {
@@ -110,5 +136,32 @@ test "a wrong period outlasts REDATE, and is put right by striking and entering 
       ("REENTER q 1", "OK 2026-12-30"),
       ("REENTER q 2", "OK 2027-01-14"),
     ])
+  })
+}
+
+test "a closed request is put right after a wrong extension, by striking and entering it all" {
+  config = sample_config.replace(`"extension_days": 10`, `"extension_days": 15`)
+  with_server(config, today: "2027-01-07", () => {
+    expect_replies("ann", [
+      ("RECEIVE x 2026-12-07", "OK 2027-01-07"),
+      ("CONSULT x acme 2026-12-09", "OK 2027-01-28"),
+      ("CONCLUDEALL x 2026-12-18", "OK 2027-01-28"),
+      ("CLOSE x 2027-01-05", "OK 2027-01-28"),
+    ])
+    restart_with(sample_config)
+    expect_replies("bob", [
+      ("STRIKE x 4 wrong period", "OK 2027-01-28"),
+      ("STRIKE x 3 wrong period", "OK 2027-01-28"),
+      ("STRIKE x 2 wrong period", "OK 2027-01-07"),
+      ("STRIKE x 1 wrong period", "OK"),
+      ("REENTER x 1", "OK 2027-01-07"),
+      ("REENTER x 2", "OK 2027-01-21"),
+      ("REENTER x 3", "OK 2027-01-21"),
+      ("REENTER x 4", "OK 2027-01-21"),
+    ])
+    explanation = send("bob", "EXPLAIN x")
+    expect explanation.contains("\nextended once by 10 working days\n")
+    expect explanation.contains("\nclosed 2027-01-05\n")
+    expect explanation.contains("\ncorrections 4\n")
   })
 }
