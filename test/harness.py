@@ -12,11 +12,6 @@ PORT = int(os.environ["PORT"])
 CASEWORKERS = 100
 
 
-def command_line(name):
-    listen = f"127.0.0.1:{PORT}"
-    return [os.environ["PROGRAM"], "--listen", listen, "--config", f"{name}.json", "--data", name]
-
-
 def configure(name, statutory_days, extension_days, holidays):
     with open(f"{name}.json", "w") as file:
         config = {"statutory_days": statutory_days, "extension_days": extension_days}
@@ -24,15 +19,34 @@ def configure(name, statutory_days, extension_days, holidays):
 
 
 @contextmanager
-def running(name, **process_options):
-    """Starts the server, and kills it afterward if it's still running."""
-    server = subprocess.Popen(command_line(name), stdout=subprocess.PIPE, **process_options)
+def launched(name, **process_options):
+    """Launches the server, and kills it afterward if it's still running."""
+    flags = ["--listen", f"127.0.0.1:{PORT}", "--config", f"{name}.json", "--data", name]
+    command = [os.environ["PROGRAM"], *flags]
+    server = subprocess.Popen(command, stdout=subprocess.PIPE, **process_options)
     try:
-        assert server.stdout.readline().startswith(b"listening on"), "the server didn't start"
         yield server
     finally:
         server.kill()
         server.wait()
+
+
+def begins_listening(server):
+    """Waits until a server that has just been launched listens or exits."""
+    return server.stdout.readline().startswith(b"listening on")
+
+
+@contextmanager
+def running(name, **process_options):
+    """Like `launched`, for a server that has to start."""
+    with launched(name, **process_options) as server:
+        assert begins_listening(server), "the server didn't start"
+        yield server
+
+
+def shut_down(server):
+    server.terminate()
+    assert server.wait(30) == 0
 
 
 class Caseworker:

@@ -2,10 +2,12 @@
 """Runs the built server short of memory, which no simulated test can."""
 import os
 import shutil
-import subprocess
 from concurrent.futures import ThreadPoolExecutor
+from contextlib import contextmanager
 
-from harness import CASEWORKERS, Caseworker, command_line, configure, running
+from harness import (
+    CASEWORKERS, Caseworker, begins_listening, configure, launched, running, shut_down,
+)
 
 
 def with_memory(limit):
@@ -44,23 +46,26 @@ def short_of_memory_nothing_confirmed_is_lost():
         assert Caseworker().ask("RECEIVE one-more 2020-03-02") == "OK 2020-03-30"
 
 
-def refuses_to_start(name, limit, if_listening=lambda: None):
-    """Tries a start with that much memory. A refusal has to fail, and say what to change."""
-    with open(f"{name}.log", "w+") as log:
-        options = {"env": with_memory(limit), "stdout": subprocess.PIPE, "stderr": log}
-        server = subprocess.Popen(command_line(name), **options)
-        try:
-            if server.stdout.readline().startswith(b"listening on"):
-                if_listening()
-                return False
+@contextmanager
+def attempted_start(name, limit):
+    """Tries a start with that much memory, and gives whether the server is listening.
 
-            assert server.wait(30) > 0
-            log.seek(0)
-            assert "STET_MEMORY" in log.read()
-            return True
-        finally:
-            server.kill()
-            server.wait()
+    One that isn't has to fail, and say what to change.
+    """
+    with open(f"{name}.log", "w+") as log:
+        with launched(name, env=with_memory(limit), stderr=log) as server:
+            is_listening = begins_listening(server)
+            if not is_listening:
+                assert server.wait(30) > 0
+                log.seek(0)
+                assert "STET_MEMORY" in log.read()
+
+            yield is_listening
+
+
+def refuses_to_start(name, limit):
+    with attempted_start(name, limit) as is_listening:
+        return not is_listening
 
 
 def enter_all(requests):
@@ -89,8 +94,7 @@ def data_that_leaves_no_room_to_answer_stops_the_start():
     configure("archive", 20, 10, ["2026-12-25", "2026-12-28", "2027-01-01"])
     with running("archive") as server:
         enter_all([closed_request(f"r{i}") for i in range(1, 100_001)])
-        server.terminate()
-        assert server.wait(30) == 0
+        shut_down(server)
 
     for limit in ["64M", "32M"]:
         assert refuses_to_start("archive", limit), f"it listens with {limit}"
@@ -130,10 +134,12 @@ def whatever_its_memory_a_server_that_listens_answers():
         while enough - too_little > 16:
             limit = (too_little + enough) // 2
             shutil.copytree("saved", "tight")
-            if refuses_to_start("tight", f"{limit}K", answers_everything):
-                too_little = limit
-            else:
-                enough = limit
+            with attempted_start("tight", f"{limit}K") as is_listening:
+                if is_listening:
+                    answers_everything()
+                    enough = limit
+                else:
+                    too_little = limit
             shutil.rmtree("tight")
 
         assert enough < 64 << 10, "it never started"
@@ -141,8 +147,7 @@ def whatever_its_memory_a_server_that_listens_answers():
         assert refuses_to_start("tight", "16M")
         with running("tight") as server:
             answers_everything()
-            server.terminate()
-            assert server.wait(30) == 0
+            shut_down(server)
 
 
 short_of_memory_nothing_confirmed_is_lost()

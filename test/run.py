@@ -8,7 +8,7 @@ import resource
 from concurrent.futures import ThreadPoolExecutor
 from datetime import date, timedelta
 
-from harness import CASEWORKERS, Caseworker, configure, running
+from harness import CASEWORKERS, Caseworker, configure, running, shut_down
 
 REQUESTS = int(os.environ.get("REQUESTS", 100))
 
@@ -18,6 +18,17 @@ def add_working_days(day, count, holidays):
         day += timedelta(1)
         count -= day.weekday() < 5 and day not in holidays
     return day
+
+
+def check_after_kill_and_shutdown(name, check):
+    """Starts a server that was killed, and then starts it again, and runs the check each time.
+
+    The first start replays the log. The second follows a shutdown, and so loads a snapshot.
+    """
+    for _ in range(2):
+        with running(name) as server:
+            check(Caseworker())
+            shut_down(server)
 
 
 def a_busy_office_is_rebuilt():
@@ -44,17 +55,13 @@ def a_busy_office_is_rebuilt():
         assert sorted(queue) == sorted(expected)
         assert queue == sorted(queue, key=lambda entry: entry.split()[0])
 
-    # The first start follows a kill, and replays the log. The second loads a snapshot.
-    for _ in range(2):
-        with running("busy") as server:
-            watcher = Caseworker()
-            assert watcher.whole_queue() == queue
-            assert watcher.ask("WATCH") == "OK"
-            for entry in queue:
-                assert watcher.read() == f"REMINDER {entry} overdue"
+    def check_queue(watcher):
+        assert watcher.whole_queue() == queue
+        assert watcher.ask("WATCH") == "OK"
+        for entry in queue:
+            assert watcher.read() == f"REMINDER {entry} overdue"
 
-            server.terminate()
-            assert server.wait(30) == 0
+    check_after_kill_and_shutdown("busy", check_queue)
 
 
 def most_holidays():
@@ -112,12 +119,10 @@ def the_longest_history_is_listed():
         history = caseworker.listing(f"HISTORY {name}")
         assert len(history) == 3_002 and sum(line.endswith(reason) for line in history) == 1_000
 
-    # The first start follows a kill, and replays the log. The second loads a snapshot.
-    for _ in range(2):
-        with running("longest") as server:
-            assert Caseworker().listing(f"HISTORY {name}") == history
-            server.terminate()
-            assert server.wait(30) == 0
+    def check_history(caseworker):
+        assert caseworker.listing(f"HISTORY {name}") == history
+
+    check_after_kill_and_shutdown("longest", check_history)
 
 
 def the_largest_request_is_put_right():
@@ -165,16 +170,13 @@ def the_most_consultations_are_ended_at_once():
         assert caseworker.ask(f"CONCLUDEALL {name} {received}") == "ERR struck"
         assert caseworker.ask(last) == confirmed
 
-    # The first start follows a kill, and replays the log. The second loads a snapshot.
-    for _ in range(2):
-        with running("tender") as server:
-            caseworker = Caseworker()
-            assert caseworker.listing(f"HISTORY {name}")[2_001:] == [
-                f"{2_002 + i} CONCLUDE {i:064} {received + timedelta(1)}" for i in range(1_000)
-            ]
-            assert caseworker.ask(last) == "ERR not_consulting"
-            server.terminate()
-            assert server.wait(30) == 0
+    def check_conclusions(caseworker):
+        assert caseworker.listing(f"HISTORY {name}")[2_001:] == [
+            f"{2_002 + i} CONCLUDE {i:064} {received + timedelta(1)}" for i in range(1_000)
+        ]
+        assert caseworker.ask(last) == "ERR not_consulting"
+
+    check_after_kill_and_shutdown("tender", check_conclusions)
 
 
 def a_full_server_turns_a_newcomer_away():
