@@ -6,6 +6,7 @@ REQUESTS sets how many requests each caseworker enters.
 import os
 import resource
 from concurrent.futures import ThreadPoolExecutor
+from contextlib import contextmanager
 from datetime import date, timedelta
 
 from harness import CASEWORKERS, Caseworker, configure, running, shut_down
@@ -71,108 +72,108 @@ def most_holidays():
     return holidays
 
 
-def the_largest_request_is_explained():
-    holidays = most_holidays()
-    configure("largest", 1_000, 1_000, holidays)
-    name, received = "r" * 64, date(2019, 12, 31)
-    confirmed = f"OK {add_working_days(received, 2_000, holidays)}"
+# The largest request has the longest id, and is counted across all of the holidays.
+MOST_HOLIDAYS = most_holidays()
+ID = "r" * 64
+RECEIVED = date(2019, 12, 31)
+EXTENDED = f"OK {add_working_days(RECEIVED, 2_000, MOST_HOLIDAYS)}"
 
-    with running("largest"):
+
+@contextmanager
+def largest_request(name, received=RECEIVED):
+    """Runs the server on the largest config, and gives a caseworker who has just entered ID."""
+    configure(name, 1_000, 1_000, MOST_HOLIDAYS)
+    with running(name):
         caseworker = Caseworker()
-        assert caseworker.ask(f"RECEIVE {name} {received}").startswith("OK")
+        assert caseworker.ask(f"RECEIVE {ID} {received}").startswith("OK")
+        yield caseworker
+
+
+def the_largest_request_is_explained():
+    with largest_request("largest") as caseworker:
         for i in range(1_000):
             for verb in ["CONSULT", "CONCLUDE"]:
-                assert caseworker.ask(f"{verb} {name} {i:064} {received + timedelta(i)}") == confirmed
+                day = RECEIVED + timedelta(i)
+                assert caseworker.ask(f"{verb} {ID} {i:064} {day}") == EXTENDED
 
-        assert caseworker.ask(f"CONSULT {name} acme") == "ERR too_many_consultations"
-        assert caseworker.ask(f"CLOSE {name}") == confirmed
-        explanation = caseworker.listing(f"EXPLAIN {name}")
+        assert caseworker.ask(f"CONSULT {ID} acme") == "ERR too_many_consultations"
+        assert caseworker.ask(f"CLOSE {ID}") == EXTENDED
+        explanation = caseworker.listing(f"EXPLAIN {ID}")
         kinds = [line.split()[0] for line in explanation]
         assert [kinds.count(kind) for kind in ["consultation", "period", "extended", "holiday"]] == [
             1_000, 1_000, 1, 10_000
         ]
 
     with running("largest"):
-        assert Caseworker().listing(f"EXPLAIN {name}") == explanation
+        assert Caseworker().listing(f"EXPLAIN {ID}") == explanation
 
 
 def the_longest_history_is_listed():
-    configure("longest", 1_000, 1_000, most_holidays())
-    name, received, reason = "r" * 64, date(2019, 12, 31), "x" * 200
-    confirmed = f"OK {add_working_days(received, 2_000, most_holidays())}"
+    reason = "x" * 200
 
-    with running("longest"):
-        caseworker = Caseworker()
-        assert caseworker.ask(f"RECEIVE {name} {received - timedelta(1)}").startswith("OK")
+    with largest_request("longest", RECEIVED - timedelta(1)) as caseworker:
         for i in range(1_000):
             for verb in ["CONSULT", "CONCLUDE"]:
-                assert caseworker.ask(f"{verb} {name} {i:064} {received}").startswith("OK")
+                assert caseworker.ask(f"{verb} {ID} {i:064} {RECEIVED}").startswith("OK")
 
-        assert caseworker.ask(f"REDATE {name} 1 {received} {reason}") == confirmed
+        assert caseworker.ask(f"REDATE {ID} 1 {RECEIVED} {reason}") == EXTENDED
         for number in [2_001, *range(2_003, 3_001)]:
-            assert caseworker.ask(f"STRIKE {name} {number} {reason}") == confirmed
-            assert caseworker.ask(f"REENTER {name} {number}") == confirmed
+            assert caseworker.ask(f"STRIKE {ID} {number} {reason}") == EXTENDED
+            assert caseworker.ask(f"REENTER {ID} {number}") == EXTENDED
 
-        assert caseworker.ask(f"CLOSE {name}") == confirmed
-        assert caseworker.ask(f"STRIKE {name} 3002 {reason}") == "ERR too_many_strikes"
-        assert caseworker.listing(f"EXPLAIN {name}")[-2] == "corrections 1000"
-        history = caseworker.listing(f"HISTORY {name}")
+        assert caseworker.ask(f"CLOSE {ID}") == EXTENDED
+        assert caseworker.ask(f"STRIKE {ID} 3002 {reason}") == "ERR too_many_strikes"
+        assert caseworker.listing(f"EXPLAIN {ID}")[-2] == "corrections 1000"
+        history = caseworker.listing(f"HISTORY {ID}")
         assert len(history) == 3_002 and sum(line.endswith(reason) for line in history) == 1_000
 
     def check_history(caseworker):
-        assert caseworker.listing(f"HISTORY {name}") == history
+        assert caseworker.listing(f"HISTORY {ID}") == history
 
     check_after_kill_and_shutdown("longest", check_history)
 
 
 def the_largest_request_is_put_right():
-    configure("mended", 1_000, 1_000, most_holidays())
-    name, received = "r" * 64, date(2019, 12, 31)
-    late = add_working_days(received, 1_001, set())
+    late = add_working_days(RECEIVED, 1_001, set())
 
-    with running("mended"):
-        assert Caseworker().ask(f"RECEIVE {name} {received}").startswith("OK")
+    with largest_request("mended"):
+        pass  # It only has to be entered while the holidays are wrong.
 
     configure("mended", 1_000, 1_000, [])
     with running("mended"):
         caseworker = Caseworker()
         for i in range(1_000):
-            assert caseworker.ask(f"CONSULT {name} {i:064} {late}").startswith("OK")
+            assert caseworker.ask(f"CONSULT {ID} {i:064} {late}").startswith("OK")
 
         def warnings():
-            return [line for line in caseworker.listing(f"EXPLAIN {name}") if "holiday" in line]
+            return [line for line in caseworker.listing(f"EXPLAIN {ID}") if "holiday" in line]
 
-        last_year = add_working_days(received, 2_000, most_holidays()).year
+        last_year = add_working_days(RECEIVED, 2_000, MOST_HOLIDAYS).year
         assert warnings() == [f"no holidays listed in {year}" for year in range(2019, last_year + 1)]
 
-        due = add_working_days(received, 1_000, set())
-        assert caseworker.ask(f"REDATE {name} 1 {received} wrong holidays") == f"OK {due}"
-        assert caseworker.ask(f"REDATE {name} 1002 {received} again") == "ERR same_date"
+        due = add_working_days(RECEIVED, 1_000, set())
+        assert caseworker.ask(f"REDATE {ID} 1 {RECEIVED} wrong holidays") == f"OK {due}"
+        assert caseworker.ask(f"REDATE {ID} 1002 {RECEIVED} again") == "ERR same_date"
         assert warnings() == [f"no holidays listed in {year}" for year in range(2019, due.year + 1)]
 
 
 def the_most_consultations_are_ended_at_once():
-    configure("tender", 1_000, 1_000, most_holidays())
-    name, received = "r" * 64, date(2019, 12, 31)
-    confirmed = f"OK {add_working_days(received, 2_000, most_holidays())}"
-    last = f"CONCLUDEALL {name} {received + timedelta(1)}"
+    last = f"CONCLUDEALL {ID} {RECEIVED + timedelta(1)}"
 
-    with running("tender"):
-        caseworker = Caseworker()
-        assert caseworker.ask(f"RECEIVE {name} {received}").startswith("OK")
+    with largest_request("tender") as caseworker:
         for i in range(1_000):
-            assert caseworker.ask(f"CONSULT {name} {i:064} {received}") == confirmed
+            assert caseworker.ask(f"CONSULT {ID} {i:064} {RECEIVED}") == EXTENDED
 
-        assert caseworker.ask(f"CONCLUDEALL {name} {received}") == confirmed
+        assert caseworker.ask(f"CONCLUDEALL {ID} {RECEIVED}") == EXTENDED
         for number in range(1_002, 2_002):
-            assert caseworker.ask(f"STRIKE {name} {number} slip") == confirmed
+            assert caseworker.ask(f"STRIKE {ID} {number} slip") == EXTENDED
 
-        assert caseworker.ask(f"CONCLUDEALL {name} {received}") == "ERR struck"
-        assert caseworker.ask(last) == confirmed
+        assert caseworker.ask(f"CONCLUDEALL {ID} {RECEIVED}") == "ERR struck"
+        assert caseworker.ask(last) == EXTENDED
 
     def check_conclusions(caseworker):
-        assert caseworker.listing(f"HISTORY {name}")[2_001:] == [
-            f"{2_002 + i} CONCLUDE {i:064} {received + timedelta(1)}" for i in range(1_000)
+        assert caseworker.listing(f"HISTORY {ID}")[2_001:] == [
+            f"{2_002 + i} CONCLUDE {i:064} {RECEIVED + timedelta(1)}" for i in range(1_000)
         ]
         assert caseworker.ask(last) == "ERR not_consulting"
 
