@@ -90,22 +90,43 @@ def closed_request(name):
     ]
 
 
-def data_that_leaves_no_room_to_answer_stops_the_start():
-    configure("archive", 20, 10, ["2026-12-25", "2026-12-28", "2027-01-01"])
-    with running("archive") as server:
+ARCHIVE_HOLIDAYS = ["2026-12-25", "2026-12-28", "2027-01-01"]
+
+# The archive takes 74 MB in what `stet build` makes, but 82 MB in the test runner's build.
+TOO_FULL_FOR_CHANGES = "92M"
+
+
+def save_archive(name):
+    """Leaves 100,000 closed requests in a snapshot."""
+    configure(name, 20, 10, ARCHIVE_HOLIDAYS)
+    with running(name) as server:
         enter_all([closed_request(f"r{i}") for i in range(1, 100_001)])
         shut_down(server)
 
+
+def data_that_leaves_no_room_to_answer_stops_the_start():
+    save_archive("archive")
     for limit in ["64M", "32M"]:
         assert refuses_to_start("archive", limit), f"it listens with {limit}"
 
-    # The data takes 74 MB in what `stet build` makes, but 82 MB in the test runner's build.
-    for limit, reply in [("92M", "ERR unavailable"), ("128M", "OK 2027-01-07")]:
+    for limit, reply in [(TOO_FULL_FOR_CHANGES, "ERR unavailable"), ("128M", "OK 2027-01-07")]:
         with running("archive", env=with_memory(limit)):
             caseworker = Caseworker()
             for name in ["r1", "r100000"]:
                 assert caseworker.ask(f"DEADLINE {name}") == "OK 2027-01-21"
             assert caseworker.ask("RECEIVE new 2026-12-07") == reply
+
+
+def a_server_too_full_to_save_new_holidays_does_not_start():
+    save_archive("full")
+    assert not refuses_to_start("full", TOO_FULL_FOR_CHANGES), "it doesn't start on the old list"
+
+    configure("full", 20, 10, [*ARCHIVE_HOLIDAYS, "2028-01-03"])
+    with launched("full", env=with_memory(TOO_FULL_FOR_CHANGES)) as server:
+        assert not begins_listening(server) and server.wait(30) == 1
+
+    with running("full", env=with_memory("128M")):
+        assert Caseworker().ask("DEADLINE r1") == "OK 2027-01-21"
 
 
 def whatever_its_memory_a_server_that_listens_answers():
@@ -152,4 +173,5 @@ def whatever_its_memory_a_server_that_listens_answers():
 
 short_of_memory_nothing_confirmed_is_lost()
 data_that_leaves_no_room_to_answer_stops_the_start()
+a_server_too_full_to_save_new_holidays_does_not_start()
 whatever_its_memory_a_server_that_listens_answers()
