@@ -37,7 +37,7 @@ pub fn run(edit office: Office, command: Command) -> Day? {
 
   // **The answer** is the named request's deadline, after the change.
   claim if succeeds {
-    if subject(command) is some(id) and office.named(id) is some(request) {
+    if subject(command) is some(id) and office.find_request(id) is some(request) {
       result == request.deadline(office.policy.calendar).due
     } else {
       result is none
@@ -138,12 +138,12 @@ spec fn is_correction(command: Command) -> Bool {
 // The event that a command enters, whether it's typed or comes from a struck entry.
 spec fn entered(command: Command, office: Office) -> Event? {
   :reenter(id, entry, _) = command else return reported(command)
-  (try (try office.docket_named(id)).entry(entry)).event
+  (try (try office.find_docket(id)).entry(entry)).event
 }
 
 spec fn is_allowed(command: Command, office: Office) -> Bool {
   id = subject(command) else return true
-  docket = office.docket_of(id)
+  docket = office.docket_or_empty(id)
   match command {
     :strike(_, entry, _) => docket.may_strike(entry)
     :redate(_, entry, day, _) => docket.may_redate(entry, day, office.policy.calendar)
@@ -157,8 +157,8 @@ spec fn is_allowed(command: Command, office: Office) -> Bool {
 spec fn was_carried_out(command: Command, before: Office, after: Office) -> Bool {
   id = subject(command)
     else return command is :set_policy(adopted) and identical(after.policy, adopted)
-  was = before.docket_of(id)
-  now = after.docket_named(id) else return false
+  was = before.docket_or_empty(id)
+  now = after.find_docket(id) else return false
   policy = before.policy
   match command {
     :strike(_, entry, strike) => now.is_after_strike(was, entry, strike)

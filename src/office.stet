@@ -99,10 +99,10 @@ pub fn Office.set_policy(edit self, policy: Policy) {
 }
 
 pub fn Office.enter(edit self, id: Name, event: Event) {
-  spec was = (old self).docket_of(id)
+  spec was = (old self).docket_or_empty(id)
   claim succeeds == (was.allows(event) and not was.has_struck(event))
   claim if succeeds {
-    @docket_named(id) is some(now)
+    @find_docket(id) is some(now)
       and now.is_after_enter(was, event, @policy.terms, @policy.calendar)
   }
 
@@ -123,10 +123,10 @@ pub fn Office.enter(edit self, id: Name, event: Event) {
 }
 
 pub fn Office.conclude_all(edit self, id: Name, day: Day) {
-  spec was = (old self).docket_of(id)
+  spec was = (old self).docket_or_empty(id)
   claim succeeds == was.may_conclude_all(day)
   claim if succeeds {
-    @docket_named(id) is some(now) and now.is_after_conclude_all(was, day)
+    @find_docket(id) is some(now) and now.is_after_conclude_all(was, day)
   }
 
   claim @changes_only(old self, id)
@@ -137,10 +137,10 @@ pub fn Office.conclude_all(edit self, id: Name, day: Day) {
 }
 
 pub fn Office.reenter(edit self, id: Name, entry: Int, today: Day) {
-  spec was = (old self).docket_of(id)
+  spec was = (old self).docket_or_empty(id)
   claim succeeds == was.may_reenter(entry, today)
   claim if succeeds {
-    @docket_named(id) is some(now)
+    @find_docket(id) is some(now)
       and now.is_after_reenter(was, entry, @policy.terms, @policy.calendar)
   }
 
@@ -158,10 +158,10 @@ pub fn Office.reenter(edit self, id: Name, entry: Int, today: Day) {
 }
 
 pub fn Office.strike(edit self, id: Name, entry: Int, strike: Strike) {
-  spec was = (old self).docket_of(id)
+  spec was = (old self).docket_or_empty(id)
   claim succeeds == was.may_strike(entry)
   claim if succeeds {
-    @docket_named(id) is some(now) and now.is_after_strike(was, entry, strike)
+    @find_docket(id) is some(now) and now.is_after_strike(was, entry, strike)
   }
 
   claim @changes_only(old self, id) and @extends_nothing(old self)
@@ -171,11 +171,10 @@ pub fn Office.strike(edit self, id: Name, entry: Int, strike: Strike) {
 }
 
 pub fn Office.redate(edit self, id: Name, entry: Int, day: Day, strike: Strike) {
-  spec was = (old self).docket_of(id)
+  spec was = (old self).docket_or_empty(id)
   claim succeeds == was.may_redate(entry, day, @policy.calendar)
   claim if succeeds {
-    @docket_named(id) is some(now)
-      and now.is_after_redate(was, entry, day, strike, @policy.calendar)
+    @find_docket(id) is some(now) and now.is_after_redate(was, entry, day, strike, @policy.calendar)
   }
 
   claim @changes_only(old self, id)
@@ -225,19 +224,19 @@ fn Office.add(edit self, take docket: Docket, stamp: Size) {
 // ## Reading
 
 pub fn Office.docket(self, id: Name) -> read Docket {
-  claim if @docket_named(id) is some(docket) { succeeds and result == docket } else { fails }
+  claim if @find_docket(id) is some(docket) { succeeds and result == docket } else { fails }
 
   @dockets[@number_of(id)]
 }
 
 pub fn Office.request(self, id: Name) -> read Request {
-  claim if @named(id) is some(request) { succeeds and result == request } else { fails }
+  claim if @find_request(id) is some(request) { succeeds and result == request } else { fails }
 
   @docket(id).request else fail Refusal.no_such_request
 }
 
 pub fn Office.due_day(self, id: Name) -> Day {
-  claim if @named(id) is some(request) {
+  claim if @find_request(id) is some(request) {
     succeeds and result == request.deadline(@policy.calendar).due
   } else {
     fails
@@ -249,7 +248,7 @@ pub fn Office.due_day(self, id: Name) -> Day {
 // Lists up to `limit` open requests, from the front of the queue or from behind `after`. That entry
 // marks a place, so the next page is right even if its request has since moved or left the queue.
 pub fn Office.queue_page(self, after: QueueEntry?, limit: Size) -> List<QueueEntry> {
-  claim fails == (after is some(entry) and @docket_named(entry.id) is none)
+  claim fails == (after is some(entry) and @find_docket(entry.id) is none)
   claim if succeeds { @is_page(result, after, limit) }
 
   mark: Place? = if after is some(entry) { (entry.due, @number_of(entry.id)) } else { none }
@@ -309,9 +308,9 @@ pub fn Office.id_of(self, number: Size) -> Name {
 }
 
 fn Office.number_of(self, id: Name) -> Size {
-  claim succeeds == (@docket_named(id) is not none)
+  claim succeeds == (@find_docket(id) is not none)
   claim if succeeds {
-    result < @dockets.size and @docket_named(id) == @dockets[result]
+    result < @dockets.size and @find_docket(id) == @dockets[result]
   }
 
   @numbers.get(id) else fail Refusal.no_such_request
@@ -351,15 +350,17 @@ fn Office.restore_docket(edit self, take docket: Docket, stamp: Size) {
 
 // ## What the claims mean
 
-// The claims' own way to find a docket, which doesn't rely on `numbers`.
-pub spec fn Office.docket_named(self, id: Name) -> Docket? {
+// The claims' own way to find a docket, which doesn't rely on `numbers`. It's none for an id that
+// has never been received.
+pub spec fn Office.find_docket(self, id: Name) -> Docket? {
   @dockets.first_where(docket => docket.id == id)
 }
 
-pub spec fn Office.named(self, id: Name) -> Request? { @docket_named(id)?.request }
+// It's none too while the id's RECEIVE is struck.
+pub spec fn Office.find_request(self, id: Name) -> Request? { @find_docket(id)?.request }
 
 // An id that has never been received counts as having an empty docket.
-pub spec fn Office.docket_of(self, id: Name) -> Docket { @docket_named(id) else Docket(id) }
+pub spec fn Office.docket_or_empty(self, id: Name) -> Docket { @find_docket(id) else Docket(id) }
 
 // Since `before`, no other id's docket has changed or been added, and the policy is the same.
 pub spec fn Office.changes_only(self, before: Office, id: Name) -> Bool {
@@ -459,7 +460,7 @@ pub spec fn Office.hides_nothing(self, before: Office) -> Bool {
 }
 
 pub proof fn ids_are_distinct(office: Office) {
-  claim every docket in office.dockets { office.docket_named(docket.id) == docket }
+  claim every docket in office.dockets { office.find_docket(docket.id) == docket }
   claim every number, docket in office.dockets {
     every earlier in office.dockets[..number] { earlier.id != docket.id }
   }
@@ -480,7 +481,7 @@ pub spec fn is_past(place: Place, mark: Place?) -> Bool {
 
 // It's an open request, with its deadline.
 spec fn Office.is_queued(self, entry: QueueEntry) -> Bool {
-  @named(entry.id) is some(request)
+  @find_request(entry.id) is some(request)
     and request.closure is none
     and entry.due == request.deadline(@policy.calendar).due
 }

@@ -58,16 +58,16 @@ spec fn is_answer(found: Finding, query: Query, office: Office) -> Bool {
   is_unknown = found is :refused(:no_such_request)
   match query {
     :policy => found is :policy(policy) and policy == office.policy
-    :deadline(id) => if office.named(id) is some(request) {
+    :deadline(id) => if office.find_request(id) is some(request) {
       found is :deadline(day) and day == request.deadline(calendar).due
     } else {
       is_unknown
     }
-    :explanation(id) => if office.named(id) is some(request) {
+    :explanation(id) => if office.find_request(id) is some(request) {
       found is :explanation(shown, deadline, years, corrections)
         and shown == request
         and deadline == request.deadline(calendar)
-        and office.docket_named(id) is some(docket)
+        and office.find_docket(id) is some(docket)
         and corrections == docket.entries.count(entry => entry.struck is not none)
         and if request.closure is none {
           are_unlisted_years(years, calendar, request.received, deadline.due)
@@ -77,12 +77,12 @@ spec fn is_answer(found: Finding, query: Query, office: Office) -> Bool {
     } else {
       is_unknown
     }
-    :history(id) => if office.docket_named(id) is some(docket) {
+    :history(id) => if office.find_docket(id) is some(docket) {
       found is :history(entries) and entries == docket.entries
     } else {
       is_unknown
     }
-    :queue(after) => if after is some(entry) and office.docket_named(entry.id) is none {
+    :queue(after) => if after is some(entry) and office.find_docket(entry.id) is none {
       is_unknown
     } else {
       found is :queue(page) and office.is_page(page, after, 100)

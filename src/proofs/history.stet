@@ -15,13 +15,13 @@ pub fn try_to_run(edit office: Office, command: Command) -> Bool {
 }
 
 pub fn a_docket_stays_faithful(take office: Office, command: Command, id: Name) -> ProofOnly<Bool> {
-  proved require office.docket_of(id).is_faithful()
+  proved require office.docket_or_empty(id).is_faithful()
   claim result
 
-  spec was = office.docket_of(id)
+  spec was = office.docket_or_empty(id)
   spec policy = office.policy
   is_accepted = try_to_run(edit office, command)
-  spec now = office.docket_of(id)
+  spec now = office.docket_or_empty(id)
   prove if is_accepted and subject(command) == id { now.is_faithful() } by {
     match command {
       :set_policy(_) => {}
@@ -40,7 +40,7 @@ pub fn a_docket_stays_faithful(take office: Office, command: Command, id: Name) 
   }
 
   prove if not is_accepted or subject(command) != id { now == was }
-  proof_only(office.docket_of(id).is_faithful())
+  proof_only(office.docket_or_empty(id).is_faithful())
 }
 
 proof fn after_enter(was: Docket, now: Docket, event: Event, terms: Terms, calendar: Calendar) {

@@ -12,7 +12,7 @@ import ../request { Name }
 import ./history { try_to_run }
 
 spec fn is_on_record(command: Command, office: Office) -> Bool {
-  subject(command) is some(id) and office.docket_named(id) is some(docket) and match command {
+  subject(command) is some(id) and office.find_docket(id) is some(docket) and match command {
     :strike(_, number, _) | :redate(_, number, _, _) =>
       docket.entry(number) is some(entry) and entry.struck is not none
     :reenter(_, number, _) => docket.entry(number) is some(entry) and entry.is_reentered
@@ -23,7 +23,7 @@ spec fn is_on_record(command: Command, office: Office) -> Bool {
 
 // Each of a submitter's consultations on that request began after the one before it had ended.
 spec fn is_in_order(office: Office, id: Name) -> Bool {
-  if office.named(id) is some(request) {
+  if office.find_request(id) is some(request) {
     every at, later in request.consultations {
       (if later.concluded is some(end) { later.opened <= end })
         and every earlier in request.consultations[..at] {
@@ -39,11 +39,11 @@ pub fn history_stays_in_order(take office: Office, command: Command, id: Name) -
   proved require is_in_order(office, id)
   claim result
 
-  spec was = office.named(id)
+  spec was = office.find_request(id)
   is_accepted = try_to_run(edit office, command)
 
   // The proof needs a long search unless the other requests are set aside first.
-  prove if not is_accepted or subject(command) != id { office.named(id) == was }
+  prove if not is_accepted or subject(command) != id { office.find_request(id) == was }
   proof_only(is_in_order(office, id))
 }
 
@@ -54,10 +54,10 @@ pub fn a_change_leaves_a_record(take office: Office, change: Command) -> ProofOn
   spec before = office
   is_accepted = try_to_run(edit office, change)
   prove if is_accepted and change is :conclude_all(id, day) {
-    office.docket_of(id).has_concluded_all(day)
+    office.docket_or_empty(id).has_concluded_all(day)
   } by {
     if change is :conclude_all(id, day) {
-      conclude_all_leaves_a_record(before.docket_of(id), office.docket_of(id), day)
+      conclude_all_leaves_a_record(before.docket_or_empty(id), office.docket_or_empty(id), day)
     }
   }
 
@@ -79,13 +79,13 @@ pub fn a_record_is_kept(take office: Office, change: Command, later: Command) ->
 
 pub fn a_change_on_record_is_refused(take office: Office, change: Command) -> Bool {
   proved require is_on_record(change, office)
-  proved require subject(change) is some(id) and office.docket_of(id).is_faithful()
+  proved require subject(change) is some(id) and office.docket_or_empty(id).is_faithful()
   proved require subject(change) is some(id)
     and (reported(change) is none or is_in_order(office, id))
   claim result
 
   prove if subject(change) is some(id) and reported(change) is some(event) {
-    docket = office.docket_of(id)
+    docket = office.docket_or_empty(id)
     docket.has_struck(event) or not docket.allows(event)
   } by {
     if subject(change) is some(id) and reported(change) is some(event) {
@@ -97,10 +97,10 @@ pub fn a_change_on_record_is_refused(take office: Office, change: Command) -> Bo
 }
 
 proof fn a_standing_event_is_refused(office: Office, id: Name, event: Event) {
-  require office.docket_of(id).is_faithful(), is_in_order(office, id)
-  require office.docket_of(id).entries.any(entry => entry.event == event)
-  claim office.docket_of(id).has_struck(event) or not office.docket_of(id).allows(event)
+  require office.docket_or_empty(id).is_faithful(), is_in_order(office, id)
+  require office.docket_or_empty(id).entries.any(entry => entry.event == event)
+  claim office.docket_or_empty(id).has_struck(event) or not office.docket_or_empty(id).allows(event)
 
-  docket = office.docket_of(id)
+  docket = office.docket_or_empty(id)
   if not docket.has_struck(event) { prove docket.times_shown(event) >= 1 }
 }

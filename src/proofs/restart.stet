@@ -33,7 +33,7 @@ pub fn through_snapshot(saved: Office) -> Office {
     invariant restored.stamps == saved.stamps[..max(rows - 1, 0)]
 
     // So `restore` doesn't panic over an id that it has had already.
-    prove if row is :docket(next, _) { restored.docket_named(next.id) is none }
+    prove if row is :docket(next, _) { restored.find_docket(next.id) is none }
     restored.restore(row)
     spec rows += 1
   })
@@ -44,7 +44,7 @@ pub fn through_snapshot(saved: Office) -> Office {
 // So what isn't saved makes no difference to a deadline, to the queue or to the reminders.
 pub proof fn the_same_deadlines(a: Office, b: Office, id: Name, place: Place) {
   require is_same(a, b)
-  claim a.docket_named(id) == b.docket_named(id)
+  claim a.find_docket(id) == b.find_docket(id)
   claim if a.due_day(id) returns day { b.due_day(id) == day }
   claim a.has_place(place) == b.has_place(place)
   claim a.next_stamp == b.next_stamp
@@ -60,7 +60,7 @@ pub fn replays_alike(take a: Office, take b: Office, command: Command) -> ProofO
   first: Day? = commands.run(edit a, command) catch _ { none }
   second: Day? = commands.run(edit b, command) catch _ { none }
   prove identical(a.policy, b.policy)
-  prove if subject(command) is some(id) { a.docket_named(id) == b.docket_named(id) }
+  prove if subject(command) is some(id) { a.find_docket(id) == b.find_docket(id) }
   prove a.dockets == b.dockets by {
     if subject(command) is some(id) { the_same_dockets(a_was, b_was, a, b, id) }
   }
@@ -71,7 +71,7 @@ pub fn replays_alike(take a: Office, take b: Office, command: Command) -> ProofO
 // A command adds one docket at most, so the one that it names is at the same place in both.
 proof fn the_same_dockets(a_was: Office, b_was: Office, a: Office, b: Office, id: Name) {
   require is_same(a_was, b_was), a.changes_only(a_was, id), b.changes_only(b_was, id)
-  require a.docket_named(id) == b.docket_named(id)
+  require a.find_docket(id) == b.find_docket(id)
   claim a.dockets == b.dockets
 
   ids_are_distinct(a)
