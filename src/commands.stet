@@ -7,6 +7,7 @@ import ./docket { Event, Strike }
 import ./office { Office, Policy }
 import ./request { Name }
 
+// `entry` is an entry's number. It keeps that name here because this type is saved.
 pub type Command =
   | set_policy(Policy)
   | receive(id: Name, day: Day)
@@ -94,16 +95,16 @@ pub fn run(edit office: Office, command: Command) -> Day? {
       office.enter(id, :close(day))
       office.due_day(id)
     }
-    :strike(id, entry, strike) => {
-      office.strike(id, entry, strike)
+    :strike(id, entry_number, strike) => {
+      office.strike(id, entry_number, strike)
       if office.docket(id).request is none { none } else { office.due_day(id) }
     }
-    :redate(id, entry, day, strike) => {
-      office.redate(id, entry, day, strike)
+    :redate(id, entry_number, day, strike) => {
+      office.redate(id, entry_number, day, strike)
       office.due_day(id)
     }
-    :reenter(id, entry, today) => {
-      office.reenter(id, entry, today)
+    :reenter(id, entry_number, today) => {
+      office.reenter(id, entry_number, today)
       office.due_day(id)
     }
   }
@@ -137,17 +138,17 @@ spec fn is_correction(command: Command) -> Bool {
 
 // The event that a command enters, whether it's typed or comes from a struck entry.
 spec fn entered(command: Command, office: Office) -> Event? {
-  :reenter(id, entry, _) = command else return reported(command)
-  (try (try office.find_docket(id)).entry(entry)).event
+  :reenter(id, entry_number, _) = command else return reported(command)
+  (try (try office.find_docket(id)).entry(entry_number)).event
 }
 
 spec fn is_allowed(command: Command, office: Office) -> Bool {
   id = subject(command) else return true
   docket = office.docket_or_empty(id)
   match command {
-    :strike(_, entry, _) => docket.may_strike(entry)
-    :redate(_, entry, day, _) => docket.may_redate(entry, day, office.policy.calendar)
-    :reenter(_, entry, today) => docket.may_reenter(entry, today)
+    :strike(_, entry_number, _) => docket.may_strike(entry_number)
+    :redate(_, entry_number, day, _) => docket.may_redate(entry_number, day, office.policy.calendar)
+    :reenter(_, entry_number, today) => docket.may_reenter(entry_number, today)
     :conclude_all(_, day) => docket.may_conclude_all(day)
     else =>
       reported(command) is some(event) and docket.allows(event) and not docket.has_struck(event)
@@ -161,9 +162,11 @@ spec fn was_carried_out(command: Command, before: Office, after: Office) -> Bool
   now = after.find_docket(id) else return false
   policy = before.policy
   match command {
-    :strike(_, entry, strike) => now.is_after_strike(was, entry, strike)
-    :redate(_, entry, day, strike) => now.is_after_redate(was, entry, day, strike, policy.calendar)
-    :reenter(_, entry, _) => now.is_after_reenter(was, entry, policy.terms, policy.calendar)
+    :strike(_, entry_number, strike) => now.is_after_strike(was, entry_number, strike)
+    :redate(_, entry_number, day, strike) =>
+      now.is_after_redate(was, entry_number, day, strike, policy.calendar)
+    :reenter(_, entry_number, _) =>
+      now.is_after_reenter(was, entry_number, policy.terms, policy.calendar)
     :conclude_all(_, day) => now.is_after_conclude_all(was, day)
     else => reported(command) is some(event)
       and now.is_after_enter(was, event, policy.terms, policy.calendar)

@@ -1,7 +1,7 @@
 // Compares the Office with the plain model in model.tests.
 import ./calendar { Calendar }
 import ./model { Id, Length, Model, Offset, Step, correction_day, monday, opening }
-import ./office { QueueEntry, SavedRow }
+import ./office { QueueLine, SavedRow }
 import ./queries
 import ./refusal { Refusal }
 import ./reminders { Progress }
@@ -58,12 +58,12 @@ fn sweep(edit progress: Progress, office: Office, today: Offset, notice: Length)
 }
 
 // Reads the whole queue, two to a page.
-fn whole_queue(office: Office) -> List<QueueEntry> {
-  var entries = List<QueueEntry>()
+fn whole_queue(office: Office) -> List<QueueLine> {
+  var lines = List<QueueLine>()
   loop {
-    page = office.queue_page(entries.last(), 2)
-    if page.is_empty() { return entries }
-    entries.append(page)
+    page = office.queue_page(lines.last(), 2)
+    if page.is_empty() { return lines }
+    lines.append(page)
   }
 }
 
@@ -86,7 +86,7 @@ fn compare(steps: [Step], today: Offset, notice: Length) {
     }
 
     expect whole_queue(office)
-      == plain.queue().map(((due, id)) => QueueEntry { due: monday + due, id: id.name })
+      == plain.queue().map(((due, id)) => QueueLine { due: monday + due, id: id.name })
     var newcomer = Progress()
     expect sweep(edit newcomer, office, today, notice) == plain.reminders(today, notice)
 

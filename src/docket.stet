@@ -162,12 +162,12 @@ fn Docket.request_after(self, event: Event, terms: Terms, calendar: Calendar) ->
 
 // ## Corrections
 
-pub fn Docket.strike(edit self, number: Int, strike: Strike) {
-  claim succeeds == (old self).may_strike(number)
-  claim if succeeds { @is_after_strike(old self, number, strike) }
+pub fn Docket.strike(edit self, entry_number: Int, strike: Strike) {
+  claim succeeds == (old self).may_strike(entry_number)
+  claim if succeeds { @is_after_strike(old self, entry_number, strike) }
   claim if fails { identical(self, old self) }
 
-  at = @find_standing(number)
+  at = @find_standing(entry_number)
   if @is_relied_on(at) { fail Refusal.relied_on }
   @check_room_to_strike()
 
@@ -175,12 +175,15 @@ pub fn Docket.strike(edit self, number: Int, strike: Strike) {
   @entries[at].struck = strike
 }
 
-pub fn Docket.redate(edit self, number: Int, day: Day, strike: Strike, calendar: Calendar) {
-  claim succeeds == (old self).may_redate(number, day, calendar)
-  claim if succeeds { @is_after_redate(old self, number, day, strike, calendar) }
+pub fn Docket.redate(edit self, entry_number: Int, day: Day, strike: Strike, calendar: Calendar) {
+  claim succeeds == (old self).may_redate(entry_number, day, calendar)
+  claim if succeeds {
+    @is_after_redate(old self, entry_number, day, strike, calendar)
+  }
+
   claim if fails { identical(self, old self) }
 
-  at = @find_standing(number)
+  at = @find_standing(entry_number)
   if @entries[at].event is not :receive(_) { fail Refusal.not_a_receipt }
   var request = @standing_request()
   request.redate(day, calendar)
@@ -191,12 +194,12 @@ pub fn Docket.redate(edit self, number: Int, day: Day, strike: Strike, calendar:
   @entries.push(Entry { event: :receive(day) })
 }
 
-pub fn Docket.reenter(edit self, number: Int, today: Day, terms: Terms, calendar: Calendar) {
-  claim succeeds == (old self).may_reenter(number, today)
-  claim if succeeds { @is_after_reenter(old self, number, terms, calendar) }
+pub fn Docket.reenter(edit self, entry_number: Int, today: Day, terms: Terms, calendar: Calendar) {
+  claim succeeds == (old self).may_reenter(entry_number, today)
+  claim if succeeds { @is_after_reenter(old self, entry_number, terms, calendar) }
   claim if fails { identical(self, old self) }
 
-  at = @find(number)
+  at = @find(entry_number)
   entry = @entries[at]
   if entry.struck is none { fail Refusal.not_struck }
   if entry.is_reentered { fail Refusal.already_reentered }
@@ -245,13 +248,13 @@ fn Docket.standing_request(self) -> Request {
 }
 
 // Returns where the entry with that number is in the list.
-fn Docket.find(self, number: Int) -> Size {
-  if not 1 <= number <= @entries.size { fail Refusal.no_such_entry }
-  number - 1
+fn Docket.find(self, entry_number: Int) -> Size {
+  if not 1 <= entry_number <= @entries.size { fail Refusal.no_such_entry }
+  entry_number - 1
 }
 
-fn Docket.find_standing(self, number: Int) -> Size {
-  at = @find(number)
+fn Docket.find_standing(self, entry_number: Int) -> Size {
+  at = @find(entry_number)
   if @entries[at].struck is not none { fail Refusal.already_struck }
   at
 }
@@ -310,8 +313,8 @@ pub spec fn Docket.has_concluded_all(self, day: Day) -> Bool {
   any entry in @entries { entry.is_by_conclude_all and entry.event.day() == day }
 }
 
-pub spec fn Docket.entry(self, number: Int) -> Entry? {
-  if 1 <= number <= @entries.size { @entries[number - 1] } else { none }
+pub spec fn Docket.entry(self, entry_number: Int) -> Entry? {
+  if 1 <= entry_number <= @entries.size { @entries[entry_number - 1] } else { none }
 }
 
 pub spec fn Docket.allows(self, event: Event) -> Bool {
@@ -386,8 +389,8 @@ spec fn Docket.has_room_to_strike(self) -> Bool {
   @entries.count(entry => entry.struck is not none) < 1_000
 }
 
-pub spec fn Docket.may_strike(self, number: Int) -> Bool {
-  @entry(number) is some(entry)
+pub spec fn Docket.may_strike(self, entry_number: Int) -> Bool {
+  @entry(entry_number) is some(entry)
     and entry.struck is none
     and @has_room_to_strike()
     and match entry.event {
@@ -395,7 +398,7 @@ pub spec fn Docket.may_strike(self, number: Int) -> Bool {
         other.struck is not none or other.event is :receive(_)
       }
       :consult(submitter, _) | :conclude(submitter, _) => @request?.closure is none
-        and every later in @entries[number..] {
+        and every later in @entries[entry_number..] {
           if later.event is :consult(named, _) | :conclude(named, _) and named == submitter {
             later.struck is not none
           }
@@ -404,9 +407,14 @@ pub spec fn Docket.may_strike(self, number: Int) -> Bool {
     }
 }
 
-pub spec fn Docket.is_after_strike(self, before: Docket, number: Int, strike: Strike) -> Bool {
-  entry = before.entry(number) else return false
-  @entries == before.entries.with_item_at(number - 1, Entry { ..entry, struck: strike })
+pub spec fn Docket.is_after_strike(
+  self,
+  before: Docket,
+  entry_number: Int,
+  strike: Strike,
+) -> Bool {
+  entry = before.entry(entry_number) else return false
+  @entries == before.entries.with_item_at(entry_number - 1, Entry { ..entry, struck: strike })
     and @has_undone(before, entry.event)
 }
 
@@ -422,8 +430,8 @@ spec fn Docket.has_undone(self, before: Docket, event: Event) -> Bool {
   }
 }
 
-pub spec fn Docket.may_redate(self, number: Int, day: Day, calendar: Calendar) -> Bool {
-  @entry(number) is some(entry)
+pub spec fn Docket.may_redate(self, entry_number: Int, day: Day, calendar: Calendar) -> Bool {
+  @entry(entry_number) is some(entry)
     and entry.struck is none
     and entry.event is :receive(_)
     and @request is some(request)
@@ -434,21 +442,21 @@ pub spec fn Docket.may_redate(self, number: Int, day: Day, calendar: Calendar) -
 pub spec fn Docket.is_after_redate(
   self,
   before: Docket,
-  number: Int,
+  entry_number: Int,
   day: Day,
   strike: Strike,
   calendar: Calendar,
 ) -> Bool {
-  entry = before.entry(number) else return false
-  marked = before.entries.with_item_at(number - 1, Entry { ..entry, struck: strike })
+  entry = before.entry(entry_number) else return false
+  marked = before.entries.with_item_at(entry_number - 1, Entry { ..entry, struck: strike })
   @entries == marked + [Entry { event: :receive(day) }]
     and before.request is some(was)
     and @request is some(now)
     and now.is_after_redate(was, day, calendar)
 }
 
-pub spec fn Docket.may_reenter(self, number: Int, today: Day) -> Bool {
-  @entry(number) is some(entry)
+pub spec fn Docket.may_reenter(self, entry_number: Int, today: Day) -> Bool {
+  @entry(entry_number) is some(entry)
     and entry.struck is not none
     and not entry.is_reentered
     and not (entry.event is :consult(submitter, _) and is_like_date(submitter))
@@ -459,12 +467,12 @@ pub spec fn Docket.may_reenter(self, number: Int, today: Day) -> Bool {
 pub spec fn Docket.is_after_reenter(
   self,
   before: Docket,
-  number: Int,
+  entry_number: Int,
   terms: Terms,
   calendar: Calendar,
 ) -> Bool {
-  entry = before.entry(number) else return false
-  marked = before.entries.with_item_at(number - 1, Entry { ..entry, is_reentered: true })
+  entry = before.entry(entry_number) else return false
+  marked = before.entries.with_item_at(entry_number - 1, Entry { ..entry, is_reentered: true })
   @entries == marked + [Entry { event: entry.event }]
     and @shows(before, entry.event, terms, calendar)
 }

@@ -11,23 +11,24 @@ import ./request { Name, Request, Terms }
 // The settings that deadlines depend on.
 pub data Policy { terms: Terms, calendar: Calendar }
 
-// A place in the queue, which is a deadline and then a request's number.
+// A place in the queue, which is a deadline and then a docket's position.
 pub type Place = (Day, Size)
 
-pub data QueueEntry { due: Day, id: Name }
+// An open request, as QUEUE lists it.
+pub data QueueLine { due: Day, id: Name }
 
 pub type Office {
   pub readonly policy: Policy,
 
-  // A request's number is its docket's position in this list, which is the order that the ids were
-  // first entered in.
+  // A docket's *position* is its index in this list, which is in the order that the ids were first
+  // entered.
   pub readonly dockets: List<Docket> = [],
-  numbers: Map<Name, Size> = Map(),
+  positions: Map<Name, Size> = Map(),
 
   // A request gets the next *stamp* whenever it enters the queue or a correction moves it, which
   // tells the reminders that it's news. The stamps are saved, because the engine may load the
   // office again under a connected watcher, as it does when the disk is full.
-  pub readonly stamps: List<Size> = [],  // By number.
+  pub readonly stamps: List<Size> = [],  // By position.
   pub readonly next_stamp: Size = 0,
 
   // The open requests, most urgent first. It's sorted throughout, which a binary heap isn't, so a
@@ -35,18 +36,20 @@ pub type Office {
   queue: sorted.SortedMap<Place, ()> = sorted.SortedMap.new(),
 }
   // **Every request can be found by its id,** so no two share one.
-  claim every id, number in @numbers { number < @dockets.size and @dockets[number].id == id }
-  claim every number, docket in @dockets { @numbers.get(docket.id) == number }
+  claim every id, position in @positions {
+    position < @dockets.size and @dockets[position].id == id
+  }
+  claim every position, docket in @dockets { @positions.get(docket.id) == position }
 
   // The next stamp is the lowest that's past them all, so it needn't be saved.
   claim @stamps.size == @dockets.size
   claim every stamp in @stamps { stamp < @next_stamp }
   claim @next_stamp == 0 or @stamps.has(@next_stamp - 1)
 
-  // **No history is lost,** and no id loses its number.
+  // **No history is lost,** and no id loses its position.
   claim every pub method {
     @dockets.size >= old @dockets.size
-      and every number, was in old @dockets { @dockets[number].continues(was) }
+      and every position, was in old @dockets { @dockets[position].continues(was) }
   }
 
   // A refused change leaves no trace.
@@ -56,9 +59,9 @@ pub type Office {
 
   // Only a correction drops a request, counts it from another start, or changes one that's closed.
   claim every pub method except [strike, redate] {
-    every number, docket in old @dockets {
+    every position, docket in old @dockets {
       if docket.request is some(was) {
-        @dockets.get(number)?.request is some(now)
+        @dockets.get(position)?.request is some(now)
           and now.has_start_of(was)
           and if was.closure is not none { now == was }
       }
@@ -67,18 +70,18 @@ pub type Office {
 
   // **The queue** has every open request, under its deadline, and nothing else.
   claim @queue.is_valid()
-  claim every number, docket in @dockets {
+  claim every position, docket in @dockets {
     if docket.request is some(request) and request.closure is none {
-      @queue.has((request.deadline(@policy.calendar).due, number))
+      @queue.has((request.deadline(@policy.calendar).due, position))
     }
   }
-  claim every entry in @queue.entries() {
-    entry.key.1 < @dockets.size
-      and @dockets[entry.key.1].request is some(request)
+  claim every queued in @queue.entries() {
+    queued.key.1 < @dockets.size
+      and @dockets[queued.key.1].request is some(request)
       and request.closure is none
-      and request.deadline(@policy.calendar).due == entry.key.0
+      and request.deadline(@policy.calendar).due == queued.key.0
   }
-  claim every entry in @queue.entries() { is_worked(@policy.calendar, entry.key.0) }
+  claim every queued in @queue.entries() { is_worked(@policy.calendar, queued.key.0) }
 
 // The first policy is a placeholder, which main replaces by a logged command before it listens.
 pub fn Office.new() -> Office {
@@ -93,8 +96,8 @@ pub fn Office.set_policy(edit self, policy: Policy) {
 
   @policy = policy
   @queue.clear()
-  for number, docket in @dockets {
-    if docket.open_deadline(policy.calendar) is some(due) { _ = @queue.put((due, number), ()) }
+  for position, docket in @dockets {
+    if docket.open_deadline(policy.calendar) is some(due) { _ = @queue.put((due, position), ()) }
   }
 }
 
@@ -109,9 +112,9 @@ pub fn Office.enter(edit self, id: Name, event: Event) {
   claim if succeeds { @is_after_entry(old self, id, event) }
   claim @changes_only(old self, id)
 
-  if @numbers.get(id) is some(number) {
+  if @positions.get(id) is some(position) {
     @update(
-      number,
+      position,
       is_correction: false,
       (docket, policy) => docket.enter(event, policy.terms, policy.calendar),
     )
@@ -133,57 +136,58 @@ pub fn Office.conclude_all(edit self, id: Name, day: Day) {
   claim @keeps_every_deadline(old self)
   claim if succeeds { @marks_news(old self, false) and @hides_nothing(old self) }
 
-  @update(@number_of(id), is_correction: false, (docket, _) => docket.conclude_all(day))
+  @update(@position_of(id), is_correction: false, (docket, _) => docket.conclude_all(day))
 }
 
-pub fn Office.reenter(edit self, id: Name, entry: Int, today: Day) {
+pub fn Office.reenter(edit self, id: Name, entry_number: Int, today: Day) {
   spec was = (old self).docket_or_empty(id)
-  claim succeeds == was.may_reenter(entry, today)
+  claim succeeds == was.may_reenter(entry_number, today)
   claim if succeeds {
     @find_docket(id) is some(now)
-      and now.is_after_reenter(was, entry, @policy.terms, @policy.calendar)
+      and now.is_after_reenter(was, entry_number, @policy.terms, @policy.calendar)
   }
 
   claim if succeeds {
-    was.entry(entry) is some(struck) and @is_after_entry(old self, id, struck.event)
+    was.entry(entry_number) is some(struck) and @is_after_entry(old self, id, struck.event)
   }
 
   claim @changes_only(old self, id)
 
   @update(
-    @number_of(id),
+    @position_of(id),
     is_correction: false,
-    (docket, policy) => docket.reenter(entry, today, policy.terms, policy.calendar),
+    (docket, policy) => docket.reenter(entry_number, today, policy.terms, policy.calendar),
   )
 }
 
-pub fn Office.strike(edit self, id: Name, entry: Int, strike: Strike) {
+pub fn Office.strike(edit self, id: Name, entry_number: Int, strike: Strike) {
   spec was = (old self).docket_or_empty(id)
-  claim succeeds == was.may_strike(entry)
+  claim succeeds == was.may_strike(entry_number)
   claim if succeeds {
-    @find_docket(id) is some(now) and now.is_after_strike(was, entry, strike)
+    @find_docket(id) is some(now) and now.is_after_strike(was, entry_number, strike)
   }
 
   claim @changes_only(old self, id) and @extends_nothing(old self)
   claim if succeeds { @marks_news(old self, true) and @hides_nothing(old self) }
 
-  @update(@number_of(id), is_correction: true, (docket, _) => docket.strike(entry, strike))
+  @update(@position_of(id), is_correction: true, (docket, _) => docket.strike(entry_number, strike))
 }
 
-pub fn Office.redate(edit self, id: Name, entry: Int, day: Day, strike: Strike) {
+pub fn Office.redate(edit self, id: Name, entry_number: Int, day: Day, strike: Strike) {
   spec was = (old self).docket_or_empty(id)
-  claim succeeds == was.may_redate(entry, day, @policy.calendar)
+  claim succeeds == was.may_redate(entry_number, day, @policy.calendar)
   claim if succeeds {
-    @find_docket(id) is some(now) and now.is_after_redate(was, entry, day, strike, @policy.calendar)
+    @find_docket(id) is some(now)
+      and now.is_after_redate(was, entry_number, day, strike, @policy.calendar)
   }
 
   claim @changes_only(old self, id)
   claim if succeeds { @marks_news(old self, true) and @hides_nothing(old self) }
 
   @update(
-    @number_of(id),
+    @position_of(id),
     is_correction: true,
-    (docket, policy) => docket.redate(entry, day, strike, policy.calendar),
+    (docket, policy) => docket.redate(entry_number, day, strike, policy.calendar),
   )
 }
 
@@ -191,31 +195,31 @@ pub fn Office.redate(edit self, id: Name, entry: Int, day: Day, strike: Strike) 
 // or takes it out.
 inline fn Office.update(
   edit self,
-  number: Size,
+  position: Size,
   is_correction: Bool,
   change: fn(edit Docket, Policy) fails Refusal,
 ) {
-  proved require number < @dockets.size
+  proved require position < @dockets.size
 
-  was_due = @dockets[number].open_deadline(@policy.calendar)
-  change(edit @dockets[number], @policy)
-  now_due = @dockets[number].open_deadline(@policy.calendar)
-  if was_due is some(due) { _ = @queue.remove((due, number)) }
+  was_due = @dockets[position].open_deadline(@policy.calendar)
+  change(edit @dockets[position], @policy)
+  now_due = @dockets[position].open_deadline(@policy.calendar)
+  if was_due is some(due) { _ = @queue.remove((due, position)) }
   if now_due is some(due) {
-    _ = @queue.put((due, number), ())
+    _ = @queue.put((due, position), ())
     if was_due is none or (is_correction and was_due != due) {
-      @stamps[number] = @next_stamp
+      @stamps[position] = @next_stamp
       @next_stamp += 1
     }
   }
 }
 
 fn Office.add(edit self, take docket: Docket, stamp: Size) {
-  proved require not @numbers.has(docket.id)
+  proved require not @positions.has(docket.id)
 
-  number = @dockets.size
-  @numbers[docket.id] = number
-  if docket.open_deadline(@policy.calendar) is some(due) { _ = @queue.put((due, number), ()) }
+  position = @dockets.size
+  @positions[docket.id] = position
+  if docket.open_deadline(@policy.calendar) is some(due) { _ = @queue.put((due, position), ()) }
   @dockets.push(docket)
   @stamps.push(stamp)
   @next_stamp = max(@next_stamp, Size.of(stamp + 1) else panic("stamps count from 0"))
@@ -226,7 +230,7 @@ fn Office.add(edit self, take docket: Docket, stamp: Size) {
 pub fn Office.docket(self, id: Name) -> read Docket {
   claim if @find_docket(id) is some(docket) { succeeds and result == docket } else { fails }
 
-  @dockets[@number_of(id)]
+  @dockets[@position_of(id)]
 }
 
 pub fn Office.request(self, id: Name) -> read Request {
@@ -245,34 +249,34 @@ pub fn Office.due_day(self, id: Name) -> Day {
   @request(id).deadline(@policy.calendar).due
 }
 
-// Lists up to `limit` open requests, from the front of the queue or from behind `after`. That entry
+// Lists up to `limit` open requests, from the front of the queue or from behind `after`. That line
 // marks a place, so the next page is right even if its request has since moved or left the queue.
-pub fn Office.queue_page(self, after: QueueEntry?, limit: Size) -> List<QueueEntry> {
-  claim fails == (after is some(entry) and @find_docket(entry.id) is none)
+pub fn Office.queue_page(self, after: QueueLine?, limit: Size) -> List<QueueLine> {
+  claim fails == (after is some(line) and @find_docket(line.id) is none)
   claim if succeeds { @is_page(result, after, limit) }
 
-  mark: Place? = if after is some(entry) { (entry.due, @number_of(entry.id)) } else { none }
-  prove if after is some(entry) { mark is some(place) and place == @place_of_entry(entry) }
+  mark: Place? = if after is some(line) { (line.due, @position_of(line.id)) } else { none }
+  prove if after is some(line) { mark is some(place) and place == @place_of_line(line) }
 
-  var page = List<QueueEntry>()
-  for entry in @queue_after(mark) {
+  var page = List<QueueLine>()
+  for queued in @queue_after(mark) {
     invariant every listed in page { @is_queued(listed) }
     invariant every listed in page { @is_behind(listed, after) }
     invariant every i in 1..page.size { @is_behind(page[i], page[i - 1]) }
     invariant every listed in page {
-      every left in _rest.entries() { @place_of_entry(listed) < left.key }
+      every left in _rest.entries() { @place_of_line(listed) < left.key }
     }
 
     invariant every place: Place {
       if @has_place(place) and is_past(place, mark) {
-        page.any(listed => @place_of_entry(listed) == place)
+        page.any(listed => @place_of_line(listed) == place)
           or _rest.entries().any(left => left.key == place)
       }
     }
 
     if page.size == limit { break }
-    prove is_past(entry.key, mark)
-    page.push(@entry_at(entry.key))
+    prove is_past(queued.key, mark)
+    page.push(@line_at(queued.key))
   }
 
   page
@@ -285,39 +289,39 @@ pub fn Office.queue_after(self, mark: Place?) -> sorted.Iter<Place, ()> {
     every i in 0..at { result.entries()[i].key < later.key }
   }
 
-  claim every entry in result.entries() { @has_place(entry.key) and is_past(entry.key, mark) }
+  claim every queued in result.entries() { @has_place(queued.key) and is_past(queued.key, mark) }
   claim every place: Place {
     if @has_place(place) and is_past(place, mark) {
-      result.entries().any(entry => entry.key == place)
+      result.entries().any(queued => queued.key == place)
     }
   }
 
   if mark is some(place) { @queue.iter().greater_than(place) } else { @queue.iter() }
 }
 
-fn Office.entry_at(self, place: Place) -> QueueEntry {
+fn Office.line_at(self, place: Place) -> QueueLine {
   proved require @has_place(place)
-  claim @is_queued(result) and @place_of_entry(result) == place
+  claim @is_queued(result) and @place_of_line(result) == place
 
-  (due, number) = place
-  QueueEntry { due, id: @id_of(number) }
+  (due, position) = place
+  QueueLine { due, id: @id_of(position) }
 }
 
-pub fn Office.id_of(self, number: Size) -> Name {
-  (@dockets.get(number) else panic("the number came from the queue")).id
+pub fn Office.id_of(self, position: Size) -> Name {
+  (@dockets.get(position) else panic("the position came from the queue")).id
 }
 
-fn Office.number_of(self, id: Name) -> Size {
+fn Office.position_of(self, id: Name) -> Size {
   claim succeeds == (@find_docket(id) is not none)
   claim if succeeds {
     result < @dockets.size and @find_docket(id) == @dockets[result]
   }
 
-  @numbers.get(id) else fail Refusal.no_such_request
+  @positions.get(id) else fail Refusal.no_such_request
 }
 
 // ## Snapshots
-// The queue and the numbers aren't saved, since they follow from the rest.
+// The queue and the positions aren't saved, since they follow from the rest.
 
 pub type SavedRow =
   | policy(Policy)
@@ -331,7 +335,7 @@ pub Office is state_machine.InRows {
 
   fn each_row(self, save: fn(take SavedRow)) {
     save(:policy(@policy))
-    for number, docket in @dockets { save(:docket(docket, @stamps[number])) }
+    for position, docket in @dockets { save(:docket(docket, @stamps[position])) }
   }
 
   fn restore(edit self, row: SavedRow) {
@@ -344,14 +348,14 @@ pub Office is state_machine.InRows {
 }
 
 fn Office.restore_docket(edit self, take docket: Docket, stamp: Size) {
-  if @numbers.has(docket.id) { panic("a snapshot has each id once") }
+  if @positions.has(docket.id) { panic("a snapshot has each id once") }
   @add(docket, stamp)
 }
 
 // ## What the claims mean
 
-// The claims' own way to find a docket, which doesn't rely on `numbers`. It's none for an id that
-// has never been received.
+// The claims' own way to find a docket, which doesn't rely on `positions`. It's none for an id
+// that has never been received.
 pub spec fn Office.find_docket(self, id: Name) -> Docket? {
   @dockets.first_where(docket => docket.id == id)
 }
@@ -366,13 +370,15 @@ pub spec fn Office.docket_or_empty(self, id: Name) -> Docket { @find_docket(id) 
 pub spec fn Office.changes_only(self, before: Office, id: Name) -> Bool {
   identical(@policy, before.policy)
     and @dockets.size >= before.dockets.size
-    and every number, was in before.dockets { @dockets[number].id == was.id }
-    and every number, docket in @dockets { docket.id == id or before.dockets.get(number) == docket }
+    and every position, was in before.dockets { @dockets[position].id == was.id }
+    and every position, docket in @dockets {
+      docket.id == id or before.dockets.get(position) == docket
+    }
 }
 
-// The deadline of the request with that number, if it's open.
-pub spec fn Office.due_if_open(self, number: Int) -> Day? {
-  request = try @dockets.get(number)?.request
+// The deadline of the request at that position, if it's open.
+pub spec fn Office.due_if_open(self, position: Int) -> Day? {
+  request = try @dockets.get(position)?.request
   if request.closure is none { request.deadline(@policy.calendar).due } else { none }
 }
 
@@ -383,32 +389,32 @@ spec fn Office.is_after_entry(self, before: Office, id: Name, event: Event) -> B
     and @hides_nothing(before)
 }
 
-spec fn Office.is_extended(self, number: Int) -> Bool {
-  @dockets.get(number)?.request is some(request) and request.is_extended()
+spec fn Office.is_extended(self, position: Int) -> Bool {
+  @dockets.get(position)?.request is some(request) and request.is_extended()
 }
 
 // The same requests are extended as `before`, and so is `id` if the event is a CONSULT in time.
 pub spec fn Office.extends_only_for(self, before: Office, id: Name, event: Event) -> Bool {
-  every number, docket in @dockets {
+  every position, docket in @dockets {
     is_earned = docket.id == id
       and event is :consult(_, day)
-      and before.dockets.get(number)?.request is some(was)
+      and before.dockets.get(position)?.request is some(was)
       and day <= was.deadline(before.policy.calendar).statutory
-    @is_extended(number) == (before.is_extended(number) or is_earned)
+    @is_extended(position) == (before.is_extended(position) or is_earned)
   }
 }
 
 pub spec fn Office.extends_nothing(self, before: Office) -> Bool {
-  every number in 0..@dockets.size { before.is_extended(number) or not @is_extended(number) }
+  every position in 0..@dockets.size { before.is_extended(position) or not @is_extended(position) }
 }
 
 // Each deadline that was before that day is where it was.
 pub spec fn Office.keeps_deadlines_before(self, before: Office, day: Day) -> Bool {
-  every number, docket in before.dockets {
+  every position, docket in before.dockets {
     if docket.request is some(was)
         and was.deadline(before.policy.calendar) returns missed
         and missed.due < day {
-      @dockets.get(number)?.request is some(now)
+      @dockets.get(position)?.request is some(now)
         and now.deadline(@policy.calendar).due == missed.due
     }
   }
@@ -416,10 +422,10 @@ pub spec fn Office.keeps_deadlines_before(self, before: Office, day: Day) -> Boo
 
 // Each request has the deadline that it had `before`, and is extended just if it was.
 pub spec fn Office.keeps_every_deadline(self, before: Office) -> Bool {
-  every number, docket in before.dockets {
-    @is_extended(number) == before.is_extended(number)
+  every position, docket in before.dockets {
+    @is_extended(position) == before.is_extended(position)
       and if docket.request is some(was) and was.deadline(before.policy.calendar) returns kept {
-        @dockets.get(number)?.request is some(now) and now.deadline(@policy.calendar) == kept
+        @dockets.get(position)?.request is some(now) and now.deadline(@policy.calendar) == kept
       }
   }
 }
@@ -427,20 +433,20 @@ pub spec fn Office.keeps_every_deadline(self, before: Office) -> Bool {
 // A request has the next stamp if it has come into the queue, or a correction has moved it there.
 // Any other keeps the stamp that it had.
 pub spec fn Office.marks_news(self, before: Office, is_correction: Bool) -> Bool {
-  every number, stamp in @stamps {
-    was_due = before.due_if_open(number)
-    if @due_if_open(number) is some(due)
+  every position, stamp in @stamps {
+    was_due = before.due_if_open(position)
+    if @due_if_open(position) is some(due)
         and (was_due is none or (is_correction and was_due != due)) {
       stamp == before.next_stamp
     } else {
-      before.stamps.get(number) == stamp
+      before.stamps.get(position) == stamp
     }
   }
 }
 
 // It has had a new stamp since `before`.
-pub spec fn Office.is_news(self, before: Office, number: Int) -> Bool {
-  @stamps.get(number) is some(stamp) and stamp >= before.next_stamp
+pub spec fn Office.is_news(self, before: Office, position: Int) -> Bool {
+  @stamps.get(position) is some(stamp) and stamp >= before.next_stamp
 }
 
 // Since `before`, no request has come into the queue or moved earlier in it, unless it's news.
@@ -448,21 +454,21 @@ pub spec fn Office.hides_nothing(self, before: Office) -> Bool {
   identical(@policy, before.policy)
     and @dockets.size >= before.dockets.size
     and @next_stamp >= before.next_stamp
-    and every number, now in @dockets {
-      @is_news(before, number)
-        or (before.dockets.get(number) is some(was)
+    and every position, now in @dockets {
+      @is_news(before, position)
+        or (before.dockets.get(position) is some(was)
           and now.id == was.id
-          and @stamps[number] == before.stamps[number]
-          and if @due_if_open(number) is some(due) {
-            before.due_if_open(number) is some(was_due) and due >= was_due
+          and @stamps[position] == before.stamps[position]
+          and if @due_if_open(position) is some(due) {
+            before.due_if_open(position) is some(was_due) and due >= was_due
           })
     }
 }
 
 pub proof fn ids_are_distinct(office: Office) {
   claim every docket in office.dockets { office.find_docket(docket.id) == docket }
-  claim every number, docket in office.dockets {
-    every earlier in office.dockets[..number] { earlier.id != docket.id }
+  claim every position, docket in office.dockets {
+    every earlier in office.dockets[..position] { earlier.id != docket.id }
   }
 }
 
@@ -480,31 +486,31 @@ pub spec fn is_past(place: Place, mark: Place?) -> Bool {
 }
 
 // It's an open request, with its deadline.
-spec fn Office.is_queued(self, entry: QueueEntry) -> Bool {
-  @find_request(entry.id) is some(request)
+spec fn Office.is_queued(self, line: QueueLine) -> Bool {
+  @find_request(line.id) is some(request)
     and request.closure is none
-    and entry.due == request.deadline(@policy.calendar).due
+    and line.due == request.deadline(@policy.calendar).due
 }
 
-spec fn Office.place_of_entry(self, entry: QueueEntry) -> (Int, Int) {
-  (entry.due, @dockets.find_where(docket => docket.id == entry.id) else -1)
+spec fn Office.place_of_line(self, line: QueueLine) -> (Int, Int) {
+  (line.due, @dockets.find_where(docket => docket.id == line.id) else -1)
 }
 
 // It's due later than `mark`, or is due the same day and was entered later.
-spec fn Office.is_behind(self, entry: QueueEntry, mark: QueueEntry?) -> Bool {
-  if mark is some(ahead) { @place_of_entry(ahead) < @place_of_entry(entry) }
+spec fn Office.is_behind(self, line: QueueLine, mark: QueueLine?) -> Bool {
+  if mark is some(ahead) { @place_of_line(ahead) < @place_of_line(line) }
 }
 
 // The page has the open requests behind `after` in order, and leaves one out only if it's full of
 // those that come first.
-pub spec fn Office.is_page(self, page: [QueueEntry], after: QueueEntry?, limit: Int) -> Bool {
+pub spec fn Office.is_page(self, page: [QueueLine], after: QueueLine?, limit: Int) -> Bool {
   page.size <= limit
-    and every entry in page { @is_queued(entry) and @is_behind(entry, after) }
+    and every line in page { @is_queued(line) and @is_behind(line, after) }
     and every i in 1..page.size { @is_behind(page[i], page[i - 1]) }
     and every place: Place {
-      if @has_place(place) and (if after is some(ahead) { @place_of_entry(ahead) < place }) {
-        page.any(listed => @place_of_entry(listed) == place)
-          or (page.size == limit and page.all(listed => @place_of_entry(listed) < place))
+      if @has_place(place) and (if after is some(ahead) { @place_of_line(ahead) < place }) {
+        page.any(listed => @place_of_line(listed) == place)
+          or (page.size == limit and page.all(listed => @place_of_line(listed) < place))
       }
     }
 }

@@ -2,7 +2,7 @@
 import ./calendar { Day }
 import ./commands { Command }
 import ./docket { Reason, Strike }
-import ./office { QueueEntry }
+import ./office { QueueLine }
 import ./queries { Query }
 import ./refusal { Refusal }
 import ./request { Name, is_like_date }
@@ -37,22 +37,22 @@ pub fn parse(line: [u8], today: Day) -> Line {
     ["CONCLUDEALL", id, ..] =>
       :command(:conclude_all(parse_name(id), parse_event_day(words[2..], today)))
     ["CLOSE", id, ..] => :command(:close(parse_name(id), parse_event_day(words[2..], today)))
-    ["STRIKE", id, entry, _, ..] =>
-      :command(:strike(parse_name(id), parse_entry_number(entry), parse_strike(words[3..], today)))
-    ["REDATE", id, entry, _, _, ..] => :command(
+    ["STRIKE", id, number, _, ..] =>
+      :command(:strike(parse_name(id), parse_entry_number(number), parse_strike(words[3..], today)))
+    ["REDATE", id, number, _, _, ..] => :command(
       :redate(
         parse_name(id),
-        parse_entry_number(entry),
+        parse_entry_number(number),
         parse_event_day(words[3..4], today),
         parse_strike(words[4..], today),
       )
     )
-    ["REENTER", id, entry] => :command(:reenter(parse_name(id), parse_entry_number(entry), today))
+    ["REENTER", id, number] => :command(:reenter(parse_name(id), parse_entry_number(number), today))
     ["DEADLINE", id] => :query(:deadline(parse_name(id)))
     ["EXPLAIN", id] => :query(:explanation(parse_name(id)))
     ["HISTORY", id] => :query(:history(parse_name(id)))
     ["QUEUE"] => :query(:queue(none))
-    ["QUEUE", due, id] => :query(:queue(QueueEntry { due: parse_day(due), id: parse_name(id) }))
+    ["QUEUE", due, id] => :query(:queue(QueueLine { due: parse_day(due), id: parse_name(id) }))
     ["WATCH"] => :watch
     [
       "RECEIVE" | "CONSULT" | "CONCLUDE" | "CONCLUDEALL" | "CLOSE" | "STRIKE" | "REDATE" | "REENTER"

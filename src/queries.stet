@@ -1,7 +1,7 @@
 // The questions that can be asked of the Office. They change nothing, and aren't logged.
 import ./calendar { Day, WorkingDays, Year, are_unlisted_years }
 import ./docket { Entry }
-import ./office { Office, Policy, QueueEntry }
+import ./office { Office, Policy, QueueLine }
 import ./refusal { Refusal }
 import ./reminders { Batch, Progress }
 import ./request { Deadline, Name, Request }
@@ -13,7 +13,7 @@ pub type Query =
   | deadline(id: Name)
   | explanation(id: Name)
   | history(id: Name)
-  | queue(after: QueueEntry?)
+  | queue(after: QueueLine?)
   | reminders(progress: Progress, today: Day, notice: WorkingDays)
 
 pub type Finding =
@@ -22,7 +22,7 @@ pub type Finding =
   | deadline(Day)
   | explanation(request: Request, deadline: Deadline, unlisted_years: List<Year>, corrections: Size)
   | history(List<Entry>)
-  | queue(List<QueueEntry>)
+  | queue(List<QueueLine>)
   | reminders(Batch)
 
 pub fn run(office: Office, query: Query) -> Finding {
@@ -82,7 +82,7 @@ spec fn is_answer(found: Finding, query: Query, office: Office) -> Bool {
     } else {
       is_unknown
     }
-    :queue(after) => if after is some(entry) and office.find_docket(entry.id) is none {
+    :queue(after) => if after is some(line) and office.find_docket(line.id) is none {
       is_unknown
     } else {
       found is :queue(page) and office.is_page(page, after, 100)

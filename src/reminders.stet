@@ -68,7 +68,7 @@ pub fn next_batch(
   }
 
   spec var places = List<Place>()  // Where in the queue each of the reminders came from.
-  for entry in office.queue_after(progress.sweep?.reached) {
+  for queued in office.queue_after(progress.sweep?.reached) {
     invariant limit == 0 or reminders.size < limit
     invariant every at, reminder in reminders {
       every earlier in reminders[..at] { earlier.id != reminder.id }
@@ -94,24 +94,24 @@ pub fn next_batch(
       }
     }
 
-    (due, number) = entry.key
+    (due, position) = queued.key
     if due > horizon { break }
-    if not progress.covered <= office.stamps[number] < end { continue }
+    if not progress.covered <= office.stamps[position] < end { continue }
 
-    prove every place in places { place.1 != number }
-    prove every earlier in reminders { earlier.id != office.dockets[number].id }
+    prove every place in places { place.1 != position }
+    prove every earlier in reminders { earlier.id != office.dockets[position].id }
     reminders.push(Reminder {
-      id: office.id_of(number),
+      id: office.id_of(position),
       due,
       urgency: urgency(calendar, today, due),
     })
 
-    prove is_near(office, entry.key, today, notice)
-    spec places = places + [entry.key]
+    prove is_near(office, queued.key, today, notice)
+    spec places = places + [queued.key]
     if reminders.size == limit {
       return Batch {
         reminders,
-        progress: Progress { ..progress, sweep: Sweep { end, reached: entry.key } },
+        progress: Progress { ..progress, sweep: Sweep { end, reached: queued.key } },
       }
     }
   }

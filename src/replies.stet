@@ -19,7 +19,7 @@ pub fn finding(found: Finding) -> Text {
     :explanation(request, deadline, unlisted_years, corrections) =>
       listing(explain(request, deadline, unlisted_years, corrections))
     :history(entries) => listing(history(entries))
-    :queue(page) => listing(page.map(entry => "{format_day(entry.due)} {entry.id}"))
+    :queue(page) => listing(page.map(line => "{format_day(line.due)} {line.id}"))
     :policy(_) | :reminders(_) => panic("only the server itself asks for these")
   }
 }

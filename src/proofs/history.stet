@@ -32,10 +32,11 @@ pub fn a_docket_stays_faithful(take office: Office, command: Command, id: Name) 
         after_enter(was, now, :conclude(submitter, day), policy.terms, policy.calendar)
       :conclude_all(_, day) => after_conclude_all(was, now, day)
       :close(_, day) => after_enter(was, now, :close(day), policy.terms, policy.calendar)
-      :strike(_, entry, strike) => after_strike(was, now, entry, strike)
-      :redate(_, entry, day, strike) => after_redate(was, now, entry, day, strike, policy.calendar)
-      :reenter(_, entry, today) =>
-        after_reenter(was, now, entry, today, policy.terms, policy.calendar)
+      :strike(_, entry_number, strike) => after_strike(was, now, entry_number, strike)
+      :redate(_, entry_number, day, strike) =>
+        after_redate(was, now, entry_number, day, strike, policy.calendar)
+      :reenter(_, entry_number, today) =>
+        after_reenter(was, now, entry_number, today, policy.terms, policy.calendar)
     }
   }
 
@@ -56,22 +57,24 @@ proof fn after_conclude_all(was: Docket, now: Docket, day: Day) {
 proof fn after_reenter(
   was: Docket,
   now: Docket,
-  number: Int,
+  entry_number: Int,
   today: Day,
   terms: Terms,
   calendar: Calendar,
 ) {
   require was.is_faithful(),
-    was.may_reenter(number, today),
-    now.is_after_reenter(was, number, terms, calendar)
+    was.may_reenter(entry_number, today),
+    now.is_after_reenter(was, entry_number, terms, calendar)
   claim now.is_faithful()
 }
 
-proof fn after_strike(was: Docket, now: Docket, number: Int, strike: Strike) {
-  require was.is_faithful(), was.may_strike(number), now.is_after_strike(was, number, strike)
+proof fn after_strike(was: Docket, now: Docket, entry_number: Int, strike: Strike) {
+  require was.is_faithful(),
+    was.may_strike(entry_number),
+    now.is_after_strike(was, entry_number, strike)
   claim now.is_faithful()
 
-  event = was.entries[number - 1].event
+  event = was.entries[entry_number - 1].event
   prove every other: Event {
     now.times_shown(other) == was.times_shown(other) - if other == event { 1 } else { 0 }
   }
@@ -80,13 +83,13 @@ proof fn after_strike(was: Docket, now: Docket, number: Int, strike: Strike) {
 proof fn after_redate(
   was: Docket,
   now: Docket,
-  number: Int,
+  entry_number: Int,
   day: Day,
   strike: Strike,
   calendar: Calendar,
 ) {
   require was.is_faithful(),
-    was.may_redate(number, day, calendar),
-    now.is_after_redate(was, number, day, strike, calendar)
+    was.may_redate(entry_number, day, calendar),
+    now.is_after_redate(was, entry_number, day, strike, calendar)
   claim now.is_faithful()
 }

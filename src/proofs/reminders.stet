@@ -41,8 +41,8 @@ pub proof fn a_command_hides_no_request(
   notice: WorkingDays,
 ) {
   require is_up_to_date(told, progress, before, today, notice), after.hides_nothing(before)
-  require every number, docket in after.dockets {
-    if told.has(docket.id) and not after.is_news(before, number) { still_told.has(docket.id) }
+  require every position, docket in after.dockets {
+    if told.has(docket.id) and not after.is_news(before, position) { still_told.has(docket.id) }
   }
 
   claim is_up_to_date(still_told, progress, after, today, notice)
@@ -52,9 +52,9 @@ pub proof fn a_command_hides_no_request(
       still_told.has(after.dockets[place.1].id)
     }
   } by {
-    number = place.1
-    was_due = before.due_if_open(number) else place.0
-    earlier: Place = (was_due, number)
+    position = place.1
+    was_due = before.due_if_open(position) else place.0
+    earlier: Place = (was_due, position)
     later_is_no_nearer(before.policy.calendar, today, earlier.0, place.0)
 
     // The request was near and passed before the command too, so it had been reminded of.
@@ -75,8 +75,8 @@ pub proof fn a_batch_keeps_up_to_date(
   claim if next_batch(office, progress, today, notice, limit) returns batch {
     all_told = told + batch.reminders.map(reminder => reminder.id)
     is_up_to_date(all_told, batch.progress, office, today, notice)
-      and every number, docket in office.dockets {
-        if office.stamps[number] < batch.progress.covered
+      and every position, docket in office.dockets {
+        if office.stamps[position] < batch.progress.covered
             and docket.request is some(request)
             and request.closure is none
             and days_worked(

@@ -13,9 +13,9 @@ import ./history { try_to_run }
 
 spec fn is_on_record(command: Command, office: Office) -> Bool {
   subject(command) is some(id) and office.find_docket(id) is some(docket) and match command {
-    :strike(_, number, _) | :redate(_, number, _, _) =>
-      docket.entry(number) is some(entry) and entry.struck is not none
-    :reenter(_, number, _) => docket.entry(number) is some(entry) and entry.is_reentered
+    :strike(_, entry_number, _) | :redate(_, entry_number, _, _) =>
+      docket.entry(entry_number) is some(entry) and entry.struck is not none
+    :reenter(_, entry_number, _) => docket.entry(entry_number) is some(entry) and entry.is_reentered
     :conclude_all(_, day) => docket.has_concluded_all(day)
     else => docket.entries.any(entry => entry.event == reported(command))
   }
