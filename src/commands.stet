@@ -4,7 +4,7 @@
 import bytes { Bytes }
 import ./calendar { Day }
 import ./docket { Event, Strike }
-import ./office { Office, Policy }
+import ./office { ChangeKind, Office, Policy }
 import ./request { Name }
 
 // `entry` is an entry's number. It keeps that name here because this type is saved.
@@ -67,7 +67,7 @@ pub fn run(edit office: Office, command: Command) -> Day? {
   // **A request is reminded of afresh** just when it comes into the queue, or a correction moves
   // it. The reminders rely on that being enough.
   claim if succeeds and command is not :set_policy(_) {
-    office.marks_news(old office, is_correction(command)) and office.hides_nothing(old office)
+    office.marks_news(old office, kind_of(command)) and office.hides_nothing(old office)
   }
 
   match command {
@@ -132,8 +132,8 @@ pub spec fn reported(command: Command) -> Event? {
   }
 }
 
-spec fn is_correction(command: Command) -> Bool {
-  command is :strike(_, _, _) | :redate(_, _, _, _)
+spec fn kind_of(command: Command) -> ChangeKind {
+  if command is :strike(_, _, _) | :redate(_, _, _, _) { :correction } else { :addition }
 }
 
 // The event that a command enters, whether it's typed or comes from a struck entry.

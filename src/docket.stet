@@ -77,7 +77,7 @@ pub fn Docket.open_deadline(self, calendar: Calendar) -> Day? {
 
 pub fn Docket.strike_count(self) -> Size { @entries.count(entry => entry.struck is not none) }
 
-// ## Changes
+// ## Additions
 
 pub fn Docket.enter(edit self, event: Event, terms: Terms, calendar: Calendar) {
   claim succeeds == ((old self).allows(event) and not (old self).has_struck(event))
@@ -138,6 +138,27 @@ pub fn Docket.conclude_all(edit self, day: Day) {
   @entries.append(added)
 }
 
+pub fn Docket.reenter(edit self, entry_number: Int, today: Day, terms: Terms, calendar: Calendar) {
+  claim succeeds == (old self).may_reenter(entry_number, today)
+  claim if succeeds { @is_after_reenter(old self, entry_number, terms, calendar) }
+  claim if fails { identical(self, old self) }
+
+  at = @find(entry_number)
+  entry = @entries[at]
+  if entry.struck is none { fail Refusal.not_struck }
+  if entry.is_reentered { fail Refusal.already_reentered }
+
+  // The parser checks these of a command that's typed. The entry may be an earlier build's, and the
+  // date at the office may have gone back since.
+  event = entry.event
+  if event is :consult(submitter, _) and is_like_date(submitter) { fail Refusal.bad_name }
+  if event.day() > today { fail Refusal.future_date }
+
+  @request = @request_after(event, terms, calendar)
+  @entries.push(Entry { event })
+  @entries[at].is_reentered = true
+}
+
 fn Docket.check_not_struck(self, event: Event) {
   if @entries.any(entry => entry.struck is not none and entry.event == event) {
     fail Refusal.struck
@@ -194,27 +215,6 @@ pub fn Docket.redate(edit self, entry_number: Int, day: Day, strike: Strike, cal
   @entries.push(Entry { event: :receive(day) })
 }
 
-pub fn Docket.reenter(edit self, entry_number: Int, today: Day, terms: Terms, calendar: Calendar) {
-  claim succeeds == (old self).may_reenter(entry_number, today)
-  claim if succeeds { @is_after_reenter(old self, entry_number, terms, calendar) }
-  claim if fails { identical(self, old self) }
-
-  at = @find(entry_number)
-  entry = @entries[at]
-  if entry.struck is none { fail Refusal.not_struck }
-  if entry.is_reentered { fail Refusal.already_reentered }
-
-  // The parser checks these of a command that's typed. The entry may be an earlier build's, and the
-  // date at the office may have gone back since.
-  event = entry.event
-  if event is :consult(submitter, _) and is_like_date(submitter) { fail Refusal.bad_name }
-  if event.day() > today { fail Refusal.future_date }
-
-  @request = @request_after(event, terms, calendar)
-  @entries.push(Entry { event })
-  @entries[at].is_reentered = true
-}
-
 fn Docket.is_relied_on(self, at: Size) -> Bool {
   proved require at < @entries.size
 
@@ -247,6 +247,12 @@ fn Docket.standing_request(self) -> Request {
   @request else panic("an entry stands only while a RECEIVE does")
 }
 
+fn Docket.check_room_to_strike(self) {
+  if @strike_count() >= max_strikes { fail Refusal.too_many_strikes }
+}
+
+// ## Finding an entry
+
 // Returns where the entry with that number is in the list.
 fn Docket.find(self, entry_number: Int) -> Size {
   if not 1 <= entry_number <= @entries.size { fail Refusal.no_such_entry }
@@ -257,10 +263,6 @@ fn Docket.find_standing(self, entry_number: Int) -> Size {
   at = @find(entry_number)
   if @entries[at].struck is not none { fail Refusal.already_struck }
   at
-}
-
-fn Docket.check_room_to_strike(self) {
-  if @strike_count() >= max_strikes { fail Refusal.too_many_strikes }
 }
 
 // ## What the claims mean

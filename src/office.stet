@@ -17,6 +17,10 @@ pub type Place = (Day, Size)
 // An open request, as QUEUE lists it.
 pub data QueueLine { due: Day, id: Name }
 
+// A *correction* strikes an entry, as STRIKE and REDATE do. An *addition* only adds entries, as
+// REENTER does too.
+pub type ChangeKind = addition | correction
+
 pub type Office {
   pub readonly policy: Policy,
 
@@ -89,7 +93,7 @@ pub fn Office.new() -> Office {
   Office { policy: Policy { terms, calendar: Calendar { holidays: Set() } } }
 }
 
-// ## Changes
+// ## Settings
 
 pub fn Office.set_policy(edit self, policy: Policy) {
   claim identical(@policy, policy) and @dockets == old @dockets and @stamps == old @stamps
@@ -100,6 +104,8 @@ pub fn Office.set_policy(edit self, policy: Policy) {
     if docket.open_deadline(policy.calendar) is some(due) { _ = @queue.put((due, position), ()) }
   }
 }
+
+// ## Additions
 
 pub fn Office.enter(edit self, id: Name, event: Event) {
   spec was = (old self).docket_or_empty(id)
@@ -115,7 +121,7 @@ pub fn Office.enter(edit self, id: Name, event: Event) {
   if @positions.get(id) is some(position) {
     @update(
       position,
-      is_correction: false,
+      :addition,
       (docket, policy) => docket.enter(event, policy.terms, policy.calendar),
     )
   } else {
@@ -134,9 +140,11 @@ pub fn Office.conclude_all(edit self, id: Name, day: Day) {
 
   claim @changes_only(old self, id)
   claim @keeps_every_deadline(old self)
-  claim if succeeds { @marks_news(old self, false) and @hides_nothing(old self) }
+  claim if succeeds {
+    @marks_news(old self, :addition) and @hides_nothing(old self)
+  }
 
-  @update(@position_of(id), is_correction: false, (docket, _) => docket.conclude_all(day))
+  @update(@position_of(id), :addition, (docket, _) => docket.conclude_all(day))
 }
 
 pub fn Office.reenter(edit self, id: Name, entry_number: Int, today: Day) {
@@ -155,10 +163,12 @@ pub fn Office.reenter(edit self, id: Name, entry_number: Int, today: Day) {
 
   @update(
     @position_of(id),
-    is_correction: false,
+    :addition,
     (docket, policy) => docket.reenter(entry_number, today, policy.terms, policy.calendar),
   )
 }
+
+// ## Corrections
 
 pub fn Office.strike(edit self, id: Name, entry_number: Int, strike: Strike) {
   spec was = (old self).docket_or_empty(id)
@@ -168,9 +178,11 @@ pub fn Office.strike(edit self, id: Name, entry_number: Int, strike: Strike) {
   }
 
   claim @changes_only(old self, id) and @extends_nothing(old self)
-  claim if succeeds { @marks_news(old self, true) and @hides_nothing(old self) }
+  claim if succeeds {
+    @marks_news(old self, :correction) and @hides_nothing(old self)
+  }
 
-  @update(@position_of(id), is_correction: true, (docket, _) => docket.strike(entry_number, strike))
+  @update(@position_of(id), :correction, (docket, _) => docket.strike(entry_number, strike))
 }
 
 pub fn Office.redate(edit self, id: Name, entry_number: Int, day: Day, strike: Strike) {
@@ -182,21 +194,25 @@ pub fn Office.redate(edit self, id: Name, entry_number: Int, day: Day, strike: S
   }
 
   claim @changes_only(old self, id)
-  claim if succeeds { @marks_news(old self, true) and @hides_nothing(old self) }
+  claim if succeeds {
+    @marks_news(old self, :correction) and @hides_nothing(old self)
+  }
 
   @update(
     @position_of(id),
-    is_correction: true,
+    :correction,
     (docket, policy) => docket.redate(entry_number, day, strike, policy.calendar),
   )
 }
+
+// ## Keeping the queue in step
 
 // Changes a docket in place, since its history may be long, and then moves its request in the queue
 // or takes it out.
 inline fn Office.update(
   edit self,
   position: Size,
-  is_correction: Bool,
+  kind: ChangeKind,
   change: fn(edit Docket, Policy) fails Refusal,
 ) {
   proved require position < @dockets.size
@@ -207,7 +223,7 @@ inline fn Office.update(
   if was_due is some(due) { _ = @queue.remove((due, position)) }
   if now_due is some(due) {
     _ = @queue.put((due, position), ())
-    if was_due is none or (is_correction and was_due != due) {
+    if was_due is none or (kind is :correction and was_due != due) {
       @stamps[position] = @next_stamp
       @next_stamp += 1
     }
@@ -385,7 +401,7 @@ pub spec fn Office.due_if_open(self, position: Int) -> Day? {
 spec fn Office.is_after_entry(self, before: Office, id: Name, event: Event) -> Bool {
   @extends_only_for(before, id, event)
     and @keeps_deadlines_before(before, event.day())
-    and @marks_news(before, false)
+    and @marks_news(before, :addition)
     and @hides_nothing(before)
 }
 
@@ -432,11 +448,11 @@ pub spec fn Office.keeps_every_deadline(self, before: Office) -> Bool {
 
 // A request has the next stamp if it has come into the queue, or a correction has moved it there.
 // Any other keeps the stamp that it had.
-pub spec fn Office.marks_news(self, before: Office, is_correction: Bool) -> Bool {
+pub spec fn Office.marks_news(self, before: Office, kind: ChangeKind) -> Bool {
   every position, stamp in @stamps {
     was_due = before.due_if_open(position)
     if @due_if_open(position) is some(due)
-        and (was_due is none or (is_correction and was_due != due)) {
+        and (was_due is none or (kind is :correction and was_due != due)) {
       stamp == before.next_stamp
     } else {
       before.stamps.get(position) == stamp

@@ -392,15 +392,15 @@ pub fn Request.redate(edit self, day: Day, calendar: Calendar) {
   if @consultations.any(each => each.opened < day) { fail Refusal.date_too_late }
 
   // Even the same date can give another count, if the holidays have changed.
-  statutory = calendar.add_working_days(day, @terms.statutory_days)
+  original = calendar.add_working_days(day, @terms.statutory_days)
   judged =
-    @consultations.map(each => Consultation { ..each, earns_extension: each.opened <= statutory })
-  if day == @received and statutory == @original_deadline and judged == @consultations {
+    @consultations.map(each => Consultation { ..each, earns_extension: each.opened <= original })
+  if day == @received and original == @original_deadline and judged == @consultations {
     fail Refusal.same_date
   }
 
   @received = day
-  @original_deadline = statutory
+  @original_deadline = original
   @consultations = judged
 }
 
