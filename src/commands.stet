@@ -21,7 +21,8 @@ pub type Command =
 
 pub Command is Bytes
 
-// Returns the deadline of the request that the command was about, if there is one now.
+// Carries the command out, and returns the named request's deadline. There's none if the command
+// names no request, or has struck its RECEIVE.
 pub fn run(edit office: Office, command: Command) -> Day? {
   claim succeeds == is_allowed(command, old office)
   claim if succeeds { was_carried_out(command, old office, office) }
@@ -71,42 +72,27 @@ pub fn run(edit office: Office, command: Command) -> Day? {
   }
 
   match command {
-    :set_policy(policy) => {
-      office.set_policy(policy)
-      none
-    }
-    :receive(id, day) => {
-      office.enter(id, :receive(day))
-      office.due_day(id)
-    }
-    :consult(id, submitter, day) => {
-      office.enter(id, :consult(submitter, day))
-      office.due_day(id)
-    }
-    :conclude(id, submitter, day) => {
-      office.enter(id, :conclude(submitter, day))
-      office.due_day(id)
-    }
-    :conclude_all(id, day) => {
-      office.conclude_all(id, day)
-      office.due_day(id)
-    }
-    :close(id, day) => {
-      office.enter(id, :close(day))
-      office.due_day(id)
-    }
-    :strike(id, entry_number, strike) => {
-      office.strike(id, entry_number, strike)
-      if office.docket(id).request is none { none } else { office.due_day(id) }
-    }
-    :redate(id, entry_number, day, strike) => {
-      office.redate(id, entry_number, day, strike)
-      office.due_day(id)
-    }
-    :reenter(id, entry_number, today) => {
-      office.reenter(id, entry_number, today)
-      office.due_day(id)
-    }
+    :set_policy(policy) => office.set_policy(policy)
+    :receive(id, day) => office.enter(id, :receive(day))
+    :consult(id, submitter, day) => office.enter(id, :consult(submitter, day))
+    :conclude(id, submitter, day) => office.enter(id, :conclude(submitter, day))
+    :conclude_all(id, day) => office.conclude_all(id, day)
+    :close(id, day) => office.enter(id, :close(day))
+    :strike(id, entry_number, strike) => office.strike(id, entry_number, strike)
+    :redate(id, entry_number, day, strike) => office.redate(id, entry_number, day, strike)
+    :reenter(id, entry_number, today) => office.reenter(id, entry_number, today)
+  }
+
+  request = try office.docket(try command.id()).request
+  request.deadline(office.policy.calendar).due
+}
+
+// The claims have their own `subject`, so that a slip here can't change them too.
+fn Command.id(self) -> read Name? {
+  match self {
+    :set_policy(_) => none
+    :receive(id, _) | :consult(id, _, _) | :conclude(id, _, _) | :close(id, _) => id
+    :strike(id, _, _) | :redate(id, _, _, _) | :reenter(id, _, _) | :conclude_all(id, _) => id
   }
 }
 
