@@ -16,11 +16,19 @@ pub type Query =
   | queue(after: QueueLine?)
   | reminders(progress: Progress, today: Day, notice: WorkingDays)
 
+// All that EXPLAIN shows.
+pub data Explanation {
+  request: Request,
+  deadline: Deadline,
+  unlisted_years: List<Year>,  // Those that an open request spans, and that have no holiday.
+  corrections: Size,
+}
+
 pub type Finding =
   | refused(Refusal)
   | policy(Policy)
   | deadline(Day)
-  | explanation(request: Request, deadline: Deadline, unlisted_years: List<Year>, corrections: Size)
+  | explanation(Explanation)
   | history(List<Entry>)
   | queue(List<QueueLine>)
   | reminders(Batch)
@@ -35,22 +43,24 @@ fn find(office: Office, query: Query) -> Finding {
   match query {
     :policy => :policy(office.policy)
     :deadline(id) => :deadline(office.due_day(id))
-    :explanation(id) => {
-      request = office.request(id)
-      deadline = request.deadline(office.policy.calendar)
-      unlisted_years: List<Year> = if request.closure is none {
-        office.policy.calendar.unlisted_years(request.received, deadline.due)
-      } else {
-        []
-      }
-
-      :explanation(request, deadline, unlisted_years, office.docket(id).strike_count())
-    }
+    :explanation(id) => :explanation(explain(office, id))
     :history(id) => :history(office.docket(id).entries)
     :queue(after) => :queue(office.queue_page(after, page_size))
     :reminders(progress, today, notice) =>
       :reminders(reminders.next_batch(office, progress, today, notice, page_size))
   }
+}
+
+fn explain(office: Office, id: Name) -> Explanation {
+  request = office.request(id)
+  deadline = request.deadline(office.policy.calendar)
+  unlisted_years: List<Year> = if request.closure is none {
+    office.policy.calendar.unlisted_years(request.received, deadline.due)
+  } else {
+    []
+  }
+
+  Explanation { request, deadline, unlisted_years, corrections: office.docket(id).strike_count() }
 }
 
 spec fn is_answer(found: Finding, query: Query, office: Office) -> Bool {
@@ -64,15 +74,15 @@ spec fn is_answer(found: Finding, query: Query, office: Office) -> Bool {
       is_unknown
     }
     :explanation(id) => if office.find_request(id) is some(request) {
-      found is :explanation(shown, deadline, years, corrections)
-        and shown == request
-        and deadline == request.deadline(calendar)
+      found is :explanation(shown)
+        and shown.request == request
+        and shown.deadline == request.deadline(calendar)
         and office.find_docket(id) is some(docket)
-        and corrections == docket.entries.count(entry => entry.struck is not none)
+        and shown.corrections == docket.entries.count(entry => entry.struck is not none)
         and if request.closure is none {
-          are_unlisted_years(years, calendar, request.received, deadline.due)
+          are_unlisted_years(shown.unlisted_years, calendar, request.received, shown.deadline.due)
         } else {
-          years.is_empty()
+          shown.unlisted_years.is_empty()
         }
     } else {
       is_unknown

@@ -1,10 +1,9 @@
 // The text that caseworkers are sent. README.md describes it.
-import ./calendar { Day, Year, format_day }
+import ./calendar { Day, format_day }
 import ./docket { Entry, Event }
-import ./queries { Finding }
+import ./queries { Explanation, Finding }
 import ./refusal { Refusal }
 import ./reminders { Reminder }
-import ./request { Deadline, Request }
 
 pub fn refusal(reason: Refusal) -> Text { "ERR {reason.name}\n" }
 
@@ -16,8 +15,7 @@ pub fn finding(found: Finding) -> Text {
   match found {
     :refused(reason) => refusal(reason)
     :deadline(day) => confirmation(day)
-    :explanation(request, deadline, unlisted_years, corrections) =>
-      listing(explain(request, deadline, unlisted_years, corrections))
+    :explanation(explanation) => listing(explain(explanation))
     :history(entries) => listing(history(entries))
     :queue(page) => listing(page.map(line => "{format_day(line.due)} {line.id}"))
     :policy(_) | :reminders(_) => panic("only the server itself asks for these")
@@ -40,12 +38,9 @@ fn listing(lines: [Text]) -> Text {
   text
 }
 
-fn explain(
-  request: Request,
-  deadline: Deadline,
-  unlisted_years: [Year],
-  corrections: Size,
-) -> List<Text> {
+fn explain(explanation: Explanation) -> List<Text> {
+  request = explanation.request
+  deadline = explanation.deadline
   original = request.original_deadline
   var lines: List<Text> = [
     "received {format_day(request.received)}",
@@ -70,14 +65,14 @@ fn explain(
   }
 
   for holiday in deadline.holidays { lines.push("holiday {format_day(holiday)}") }
-  for year in unlisted_years { lines.push("no holidays listed in {year.zero_pad(4)}") }
+  for year in explanation.unlisted_years { lines.push("no holidays listed in {year.zero_pad(4)}") }
   if request.closure is some(closure) {
     lines.push("closed {format_day(closure.day)}")
     kept = closure.deadline.due
     if kept != deadline.due { lines.push("due_when_closed {format_day(kept)}") }
   }
 
-  if corrections > 0 { lines.push("corrections {corrections}") }
+  if explanation.corrections > 0 { lines.push("corrections {explanation.corrections}") }
   lines.push("deadline {format_day(deadline.due)}")
   lines
 }
