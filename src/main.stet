@@ -14,6 +14,8 @@ import server/state_machine
 import ./config { Config }
 import ./engine { Engine }
 import ./office { Policy }
+import ./replies
+import ./request
 import ./talk
 
 // The memory that the listener and a few caseworkers' connections need.
@@ -82,7 +84,6 @@ fn ensure_room_to_answer() {
 fn warn_of_unlisted_years(settings: Config) {
   Policy { terms, calendar } = settings.policy
   today = settings.today()
-  statutory = calendar.add_working_days(today, terms.statutory_days)
-  due = calendar.add_working_days(statutory, terms.extension_days)
-  for year in calendar.unlisted_years(today, due) { Log.line("no holidays listed in {year}") }
+  due = request.deadline_if_extended(today, terms, calendar)
+  for year in calendar.unlisted_years(today, due) { Log.line(replies.holiday_warning(year)) }
 }

@@ -1,5 +1,5 @@
 // The text that caseworkers are sent. README.md describes it.
-import ./calendar { Day, format_day }
+import ./calendar { Day, Year, format_day }
 import ./docket { Entry, Event }
 import ./queries { Explanation, Finding }
 import ./refusal { Refusal }
@@ -31,6 +31,9 @@ pub fn reminder(about: Reminder) -> Text {
 
   "REMINDER {format_day(about.due)} {about.id} {urgency}\n"
 }
+
+// EXPLAIN and the log at a start both give this. The log would put a Text in quotes.
+pub fn holiday_warning(year: Year) -> LogLine { "no holidays listed in {year.zero_pad(4)}" }
 
 fn listing(lines: [Text]) -> Text {
   var text = "OK {lines.size}\n"
@@ -65,7 +68,7 @@ fn explain(explanation: Explanation) -> List<Text> {
   }
 
   for holiday in deadline.holidays { lines.push("holiday {format_day(holiday)}") }
-  for year in explanation.unlisted_years { lines.push("no holidays listed in {year.zero_pad(4)}") }
+  for year in explanation.unlisted_years { lines.push(holiday_warning(year).unquoted()) }
   if request.closure is some(closure) {
     lines.push("closed {format_day(closure.day)}")
     kept = closure.deadline.due

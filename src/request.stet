@@ -137,6 +137,12 @@ pub fn Request.deadline(self, calendar: Calendar) -> Deadline {
   count_deadline(@received, @terms, @original_deadline, @is_extended(), calendar)
 }
 
+// Returns the deadline that a request would have if it were received on that day, and extended.
+pub fn deadline_if_extended(received: Day, terms: Terms, calendar: Calendar) -> Day {
+  original = calendar.add_working_days(received, terms.statutory_days)
+  count_deadline(received, terms, original, is_extended: true, calendar).due
+}
+
 fn Deadline.moved_off_holidays(self, calendar: Calendar) -> Deadline {
   if calendar.is_working_day(@due) { return self }
   due = calendar.add_working_days(@due, 1)
