@@ -21,6 +21,9 @@ import ./talk
 // The memory that the listener and a few caseworkers' connections need.
 const room_to_answer = 512 << 10
 
+// The bytes that the process may have, and those that its data and code take.
+data Memory { limit: Int, used: Int }
+
 data Options is cli.Cli {
   listen: net.Address,  // where caseworkers connect
   config: cli.File,     // the periods, holidays and time zone, in JSON
@@ -50,9 +53,11 @@ fn serve(address: net.Address, settings: Config) {
   ]
 
   // It never says that it's listening unless it has found room to answer.
-  claim before listener.serve { ensure_room_to_answer returned _ }
+  claim before listener.serve { check_room_to_answer returned _ }
+  claim before listener.serve { snapshot_if_memory_is_tight returned _ }
 
-  ensure_room_to_answer()
+  check_room_to_answer()
+  snapshot_if_memory_is_tight()
   engine.adopt(settings.policy)
   warn_of_unlisted_years(settings)
   has_listened = listener.serve(
@@ -67,17 +72,27 @@ fn serve(address: net.Address, settings: Config) {
   if not has_listened { fail error.other("can't listen for caseworkers") }
 }
 
-// Past `Split.last`, the runtime stops every connection's task, though the listener stays open.
-fn ensure_room_to_answer() {
-  // The runtime gives none for these only where there's no limit, as in a test.
-  limit = runtime.read(:memory_limit) else return
-  used = runtime.read(:memory_long_lived) else return
-  if used > serving.Split.last.of(limit) - room_to_answer {
-    fail error.other("the data takes {used >> 20} MB, leaving no room to answer. Raise STET_MEMORY")
+// `Split.last` is 15/16 of the limit. Past that, the runtime stops every connection's task, though
+// the listener stays open.
+fn check_room_to_answer() {
+  memory = read_memory() else return
+  if memory.used > serving.Split.last.of(memory.limit) - room_to_answer {
+    fail error.other(
+      "the data takes {memory.used >> 20} MB, leaving no room to answer. Raise STET_MEMORY"
+    )
   }
+}
 
-  // After a crash the engine begins a snapshot, which would crowd out the first callers.
-  if used > serving.Split.full.of(limit) { engine.try_snapshot() }
+// After a crash the engine begins a snapshot. Past `Split.full`, which is 70% of the limit, that
+// would crowd out the first callers, so this finishes one before they come.
+fn snapshot_if_memory_is_tight() {
+  memory = read_memory() else return
+  if memory.used > serving.Split.full.of(memory.limit) { engine.try_snapshot() }
+}
+
+// Returns none only where there's no limit, as in a test.
+fn read_memory() -> Memory? {
+  Memory { limit: try runtime.read(:memory_limit), used: try runtime.read(:memory_long_lived) }
 }
 
 // It looks as far ahead as a request would run if it were received today and extended.
