@@ -30,11 +30,6 @@ Rules 1 to 7 are about a request's standing entries, which are those that aren't
 ## Other rules
 These are the rules that neither SPEC.md nor README.md gives.
 
-**Settings**
-- If the periods or holidays have changed and can't be saved, as on a full disk or when memory is
-  too full for changes, the server doesn't start.
-- Moving a closed request's deadline off a new holiday can make a late answer count as on time.
-
 **Lines**
 - A line that isn't UTF-8 is an `unknown_command`. A connection whose first line looks like HTTP is
   closed with no reply.
@@ -53,6 +48,7 @@ These are the rules that neither SPEC.md nor README.md gives.
   received afresh. A CONCLUDE uses up no date.
 - A request can't be closed on a day before it was received or a consultation was concluded. While
   its CLOSE stands it can't be changed, and its id can't be used again.
+- Moving a closed request's deadline off a new holiday can make a late answer count as on time.
 - Requests with the same deadline are queued in the order that their ids were first entered.
 
 **Struck entries**

@@ -18,7 +18,22 @@ test "the sample config gives the deadlines that README.md shows" {
   with_server(sample_config, () => {
     expect send("ann", "RECEIVE foi-17 2026-12-07") == "OK 2027-01-07"
     expect send("ann", "CONSULT foi-17 acme 2026-12-09") == "OK 2027-01-21"
+    expect send("ann", "CONSULT foi-17 birch 2026-12-14") == "OK 2027-01-21"
+    expect send("ann", "CONCLUDE foi-17 acme 2026-12-18") == "OK 2027-01-21"
     expect send("ann", "QUEUE") == "OK 1\n2027-01-21 foi-17"
+    expect send("ann", "EXPLAIN foi-17") == """
+      OK 10
+      received 2026-12-07
+      original 2027-01-07 after 20 working days
+      consultation acme 2026-12-09 2026-12-18
+      consultation birch 2026-12-14 open
+      period 2026-12-09 open
+      extended once by 10 working days
+      holiday 2026-12-25
+      holiday 2026-12-28
+      holiday 2027-01-01
+      deadline 2027-01-21
+      """
   })
 }
 
